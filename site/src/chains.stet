@@ -1,0 +1,229 @@
+// Finds the chain of workshop dimensions between two points, and its worst case.
+//
+// Most drawings join two points by just one chain. If there are several, a part has to meet them
+// all, so the tightest one sets the worst case. That makes this a search for shortest paths, where
+// going toward the far end costs a dimension's upper limit and coming back earns its lower one.
+import ./length { Limits }
+
+pub type PointId = Int
+
+// A workshop dimension. `right` lies beyond `left` by a distance within `limits`.
+pub data Link { number: Int, left: PointId, right: PointId, limits: Limits }
+
+// A link that's crossed in one direction or the other.
+pub data Step { link: Link, is_forward: Bool }
+
+pub fn Step.from(self) -> PointId {
+  if @is_forward { @link.left } else { @link.right }
+}
+
+pub fn Step.to(self) -> PointId {
+  if @is_forward { @link.right } else { @link.left }
+}
+
+// The farthest that this step can carry toward the far end, which is negative if it goes back.
+pub fn Step.most(self) -> Int {
+  if @is_forward { @link.limits.high } else { -@link.limits.low }
+}
+
+pub fn Step.reversed(self) -> Step { Step { link: @link, is_forward: not @is_forward } }
+
+// The farthest that these steps can carry, all told.
+pub spec fn travel(steps: [Step]) -> Int {
+  steps.sum(step => if step.is_forward { step.link.limits.high } else { -step.link.limits.low })
+}
+
+pub fn reach(steps: [Step]) -> Int {
+  claim result == travel(steps)
+
+  var total = 0
+  for step in steps { total += step.most() }
+  total
+}
+
+// These steps are the drawing's own, and lead from `start` to `end` without a gap.
+pub spec fn is_chain(steps: [Step], links: [Link], start: PointId, end: PointId) -> Bool {
+  if steps.is_empty() { return start == end }
+  steps[0].from() == start
+    and steps[steps.size - 1].to() == end
+    and (every i in 0..steps.size { links.has(steps[i].link) })
+    and (every i in 1..steps.size { steps[i - 1].to() == steps[i].from() })
+}
+
+// A chain that comes back to its start, and yet can't carry as far as zero. No part can meet it.
+pub data Contradiction { steps: List<Step> }
+
+pub spec fn is_impossible(steps: [Step], links: [Link]) -> Bool {
+  not steps.is_empty()
+    and is_chain(steps, links, steps[0].from(), steps[0].from())
+    and travel(steps) < 0
+}
+
+// The tightest chain that's known so far from one start to each point.
+type Routes = Map<PointId, List<Step>>
+
+spec fn are_chains(routes: Routes, links: [Link], start: PointId) -> Bool {
+  (routes.get(start) is some(home) and travel(home) <= 0)
+    and every end, steps in routes { is_chain(steps, links, start, end) }
+}
+
+// Taking this step leads to no new point, and to no tighter chain.
+spec fn is_settled(routes: Routes, step: Step) -> Bool {
+  before = routes.get(step.from()) else return true
+  routes.get(step.to()) is some(after) and travel(after) <= travel(before) + travel([step])
+}
+
+spec fn are_settled(routes: Routes, links: [Link]) -> Bool {
+  every link in links {
+    is_settled(routes, Step { link, is_forward: true })
+      and is_settled(routes, Step { link, is_forward: false })
+  }
+}
+
+// Returns the chain from `start` to `end` that reaches least far, or none if no chain joins them.
+pub fn tightest(links: [Link], start: PointId, end: PointId) -> List<Step>? fails Contradiction {
+  claim if succeeds and result is some(steps) { is_chain(steps, links, start, end) }
+  claim if succeeds {
+    every other: List<Step> {
+      if is_chain(other, links, start, end) {
+        result is some(steps) and travel(steps) <= travel(other)
+      }
+    }
+  }
+
+  claim if fails Contradiction { steps } { is_impossible(steps, links) }
+
+  routes = routes_from(links, start)
+  prove every other: List<Step> {
+    if is_chain(other, links, start, end) {
+      routes.get(end) is some(steps) and travel(steps) <= travel(other)
+    }
+  } by {
+    none_is_tighter(routes, links, start, end, other)
+  }
+
+  routes.get(end)
+}
+
+// Returns dimensions that can't all be met, if the drawing has any.
+pub fn find_contradiction(links: [Link]) -> Contradiction? {
+  claim if result is some(found) { is_impossible(found.steps, links) }
+
+  var searched = Set<PointId>()
+  for link in links {
+    if searched.has(link.left) { continue }
+    routes = routes_from(links, link.left) catch found { return found }
+    for point, _ in routes { searched.add(point) }
+  }
+
+  none
+}
+
+// This is Bellman and Ford's method: try every step, until a whole round improves nothing.
+fn routes_from(links: [Link], start: PointId) -> Routes fails Contradiction {
+  claim if succeeds {
+    are_chains(result, links, start) and are_settled(result, links)
+  }
+
+  claim if fails Contradiction { steps } { is_impossible(steps, links) }
+
+  var routes = Routes()
+  routes[start] = []
+  loop {
+    invariant are_chains(routes, links, start)
+
+    var has_improved = false
+    for at, link in links {
+      invariant are_chains(routes, links, start)
+      invariant has_improved or are_settled(routes, links[..at])
+
+      if try_step(edit routes, Step { link, is_forward: true }, links, start) {
+        has_improved = true
+      }
+
+      if try_step(edit routes, Step { link, is_forward: false }, links, start) {
+        has_improved = true
+      }
+    }
+
+    if not has_improved { return routes }
+  }
+}
+
+// Returns true if this step led to a new point, or to a tighter chain.
+fn try_step(edit routes: Routes, step: Step, links: [Link], start: PointId) -> Bool
+    fails Contradiction {
+  proved require links.has(step.link) and are_chains(routes, links, start)
+  claim if succeeds { are_chains(routes, links, start) }
+  claim if succeeds and not result { identical(routes, old routes) and is_settled(routes, step) }
+  claim if fails Contradiction { steps } { is_impossible(steps, links) }
+
+  before = routes.get(step.from()) else return false
+  if routes.get(step.to()) is some(known) and reach(known) <= reach(before) + step.most() {
+    return false
+  }
+
+  longer = before + [step]
+  if longer.find_where(earlier => earlier.from() == step.to()) is some(at)
+      and reach(longer[at..]) < 0 {
+    fail Contradiction { steps: longer[at..] }
+  }
+
+  routes[step.to()] = longer
+  true
+}
+
+proof fn none_is_tighter(
+  routes: Routes,
+  links: [Link],
+  start: PointId,
+  end: PointId,
+  other: [Step],
+) {
+  require are_chains(routes, links, start) and are_settled(routes, links)
+  claim if is_chain(other, links, start, end) {
+    routes.get(end) is some(steps) and travel(steps) <= travel(other)
+  }
+
+  if other.last() is some(last) {
+    none_is_tighter(routes, links, start, last.from(), other[..other.size - 1])
+  }
+}
+
+// A finished instrument, as the place of each point along it.
+pub type Part = Map<PointId, Int>
+
+pub spec fn distance(part: Part, from: PointId, to: PointId) -> Int {
+  (part.get(to) else 0) - (part.get(from) else 0)
+}
+
+pub spec fn meets(part: Part, links: [Link]) -> Bool {
+  every link in links {
+    link.limits.low <= distance(part, link.left, link.right) <= link.limits.high
+  }
+}
+
+// No part that's made to the drawing gets past a chain's reach, so that really is a worst case.
+pub proof fn no_part_exceeds(
+  part: Part,
+  links: [Link],
+  steps: [Step],
+  start: PointId,
+  end: PointId,
+) {
+  claim if meets(part, links) and is_chain(steps, links, start, end) {
+    distance(part, start, end) <= travel(steps)
+  }
+
+  if steps.last() is some(last) {
+    no_part_exceeds(part, links, steps[..steps.size - 1], start, last.from())
+  }
+}
+
+// A drawing is only called contradictory if nothing can be made to it.
+pub proof fn no_part_meets(part: Part, links: [Link], found: Contradiction) {
+  require is_impossible(found.steps, links)
+  claim not meets(part, links)
+
+  no_part_exceeds(part, links, found.steps, found.steps[0].from(), found.steps[0].from())
+}
