@@ -1,0 +1,79 @@
+// The dimensions on the two drawings, with what has been done about them since they were drawn.
+import json { Json }
+import ./chains { PointId }
+import ./length { Callout, Limits, Unit }
+
+pub table Side | unit: Unit | letter: Str | owner: Str {
+  workshop     | :mm        | "W"         | "workshop"
+  buyer        | :inches    | "B"         | "buyer"
+}
+
+// A dimension's name on the page and on paper, such as W3.
+pub fn Side.tag(self, number: Int) -> Text { "{@letter}{number}" }
+
+// The two points that a dimension lies between. Either may be the one that it's measured from.
+pub data Span { from: PointId, to: PointId } where from != to
+pub Span is Json
+
+pub fn Span.touches(self, point: PointId) -> Bool { @from == point or @to == point }
+
+// `is_added` marks a dimension that isn't on the workshop's drawing, and was added for this order.
+pub data WorkshopDimension {
+  key number: Int,
+  span: Span,
+  drawn: Callout,
+  tightened: Limits? = none,
+  is_added: Bool = false,
+}
+  where drawn.is_in(:mm)
+    and (if tightened is some(limits) { is_tighter(limits, drawn) } else { true })
+
+pub WorkshopDimension is Json
+
+// Tightening can only narrow what the workshop drew.
+pub fn is_tighter(limits: Limits, drawn: Callout) -> Bool {
+  drawn.limits.low <= limits.low
+    and limits.high <= drawn.limits.high
+    and limits.is_on(length.micron)
+}
+
+// The limits that the workshop has to work to.
+pub fn WorkshopDimension.limits(self) -> Limits { @tightened else @drawn.limits }
+
+pub fn WorkshopDimension.callout(self) -> Callout {
+  Callout { nominal: @drawn.nominal, limits: @limits() }
+}
+
+pub table Answer | label: Str {
+  awaited        | "Awaited"
+  granted        | "Granted"
+  refused        | "Refused"
+}
+
+pub Answer is Json
+
+// Wider limits that the buyer has been asked to accept. `reference` says who answered, and where.
+pub data Concession { limits: Limits, answer: Answer = :awaited, reference: Text = "" }
+pub Concession is Json
+
+pub data BuyerDimension {
+  key number: Int,
+  span: Span,
+  drawn: Callout,
+  concession: Concession? = none,
+}
+  where drawn.is_in(:inches)
+    and (if concession is some(asked) { is_wider(asked.limits, drawn) } else { true })
+
+pub BuyerDimension is Json
+
+pub fn is_wider(limits: Limits, drawn: Callout) -> Bool {
+  0 <= limits.low <= drawn.limits.low
+    and drawn.limits.high <= limits.high <= length.longest
+    and limits.is_on(Unit.inches.grain)
+}
+
+// The limits that the buyer has agreed to. A concession counts only once it has been granted.
+pub fn BuyerDimension.agreed_limits(self) -> Limits {
+  if @concession is some(asked) and asked.answer == :granted { asked.limits } else { @drawn.limits }
+}

@@ -1,0 +1,85 @@
+import ./notation
+import ./samples { limits, order_of }
+
+test "a point needs a name of its own" {
+  var made = Order()
+  tip = made.add_point(" Tip ")
+  expect made.add_point("TIP") fails Refusal.name_taken
+  expect made.add_point("  ") fails Refusal.blank_name
+  made.rename_point(tip, "tip")
+  expect made.points.map(it => it.name) == ["tip"]
+}
+
+test "a dimension's direction comes from the order of the points" {
+  var made = order_of(["CA 40 .1"], [])
+  expect made.links().map(it => (it.left, it.right)) == [(1, 3)]
+  made.move_point(1, none)
+  expect made.links().map(it => (it.left, it.right)) == [(3, 1)]
+  made.move_point(1, 3)
+  expect made.points.map(it => it.name).join("") == "BACDE"
+}
+
+test "a point takes its dimensions with it, and the rest keep their numbers" {
+  var made = order_of(["AB 10 .1", "CB 10 .1", "CD 10 .1"], ["AD 1 .01", "BD 1 .01"])
+  expect made.dimensions_at(2) == 3
+  made.remove_point(2)
+  expect made.workshop.map(it => it.number) == [3] and made.buyer.map(it => it.number) == [1]
+  expect made.add_dimension(
+    :workshop,
+    Span { from: 1, to: 2 },
+    made.workshop[0].drawn,
+  ) fails Refusal.missing
+}
+
+test "tightening can't loosen either side" {
+  var made = order_of(["AB 10 .1"], [])
+  expect made.tighten(1, limits("9.899", "10")) fails Refusal.not_tighter
+  expect made.tighten(1, limits("10", "10.101")) fails Refusal.not_tighter
+  made.tighten(1, limits("9.95", "10.1"))
+  expect made.links()[0].limits == limits("9.95", "10.1")
+  made.tighten(1, limits("9.9", "10.1"))
+  expect made.workshop[0].tightened is none
+}
+
+test "a concession counts only while it's granted, and a new request needs a new answer" {
+  var made = order_of([], ["AB 1 .01"])
+  (drawn, wider) = (limits(".99", "1.01", :inches), limits(".98", "1.01", :inches))
+  expect made.request_concession(1, drawn) fails Refusal.not_wider
+  expect made.request_concession(1, limits("1", "1.1", :inches)) fails Refusal.not_wider
+
+  made.request_concession(1, wider)
+  expect made.buyer[0].agreed_limits() == drawn
+  made.record_answer(1, :refused, "")
+  expect made.buyer[0].agreed_limits() == drawn
+  made.record_answer(1, :granted, "Email")
+  expect made.buyer[0].agreed_limits() == wider
+  made.request_concession(1, limits(".9", "1.1", :inches))
+  expect made.buyer[0].agreed_limits() == drawn
+}
+
+test "changing a dimension drops what was agreed for it, and saving it unchanged doesn't" {
+  var made = order_of(["AB 25 .1"], ["AB 1 .01"])
+  made.tighten(1, limits("25", "25.1"))
+  made.request_concession(1, limits(".98", "1.01", :inches))
+  before = copy made
+  span = Span { from: 1, to: 2 }
+
+  made.correct_dimension(:workshop, 1, span, before.workshop[0].drawn)
+  made.correct_dimension(:buyer, 1, span, before.buyer[0].drawn)
+  expect made == before
+
+  made.correct_dimension(:workshop, 1, span, notation.read_callout("25", ".2", :mm))
+  made.correct_dimension(:buyer, 1, Span { from: 1, to: 3 }, before.buyer[0].drawn)
+  expect made.workshop[0].tightened is none and made.buyer[0].concession is none
+}
+
+test "a saved order reads back, unless it has been made to break a rule" {
+  var made = order_of(["AB 10 .1"], ["BA 1 .01"])
+  made.tighten(1, limits("9.95", "10.05"))
+  text = json.encode(made)
+  expect json.try_decode<Order>(text) == made
+  expect json.try_decode<Order>(text.replace("10050000", "10200000")) is none
+  expect json.try_decode<Order>(text.replace(`"from":2`, `"from":9`)) is none
+  expect json.try_decode<Order>(text.replace(`"id":3`, `"id":4`)) is none
+  expect json.try_decode<Order>("\{}") is none
+}
