@@ -50,6 +50,10 @@ pub spec fn is_chain(steps: [Step], links: [Link], start: PointId, end: PointId)
     and (every i in 1..steps.size { steps[i - 1].to() == steps[i].from() })
 }
 
+pub spec fn are_joined(links: [Link], start: PointId, end: PointId) -> Bool {
+  any steps: List<Step> { is_chain(steps, links, start, end) }
+}
+
 // A chain that comes back to its start, and yet can't carry as far as zero. No part can meet it.
 pub data Contradiction { steps: List<Step> }
 
@@ -59,28 +63,37 @@ pub spec fn is_impossible(steps: [Step], links: [Link]) -> Bool {
     and travel(steps) < 0
 }
 
-// The tightest chain that's known so far from one start to each point.
-type Routes = Map<PointId, List<Step>>
+// The tightest chain that's known so far from one start to each point, and any contradiction that
+// was met on the way.
+type Search { routes: Map<PointId, List<Step>>, contradiction: Contradiction? = none }
 
-spec fn are_chains(routes: Routes, links: [Link], start: PointId) -> Bool {
-  (routes.get(start) is some(home) and travel(home) <= 0)
-    and every end, steps in routes { is_chain(steps, links, start, end) }
+spec fn Search.is_sound(self, links: [Link], start: PointId) -> Bool {
+  (@routes.get(start) is some(home) and travel(home) <= 0)
+    and (every end, steps in @routes { is_chain(steps, links, start, end) })
+    and (if @contradiction is some(found) { is_impossible(found.steps, links) } else { true })
 }
 
-// Taking this step leads to no new point, and to no tighter chain.
-spec fn is_settled(routes: Routes, step: Step) -> Bool {
-  before = routes.get(step.from()) else return true
-  routes.get(step.to()) is some(after) and travel(after) <= travel(before) + travel([step])
+// Taking this step leads to no new point. Short of a contradiction, it gives no tighter chain
+// either.
+spec fn Search.has_tried(self, step: Step) -> Bool {
+  before = @routes.get(step.from()) else return true
+  after = @routes.get(step.to()) else return false
+  @contradiction is not none or travel(after) <= travel(before) + travel([step])
 }
 
-spec fn are_settled(routes: Routes, links: [Link]) -> Bool {
+spec fn Search.has_tried_all(self, links: [Link]) -> Bool {
   every link in links {
-    is_settled(routes, Step { link, is_forward: true })
-      and is_settled(routes, Step { link, is_forward: false })
+    @has_tried(Step { link, is_forward: true }) and @has_tried(Step { link, is_forward: false })
   }
 }
 
+spec fn Search.is_as_tight_as(self, other: [Step], end: PointId) -> Bool {
+  steps = @routes.get(end) else return false
+  @contradiction is not none or travel(steps) <= travel(other)
+}
+
 // Returns the chain from `start` to `end` that reaches least far, or none if no chain joins them.
+// It fails if they're joined, and what they're joined to contradicts itself.
 pub fn tightest(links: [Link], start: PointId, end: PointId) -> List<Step>? fails Contradiction {
   claim if succeeds and result is some(steps) { is_chain(steps, links, start, end) }
   claim if succeeds {
@@ -91,18 +104,21 @@ pub fn tightest(links: [Link], start: PointId, end: PointId) -> List<Step>? fail
     }
   }
 
-  claim if fails Contradiction { steps } { is_impossible(steps, links) }
-
-  routes = routes_from(links, start)
-  prove every other: List<Step> {
-    if is_chain(other, links, start, end) {
-      routes.get(end) is some(steps) and travel(steps) <= travel(other)
-    }
-  } by {
-    none_is_tighter(routes, links, start, end, other)
+  claim if fails Contradiction { steps } {
+    is_impossible(steps, links) and are_joined(links, start, end)
   }
 
-  routes.get(end)
+  search = search_from(links, start)
+  prove every other: List<Step> {
+    if is_chain(other, links, start, end) { search.is_as_tight_as(other, end) }
+  } by {
+    none_is_tighter(search, links, start, end, other)
+  }
+
+  steps = try search.routes.get(end)
+  prove is_chain(steps, links, start, end)
+  if search.contradiction is some(found) { fail found }
+  steps
 }
 
 // Returns dimensions that can't all be met, if the drawing has any.
@@ -112,81 +128,72 @@ pub fn find_contradiction(links: [Link]) -> Contradiction? {
   var searched = Set<PointId>()
   for link in links {
     if searched.has(link.left) { continue }
-    routes = routes_from(links, link.left) catch found { return found }
-    for point, _ in routes { searched.add(point) }
+    search = search_from(links, link.left)
+    if search.contradiction is not none { return search.contradiction }
+    for point, _ in search.routes { searched.add(point) }
   }
 
   none
 }
 
 // This is Bellman and Ford's method: try every step, until a whole round improves nothing.
-fn routes_from(links: [Link], start: PointId) -> Routes fails Contradiction {
-  claim if succeeds {
-    are_chains(result, links, start) and are_settled(result, links)
-  }
+fn search_from(links: [Link], start: PointId) -> Search {
+  claim result.is_sound(links, start) and result.has_tried_all(links)
 
-  claim if fails Contradiction { steps } { is_impossible(steps, links) }
-
-  var routes = Routes()
-  routes[start] = []
+  var search = Search { routes: Map() }
+  search.routes[start] = []
   loop {
-    invariant are_chains(routes, links, start)
+    invariant search.is_sound(links, start)
 
     var has_improved = false
     for at, link in links {
-      invariant are_chains(routes, links, start)
-      invariant has_improved or are_settled(routes, links[..at])
+      invariant search.is_sound(links, start)
+      invariant has_improved or search.has_tried_all(links[..at])
 
-      if try_step(edit routes, Step { link, is_forward: true }, links, start) {
-        has_improved = true
-      }
-
-      if try_step(edit routes, Step { link, is_forward: false }, links, start) {
-        has_improved = true
-      }
+      went_out = search.try_step(Step { link, is_forward: true }, links, start)
+      came_back = search.try_step(Step { link, is_forward: false }, links, start)
+      has_improved = has_improved or went_out or came_back
     }
 
-    if not has_improved { return routes }
+    if not has_improved { return search }
   }
 }
 
 // Returns true if this step led to a new point, or to a tighter chain.
-fn try_step(edit routes: Routes, step: Step, links: [Link], start: PointId) -> Bool
-    fails Contradiction {
-  proved require links.has(step.link) and are_chains(routes, links, start)
-  claim if succeeds { are_chains(routes, links, start) }
-  claim if succeeds and not result { identical(routes, old routes) and is_settled(routes, step) }
-  claim if fails Contradiction { steps } { is_impossible(steps, links) }
+fn Search.try_step(edit self, step: Step, links: [Link], start: PointId) -> Bool {
+  proved require links.has(step.link) and @is_sound(links, start)
+  claim @is_sound(links, start)
+  claim if not result { identical(@routes, old @routes) and @has_tried(step) }
+  claim if old @contradiction is not none { @contradiction is not none }
 
-  before = routes.get(step.from()) else return false
-  if routes.get(step.to()) is some(known) and reach(known) <= reach(before) + step.most() {
-    return false
+  longer = (@routes.get(step.from()) else return false) + [step]
+  if @routes.get(step.to()) is some(known) {
+    // After a contradiction no chain is tightest, and it only matters which points are joined.
+    if @contradiction is not none or reach(known) <= reach(longer) { return false }
+
+    loop_start = longer.find_where(earlier => earlier.from() == step.to())
+    if loop_start is some(at) and reach(longer[at..]) < 0 {
+      @contradiction = Contradiction { steps: longer[at..] }
+      return false
+    }
   }
 
-  longer = before + [step]
-  if longer.find_where(earlier => earlier.from() == step.to()) is some(at)
-      and reach(longer[at..]) < 0 {
-    fail Contradiction { steps: longer[at..] }
-  }
-
-  routes[step.to()] = longer
+  @routes[step.to()] = longer
   true
 }
 
 proof fn none_is_tighter(
-  routes: Routes,
+  search: Search,
   links: [Link],
   start: PointId,
   end: PointId,
   other: [Step],
 ) {
-  require are_chains(routes, links, start) and are_settled(routes, links)
-  claim if is_chain(other, links, start, end) {
-    routes.get(end) is some(steps) and travel(steps) <= travel(other)
-  }
+  require search.is_sound(links, start) and search.has_tried_all(links)
+  claim if is_chain(other, links, start, end) { search.is_as_tight_as(other, end) }
 
   if other.last() is some(last) {
-    none_is_tighter(routes, links, start, last.from(), other[..other.size - 1])
+    none_is_tighter(search, links, start, last.from(), other[..other.size - 1])
   }
 }
 

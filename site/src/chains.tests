@@ -30,6 +30,7 @@ test "dimensions that don't add up are found, wherever they are" {
   expect numbers(found.steps).sorted() == [-3, 1, 2]
   expect reach(found.steps) == -1
   expect tightest(links, 0, 1) fails Contradiction { .. }
+  expect tightest(links, 0, 7) is none
 }
 
 test "dimensions that only just add up are no contradiction" {

@@ -1,0 +1,172 @@
+// Compares each of the buyer's dimensions with the worst case of the workshop's chain behind it.
+import ./chains { Contradiction, Link, Part, PointId, Step, distance, is_chain, meets, travel }
+import ./dimensions { BuyerDimension }
+import ./length { Limits }
+import ./order { Order, Point }
+
+// The worst case between two points. The chain `out` gives the longest that the distance can be,
+// and the chain `back`, which runs the other way, gives the shortest.
+pub data Stack { out: List<Step>, back: List<Step>, range: Limits }
+
+pub fn worst_case(links: [Link], left: PointId, right: PointId) -> Stack? fails Contradiction {
+  claim if succeeds and result is some(stack) {
+    is_chain(stack.out, links, left, right)
+      and stack.range.high == travel(stack.out)
+      and is_chain(stack.back, links, right, left)
+      and stack.range.low == -travel(stack.back)
+  }
+
+  claim if succeeds and result is some(stack) {
+    every part: Part {
+      if meets(part, links) { lies_in(part, left, right, stack.range) }
+    }
+  }
+
+  out = try chains.tightest(links, left, right)
+  back = chains.tightest(links, right, left) else panic("a chain can be followed both ways")
+  range = Limits { low: -chains.reach(back), high: chains.reach(out) }
+  prove every part: Part {
+    if meets(part, links) { lies_in(part, left, right, range) }
+  } by {
+    chains.no_part_exceeds(part, links, out, left, right)
+    chains.no_part_exceeds(part, links, back, right, left)
+  }
+
+  Stack { out, back, range }
+}
+
+pub spec fn lies_in(part: Part, left: PointId, right: PointId, limits: Limits) -> Bool {
+  limits.low <= distance(part, left, right) <= limits.high
+}
+
+// A dimension that's `conceded` doesn't pass, but the buyer has agreed to take it as it is.
+pub table Verdict | label: Str      | is_settled: Bool {
+  passes          | "Passes"        | true
+  conceded        | "Conceded"      | true
+  outside         | "Fails"         | false
+  uncontrolled    | "Uncontrolled"  | false
+  contradictory   | "Contradictory" | false
+}
+
+pub data Finding { dimension: BuyerDimension, verdict: Verdict, stack: Stack? = none }
+
+pub fn judge(order: Order, dimension: BuyerDimension) -> Finding {
+  spec links = order.links()
+  spec left = order.ends(dimension.span).0
+  spec right = order.ends(dimension.span).1
+  claim result.dimension == dimension
+  claim (result.stack is none) == (result.verdict is :uncontrolled | :contradictory)
+
+  // A dimension passes when its whole worst-case range lies within the buyer's limits, and only
+  // then.
+  claim if result.stack is some(stack) {
+    (result.verdict == :passes)
+      == (dimension.drawn.limits.low <= stack.range.low
+        and stack.range.high <= dimension.drawn.limits.high)
+  }
+
+  // That range is as narrow as any chain makes it, so a better chain is never overlooked.
+  claim if result.stack is some(stack) {
+    every steps: List<Step> {
+      (if is_chain(steps, links, left, right) { stack.range.high <= travel(steps) })
+        and (if is_chain(steps, links, right, left) { -travel(steps) <= stack.range.low })
+    }
+  }
+
+  // A dimension with no connecting chain is uncontrolled, and no other is.
+  claim (result.verdict == :uncontrolled) == not chains.are_joined(links, left, right)
+
+  // The buyer is never sent a part that the workshop made correctly, and that they didn't agree to.
+  claim if result.verdict == :passes {
+    every part: Part {
+      if meets(part, links) { lies_in(part, left, right, dimension.drawn.limits) }
+    }
+  }
+
+  claim if result.verdict == :conceded {
+    dimension.concession is some(asked) and asked.answer == :granted and every part: Part {
+      if meets(part, links) { lies_in(part, left, right, asked.limits) }
+    }
+  }
+
+  // Dimensions are only called contradictory if nothing can be made to them.
+  claim if result.verdict == :contradictory {
+    every part: Part { not meets(part, links) }
+  }
+
+  (near, far) = order.ends(dimension.span)
+  found = worst_case(order.links(), near, far) catch contradiction {
+    prove every part: Part { not meets(part, links) } by {
+      chains.no_part_meets(part, links, contradiction)
+    }
+
+    return Finding { dimension, verdict: :contradictory }
+  }
+
+  stack = found else return Finding { dimension, verdict: :uncontrolled }
+  Finding { dimension, verdict: verdict_on(stack.range, dimension), stack }
+}
+
+fn verdict_on(range: Limits, dimension: BuyerDimension) -> Verdict {
+  if range.lies_within(dimension.drawn.limits) { return :passes }
+  if range.lies_within(dimension.agreed_limits()) { :conceded } else { :outside }
+}
+
+// How far the worst case goes past the buyer's drawn limits, below and above. A side that has room
+// to spare is negative.
+pub fn Finding.excess(self) -> (Int, Int)? {
+  range = (try @stack).range
+  (@dimension.drawn.limits.low - range.low, range.high - @dimension.drawn.limits.high)
+}
+
+// Something in the workshop's figures that has to be put right before any verdict can be trusted.
+pub type Flaw = contradiction(Contradiction) | out_of_order(Point, Point)
+
+pub data Comparison { findings: List<Finding>, flaw: Flaw? }
+
+pub fn compare(order: Order) -> Comparison {
+  claim result.findings == order.buyer.map(dimension => judge(order, dimension))
+
+  Comparison {
+    findings: order.buyer.map(dimension => judge(order, dimension)),
+    flaw: find_flaw(order),
+  }
+}
+
+pub fn find_flaw(order: Order) -> Flaw? {
+  links = order.links()
+  if chains.find_contradiction(links) is some(found) { return :contradiction(found) }
+
+  // Each point is checked against the next one that the workshop's dimensions join it to.
+  for at, point in order.points {
+    for later in order.points[at + 1..] {
+      out = chains.tightest(links, point.id, later.id) catch found { return :contradiction(found) }
+      if chains.reach(out else continue) < 0 { return :out_of_order(point, later) }
+      break
+    }
+  }
+
+  none
+}
+
+pub fn Comparison.count(self, verdict: Verdict) -> Int {
+  @findings.count(it => it.verdict == verdict)
+}
+
+pub fn Comparison.unsettled(self) -> List<Finding> {
+  @findings.filter(it => not it.verdict.is_settled)
+}
+
+pub fn Comparison.is_agreed(self) -> Bool {
+  @flaw is none and not @findings.is_empty() and @findings.all(it => it.verdict.is_settled)
+}
+
+// Once an order is agreed, any part that's made to the workshop's limits is one that the buyer
+// accepts, in every dimension.
+pub proof fn agreed_order_is_safe(order: Order, part: Part, at: Size) {
+  claim if compare(order) returns comparison and comparison.is_agreed() and at < order.buyer.size {
+    dimension = order.buyer[at]
+    (left, right) = order.ends(dimension.span)
+    if meets(part, order.links()) { lies_in(part, left, right, dimension.agreed_limits()) }
+  }
+}
