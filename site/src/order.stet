@@ -29,9 +29,13 @@ pub fn Refusal.explain(self) -> Str {
   }
 }
 
+// The finest variation, either way, that the workshop can hold. No proposal goes below it.
+pub type Finest = Int where 0 <= it <= length.longest and it % length.micron == 0
+
 // The points are in their order along the instrument, which gives each dimension its direction.
 pub type Order {
   pub details: Details = Details {},
+  pub finest: Finest = 2 * length.hundredth_mm,
   pub readonly points: List<Point>,
   pub readonly workshop: List<WorkshopDimension>,
   pub readonly buyer: List<BuyerDimension>,

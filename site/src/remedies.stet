@@ -1,0 +1,114 @@
+// Proposes ways to settle a dimension that doesn't pass. A proposal is tried on a copy of the
+// order, and is only offered if the dimension then passes.
+import ./chains { Step }
+import ./comparison { Finding, Stack }
+import ./dimensions { BuyerDimension, WorkshopDimension }
+import ./length { Callout, Limits, hundredth_mm }
+import ./order { Order }
+
+// Returns the order with the chain tightened until this dimension passes, or none if that would
+// take a tolerance finer than the workshop can hold.
+pub fn tightened(order: Order, dimension: BuyerDimension) -> Order? {
+  claim if result is some(after) { is_cured(after, dimension) and after.buyer == order.buyer }
+
+  stack = try comparison.judge(order, dimension).stack
+  after = try trim_chain(order, stack, dimension.drawn.limits)
+  if after.buyer == order.buyer and is_cured(after, dimension) { after } else { none }
+}
+
+fn is_cured(order: Order, dimension: BuyerDimension) -> Bool {
+  comparison.judge(order, dimension).verdict == :passes
+    and chains.find_contradiction(order.links()) is none
+}
+
+// Takes a little at a time from whichever end of the range is further out, so that both ends get
+// their share before the links run out of room.
+fn trim_chain(order: Order, stack: Stack, wanted: Limits) -> Order? {
+  var after = order
+  var over = stack.range.high - wanted.high, under = wanted.low - stack.range.low
+  while over > 0 or under > 0 {
+    if over >= under {
+      over -= try trim_loosest(edit after, stack.out, over)
+    } else {
+      under -= try trim_loosest(edit after, stack.back, under)
+    }
+  }
+
+  after
+}
+
+// Shortens a chain's reach at the link that strays furthest from its nominal size, and returns by
+// how much. It goes by hundredths of a millimeter, or faster when there's a long way to go.
+fn trim_loosest(edit order: Order, steps: [Step], excess: Int) -> Int? {
+  least_width = 2 * order.finest
+  links = steps.filter_map(
+    step => order.workshop_dimension(step.link.number).map(it => (it, step.is_forward))
+  )
+  roomy = links.filter(((dimension, _)) => dimension.limits().width() > least_width)
+  (loosest, is_forward) = try roomy.max_by(((dimension, is_upper)) => stray(dimension, is_upper))
+
+  limits = loosest.limits()
+  stride = length.round_up(excess / (8 * steps.size) + 1, hundredth_mm)
+  cut = min(stride, limits.width() - least_width)
+  trimmed = if is_forward {
+    Limits { low: limits.low, high: limits.high - cut }
+  } else {
+    Limits { low: limits.low + cut, high: limits.high }
+  }
+
+  order.tighten(loosest.number, trimmed) catch _ {
+    panic("a trimmed limit is within the drawn ones")
+  }
+
+  cut
+}
+
+fn stray(dimension: WorkshopDimension, is_upper: Bool) -> Int {
+  (nominal, limits) = (dimension.drawn.nominal, dimension.limits())
+  if is_upper { limits.high - nominal } else { nominal - limits.low }
+}
+
+// Returns a workshop dimension straight between the buyer's two points, if adding it would make
+// the buyer's dimension pass.
+pub fn direct_control(order: Order, dimension: BuyerDimension) -> Callout? {
+  claim if result is some(control) {
+    control.is_in(:mm) and control.limits.lies_within(dimension.drawn.limits)
+  }
+
+  // Two dimensions between the same points would only confuse the workshop.
+  ends = order.ends(dimension.span)
+  if order.workshop.any(it => order.ends(it.span) == ends) { return none }
+
+  limits = try dimension.drawn.limits.rounded_in(hundredth_mm)
+  nearest = length.round_down(dimension.drawn.nominal + hundredth_mm / 2, hundredth_mm)
+  nominal = nearest.clamp(limits.low, limits.high)
+  if nominal <= 0 { return none }
+  control = Callout { nominal, limits }
+
+  var after = copy order
+  after.add_control(dimension.span, control) catch _ { return none }
+  if not is_cured(after, dimension) { return none }
+
+  // The other dimensions may leave only a sliver of the new one's range, which nobody could hit.
+  left_over = (try comparison.judge(after, dimension).stack).range.width()
+  if left_over >= 2 * order.finest { control } else { none }
+}
+
+// The least that the buyer would have to allow, to a thousandth of an inch. A side that's already
+// met stays as the buyer drew it.
+pub fn least_concession(finding: Finding) -> Limits? {
+  claim if result is some(asked) {
+    finding.stack is some(stack)
+      and stack.range.lies_within(asked)
+      and finding.dimension.drawn.limits.lies_within(asked)
+  }
+
+  (range, drawn) = ((try finding.stack).range, finding.dimension.drawn)
+  covering = range.rounded_out(length.thousandth_inch)
+  asked = Limits {
+    low: if range.low < drawn.limits.low { covering.low } else { drawn.limits.low },
+    high: if range.high > drawn.limits.high { covering.high } else { drawn.limits.high },
+  }
+
+  if asked != drawn.limits and dimensions.is_wider(asked, drawn) { asked } else { none }
+}

@@ -1,0 +1,72 @@
+import ./samples { limits, order_of }
+
+fn tightened_limits(order: Order) -> List<Limits>? {
+  tightened(order, order.buyer[0]).map(after => after.workshop.map(it => it.limits()))
+}
+
+test "the loosest link gives up its tolerance first, and a link outside the chain gives none" {
+  // The buyer allows 101.6 ±0.254, and the chain gives ±0.4.
+  order = order_of(["AB 38.1 .1", "AD 139.7 .3", "DE 5 .9"], ["DB 4 .01"])
+  expect tightened_limits(order)
+    == some([limits("38", "38.2"), limits("139.55", "139.85"), limits("4.1", "5.9")])
+}
+
+test "only the side that's out is tightened, which is the other side of a link that's subtracted" {
+  order = order_of(["AB 38 .2", "AD 139.7 .05"], ["DB 4 .01"])
+  expect tightened_limits(order) == some([limits("37.9", "38.2"), limits("139.65", "139.75")])
+}
+
+test "nothing is proposed that's finer than the workshop can hold" {
+  var order = order_of(["AB 12.7 .2", "BC 12.7 .2"], ["AC 1 .004"])
+  order.finest = 50 * length.micron
+  expect tightened_limits(order) == some([limits("12.65", "12.75"), limits("12.65", "12.75")])
+  order.finest = 51 * length.micron
+  expect tightened_limits(order) is none
+}
+
+test "a chain that misses the buyer's limits altogether can't be tightened into them" {
+  order = order_of(["AB 15 .1", "BC 15 .1"], ["AC 1 .01"])
+  expect tightened_limits(order) is none
+  expect direct_control(order, order.buyer[0]) is none
+}
+
+test "a huge tolerance is trimmed without a long wait" {
+  order = order_of(["AB 2540 2000", "BC 2540 2000"], ["AC 200 .01"])
+  expect tightened_limits(order) is not none
+}
+
+test "a direct dimension has the buyer's limits, rounded inward" {
+  // The buyer's limits are 6.096 and 6.604 mm.
+  order = order_of([], ["BA .25 .01"])
+  expect direct_control(order, order.buyer[0])
+    == Callout { nominal: 6_350_000, limits: limits("6.1", "6.6") }
+}
+
+test "a direct dimension isn't offered where there already is one" {
+  order = order_of(["BA 25.4 .5"], ["AB 1 .01"])
+  expect direct_control(order, order.buyer[0]) is none
+}
+
+test "a concession asks for just what's needed" {
+  // The chain reaches 25.9 mm, which is 1.01969 in.
+  order = order_of(["AB 25.4 +.5/-.1"], ["AB 1 .0105"])
+  expect least_concession(comparison.judge(order, order.buyer[0]))
+    == limits(".9895", "1.02", :inches)
+}
+
+test "tightening succeeds when there's room, and leaves the workshop what it can hold" (
+  a: u8,
+  b: u8,
+  c: u8,
+  wanted: u8,
+) {
+  sizes = [a, b, c].map(n => "{Int(n) / 100}.{(Int(n) % 100).zero_pad(2)}")
+  order = order_of(
+    ["AB 12.7 {sizes[0]}", "AC 50.8 {sizes[1]}", "CD 12.7 {sizes[2]}"],
+    ["DB 2 0.{(Int(wanted) % 40 + 4).zero_pad(3)}"],
+  )
+  after = tightened(order, order.buyer[0]) else panic("±0.1 mm has room for three links of ±0.02")
+  for dimension in after.workshop {
+    expect dimension.tightened is none or dimension.limits().width() >= 2 * order.finest
+  }
+}
