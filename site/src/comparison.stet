@@ -8,6 +8,11 @@ import ./order { Order, Point }
 // and the chain `back`, which runs the other way, gives the shortest.
 pub data Stack { out: List<Step>, back: List<Step>, range: Limits }
 
+// The chain that gives the shortest distance, turned to run the same way as `out`.
+pub fn Stack.shortest(self) -> List<Step> { @back.reversed().map(step => step.reversed()) }
+
+pub fn Stack.is_one_chain(self) -> Bool { @shortest() == @out }
+
 pub fn worst_case(links: [Link], left: PointId, right: PointId) -> Stack? fails Contradiction {
   claim if succeeds and result is some(stack) {
     is_chain(stack.out, links, left, right)

@@ -1,0 +1,34 @@
+// The screen where the two drawings meet.
+import ./comparison { Verdict }
+import ./desk
+import ./findings_table { FindingsTable }
+import ./wording
+
+pub view CompareScreen() {
+  // The choice stays put when its dimension is settled, so that the inspector sees the result.
+  var chosen = desk.compared.unsettled().first()?.dimension.number
+  live selected = desk.compared.findings.first_where(it => it.dimension.number == @chosen)
+    else desk.compared.findings.first()
+
+  <div class="compare">
+    <div class="overview">
+      <Summary/>
+      <FindingsTable selected={@selected?.dimension.number} on.select={@chosen = value}/>
+    </div>
+  </div>
+}
+
+view Summary() {
+  <header class="summary">
+    <h2 aria-live="polite">{wording.headline(desk.compared)}</h2>
+    <ul class="tally">
+      for verdict in Verdict.all {
+        count = desk.compared.count(verdict)
+        if count > 0 { <li data-verdict={verdict}>"{verdict.label}: {count}"</li> }
+      }
+    </ul>
+  </header>
+  if desk.compared.flaw is some(flaw) {
+    <p class="alert danger" role="alert">{wording.explain_flaw(flaw)}</p>
+  }
+}

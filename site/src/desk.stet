@@ -1,0 +1,48 @@
+// The order that the inspector is working on. It's saved in the browser, and other files can change
+// it only through `change`, so that every change can be undone.
+import json { Json }
+import storage
+import extra/undo
+import ./comparison
+import ./example
+import ./order { Order, Refusal }
+
+data Shelf { open: Order, others: List<Order> = [] }
+Shelf is Json
+
+live shelf =
+  storage.slot("orders", Shelf { open: example.forceps() }, on.outside_change: start_afresh())
+
+var history = undo.History<Shelf>.new(max_steps: 200)
+
+// This changes whenever the open order may have been replaced, so that no form outlives its order.
+pub var session = 0
+
+pub live order = @shelf.value.open
+pub live compared = comparison.compare(@order)
+pub live is_unreadable = @shelf.is_unreadable
+pub live can_undo = @history.can_undo()
+pub live can_redo = @history.can_redo()
+
+// Another tab has saved, and an Undo here would erase its work.
+fn start_afresh() {
+  @history.clear()
+  @session += 1
+}
+
+// Makes a change as one step. If it's refused, nothing changes.
+pub fn change(make_change: fn(edit Order) fails Refusal) fails Refusal {
+  var next = copy @shelf.value
+  @history.change(edit next, it => make_change(edit it.open))
+  @shelf.set(next)
+}
+
+pub fn undo() {
+  var next = copy @shelf.value
+  if @history.undo(edit next) { @shelf.set(next) }
+}
+
+pub fn redo() {
+  var next = copy @shelf.value
+  if @history.redo(edit next) { @shelf.set(next) }
+}

@@ -1,0 +1,1 @@
+.row-link { display: flex; align-items: center; gap: 0.5rem; text-align: start }

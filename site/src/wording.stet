@@ -1,0 +1,98 @@
+// Puts the comparison into words. The screen and the printed sheet both take theirs from here.
+import ./chains { Step }
+import ./comparison { Comparison, Finding, Flaw, Stack }
+import ./dimensions { Side }
+import ./length { Grain, Limits, micron }
+import ./notation { mm }
+
+// A buyer's limits as they're shown in millimeters. They're rounded inward, or left exact if
+// they're too close together for that.
+pub fn shown_limits(limits: Limits, grain: Grain = micron) -> Limits {
+  claim limits.low <= result.low and result.high <= limits.high
+
+  limits.rounded_in(grain) else limits.rounded_in(micron) else limits
+}
+
+// The workshop's figures are whole microns, so a reader who compares the printed range with the
+// printed limits always comes to the page's own verdict.
+pub proof fn shown_limits_agree(range: Limits, limits: Limits) {
+  require range.is_on(micron)
+  claim if shown_limits(limits) returns shown {
+    range.lies_within(shown) == range.lies_within(limits)
+  }
+}
+
+pub fn in_mm(limits: Limits) -> Text { notation.range(shown_limits(limits), :mm, places: 3) }
+
+// Writes a chain as a sum, such as "W2 + W3 − W1".
+pub fn formula(steps: [Step]) -> Text {
+  var text = ""
+  for step in steps.sorted_by(it => not it.is_forward) {
+    tag = Side.workshop.tag(step.link.number)
+    text += match (text.is_empty(), step.is_forward) {
+      (true, true) => tag
+      (true, false) => "−{tag}"
+      (false, true) => " + {tag}"
+      (false, false) => " − {tag}"
+    }
+  }
+
+  text
+}
+
+pub fn chain_text(stack: Stack) -> Text {
+  if stack.is_one_chain() { return formula(stack.out) }
+  "{formula(stack.shortest())} at least, {formula(stack.out)} at most"
+}
+
+// Joins items as in "B1, B2 and B4".
+pub fn listed(items: [Text]) -> Text {
+  [.., _, last] = items else return items.join("")
+  "{items[..items.size - 1].join(", ")} and {last}"
+}
+
+pub fn headline(compared: Comparison) -> Text {
+  (open, total) = (compared.unsettled().size, compared.findings.size)
+  if compared.flaw is not none { return "The workshop's figures need checking" }
+  if total == 0 { return "There's nothing to compare yet" }
+  if open == 0 { return "Every buyer dimension is settled" }
+  "{open} of {total.with_noun("buyer dimension", "buyer dimensions")} {if open == 1 { "breaks" } else { "break" }} the order"
+}
+
+pub fn explain(finding: Finding) -> Text {
+  match finding.verdict {
+    :passes =>
+      "Even the worst part is within the buyer's limits, with {mm(margin(finding))} to spare."
+    :conceded => "A part can be {overrun(finding)}, and the buyer has agreed to accept that."
+    :outside => "A part can meet every workshop dimension and still be {overrun(finding)}."
+    :uncontrolled =>
+      "No chain of workshop dimensions joins these two points, so the distance could be anything."
+    :contradictory =>
+      "The workshop's dimensions contradict each other, so there's no range to compare."
+  }
+}
+
+// An overrun is rounded up and a margin is rounded down, so that neither flatters the workshop.
+fn overrun(finding: Finding) -> Text {
+  (under, over) = finding.excess() else panic("a dimension that's outside its limits has a range")
+  var ways = List<Text>()
+  if under > 0 { ways.push("{mm(length.round_up(under, micron))} too short") }
+  if over > 0 { ways.push("{mm(length.round_up(over, micron))} too long") }
+  ways.join(" or ")
+}
+
+fn margin(finding: Finding) -> Int {
+  (under, over) = finding.excess() else panic("a dimension that passes has a range")
+  length.round_down(-max(under, over), micron)
+}
+
+pub fn explain_flaw(flaw: Flaw) -> Text {
+  match flaw {
+    :contradiction(found) => {
+      tags =
+        found.steps.map(step => step.link.number).sorted().map(number => Side.workshop.tag(number))
+      "No part can meet {listed(tags)} at once: at best they miss by {mm(-chains.reach(found.steps))}. Check their figures, and the order of the points."
+    }
+    :out_of_order(first, second) => "“{first.name}” is listed before “{second.name}”, but the workshop's dimensions put it after. Check their figures, and the order of the points."
+  }
+}

@@ -1,0 +1,29 @@
+import ./samples { limits, order_of }
+
+fn explained(workshop: Str, buyer: Str) -> Text {
+  explain(comparison.compare(order_of([workshop], [buyer])).findings[0])
+}
+
+test "limits are shown rounded inward, or exact if no micron lies between them" {
+  expect in_mm(limits("1.614", "1.636", :inches)) == "40.996 to 41.554"
+  expect in_mm(limits("1.0001", "1.0001", :inches)) == "25.40254 to 25.40254"
+}
+
+test "the smallest overrun still shows, and a margin is never overstated" {
+  // The buyer's limits are 25.2984 and 25.5016 mm.
+  expect explained("AB 25.4 +.102/0", "AB 1 .004").ends_with("still be 0.001 mm too long.")
+  expect explained("AB 25.4 +0/-.2", "AB 1 .004").ends_with("still be 0.099 mm too short.")
+  expect explained("AB 25.4 +.1/0", "AB 1 .004").ends_with("with 0.001 mm to spare.")
+}
+
+test "each limit names its own chain when there are two" {
+  order = order_of(["AB 10 .1", "BC 15.2 .1", "AC 25.6 .3"], ["AC 1 .005"])
+  expect comparison.compare(order).findings[0].stack.map(it => chain_text(it))
+    == "W3 at least, W1 + W2 at most"
+}
+
+test "a contradiction names its dimensions, and how far apart they are" {
+  order = order_of(["AB 10 .1", "BC 10 .1", "AC 25.4 .1"], [])
+  expect comparison.find_flaw(order).map(it => explain_flaw(it))
+    == "No part can meet W1, W2 and W3 at once: at best they miss by 5.10 mm. Check their figures, and the order of the points."
+}
