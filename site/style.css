@@ -47,6 +47,8 @@ main { max-width: 96rem; margin-inline: auto; padding: 1.25rem 1.5rem 3rem }
 
 .panel { padding: 1.1rem 1.25rem; background: var(--paper); border: 1px solid var(--border); border-radius: 10px }
 
+.panel.board { padding: 0; overflow: hidden }
+
 .tag, .verdict {
   flex: none;
   color: var(--tone);

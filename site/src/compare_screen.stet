@@ -1,6 +1,8 @@
 // The screen where the two drawings meet.
+import extra/zoomable { Zoomable }
 import ./comparison { Verdict }
 import ./desk
+import ./diagram { Diagram }
 import ./findings_table { FindingsTable }
 import ./wording
 
@@ -13,6 +15,11 @@ pub view CompareScreen() {
   <div class="compare">
     <div class="overview">
       <Summary/>
+      <div class="panel board">
+        <Zoomable label="Diagram">
+          <Diagram selected={@selected} on.select={@chosen = value}/>
+        </Zoomable>
+      </div>
       <FindingsTable selected={@selected?.dimension.number} on.select={@chosen = value}/>
     </div>
   </div>

@@ -154,6 +154,10 @@ pub fn find_flaw(order: Order) -> Flaw? {
   none
 }
 
+pub fn Comparison.finding(self, number: Int) -> Finding? {
+  @findings.first_where(it => it.dimension.number == number)
+}
+
 pub fn Comparison.count(self, verdict: Verdict) -> Int {
   @findings.count(it => it.verdict == verdict)
 }

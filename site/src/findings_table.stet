@@ -37,8 +37,7 @@ pub view FindingsTable(selected: Int?, on.select: Int) {
 
   <data_table.Table table={@table} label="Buyer's dimensions, compared" class="findings in-pane">
     view cell(line, field) {
-      finding =
-        desk.compared.findings.first_where(it => it.dimension.number == line.number) else return
+      finding = desk.compared.finding(line.number) else return
       match field {
         "between" => <button
           class="plain row-link"

@@ -1,0 +1,103 @@
+// Draws both sets of dimensions on one instrument, and picks out the chain behind one of them.
+import ./comparison { Finding }
+import ./desk
+import ./layout { Arrow, Layout, Station }
+import ./sketch { Sketch }
+
+// What a workshop dimension does in the selected chain.
+table Role  | sign: Str {
+  adds      | "+ "
+  subtracts | "− "
+  unused    | ""
+}
+
+fn role_of(number: Int, selected: Finding?) -> Role {
+  stack = selected?.stack else return :unused
+  step =
+    (stack.out + stack.shortest()).first_where(it => it.link.number == number) else return :unused
+  if step.is_forward { :adds } else { :subtracts }
+}
+
+pub view Diagram(selected: Finding? = none, on.select: Int) {
+  live plan = layout.lay_out(desk.order)
+
+  <svg
+    class="diagram"
+    class.has-selection={selected is not none}
+    viewBox="0 0 {@plan.width} {@plan.height}"
+    role="img"
+    aria-label="The instrument, with the buyer's dimensions above it and the workshop's below"
+  >
+    <text
+      class="caption"
+      data-side="buyer"
+      transform="translate(16 14) rotate(-90)"
+      text-anchor="end"
+    >
+      "BUYER · in"
+    </text>
+    <text
+      class="caption"
+      data-side="workshop"
+      transform="translate(16 {@plan.height - 10}) rotate(-90)"
+    >
+      "WORKSHOP · mm"
+    </text>
+    <Sketch stations={@plan.stations} axis_y={@plan.axis_y}/>
+    for station in @plan.stations { <Extension station={station} plan={@plan}/> }
+    for station in @plan.stations {
+      <text class="name" x={station.x} y={station.name_y}>{station.name}</text>
+    }
+    for arrow in @plan.buyer {
+      <g
+        class="buyer-line"
+        class.selected={selected?.dimension.number == arrow.number}
+        data-verdict={desk.compared.finding(arrow.number)?.verdict}
+        on.click={on.select(arrow.number)}
+      >
+        <DimensionLine arrow={arrow} width={@plan.width}/>
+      </g>
+    }
+    for arrow in @plan.workshop {
+      role = role_of(arrow.number, selected)
+      <g
+        class="workshop-line"
+        class.selected={role != :unused}
+        data-side="workshop"
+        data-role={role}
+      >
+        <DimensionLine arrow={arrow} width={@plan.width} sign={role.sign}/>
+      </g>
+    }
+  </svg>
+}
+
+// A thin line that carries a point out to the furthest dimension that uses it.
+view Extension(station: Station, plan: Layout) {
+  ys = (plan.buyer + plan.workshop)
+    .filter(it => station.x == it.from_x or station.x == it.to_x)
+    .map(it => it.y)
+  top = min(ys.min() else plan.axis_y, plan.axis_y) - 6
+  bottom = max(ys.max() else 0, station.name_y - 18) + 6
+
+  <line class="extension" x1={station.x} x2={station.x} y1={top} y2={bottom}/>
+  <circle class="point" cx={station.x} cy={plan.axis_y} r="2.5"/>
+}
+
+// The ring marks the point that the dimension is measured from.
+view DimensionLine(arrow: Arrow, width: Int, sign: Str = "") {
+  back = if arrow.to_x > arrow.from_x { -9 } else { 9 }
+
+  <rect
+    class="band"
+    x={arrow.left()}
+    y={arrow.y - 19}
+    width={arrow.right() - arrow.left()}
+    height="24"
+    rx="3"
+  />
+  <line class="stroke" x1={arrow.from_x} x2={arrow.to_x + back} y1={arrow.y} y2={arrow.y}/>
+  <circle class="origin" cx={arrow.from_x} cy={arrow.y} r="3"/>
+  <path class="head" d="M{arrow.to_x} {arrow.y} l{back} -3.5 v7 Z"/>
+  <text class="label" x={arrow.label_x(width)} y={arrow.y - 6}>"{sign}{arrow.label}"</text>
+}
