@@ -48,6 +48,8 @@ main { max-width: 96rem; margin-inline: auto; padding: 1.25rem 1.5rem 3rem }
 .panel { padding: 1.1rem 1.25rem; background: var(--paper); border: 1px solid var(--border); border-radius: 10px }
 
 .panel.board { padding: 0; overflow: hidden }
+.board .zoomable-buttons { inset: 0.3rem 0.3rem auto auto; flex-direction: column; gap: 2px }
+.board .zoomable-buttons button { width: 1.6rem; height: 1.6rem; min-width: 0; min-height: 0; padding: 0 }
 
 .tag, .verdict {
   flex: none;
@@ -60,6 +62,8 @@ main { max-width: 96rem; margin-inline: auto; padding: 1.25rem 1.5rem 3rem }
 .tag { padding: 0.1rem 0.35rem; border-radius: 4px; font-family: var(--font-figures) }
 .verdict { display: inline-flex; align-items: center; gap: 0.3rem; padding: 0.15rem 0.6rem 0.15rem 0.45rem; border-radius: 1rem }
 .verdict svg { width: 0.95rem; height: 0.95rem }
+
+.note { color: var(--muted-foreground); font-size: 0.87rem }
 
 .figures { display: grid; line-height: 1.35 }
 .figures > span { white-space: nowrap }

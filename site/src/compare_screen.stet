@@ -3,6 +3,7 @@ import extra/zoomable { Zoomable }
 import ./comparison { Verdict }
 import ./desk
 import ./diagram { Diagram }
+import ./finding_panel { FindingPanel }
 import ./findings_table { FindingsTable }
 import ./wording
 
@@ -22,6 +23,9 @@ pub view CompareScreen() {
       </div>
       <FindingsTable selected={@selected?.dimension.number} on.select={@chosen = value}/>
     </div>
+    if @selected is some(finding) {
+      <FindingPanel key={finding.dimension.number} finding={finding}/>
+    }
   </div>
 }
 

@@ -48,8 +48,10 @@ pub view Diagram(selected: Finding? = none, on.select: Int) {
     for station in @plan.stations {
       <text class="name" x={station.x} y={station.name_y}>{station.name}</text>
     }
+    // A click here is a shortcut. The table beside the diagram makes the same choice by keyboard.
     for arrow in @plan.buyer {
       <g
+        role="presentation"
         class="buyer-line"
         class.selected={selected?.dimension.number == arrow.number}
         data-verdict={desk.compared.finding(arrow.number)?.verdict}

@@ -1,0 +1,106 @@
+// A chart of the worst case growing with each link, against the band that the buyer allows.
+import ./buildup { Bar }
+import ./dimensions { BuyerDimension }
+import ./length { Limits }
+import ./notation
+import ./wording
+
+const width = 400.0
+const plot_left = 62.0
+const plot_right = 386.0
+const top = 26
+const row_height = 21
+
+// An overrun that's too small to see is still drawn this wide.
+const least_width = 2.0
+
+fn x_of(amount: Int, scale: Limits) -> F64 {
+  plot_left + (plot_right - plot_left) * F64(amount - scale.low) / F64(scale.width())
+}
+
+fn scale_for(bars: [Bar], dimension: BuyerDimension) -> Limits {
+  var all = dimension.concession?.limits else dimension.drawn.limits
+  for bar in bars { all = all.joined(bar.range) }
+  padding = all.width() / 20 + length.micron
+  Limits { low: all.low - padding, high: all.high + padding }
+}
+
+pub view BuildupChart(bars: [Bar], dimension: BuyerDimension) {
+  scale = scale_for(bars, dimension)
+  allowed = dimension.drawn.limits
+  bottom = top + bars.size * row_height + 3
+  middle = x_of((allowed.low + allowed.high) / 2, scale)
+
+  <svg
+    class="buildup"
+    class.is-conceded={dimension.agreed_limits() != allowed}
+    viewBox="0 0 {width} {bottom + 20}"
+    role="img"
+    aria-label="The worst case, growing with each link of the chain, against the buyer's limits"
+  >
+    if dimension.concession is some(asked) and asked.answer != :refused {
+      <Span class="asked" range={asked.limits} scale={scale} y={top - 6} height={bottom - top + 6}/>
+    }
+    <Span class="allowed" range={allowed} scale={scale} y={top - 6} height={bottom - top + 6}/>
+    <text class="legend" x={middle.clamp(plot_left + 40.0, plot_right - 40.0)} y={top - 12}>
+      "Buyer allows"
+    </text>
+    for at, bar in bars key at {
+      <BarRow
+        bar={bar}
+        allowed={allowed}
+        scale={scale}
+        y={top + at * row_height}
+        is_last={at + 1 == bars.size}
+      />
+    }
+    <LimitLabels allowed={allowed} scale={scale} y={bottom + 15}/>
+  </svg>
+}
+
+view BarRow(bar: Bar, allowed: Limits, scale: Limits, y: Int, is_last: Bool) {
+  (low, high) = (bar.range.low, bar.range.high)
+
+  <g class="bar" class.last={is_last}>
+    <text x="0" y={y + 12}>{bar.label}</text>
+    <Span class="whole" range={bar.range} scale={scale} y={y} height={14}/>
+    if low < allowed.low {
+      <Span
+        class="beyond"
+        range={Limits { low, high: min(high, allowed.low) }}
+        scale={scale}
+        y={y}
+        height={14}
+      />
+    }
+    if high > allowed.high {
+      <Span
+        class="beyond"
+        range={Limits { low: max(low, allowed.high), high }}
+        scale={scale}
+        y={y}
+        height={14}
+      />
+    }
+  </g>
+}
+
+// The two figures go under the band's edges, or side by side if it's too narrow for that.
+view LimitLabels(allowed: Limits, scale: Limits, y: Int) {
+  shown = wording.shown_limits(allowed)
+  (left, right) = (x_of(allowed.low, scale), x_of(allowed.high, scale))
+
+  if right - left > 64.0 {
+    <text class="legend" x={left} y={y}>{notation.figure(shown.low, :mm, places: 3)}</text>
+    <text class="legend" x={right} y={y}>{notation.figure(shown.high, :mm, places: 3)}</text>
+  } else {
+    <text class="legend" x={left.clamp(plot_left + 20.0, plot_right - 50.0)} y={y}>
+      {wording.in_mm(allowed)}
+    </text>
+  }
+}
+
+view Span(range: Limits, scale: Limits, y: Int, height: Int, ...rect) {
+  x = x_of(range.low, scale)
+  <rect x={x} y={y} width={max(x_of(range.high, scale) - x, least_width)} height={height} .../>
+}

@@ -1,0 +1,78 @@
+// Shows why one buyer dimension has its verdict.
+import ./badges { Tag, VerdictBadge }
+import ./buildup { Term }
+import ./buildup_chart { BuildupChart }
+import ./comparison { Finding, Stack }
+import ./desk
+import ./notation
+import ./wording
+
+pub view FindingPanel(finding: Finding) {
+  dimension = finding.dimension
+
+  <section class="panel finding" id="finding" aria-label="Selected dimension">
+    <header>
+      <Tag side={:buyer} number={dimension.number}/>
+      <h2>{desk.order.describe(dimension.span)}</h2>
+      <VerdictBadge verdict={finding.verdict}/>
+    </header>
+    <p class="explanation">{wording.explain(finding)}</p>
+    if finding.stack is some(stack) {
+      <BuildupChart bars={buildup.bars(desk.order, stack)} dimension={dimension}/>
+      <Sum finding={finding} stack={stack}/>
+      if not stack.is_one_chain() {
+        <p class="note">
+          "The workshop's dimensions join these points in more than one way. A part has to meet them all, so each limit comes from the chain that's tightest for it."
+        </p>
+      }
+    }
+  </section>
+}
+
+view Sum(finding: Finding, stack: Stack) {
+  allowed = wording.shown_limits(finding.dimension.drawn.limits)
+
+  <table class="sum">
+    <thead>
+      <tr><th>"The chain, in mm"</th><th>"Shortest"</th><th>"Longest"</th></tr>
+    </thead>
+    <tbody>
+      for term in buildup.terms(desk.order, stack) key term.dimension.number {
+        <TermRow term={term}/>
+      }
+    </tbody>
+    <tfoot>
+      <tr class="total">
+        <th>"Worst case"</th>
+        <td class.over={stack.range.low < allowed.low}>{exact(stack.range.low)}</td>
+        <td class.over={stack.range.high > allowed.high}>{exact(stack.range.high)}</td>
+      </tr>
+      <tr class="allowed">
+        <th>"Buyer's drawing allows"</th>
+        <td>{exact(allowed.low)}</td>
+        <td>{exact(allowed.high)}</td>
+      </tr>
+    </tfoot>
+  </table>
+}
+
+view TermRow(term: Term) {
+  dimension = term.dimension
+
+  <tr>
+    <th>
+      <div class="term">
+        <Tag side={:workshop} number={dimension.number}/>
+        <span>{notation.written(dimension.callout(), :mm)}</span>
+      </div>
+    </th>
+    <td>{contribution(term.shortest)}</td>
+    <td>{contribution(term.longest)}</td>
+  </tr>
+}
+
+fn exact(amount: Int) -> Text { notation.figure(amount, :mm, places: 3) }
+
+fn contribution(amount: Int?) -> Text {
+  if amount is some(size) { notation.signed(size, :mm, places: 3) } else { "·" }
+}
