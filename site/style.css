@@ -45,6 +45,8 @@ main { max-width: 96rem; margin-inline: auto; padding: 1.25rem 1.5rem 3rem }
 .title p { font-size: 0.78rem; color: var(--muted-foreground) }
 .title h1 { font-size: 1.05rem }
 
+.tools { grid-column: -2; display: flex; justify-content: end; gap: 0.25rem }
+
 .panel { padding: 1.1rem 1.25rem; background: var(--paper); border: 1px solid var(--border); border-radius: 10px }
 
 .panel.board { padding: 0; overflow: hidden }
@@ -68,6 +70,14 @@ main { max-width: 96rem; margin-inline: auto; padding: 1.25rem 1.5rem 3rem }
 .figures { display: grid; line-height: 1.35 }
 .figures > span { white-space: nowrap }
 .figures small { color: var(--muted-foreground) }
+
+/* A way to settle a dimension has its title and its button on one line, and its details below. */
+.remedy { display: grid; grid-template-columns: minmax(0, 1fr) auto; align-items: center; gap: 0.3rem 0.75rem; padding-top: 0.7rem; border-top: 1px solid var(--border) }
+.remedy > * { margin: 0 }
+.remedy > h3 { font-size: 0.97rem }
+.remedy > :not(h3, button) { grid-column: 1 / -1 }
+.proposal { display: flex; flex-wrap: wrap; gap: 0.25rem 1rem; padding: 0; list-style: none; font-size: 0.87rem }
+.proposal li { margin: 0 }
 
 .findings { margin-inline: 0; --row-background: var(--paper); background: var(--paper); border: 1px solid var(--border); border-radius: 10px }
 

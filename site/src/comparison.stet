@@ -13,6 +13,8 @@ pub fn Stack.shortest(self) -> List<Step> { @back.reversed().map(step => step.re
 
 pub fn Stack.is_one_chain(self) -> Bool { @shortest() == @out }
 
+pub fn Stack.uses(self, number: Int) -> Bool { (@out + @back).any(it => it.link.number == number) }
+
 pub fn worst_case(links: [Link], left: PointId, right: PointId) -> Stack? fails Contradiction {
   claim if succeeds and result is some(stack) {
     is_chain(stack.out, links, left, right)

@@ -32,8 +32,17 @@ fn start_afresh() {
 
 // Makes a change as one step. If it's refused, nothing changes.
 pub fn change(make_change: fn(edit Order) fails Refusal) fails Refusal {
-  var next = copy @shelf.value
-  @history.change(edit next, it => make_change(edit it.open))
+  var changed = copy @order
+  make_change(edit changed)
+  adopt(changed)
+}
+
+// Takes a changed copy of the open order in its place.
+pub fn adopt(changed: Order) { store(Shelf { ..@shelf.value, open: changed }) }
+
+fn store(next: Shelf) {
+  if next == @shelf.value { return }
+  @history.record(@shelf.value)
   @shelf.set(next)
 }
 

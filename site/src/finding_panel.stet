@@ -1,16 +1,22 @@
 // Shows why one buyer dimension has its verdict.
+import icons { Icon }
 import ./badges { Tag, VerdictBadge }
 import ./buildup { Term }
 import ./buildup_chart { BuildupChart }
 import ./comparison { Finding, Stack }
 import ./desk
+import ./dimensions { Side }
 import ./notation
+import ./remedy_cards { Remedies }
+import ./tighten_dialog { TightenDialog }
 import ./wording
 
 pub view FindingPanel(finding: Finding) {
+  var tightening: Int? = none
+
   dimension = finding.dimension
 
-  <section class="panel finding" id="finding" aria-label="Selected dimension">
+  <section class="panel finding" id="finding" tabindex="-1" aria-label="Selected dimension">
     <header>
       <Tag side={:buyer} number={dimension.number}/>
       <h2>{desk.order.describe(dimension.span)}</h2>
@@ -19,17 +25,21 @@ pub view FindingPanel(finding: Finding) {
     <p class="explanation">{wording.explain(finding)}</p>
     if finding.stack is some(stack) {
       <BuildupChart bars={buildup.bars(desk.order, stack)} dimension={dimension}/>
-      <Sum finding={finding} stack={stack}/>
+      <Sum finding={finding} stack={stack} on.tighten={@tightening = value}/>
       if not stack.is_one_chain() {
         <p class="note">
           "The workshop's dimensions join these points in more than one way. A part has to meet them all, so each limit comes from the chain that's tightest for it."
         </p>
       }
     }
+    <Remedies finding={finding}/>
+    if @tightening is some(number) and desk.order.workshop_dimension(number) is some(link) {
+      <TightenDialog key={number} dimension={link} on.close={@tightening = none}/>
+    }
   </section>
 }
 
-view Sum(finding: Finding, stack: Stack) {
+view Sum(finding: Finding, stack: Stack, on.tighten: Int) {
   allowed = wording.shown_limits(finding.dimension.drawn.limits)
 
   <table class="sum">
@@ -38,7 +48,7 @@ view Sum(finding: Finding, stack: Stack) {
     </thead>
     <tbody>
       for term in buildup.terms(desk.order, stack) key term.dimension.number {
-        <TermRow term={term}/>
+        <TermRow term={term} on.tighten={on.tighten(term.dimension.number)}/>
       }
     </tbody>
     <tfoot>
@@ -56,14 +66,25 @@ view Sum(finding: Finding, stack: Stack) {
   </table>
 }
 
-view TermRow(term: Term) {
+view TermRow(term: Term, on.tighten) {
   dimension = term.dimension
 
   <tr>
     <th>
       <div class="term">
         <Tag side={:workshop} number={dimension.number}/>
-        <span>{notation.written(dimension.callout(), :mm)}</span>
+        <button
+          class="plain"
+          aria-label="Tighten {Side.workshop.tag(dimension.number)}"
+          data-tip="Tighten by hand"
+          on.click={on.tighten()}
+        >
+          <span>{notation.written(dimension.callout(), :mm)}</span>
+          if dimension.tightened is not none {
+            <del>{notation.variation(dimension.drawn, :mm)}</del>
+          }
+          <Icon name={icons.pencil}/>
+        </button>
       </div>
     </th>
     <td>{contribution(term.shortest)}</td>

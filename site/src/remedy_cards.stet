@@ -1,0 +1,59 @@
+// Offers the ways to settle a dimension that doesn't pass.
+import ./badges { Tag }
+import ./comparison { Finding }
+import ./desk
+import ./dimensions { BuyerDimension }
+import ./notation
+import ./remedies
+
+pub view Remedies(finding: Finding) {
+  if finding.verdict == :outside { <Tightening dimension={finding.dimension}/> }
+  if finding.verdict is :outside | :uncontrolled { <DirectControl finding={finding}/> }
+}
+
+view Tightening(dimension: BuyerDimension) {
+  live proposal = remedies.tightened(desk.order, dimension)
+
+  <div class="remedy">
+    <h3>"Tighten the chain"</h3>
+    if @proposal is some(after) {
+      <button class="primary small" on.click={desk.adopt(after)}>"Tighten"</button>
+      <ul class="proposal">
+        for changed in after.workshop if not desk.order.workshop.has(changed) {
+          <li>
+            <Tag side={:workshop} number={changed.number}/>
+            " {notation.variation(changed.callout(), :mm)}"
+          </li>
+        }
+      </ul>
+    } else {
+      <p class="note">
+        "No tightening was found that fits, if the workshop can't hold finer than ±{notation.mm(desk.order.finest)}. Check that both drawings were entered correctly."
+      </p>
+    }
+  </div>
+}
+
+view DirectControl(finding: Finding) {
+  live control = remedies.direct_control(desk.order, finding.dimension)
+
+  if @control is some(callout) {
+    <div class="remedy">
+      <h3>"Control it directly"</h3>
+      <button
+        class="small"
+        class.primary={finding.verdict == :uncontrolled}
+        on.click={desk.change(order => order.add_control(finding.dimension.span, callout))}
+      >
+        "Add to the workshop"
+      </button>
+      <p class="note">
+        "The workshop would also hold {notation.written(callout, :mm)} mm between these two points."
+      </p>
+    </div>
+  } else if finding.verdict == :uncontrolled {
+    <p class="note">
+      "The buyer's limits are finer than the workshop can hold, or its other dimensions disagree. To add a dimension yourself, go to Drawings."
+    </p>
+  }
+}

@@ -1,0 +1,37 @@
+import test_tabs { css, open_tab, role }
+import ./reading { verdicts, worst_case }
+
+with test_tabs
+
+test "a tightening shows its effect before it's saved, and can be taken back" {
+  tab = open_tab("/")
+  tab.click("Show B4")
+  tab.click("Tighten W4")
+  tab.type("Variation", "+0/-0.2")
+  expect tab.texts(css(".effects .verdict")) == ["Passes", "Fails", "Passes", "Passes"]
+  expect tab.has_text(css(".effects"), "115.200 to 116.600 mm")
+  expect verdicts(tab)[3] == "Fails"
+
+  tab.press("enter")
+  expect verdicts(tab)[3] == "Passes" and worst_case(tab) == ["31.800", "32.000"]
+  expect tab.texts(css(".term del")) == ["±0.20"]
+
+  tab.click("Tighten W4")
+  expect tab.value("Variation") == "0/−0.20"
+  tab.click("Restore as drawn")
+  expect worst_case(tab) == ["31.800", "32.200"] and tab.count(css(".term del")) == 0
+}
+
+test "a looser or unreadable variation can't be saved, and Escape leaves things as they were" {
+  tab = open_tab("/")
+  tab.click("Tighten W1")
+  tab.type("Variation", "+0.21/-0")
+  expect tab.texts(role(:alert)).has("Tightened limits have to lie within the drawn ones.")
+  expect tab.is_disabled("Save")
+  tab.type("Variation", "a bit")
+  tab.press("enter")
+  expect tab.is_visible("Write a number such as 42 or 0.15.")
+  tab.type("Variation", "0.01")
+  tab.press("escape")
+  expect worst_case(tab) == ["115.200", "116.800"] and tab.is_disabled("Undo")
+}
