@@ -76,7 +76,7 @@ main { max-width: 96rem; margin-inline: auto; padding: 1.25rem 1.5rem 3rem }
 .remedy > * { margin: 0 }
 .remedy > h3 { font-size: 0.97rem }
 .remedy > :not(h3, button) { grid-column: 1 / -1 }
-.proposal { display: flex; flex-wrap: wrap; gap: 0.25rem 1rem; padding: 0; list-style: none; font-size: 0.87rem }
+.proposal { display: grid; grid-template-columns: repeat(auto-fill, minmax(9rem, 1fr)); gap: 0.25rem 1rem; padding: 0; list-style: none; font-size: 0.87rem }
 .proposal li { margin: 0 }
 
 .findings { margin-inline: 0; --row-background: var(--paper); background: var(--paper); border: 1px solid var(--border); border-radius: 10px }

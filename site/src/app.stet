@@ -1,6 +1,7 @@
 // Compares a buyer's inch drawing with a workshop's metric one. This file has the page's frame.
 import icons { Icon }
 import site
+import widgets/toasts
 import widgets/tooltips
 import ./compare_screen { CompareScreen }
 import ./desk
@@ -23,6 +24,7 @@ view Page() {
     <main>
       <CompareScreen key={desk.session}/>
     </main>
+    <toasts.ToastList/>
     <tooltips.Tooltips/>
   </div>
 }

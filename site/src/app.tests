@@ -8,7 +8,7 @@ test "the example is compared as it would be by hand" {
   expect tab.texts(css(".tally li")) == ["Passes: 2", "Fails: 2", "Uncontrolled: 1"]
   expect tab.texts(css(".findings .verdict"))
     == ["Passes", "Fails", "Passes", "Fails", "Uncontrolled"]
-  expect tab.texts(css(".findings .figures > *")) == [
+  expect tab.texts(css(".findings .figures:not(.result) > *")) == [
     "5.500 ±0.040 in", "138.684 to 140.716 mm", "139.400 to 140.600 mm", "W2 + W3 + W4",
     "4.565 ±0.020 in", "115.443 to 116.459 mm", "115.200 to 116.800 mm", "W2 + W3 + W4 − W1",
     "4.015 ±0.020 in", "101.473 to 102.489 mm", "101.550 to 102.450 mm", "W3 + W4",

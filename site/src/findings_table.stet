@@ -56,7 +56,12 @@ pub view FindingsTable(selected: Int?, on.select: Int) {
           <span>{line.worst_case}</span>
           if finding.stack is some(stack) { <small>{wording.chain_text(stack)}</small> }
         </div>
-        else => <VerdictBadge verdict={finding.verdict}/>
+        else => <div class="figures result">
+          <VerdictBadge verdict={finding.verdict}/>
+          if not finding.verdict.is_settled and finding.dimension.concession is some(asked) {
+            <small>"Concession {asked.answer.name}"</small>
+          }
+        </div>
       }
     }
   </data_table.Table>

@@ -174,3 +174,8 @@ fn side(amount: Int, unit: Unit) -> Text {
 pub fn written(callout: Callout, unit: Unit) -> Text {
   "{figure(callout.nominal, unit)} {variation(callout, unit)}"
 }
+
+pub table sample_variations(unit: Unit) -> Str {
+  :mm     => "0.1 for ±0.1, or +0.2/-0.1"
+  :inches => ".01 for ±.01, or +.02/-.01"
+}

@@ -1,6 +1,7 @@
 // Offers the ways to settle a dimension that doesn't pass.
 import ./badges { Tag }
 import ./comparison { Finding }
+import ./concession_card { ConcessionCard }
 import ./desk
 import ./dimensions { BuyerDimension }
 import ./notation
@@ -9,6 +10,7 @@ import ./remedies
 pub view Remedies(finding: Finding) {
   if finding.verdict == :outside { <Tightening dimension={finding.dimension}/> }
   if finding.verdict is :outside | :uncontrolled { <DirectControl finding={finding}/> }
+  <ConcessionCard finding={finding}/>
 }
 
 view Tightening(dimension: BuyerDimension) {

@@ -30,7 +30,7 @@ pub view VariationField(edit text: Text, nominal: Int, unit: Unit, problem: Text
     if problem is some(message) {
       <small class="danger" role="alert">{message}</small>
     } else {
-      <small>"One figure is the same either way. For two, write + and -."</small>
+      <small>"Write {notation.sample_variations(unit)}."</small>
     }
   </label>
 }

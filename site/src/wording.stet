@@ -1,9 +1,10 @@
 // Puts the comparison into words. The screen and the printed sheet both take theirs from here.
 import ./chains { Step }
 import ./comparison { Comparison, Finding, Flaw, Stack }
-import ./dimensions { Side }
-import ./length { Grain, Limits, micron }
+import ./dimensions { BuyerDimension, Concession, Side }
+import ./length { Callout, Grain, Limits, micron }
 import ./notation { mm }
+import ./order { Order }
 
 // A buyer's limits as they're shown in millimeters. They're rounded inward, or left exact if
 // they're too close together for that.
@@ -23,6 +24,11 @@ pub proof fn shown_limits_agree(range: Limits, limits: Limits) {
 }
 
 pub fn in_mm(limits: Limits) -> Text { notation.range(shown_limits(limits), :mm, places: 3) }
+
+// A buyer's dimension as it would be drawn with other limits.
+pub fn in_inches(dimension: BuyerDimension, limits: Limits) -> Text {
+  "{notation.written(Callout { ..dimension.drawn, limits }, :inches)} in"
+}
 
 // Writes a chain as a sum, such as "W2 + W3 − W1".
 pub fn formula(steps: [Step]) -> Text {
@@ -95,4 +101,27 @@ pub fn explain_flaw(flaw: Flaw) -> Text {
     }
     :out_of_order(first, second) => "“{first.name}” is listed before “{second.name}”, but the workshop's dimensions put it after. Check their figures, and the order of the points."
   }
+}
+
+// A message to the buyer. The worst case is rounded outward, so that it's never understated.
+pub fn request_letter(order: Order, finding: Finding, asked: Concession) -> Text {
+  dimension = finding.dimension
+  reference = if order.details.reference.is_blank() { "" } else { " ({order.details.reference})" }
+  var lines: List<Text> = [
+    "Concession request: {order.title()}{reference}",
+    "Dimension {Side.buyer.tag(dimension.number)}, {order.describe(dimension.span)}",
+    "Your drawing: {spelled_out(dimension, dimension.drawn.limits)}",
+  ]
+
+  if finding.stack is some(stack) {
+    inches = notation.range(stack.range.rounded_out(length.inch / 10_000), :inches)
+    lines.push("Our worst case: {inches} in ({in_mm(stack.range)} mm)")
+  }
+
+  lines.push("We ask you to accept: {spelled_out(dimension, asked.limits)}")
+  lines.join("\n")
+}
+
+fn spelled_out(dimension: BuyerDimension, limits: Limits) -> Text {
+  "{in_inches(dimension, limits)} ({notation.range(limits, :inches)} in)"
 }
