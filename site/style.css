@@ -45,10 +45,32 @@ main { max-width: 96rem; margin-inline: auto; padding: 1.25rem 1.5rem 3rem }
 .title p { font-size: 0.78rem; color: var(--muted-foreground) }
 .title h1 { font-size: 1.05rem }
 
+/* The tabs are numbered, since they're the steps of the work. */
+.steps { align-self: stretch; margin-block: -0.5rem; border: 0; box-shadow: none; counter-reset: step }
+.steps [role="tab"] { height: auto; gap: 0.45rem; font-size: 1rem }
+.steps [role="tab"]::before {
+  counter-increment: step;
+  content: counter(step) / "";
+  display: grid;
+  place-content: center;
+  width: 1.35rem;
+  height: 1.35rem;
+  border-radius: 50%;
+  background: var(--muted);
+  font-size: 0.78rem;
+}
+.steps [aria-selected="true"]::before { background: var(--primary); color: var(--primary-foreground) }
+[role="tabpanel"] { margin: 0; padding: 0 }
+
 .tools { grid-column: -2; display: flex; justify-content: end; gap: 0.25rem }
 
 .panel { padding: 1.1rem 1.25rem; background: var(--paper); border: 1px solid var(--border); border-radius: 10px }
 
+.panel.stack { --gap: 0.7rem }
+.panel h2 { margin: 0; font-size: 1.1rem }
+.panel:focus { outline: none }
+.problem { margin: 0; font-size: 0.9rem }
+.flaw { margin: 0 }
 .panel.board { padding: 0; overflow: hidden }
 .board .zoomable-buttons { inset: 0.3rem 0.3rem auto auto; flex-direction: column; gap: 2px }
 .board .zoomable-buttons button { width: 1.6rem; height: 1.6rem; min-width: 0; min-height: 0; padding: 0 }
@@ -83,5 +105,6 @@ main { max-width: 96rem; margin-inline: auto; padding: 1.25rem 1.5rem 3rem }
 
 @media (max-width: 52rem) {
   main { padding: 1rem 0.75rem 3rem }
-  .top-bar { grid-template-columns: minmax(0, 1fr) auto; padding-inline: 0.75rem }
+  .top-bar { grid-template-columns: minmax(0, 1fr) auto; padding: 0.5rem 0.75rem 0 }
+  .steps { grid-area: 2 / 1 / auto / -1; justify-content: space-between; min-height: 2.75rem; margin: 0 }
 }

@@ -1,11 +1,14 @@
 // Compares a buyer's inch drawing with a workshop's metric one. This file has the page's frame.
 import icons { Icon }
 import site
+import widgets/tabs
 import widgets/toasts
 import widgets/tooltips
 import ./compare_screen { CompareScreen }
 import ./desk
+import ./drawings_screen { DrawingsScreen }
 import ./history_buttons { HistoryButtons }
+import ./screens { Screen }
 
 const config = site.Config { base: "./" }
 
@@ -19,10 +22,25 @@ view Page() {
           <h1>{desk.order.title()}</h1>
         </hgroup>
       </div>
+      <tabs.Tabs
+        id="screens"
+        class="steps"
+        aria-label="Steps"
+        items={Screen.all}
+        selected={screens.current}
+        on.select={screens.show(value)}
+      >
+        view label(screen) { {screen.label} }
+      </tabs.Tabs>
       <div class="tools"><HistoryButtons/></div>
     </header>
     <main>
-      <CompareScreen key={desk.session}/>
+      <tabs.Panel id="screens" key={desk.session}>
+        match screens.current {
+          :drawings => <DrawingsScreen/>
+          :compare => <CompareScreen/>
+        }
+      </tabs.Panel>
     </main>
     <toasts.ToastList/>
     <tooltips.Tooltips/>

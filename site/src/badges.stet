@@ -1,7 +1,9 @@
-// The small labels that every screen shares.
+// The small labels and notices that every screen shares.
 import icons { Icon }
 import ./comparison { Verdict }
+import ./desk
 import ./dimensions { Side }
+import ./wording
 
 pub view Tag(side: Side, number: Int) {
   <b class="tag" data-side={side}>{side.tag(number)}</b>
@@ -18,4 +20,10 @@ pub view VerdictBadge(verdict: Verdict) {
     }
     {verdict.label}
   </span>
+}
+
+pub view FlawAlert() {
+  if desk.compared.flaw is some(flaw) {
+    <p class="alert danger flaw" role="alert">{wording.explain_flaw(flaw)}</p>
+  }
 }

@@ -1,5 +1,6 @@
 // The screen where the two drawings meet.
 import extra/zoomable { Zoomable }
+import ./badges { FlawAlert }
 import ./comparison { Verdict }
 import ./desk
 import ./diagram { Diagram }
@@ -39,7 +40,5 @@ view Summary() {
       }
     </ul>
   </header>
-  if desk.compared.flaw is some(flaw) {
-    <p class="alert danger" role="alert">{wording.explain_flaw(flaw)}</p>
-  }
+  <FlawAlert/>
 }

@@ -17,4 +17,3 @@
 .term button:hover { background: var(--muted) }
 .term del { color: var(--muted-foreground); font-size: 0.85em }
 .term :global(svg) { width: 0.8rem; height: 0.8rem; color: var(--muted-foreground) }
-.finding:focus { outline: none }

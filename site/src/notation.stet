@@ -72,7 +72,7 @@ fn read_side(text: Str, unit: Unit) -> Int {
   0
 }
 
-fn read_length(typed: Str, unit: Unit) -> Int {
+pub fn read_length(typed: Str, unit: Unit) -> Int {
   text = without_symbol(typed.trim(), unit)
   if text.is_empty() { fail Mistake.blank }
 
