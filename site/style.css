@@ -64,7 +64,7 @@ main { max-width: 96rem; margin-inline: auto; padding: 1.25rem 1.5rem 3rem }
 
 .tools { grid-column: -2; display: flex; justify-content: end; gap: 0.25rem }
 
-.panel { padding: 1.1rem 1.25rem; background: var(--paper); border: 1px solid var(--border); border-radius: 10px }
+.panel { --background: var(--paper); padding: 1.1rem 1.25rem; background: var(--paper); border: 1px solid var(--border); border-radius: 10px }
 
 .panel.stack { --gap: 0.7rem }
 .panel h2 { margin: 0; font-size: 1.1rem }
@@ -101,7 +101,7 @@ main { max-width: 96rem; margin-inline: auto; padding: 1.25rem 1.5rem 3rem }
 .proposal { display: grid; grid-template-columns: repeat(auto-fill, minmax(9rem, 1fr)); gap: 0.25rem 1rem; padding: 0; list-style: none; font-size: 0.87rem }
 .proposal li { margin: 0 }
 
-.findings { margin-inline: 0; --row-background: var(--paper); background: var(--paper); border: 1px solid var(--border); border-radius: 10px }
+.findings { --background: var(--paper); margin-inline: 0; background: var(--paper); border: 1px solid var(--border); border-radius: 10px }
 
 @media (max-width: 52rem) {
   main { padding: 1rem 0.75rem 3rem }

@@ -4,6 +4,7 @@ import ./badges { FlawAlert }
 import ./desk
 import ./details_panel { DetailsPanel }
 import ./diagram { Diagram }
+import ./drawing_panel { DrawingPanel }
 import ./points_panel { PointsPanel }
 
 pub view DrawingsScreen() {
@@ -26,6 +27,10 @@ pub view DrawingsScreen() {
         }
       </div>
       <FlawAlert/>
+      <div class="pair">
+        <DrawingPanel side={:workshop} title="Workshop's drawing"/>
+        <DrawingPanel side={:buyer} title="Buyer's drawing"/>
+      </div>
     </div>
   </div>
 }

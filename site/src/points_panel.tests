@@ -1,5 +1,5 @@
 import test_tabs { BrowserTab, css, open_tab }
-import ./reading { verdicts }
+import ./steps { verdicts }
 
 with test_tabs
 

@@ -1,5 +1,5 @@
 import test_tabs { css, open_tab, role }
-import ./reading { verdicts, worst_case }
+import ./steps { verdicts, worst_case }
 
 with test_tabs
 

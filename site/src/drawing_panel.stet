@@ -1,0 +1,145 @@
+// One party's drawing: a table of its dimensions, and a form to add another.
+import fields
+import icons { Icon }
+import extra/data_table
+import widgets/dialog
+import ./badges { Tag }
+import ./desk
+import ./dimension_form { DimensionForm }
+import ./dimensions { Side, Span }
+import ./entry { Entry }
+import ./length { Callout }
+import ./notation
+import ./order { Order }
+
+// `remark` says what has been done about the dimension since it was drawn.
+data Line { number: Int, between: Text, size: Text, remark: Text }
+Line is fields.Fields
+
+fn lines_of(order: Order, side: Side) -> List<Line> {
+  match side {
+    :workshop => order.workshop.map(it => Line {
+      number: it.number,
+      between: order.describe(it.span),
+      size: notation.written(it.drawn, :mm),
+      remark: if it.tightened is not none {
+        "Tightened to {notation.variation(it.callout(), :mm)}"
+      } else if it.is_added {
+        "Added for this order"
+      } else {
+        ""
+      },
+    })
+    :buyer => order.buyer.map(it => Line {
+      number: it.number,
+      between: order.describe(it.span),
+      size: notation.written(it.drawn, :inches),
+      remark: if it.concession is some(asked) { "Concession {asked.answer.name}" } else { "" },
+    })
+  }
+}
+
+pub view DrawingPanel(side: Side, title: Str) {
+  var correcting: Int? = none
+  live columns = [
+    data_table.column("between", "Dimension", sortable: false, cell_class: "wrap"),
+    data_table.column("size", "Size, {side.unit.symbol}", sortable: false, cell_class: "snug"),
+    data_table.actions_column("Actions", width: 76),
+  ]
+  live lines = lines_of(desk.order, side)
+  live table = data_table.table(@lines, line => "{line.number}", @columns, is_paged: false)
+
+  <section class="panel stack drawing" data-side={side} aria-label={title} tabindex="-1">
+    <h2>{title}</h2>
+    <data_table.Table table={@table} label={title} empty="No dimensions yet." cards={false}>
+      view cell(line, field) {
+        match field {
+          "between" => <div class="between">
+            <Tag side={side} number={line.number}/><span>{line.between}</span>
+          </div>
+          "size" => <div class="figures">
+            <span>{line.size}</span>
+            if not line.remark.is_empty() { <small>{line.remark}</small> }
+          </div>
+          else => <RowButtons
+            side={side}
+            number={line.number}
+            on.correct={@correcting = line.number}
+          />
+        }
+      }
+    </data_table.Table>
+    <DimensionForm
+      key={side}
+      name={if side == :buyer { "buyer" } else { "workshop" }}
+      side={side}
+      first={Entry {}}
+      on.save={desk.change(order => order.add_dimension(side, value.0, value.1))}
+    >
+      <button aria-label="Add {side.owner} dimension"><Icon name={icons.plus}/>"Add"</button>
+    </DimensionForm>
+    if @correcting is some(number) {
+      <CorrectionDialog side={side} number={number} on.close={@correcting = none}/>
+    }
+  </section>
+}
+
+view RowButtons(side: Side, number: Int, on.correct) {
+  <div class="row-buttons">
+    <button
+      class="ghost icon small"
+      aria-label="Edit {side.tag(number)}"
+      data-tip="Edit"
+      on.click={on.correct()}
+    >
+      <Icon name={icons.pencil}/>
+    </button>
+    <button
+      class="ghost icon small"
+      aria-label="Remove {side.tag(number)}"
+      data-tip="Remove"
+      on.click={desk.change(order => order.remove_dimension(side, number))}
+    >
+      <Icon name={icons.x}/>
+    </button>
+  </div>
+}
+
+// Returns a dimension as it was entered, and the name of anything that a change to it would drop.
+fn as_entered(order: Order, side: Side, number: Int) -> (Entry, Str?)? {
+  if side == :workshop {
+    found = try order.workshop_dimension(number)
+    return (Entry.of(found.span, found.drawn, :mm), found.tightened.map(_ => "tightening"))
+  }
+
+  found = try order.buyer_dimension(number)
+  (Entry.of(found.span, found.drawn, :inches), found.concession.map(_ => "concession"))
+}
+
+view CorrectionDialog(side: Side, number: Int, on.close) {
+  fn save(span: Span, drawn: Callout) {
+    desk.change(order => order.correct_dimension(side, number, span, drawn))
+    on.close()
+  }
+
+  (first, at_stake) = as_entered(desk.order, side, number) else return
+
+  <dialog.Dialog aria-label="Edit {side.tag(number)}" on.close={on.close()}>
+    <div class="stack">
+      <h2>"Edit {side.tag(number)}"</h2>
+      if at_stake is some(what) {
+        <p class="alert warning">"If you change this dimension, its {what} is dropped."</p>
+      }
+      <DimensionForm
+        key={number}
+        name="edited"
+        side={side}
+        first={first}
+        on.save={save(value.0, value.1)}
+      >
+        <button type="button" on.click={on.close()}>"Cancel"</button>
+        <button class="primary">"Save"</button>
+      </DimensionForm>
+    </div>
+  </dialog.Dialog>
+}

@@ -1,0 +1,85 @@
+import test_tabs { BrowserTab, css, open_tab }
+import ./steps { enter, verdicts, worst_case }
+
+with test_tabs
+
+fn open_drawings() -> BrowserTab {
+  tab = open_tab("/")
+  tab.click("Drawings")
+  tab
+}
+
+fn sizes(tab: BrowserTab, side: Str) -> List<Text> {
+  tab.texts(css(".drawing[data-side={side}] .figures > *"))
+}
+
+test "a dimension on each drawing is entered in its own unit, and compared" {
+  tab = open_drawings()
+  enter(tab, "workshop", "Ratchet", "Ring center", "19.2", "+0.1/-0.05")
+  enter(tab, "buyer", "Pivot", "Ring center", "3 1/2", "1/32")
+  expect sizes(tab, "workshop").last() == "19.20 +0.10/−0.05"
+  expect sizes(tab, "buyer").last() == "3.500 ±0.03125"
+  expect tab.value(css("#buyer-distance")) == "" and tab.is_focused(css("#buyer-from"))
+
+  tab.click("Compare")
+  expect verdicts(tab)[4..] == ["Passes", "Passes"]
+  tab.click("Show B5")
+  expect worst_case(tab) == ["12.500", "13.050"]
+  tab.click("Show B6")
+  expect worst_case(tab) == ["88.900", "89.550"]
+}
+
+test "a form that's half filled says what's missing, and adds nothing" {
+  tab = open_drawings()
+  tab.click("Add buyer dimension")
+  expect tab.texts(css(".problem")) == ["Choose the point that it's measured from."]
+  enter(tab, "buyer", "Tip", "Tip", "1", ".01")
+  expect tab.texts(css(".problem")) == ["Choose two different points."]
+  enter(tab, "buyer", "Tip", "Pivot", "38 mm", ".01")
+  expect tab.texts(css(".problem")) == ["Distance: This drawing is in inches."]
+  enter(tab, "buyer", "Tip", "Pivot", "1.5", "")
+  expect tab.texts(css(".problem")) == ["Variation: Fill this in."]
+  expect tab.is_focused(css("#buyer-variation")) and tab.is_disabled("Undo")
+
+  tab.type(css("#buyer-variation"), ".004")
+  expect tab.texts(css(".preview")) == ["That's 1.496 to 1.504 in, or 37.999 to 38.201 mm."]
+  tab.click("Remove Pivot")
+  tab.click("Add buyer dimension")
+  expect tab.texts(css(".problem")) == ["Choose the point that it's measured to."]
+}
+
+test "a correction warns that it drops a tightening, and then does" {
+  tab = open_tab("/")
+  tab.click("Show B4")
+  tab.click("Tighten")
+  tab.click("Drawings")
+  expect sizes(tab, "workshop")[3..] == ["32.00 ±0.20", "Tightened to 0/−0.20"]
+  tab.click("Edit W4")
+  expect tab.is_visible("If you change this dimension, its tightening is dropped.")
+  tab.click("Save")
+  expect sizes(tab, "workshop").size == 5
+
+  tab.click("Edit W4")
+  tab.type(css("#edited-distance"), "31.75")
+  tab.click("Save")
+  expect sizes(tab, "workshop")[3..] == ["31.75 ±0.20"]
+}
+
+test "removing a link leaves what rested on it uncontrolled" {
+  tab = open_drawings()
+  tab.click("Remove W3")
+  tab.click("Remove B5")
+  tab.click("Compare")
+  expect verdicts(tab) == ["Uncontrolled", "Uncontrolled", "Uncontrolled", "Fails"]
+}
+
+test "a dimension that contradicts the others is pointed out at once, and nothing passes on it" {
+  tab = open_drawings()
+  enter(tab, "workshop", "Tip", "Ring end", "142", "0.5")
+  expect tab.has_text(
+    css(".flaw"),
+    "No part can meet W2, W3, W4 and W5 at once: at best they miss by 0.90 mm.",
+  )
+  tab.click("Compare")
+  expect verdicts(tab) == List<Text>.filled(4, "Contradictory") + ["Uncontrolled"]
+}

@@ -1,0 +1,19 @@
+// Steps and questions that the page tests share.
+import test_tabs { BrowserTab, css }
+
+pub fn verdicts(tab: BrowserTab) -> List<Text> { tab.texts(css(".findings .verdict")) }
+
+pub fn worst_case(tab: BrowserTab) -> List<Text> { tab.texts(css(".sum .total td")) }
+
+pub fn enter(tab: BrowserTab, side: Str, from: Str, to: Str, distance: Str, variation: Str) {
+  for (field, text) in [
+    ("from", from),
+    ("to", to),
+    ("distance", distance),
+    ("variation", variation),
+  ] {
+    tab.type(css("#{side}-{field}"), text)
+  }
+
+  tab.click("Add {side} dimension")
+}
