@@ -108,3 +108,11 @@ main { max-width: 96rem; margin-inline: auto; padding: 1.25rem 1.5rem 3rem }
   .top-bar { grid-template-columns: minmax(0, 1fr) auto; padding: 0.5rem 0.75rem 0 }
   .steps { grid-area: 2 / 1 / auto / -1; justify-content: space-between; min-height: 2.75rem; margin: 0 }
 }
+
+@page { margin: 12mm }
+
+@media print {
+  html, body { background: #fff }
+  main { padding: 0 }
+  .top-bar { display: none }
+}

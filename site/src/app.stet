@@ -9,6 +9,7 @@ import ./desk
 import ./drawings_screen { DrawingsScreen }
 import ./history_buttons { HistoryButtons }
 import ./screens { Screen }
+import ./sheet_screen { SheetScreen }
 
 const config = site.Config { base: "./" }
 
@@ -39,6 +40,7 @@ view Page() {
         match screens.current {
           :drawings => <DrawingsScreen/>
           :compare => <CompareScreen/>
+          :sheet => <SheetScreen/>
         }
       </tabs.Panel>
     </main>

@@ -91,8 +91,8 @@ view LimitLabels(allowed: Limits, scale: Limits, y: Int) {
   (left, right) = (x_of(allowed.low, scale), x_of(allowed.high, scale))
 
   if right - left > 64.0 {
-    <text class="legend" x={left} y={y}>{notation.figure(shown.low, :mm, places: 3)}</text>
-    <text class="legend" x={right} y={y}>{notation.figure(shown.high, :mm, places: 3)}</text>
+    <text class="legend" x={left} y={y}>{notation.microns(shown.low)}</text>
+    <text class="legend" x={right} y={y}>{notation.microns(shown.high)}</text>
   } else {
     <text class="legend" x={left.clamp(plot_left + 20.0, plot_right - 50.0)} y={y}>
       {wording.in_mm(allowed)}

@@ -6,6 +6,7 @@ import ./desk
 import ./diagram { Diagram }
 import ./finding_panel { FindingPanel }
 import ./findings_table { FindingsTable }
+import ./screens
 import ./wording
 
 pub view CompareScreen() {
@@ -39,6 +40,9 @@ view Summary() {
         if count > 0 { <li data-verdict={verdict}>"{verdict.label}: {count}"</li> }
       }
     </ul>
+    if desk.compared.is_agreed() {
+      <button class="primary small" on.click={screens.show(:sheet)}>"Go to the sheet"</button>
+    }
   </header>
   <FlawAlert/>
 }

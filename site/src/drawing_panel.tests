@@ -53,7 +53,7 @@ test "a correction warns that it drops a tightening, and then does" {
   tab.click("Show B4")
   tab.click("Tighten")
   tab.click("Drawings")
-  expect sizes(tab, "workshop")[3..] == ["32.00 ±0.20", "Tightened to 0/−0.20"]
+  expect sizes(tab, "workshop")[3..] == ["32.00 ±0.20", "Tightened to +0/−0.20"]
   tab.click("Edit W4")
   expect tab.is_visible("If you change this dimension, its tightening is dropped.")
   tab.click("Save")

@@ -54,13 +54,13 @@ view Sum(finding: Finding, stack: Stack, on.tighten: Int) {
     <tfoot>
       <tr class="total">
         <th>"Worst case"</th>
-        <td class.over={stack.range.low < allowed.low}>{exact(stack.range.low)}</td>
-        <td class.over={stack.range.high > allowed.high}>{exact(stack.range.high)}</td>
+        <td class.over={stack.range.low < allowed.low}>{notation.microns(stack.range.low)}</td>
+        <td class.over={stack.range.high > allowed.high}>{notation.microns(stack.range.high)}</td>
       </tr>
       <tr class="allowed">
         <th>"Buyer's drawing allows"</th>
-        <td>{exact(allowed.low)}</td>
-        <td>{exact(allowed.high)}</td>
+        <td>{notation.microns(allowed.low)}</td>
+        <td>{notation.microns(allowed.high)}</td>
       </tr>
     </tfoot>
   </table>
@@ -91,8 +91,6 @@ view TermRow(term: Term, on.tighten) {
     <td>{contribution(term.longest)}</td>
   </tr>
 }
-
-fn exact(amount: Int) -> Text { notation.figure(amount, :mm, places: 3) }
 
 fn contribution(amount: Int?) -> Text {
   if amount is some(size) { notation.signed(size, :mm, places: 3) } else { "·" }

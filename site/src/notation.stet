@@ -151,6 +151,9 @@ pub fn signed(amount: Int, unit: Unit, places: Int? = none) -> Text {
 
 pub fn mm(amount: Int) -> Text { "{figure(amount, :mm)} mm" }
 
+// Writes millimeters to three places, as they are in a column of limits.
+pub fn microns(amount: Int) -> Text { figure(amount, :mm, places: 3) }
+
 // Both ends get the same number of places, so that they're easy to compare.
 pub fn range(limits: Limits, unit: Unit, places: Int? = none) -> Text {
   shared = max(places_in(limits.low, unit, places), places_in(limits.high, unit, places))
@@ -164,11 +167,11 @@ fn places_in(amount: Int, unit: Unit, least: Int?) -> Int {
 pub fn variation(callout: Callout, unit: Unit) -> Text {
   (above, below) = (callout.limits.high - callout.nominal, callout.limits.low - callout.nominal)
   if above == -below { return "±{figure(above, unit)}" }
-  "{side(above, unit)}/{side(below, unit)}"
+  "{side(above, unit, zero: "+0")}/{side(below, unit, zero: "−0")}"
 }
 
-fn side(amount: Int, unit: Unit) -> Text {
-  if amount == 0 { "0" } else { signed(amount, unit) }
+fn side(amount: Int, unit: Unit, zero: Str) -> Text {
+  if amount == 0 { zero } else { signed(amount, unit) }
 }
 
 pub fn written(callout: Callout, unit: Unit) -> Text {

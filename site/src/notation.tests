@@ -1,4 +1,4 @@
-fn microns(low: Int, high: Int) -> Limits { Limits { low: low * 1000, high: high * 1000 } }
+fn in_microns(low: Int, high: Int) -> Limits { Limits { low: low * 1000, high: high * 1000 } }
 
 test "an inch is 25.4 mm, however it's written" {
   text = each("1", "1.", " 1.000 ", "1\"", "1 in")
@@ -38,15 +38,15 @@ test "other slips are named" {
 
 test "a variation may be the same either way" {
   text = each("0.1", "±0.1", "+/-.1", "+- 0.10")
-  expect read_variation(text, :mm) == microns(-100, 100)
+  expect read_variation(text, :mm) == in_microns(-100, 100)
 }
 
 test "a variation may have two sides" {
-  expect read_variation("+0.2/-0.1", :mm) == microns(-100, 200)
-  expect read_variation("−0.1 +0.2", :mm) == microns(-100, 200)
-  expect read_variation("+0.2 / 0.0", :mm) == microns(0, 200)
-  expect read_variation("0/-0.3", :mm) == microns(-300, 0)
-  expect read_variation("+0.3/+0.1", :mm) == microns(100, 300)
+  expect read_variation("+0.2/-0.1", :mm) == in_microns(-100, 200)
+  expect read_variation("−0.1 +0.2", :mm) == in_microns(-100, 200)
+  expect read_variation("+0.2 / 0.0", :mm) == in_microns(0, 200)
+  expect read_variation("0/-0.3", :mm) == in_microns(-300, 0)
+  expect read_variation("+0.3/+0.1", :mm) == in_microns(100, 300)
   expect read_variation("+1/32/-1/64", :inches) == Limits { low: -396_875, high: 793_750 }
 }
 
@@ -59,9 +59,9 @@ test "figures are written in full" {
   expect figure(40_995_600, :mm) == "40.9956"
   expect figure(-500_000, :mm) == "−0.50"
   expect figure(396_875, :inches) == "0.015625"
-  expect range(microns(39_900, 40_125), :mm) == "39.900 to 40.125"
+  expect range(in_microns(39_900, 40_125), :mm) == "39.900 to 40.125"
   expect written(read_callout("5 1/2", ".02", :inches), :inches) == "5.500 ±0.020"
-  expect written(read_callout("40", "+.2/-0", :mm), :mm) == "40.00 +0.20/0"
+  expect written(read_callout("40", "+.2/-0", :mm), :mm) == "40.00 +0.20/−0"
 }
 
 test "what's written reads back the same" (unit: Unit, size: u16, a: i16, b: i16) {

@@ -4,6 +4,7 @@ import ./desk
 pub table Screen | label: Str {
   drawings       | "Drawings"
   compare        | "Compare"
+  sheet          | "Sheet"
 }
 
 pub var current = first_screen()

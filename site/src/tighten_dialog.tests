@@ -17,7 +17,7 @@ test "a tightening shows its effect before it's saved, and can be taken back" {
   expect tab.texts(css(".term del")) == ["±0.20"]
 
   tab.click("Tighten W4")
-  expect tab.value("Variation") == "0/−0.20"
+  expect tab.value("Variation") == "+0/−0.20"
   tab.click("Restore as drawn")
   expect worst_case(tab) == ["31.800", "32.200"] and tab.count(css(".term del")) == 0
 }

@@ -2,16 +2,16 @@
 import ./chains { Step }
 import ./comparison { Comparison, Finding, Flaw, Stack }
 import ./dimensions { BuyerDimension, Concession, Side }
-import ./length { Callout, Grain, Limits, micron }
+import ./length { Callout, Limits, micron }
 import ./notation { mm }
 import ./order { Order }
 
 // A buyer's limits as they're shown in millimeters. They're rounded inward, or left exact if
 // they're too close together for that.
-pub fn shown_limits(limits: Limits, grain: Grain = micron) -> Limits {
+pub fn shown_limits(limits: Limits) -> Limits {
   claim limits.low <= result.low and result.high <= limits.high
 
-  limits.rounded_in(grain) else limits.rounded_in(micron) else limits
+  limits.rounded_in(micron) else limits
 }
 
 // The workshop's figures are whole microns, so a reader who compares the printed range with the

@@ -1,0 +1,28 @@
+import ./samples { limits, order_of }
+
+test "a concession that's no longer needed doesn't widen the sheet" {
+  var order = order_of(["AB 25.4 .5"], ["AB 1 .01"])
+  order.request_concession(1, limits(".98", "1.02", :inches))
+  order.record_answer(1, :granted, "")
+  expect sheet_for(order).requirements[0].limits == limits("24.892", "25.908")
+
+  order.tighten(1, limits("25.2", "25.6"))
+  expect sheet_for(order).requirements[0].limits == limits("25.146", "25.654")
+  expect sheet_for(order).changes == ["W1 is tightened from 25.40 ±0.50 to 25.40 ±0.20 mm."]
+}
+
+test "a request that hasn't been answered is an open item, and no change" {
+  var order = order_of(["AB 25.4 +.5/0"], ["AB 1 .01"])
+  order.request_concession(1, limits(".98", "1.02", :inches))
+  sheet = sheet_for(order)
+  expect not sheet.is_agreed and sheet.changes.is_empty()
+  expect sheet.requirements[0].limits == limits("25.146", "25.654")
+  expect sheet.open_items == [
+    "B1: A part can meet every workshop dimension and still be 0.246 mm too long. A concession has been requested.",
+  ]
+}
+
+test "a contradiction that no buyer dimension rests on still keeps the sheet a draft" {
+  sheet = sheet_for(order_of(["AB 25.4 .1", "CD 10 .1", "DC 11 .1"], ["AB 1 .01"]))
+  expect not sheet.is_agreed and sheet.open_items.size == 1
+}
