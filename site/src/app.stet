@@ -1,6 +1,7 @@
 // Compares a buyer's inch drawing with a workshop's metric one. This file has the page's frame.
 import icons { Icon }
 import site
+import widgets/dialog
 import widgets/tabs
 import widgets/toasts
 import widgets/tooltips
@@ -8,12 +9,15 @@ import ./compare_screen { CompareScreen }
 import ./desk
 import ./drawings_screen { DrawingsScreen }
 import ./history_buttons { HistoryButtons }
+import ./orders_dialog { OrdersDialog }
 import ./screens { Screen }
 import ./sheet_screen { SheetScreen }
 
 const config = site.Config { base: "./" }
 
 view Page() {
+  var shows_orders = false
+
   <div class="app" on.keydown={history_buttons.press(event)}>
     <header class="top-bar">
       <div class="title">
@@ -33,9 +37,17 @@ view Page() {
       >
         view label(screen) { {screen.label} }
       </tabs.Tabs>
-      <div class="tools"><HistoryButtons/></div>
+      <div class="tools">
+        <HistoryButtons/>
+        <button on.click={@shows_orders = true}><Icon name={icons.folder_open}/>"Orders"</button>
+      </div>
     </header>
     <main>
+      if desk.is_unreadable {
+        <p class="alert warning unreadable" role="alert">
+          "The orders that were saved in this browser couldn't be read, so this is the example."
+        </p>
+      }
       <tabs.Panel id="screens" key={desk.session}>
         match screens.current {
           :drawings => <DrawingsScreen/>
@@ -44,6 +56,8 @@ view Page() {
         }
       </tabs.Panel>
     </main>
+    if @shows_orders { <OrdersDialog on.close={@shows_orders = false}/> }
+    <dialog.ConfirmDialog/>
     <toasts.ToastList/>
     <tooltips.Tooltips/>
   </div>

@@ -15,6 +15,11 @@ pub view CompareScreen() {
   live selected = desk.compared.findings.first_where(it => it.dimension.number == @chosen)
     else desk.compared.findings.first()
 
+  if desk.order.buyer.is_empty() {
+    <NothingToCompare/>
+    return
+  }
+
   <div class="compare">
     <div class="overview">
       <Summary/>
@@ -28,6 +33,14 @@ pub view CompareScreen() {
     if @selected is some(finding) {
       <FindingPanel key={finding.dimension.number} finding={finding}/>
     }
+  </div>
+}
+
+view NothingToCompare() {
+  <div class="panel empty">
+    <h2>{wording.headline(desk.compared)}</h2>
+    <p>"Name the points along the instrument, and enter the dimensions from both drawings."</p>
+    <button class="primary" on.click={screens.show(:drawings)}>"Enter the drawings"</button>
   </div>
 }
 

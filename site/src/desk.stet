@@ -1,24 +1,24 @@
 // The order that the inspector is working on. It's saved in the browser, and other files can change
-// it only through `change`, so that every change can be undone.
-import json { Json }
+// it only through the functions here, so that every change can be undone.
 import storage
 import extra/undo
 import ./comparison
 import ./example
 import ./order { Order, Refusal }
-
-data Shelf { open: Order, others: List<Order> = [] }
-Shelf is Json
+import ./shelf { Shelf }
 
 live shelf =
   storage.slot("orders", Shelf { open: example.forceps() }, on.outside_change: start_afresh())
 
 var history = undo.History<Shelf>.new(max_steps: 200)
 
+var outside_changes = 0
+
 // This changes whenever the open order may have been replaced, so that no form outlives its order.
-pub var session = 0
+pub live session = "{@outside_changes} {@shelf.value.turn}"
 
 pub live order = @shelf.value.open
+pub live others = @shelf.value.others
 pub live compared = comparison.compare(@order)
 pub live is_unreadable = @shelf.is_unreadable
 pub live can_undo = @history.can_undo()
@@ -27,7 +27,7 @@ pub live can_redo = @history.can_redo()
 // Another tab has saved, and an Undo here would erase its work.
 fn start_afresh() {
   @history.clear()
-  @session += 1
+  @outside_changes += 1
 }
 
 // Makes a change as one step. If it's refused, nothing changes.
@@ -38,9 +38,17 @@ pub fn change(make_change: fn(edit Order) fails Refusal) fails Refusal {
 }
 
 // Takes a changed copy of the open order in its place.
-pub fn adopt(changed: Order) { store(Shelf { ..@shelf.value, open: changed }) }
+pub fn adopt(changed: Order) { change_shelf(it => it.open = changed) }
 
-fn store(next: Shelf) {
+pub fn add_order(added: Order) { change_shelf(it => it.add(added)) }
+
+pub fn reopen(at: Int) { change_shelf(it => it.reopen(at)) }
+
+pub fn delete_order() { change_shelf(it => it.delete_open()) }
+
+fn change_shelf(make_change: fn(edit Shelf)) {
+  var next = copy @shelf.value
+  make_change(edit next)
   if next == @shelf.value { return }
   @history.record(@shelf.value)
   @shelf.set(next)

@@ -1,0 +1,122 @@
+// Starts, switches and deletes orders, and carries one to or from a file.
+import browser
+import icons { Icon }
+import json
+import uploads
+import widgets/dialog
+import ./comparison
+import ./desk
+import ./example
+import ./order { Order }
+import ./screens
+import ./wording
+
+// An order's file is a few kilobytes, so anything near this size is some other file.
+const largest_file = 1_000_000
+
+pub view OrdersDialog(on.close) {
+  var problem: Text? = none
+
+  fn begin(order: Order) {
+    desk.add_order(order)
+    finish()
+  }
+
+  fn reopen(at: Int) {
+    desk.reopen(at)
+    finish()
+  }
+
+  fn finish() {
+    screens.show(screens.first_screen())
+    on.close()
+  }
+
+  action open_file(file: File) {
+    skip if running
+
+    text = if Files.size(file) <= largest_file { await Files.read_text(file) } else { none }
+    if text is some(contents) and json.try_decode<Order>(contents) is some(order) {
+      begin(order)
+    } else {
+      @problem = "That file isn't an order from this page, or it has been damaged."
+    }
+  }
+
+  action delete() {
+    skip if running
+
+    asked_about = copy desk.order
+    is_sure = await dialog.confirm(
+      "Delete “{asked_about.title()}”?",
+      accept: "Delete",
+      is_destructive: true,
+    )
+
+    // Another tab may have opened a different order meanwhile.
+    if is_sure and desk.order == asked_about {
+      desk.delete_order()
+      screens.show(screens.first_screen())
+    }
+  }
+
+  <dialog.Dialog class="orders" aria-label="Orders" on.close={on.close()}>
+    <div class="stack">
+      <header>
+        <h2>"Orders"</h2>
+        <button class="ghost icon" aria-label="Close" on.click={on.close()}>
+          <Icon name={icons.x}/>
+        </button>
+      </header>
+      <div class="row">
+        <button class="primary" autofocus on.click={begin(Order())}>
+          <Icon name={icons.plus}/>"New order"
+        </button>
+        <uploads.FileButton
+          accept=".json"
+          multiple={false}
+          on.files={for file in value { open_file(file) }}
+        >
+          "Open a file"
+        </uploads.FileButton>
+        <button on.click={begin(example.forceps())}>"Add the example"</button>
+      </div>
+      if @problem is some(message) { <p class="alert danger" role="alert">{message}</p> }
+      <ul class="list">
+        <li>
+          <Description order={desk.order} is_open={true}/>
+          <button class="ghost small" on.click={download(desk.order)}>"Download"</button>
+          <button class="ghost small danger" aria-label="Delete this order" on.click={delete()}>
+            "Delete"
+          </button>
+        </li>
+        for at, order in desk.others key at {
+          <li>
+            <Description order={order} is_open={false}/>
+            <button class="small" aria-label="Open {order.title()}" on.click={reopen(at)}>
+              "Open"
+            </button>
+          </li>
+        }
+      </ul>
+      <p class="note">
+        "Orders are kept only in this browser. Download one to keep it safe, or to send it."
+      </p>
+    </div>
+  </dialog.Dialog>
+}
+
+view Description(order: Order, is_open: Bool) {
+  live status = wording.headline(comparison.compare(order))
+
+  <div class="description">
+    <b>{order.title()}</b>
+    if is_open { " " <span class="badge primary">"Open now"</span> }
+    if not order.details.reference.is_empty() { <small>{order.details.reference}</small> }
+    <small>{@status}</small>
+  </div>
+}
+
+fn download(order: Order) {
+  Files.download(File([json.encode(order)], "{order.title()}.json"))
+}

@@ -1,0 +1,95 @@
+import test_tabs { BrowserTab, css, open_tab }
+import ./steps { enter, verdicts, worst_case }
+
+with test_tabs
+
+fn start_new_order() -> BrowserTab {
+  tab = open_tab("/")
+  tab.click("Orders")
+  tab.click("New order")
+  tab
+}
+
+fn title(tab: BrowserTab) -> Text { tab.texts(css("h1")).join("") }
+
+test "an order is entered from nothing, listed from the ring end, and the first is still there" {
+  tab = start_new_order()
+  tab.type("Instrument", "Mosquito forceps")
+  for name in ["Ring end", "Pivot", "Tip"] {
+    tab.type("New point", name)
+    tab.press("enter")
+  }
+
+  enter(tab, "workshop", "Tip", "Pivot", "25", "+0.2/-0")
+  enter(tab, "workshop", "Tip", "Ring end", "127", "0.1")
+  enter(tab, "buyer", "Ring end", "Pivot", "4", ".02")
+  tab.click("Compare")
+  expect verdicts(tab) == ["Passes"] and worst_case(tab) == ["101.700", "102.100"]
+
+  tab.reload()
+  expect title(tab) == "Mosquito forceps"
+  tab.click("Orders")
+  tab.click("Open Kelly forceps, 5½ in")
+  expect title(tab) == "Kelly forceps, 5½ in" and verdicts(tab).size == 5
+  tab.click("Orders")
+  expect tab.texts(css(".description b")) == ["Kelly forceps, 5½ in", "Mosquito forceps"]
+}
+
+test "each screen of an empty order says what to do" {
+  tab = start_new_order()
+  expect tab.is_visible("Begin with the points")
+  tab.click("Sheet")
+  expect tab.texts(css(".open-items li")) == ["None of the buyer's dimensions has been entered."]
+  tab.click("Compare")
+  tab.click("Enter the drawings")
+  expect tab.is_visible("Begin with the points")
+}
+
+test "a half-filled form doesn't follow the inspector to another order, and blank orders don't pile up" {
+  tab = start_new_order()
+  tab.type(css("#buyer-distance"), "4")
+  tab.click("Orders")
+  tab.click("New order")
+  expect tab.value(css("#buyer-distance")) == ""
+  tab.click("Orders")
+  expect tab.count(css(".description")) == 2
+}
+
+test "an order is deleted only once that's confirmed, and Undo brings it back" {
+  tab = open_tab("/")
+  tab.click("Orders")
+  tab.click("Delete this order")
+  tab.click("Cancel")
+  expect title(tab) == "Kelly forceps, 5½ in"
+  tab.click("Delete this order")
+  tab.click(css(".confirm-buttons .danger"))
+  tab.click("Close")
+  expect title(tab) == "Untitled order"
+  tab.click("Undo")
+  expect title(tab) == "Kelly forceps, 5½ in"
+}
+
+test "a downloaded order opens in another browser, and a damaged one doesn't" {
+  tab = open_tab("/")
+  tab.click("Tighten")
+  tab.click("Orders")
+  tab.click("Download")
+  saved = tab.downloads()[0].body
+
+  other = open_tab("/", browser: "the buyer's")
+  other.add_file("whole.json", "application/json", saved)
+  other.add_file("cut.json", "application/json", saved[..200])
+  other.click("Orders")
+  other.type(css("input[type=file]"), "cut.json")
+  expect other.is_visible("That file isn't an order from this page, or it has been damaged.")
+  other.type(css("input[type=file]"), "whole.json")
+  expect verdicts(other) == ["Passes", "Passes", "Passes", "Fails", "Uncontrolled"]
+}
+
+test "saved orders that can't be read are reported" {
+  tab = open_tab("/")
+  expect tab.count(css(".unreadable")) == 0
+  tab.store(:local, "orders", "\{")
+  tab.reload()
+  expect tab.count(css(".unreadable")) == 1
+}
