@@ -7,7 +7,8 @@
   --font-size: 15px;
   --font-figures: ui-monospace, "SF Mono", Menlo, Consolas, "Liberation Mono", monospace;
   --desk: light-dark(#f2f4f7, #0e1319);
-  --paper: light-dark(#fff, #171e27);
+  --background: light-dark(#fff, #171e27);
+  --paper: var(--background);
   --ink: light-dark(#17222e, #e3e9f0);
   --buyer: light-dark(#1f5f9e, #84b8ee);
   --workshop: light-dark(#6542b5, #bba4f5);
@@ -64,7 +65,7 @@ main { max-width: 96rem; margin-inline: auto; padding: 1.25rem 1.5rem 3rem }
 
 .tools { grid-column: -2; display: flex; justify-content: end; gap: 0.25rem }
 
-.panel { --background: var(--paper); padding: 1.1rem 1.25rem; background: var(--paper); border: 1px solid var(--border); border-radius: 10px }
+.panel { padding: 1.1rem 1.25rem; background: var(--paper); border: 1px solid var(--border); border-radius: 10px }
 
 .panel.stack { --gap: 0.7rem }
 .panel h2 { margin: 0; font-size: 1.1rem }
@@ -91,7 +92,6 @@ main { max-width: 96rem; margin-inline: auto; padding: 1.25rem 1.5rem 3rem }
 .note { color: var(--muted-foreground); font-size: 0.87rem }
 
 .figures { display: grid; line-height: 1.35 }
-.figures > span { white-space: nowrap }
 .figures small { color: var(--muted-foreground) }
 
 /* A way to settle a dimension has its title and its button on one line, and its details below. */
@@ -102,11 +102,12 @@ main { max-width: 96rem; margin-inline: auto; padding: 1.25rem 1.5rem 3rem }
 .proposal { display: grid; grid-template-columns: repeat(auto-fill, minmax(9rem, 1fr)); gap: 0.25rem 1rem; padding: 0; list-style: none; font-size: 0.87rem }
 .proposal li { margin: 0 }
 
-.findings { --background: var(--paper); margin-inline: 0; background: var(--paper); border: 1px solid var(--border); border-radius: 10px }
+.findings { margin-inline: 0; background: var(--paper); border: 1px solid var(--border); border-radius: 10px }
 
 @media (max-width: 52rem) {
   main { padding: 1rem 0.75rem 3rem }
   .top-bar { grid-template-columns: minmax(0, 1fr) auto; padding: 0.5rem 0.75rem 0 }
+  .board .zoomable-buttons { position: static; flex-direction: row; justify-content: end; padding: 0 0.4rem 0.4rem }
   .steps { grid-area: 2 / 1 / auto / -1; justify-content: space-between; min-height: 2.75rem; margin: 0 }
 }
 

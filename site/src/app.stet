@@ -39,7 +39,9 @@ view Page() {
       </tabs.Tabs>
       <div class="tools">
         <HistoryButtons/>
-        <button on.click={@shows_orders = true}><Icon name={icons.folder_open}/>"Orders"</button>
+        <button aria-label="Orders" on.click={@shows_orders = true}>
+          <Icon name={icons.folder_open}/><span class="wide-only">"Orders"</span>
+        </button>
       </div>
     </header>
     <main>

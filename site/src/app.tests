@@ -1,4 +1,4 @@
-import test_tabs { css, open_tab }
+import test_tabs { css, open_tab, wait }
 
 with test_tabs
 
@@ -15,4 +15,16 @@ test "the example is compared as it would be by hand" {
     "1.250 ±0.010 in", "31.496 to 32.004 mm", "31.800 to 32.200 mm", "W4",
     "0.500 ±0.015 in", "12.319 to 13.081 mm", "Unknown",
   ]
+}
+
+test "every screen fits a phone, and picking a row there brings its chain into view" {
+  tab = open_tab("/")
+  tab.resize(360, 740)
+  tab.click("Show B1")
+  wait(1s)
+  expect tab.bounding_box(css(".explanation")).y < 700.0
+  for screen in ["Drawings", "Sheet", "Compare"] {
+    tab.click(screen)
+    expect not tab.overflows_horizontally(css("html"))
+  }
 }

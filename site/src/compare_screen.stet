@@ -4,8 +4,10 @@ import ./badges { FlawAlert }
 import ./comparison { Verdict }
 import ./desk
 import ./diagram { Diagram }
+import ./example
 import ./finding_panel { FindingPanel }
 import ./findings_table { FindingsTable }
+import ./order { Order }
 import ./screens
 import ./wording
 
@@ -14,6 +16,19 @@ pub view CompareScreen() {
   var chosen = desk.compared.unsettled().first()?.dimension.number
   live selected = desk.compared.findings.first_where(it => it.dimension.number == @chosen)
     else desk.compared.findings.first()
+
+  // On a narrow screen the panel is below the table, and would change out of sight.
+  fn pick_row(number: Int) {
+    @chosen = number
+    if Window.matches_media("(max-width: 70rem)") { reveal_panel() }
+  }
+
+  action reveal_panel() {
+    restart if running
+
+    await next_draw()
+    Window.scroll_into_view("finding")
+  }
 
   if desk.order.buyer.is_empty() {
     <NothingToCompare/>
@@ -28,7 +43,7 @@ pub view CompareScreen() {
           <Diagram selected={@selected} on.select={@chosen = value}/>
         </Zoomable>
       </div>
-      <FindingsTable selected={@selected?.dimension.number} on.select={@chosen = value}/>
+      <FindingsTable selected={@selected?.dimension.number} on.select={pick_row(value)}/>
     </div>
     if @selected is some(finding) {
       <FindingPanel key={finding.dimension.number} finding={finding}/>
@@ -44,6 +59,11 @@ view NothingToCompare() {
   </div>
 }
 
+fn start_own_order() {
+  desk.add_order(Order())
+  screens.show(:drawings)
+}
+
 view Summary() {
   <header class="summary">
     <h2 aria-live="polite">{wording.headline(desk.compared)}</h2>
@@ -57,5 +77,12 @@ view Summary() {
       <button class="primary small" on.click={screens.show(:sheet)}>"Go to the sheet"</button>
     }
   </header>
+  if desk.order == example.forceps() {
+    <p class="invitation">
+      "This is an example. Pick a dimension to see the chain behind it, or "
+      <button class="link" on.click={start_own_order()}>"enter your own drawings"</button>
+      "."
+    </p>
+  }
   <FlawAlert/>
 }

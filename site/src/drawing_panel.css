@@ -2,4 +2,3 @@
 .drawing > h2 { color: var(--tone) }
 .between { display: flex; align-items: center; gap: 0.5rem }
 .row-buttons { display: flex; justify-content: end }
-.drawing :global(td.snug) { width: 1% }

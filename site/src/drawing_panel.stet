@@ -41,34 +41,15 @@ fn lines_of(order: Order, side: Side) -> List<Line> {
 
 pub view DrawingPanel(side: Side, title: Str) {
   var correcting: Int? = none
-  live columns = [
-    data_table.column("between", "Dimension", sortable: false, cell_class: "wrap"),
-    data_table.column("size", "Size, {side.unit.symbol}", sortable: false, cell_class: "snug"),
-    data_table.actions_column("Actions", width: 76),
-  ]
   live lines = lines_of(desk.order, side)
-  live table = data_table.table(@lines, line => "{line.number}", @columns, is_paged: false)
 
   <section class="panel stack drawing" data-side={side} aria-label={title} tabindex="-1">
     <h2>{title}</h2>
-    <data_table.Table table={@table} label={title} empty="No dimensions yet." cards={false}>
-      view cell(line, field) {
-        match field {
-          "between" => <div class="between">
-            <Tag side={side} number={line.number}/><span>{line.between}</span>
-          </div>
-          "size" => <div class="figures">
-            <span>{line.size}</span>
-            if not line.remark.is_empty() { <small>{line.remark}</small> }
-          </div>
-          else => <RowButtons
-            side={side}
-            number={line.number}
-            on.correct={@correcting = line.number}
-          />
-        }
-      }
-    </data_table.Table>
+    if @lines.is_empty() {
+      <p class="note">"Add each of the {side.owner}'s dimensions, just as it's drawn."</p>
+    } else {
+      <DimensionTable side={side} lines={@lines} label={title} on.correct={@correcting = value}/>
+    }
     <DimensionForm
       key={side}
       name={if side == :buyer { "buyer" } else { "workshop" }}
@@ -82,6 +63,30 @@ pub view DrawingPanel(side: Side, title: Str) {
       <CorrectionDialog side={side} number={number} on.close={@correcting = none}/>
     }
   </section>
+}
+
+view DimensionTable(side: Side, lines: List<Line>, label: Str, on.correct: Int) {
+  live columns = [
+    data_table.column("between", "Dimension", sortable: false, cell_class: "wrap"),
+    data_table.column("size", "Size, {side.unit.symbol}", sortable: false, cell_class: "wrap"),
+    data_table.actions_column("Actions", width: 76),
+  ]
+  live table = data_table.table(lines, line => "{line.number}", @columns, is_paged: false)
+
+  <data_table.Table table={@table} label={label}>
+    view cell(line, field) {
+      match field {
+        "between" => <div class="between">
+          <Tag side={side} number={line.number}/><span>{line.between}</span>
+        </div>
+        "size" => <div class="figures">
+          <span>{line.size}</span>
+          if not line.remark.is_empty() { <small>{line.remark}</small> }
+        </div>
+        else => <RowButtons side={side} number={line.number} on.correct={on.correct(line.number)}/>
+      }
+    }
+  </data_table.Table>
 }
 
 view RowButtons(side: Side, number: Int, on.correct) {

@@ -29,13 +29,13 @@ pub view FindingsTable(selected: Int?, on.select: Int) {
   live lines = desk.compared.findings.map(it => line_of(it, desk.order.describe(it.dimension.span)))
   live columns = [
     data_table.column("between", "Dimension", sortable: false, cell_class: "wrap"),
-    data_table.column("drawn", "Buyer allows", sortable: false),
+    data_table.column("drawn", "Buyer allows", sortable: false, cell_class: "wrap"),
     data_table.column("worst_case", "Workshop's worst case", sortable: false, cell_class: "wrap"),
-    data_table.column("verdict", "Result", cell_class: "card-top"),
+    data_table.column("verdict", "Result", sortable: false, width: 148, cell_class: "card-top"),
   ]
   live table = data_table.table(@lines, line => "{line.number}", @columns, is_paged: false)
 
-  <data_table.Table table={@table} label="Buyer's dimensions, compared" class="findings in-pane">
+  <data_table.Table table={@table} label="Buyer's dimensions, compared" class="findings">
     view cell(line, field) {
       finding = desk.compared.finding(line.number) else return
       match field {

@@ -35,6 +35,12 @@ test "an order is entered from nothing, listed from the ring end, and the first 
   expect tab.texts(css(".description b")) == ["Kelly forceps, 5½ in", "Mosquito forceps"]
 }
 
+test "the example invites the inspector to enter her own drawings" {
+  tab = open_tab("/")
+  tab.click("enter your own drawings")
+  expect title(tab) == "Untitled order" and tab.is_visible("Begin with the points")
+}
+
 test "each screen of an empty order says what to do" {
   tab = start_new_order()
   expect tab.is_visible("Begin with the points")
