@@ -28,3 +28,10 @@ test "every screen fits a phone, and picking a row there brings its chain into v
     expect not tab.overflows_horizontally(css("html"))
   }
 }
+
+test "no screen panics under random clicks and typing" {
+  set_time_limit(120s)
+  tab = open_tab("/")
+  tab.click(each("Drawings", "Compare"))
+  tab.run_random_steps(80)
+}

@@ -28,6 +28,9 @@ pub view DimensionForm(
       :ready(span, drawn) => {
         on.save((span, drawn))
 
+        is_correction = first != Entry {}
+        if is_correction { return }
+
         // A drawing tends to measure from one point again and again, so that one stays chosen.
         (@typed, @was_sent) = (Entry { from: span.from }, false)
         Window.focus("{name}-from")
@@ -92,6 +95,12 @@ fn preview(drawn: Callout, side: Side) -> Text {
 }
 
 view PointSelect(edit point: PointId?, ...select) {
+  task forget_removed_point {
+    restart on desk.order.points
+
+    if @point is some(id) and desk.order.place_of(id) is none { @point = none }
+  }
+
   <select value={edit @point} ...>
     <option value="">"Choose…"</option>
     for choice in desk.order.points { <option value={choice.id}>{choice.name}</option> }

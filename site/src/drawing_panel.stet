@@ -11,6 +11,7 @@ import ./entry { Entry }
 import ./length { Callout }
 import ./notation
 import ./order { Order }
+import ./remove_button { RemoveButton }
 
 // `remark` says what has been done about the dimension since it was drawn.
 data Line { number: Int, between: Text, size: Text, remark: Text }
@@ -99,14 +100,10 @@ view RowButtons(side: Side, number: Int, on.correct) {
     >
       <Icon name={icons.pencil}/>
     </button>
-    <button
-      class="ghost icon small"
-      aria-label="Remove {side.tag(number)}"
-      data-tip="Remove"
-      on.click={desk.change(order => order.remove_dimension(side, number))}
-    >
-      <Icon name={icons.x}/>
-    </button>
+    <RemoveButton
+      name={side.tag(number)}
+      on.remove={desk.change(order => order.remove_dimension(side, number))}
+    />
   </div>
 }
 

@@ -83,3 +83,18 @@ test "a dimension that contradicts the others is pointed out at once, and nothin
   tab.click("Compare")
   expect verdicts(tab) == List<Text>.filled(4, "Contradictory") + ["Uncontrolled"]
 }
+
+test "a double click removes one dimension, and not the next as well" {
+  tab = open_drawings()
+  tab.double_click("Remove B1")
+  expect sizes(tab, "buyer") == ["4.565 ±0.020", "4.015 ±0.020", "1.250 ±0.010", "0.500 ±0.015"]
+}
+
+test "a removed point doesn't stay chosen, even if a new one gets its id" {
+  tab = open_drawings()
+  tab.type(css("#buyer-from"), "Ring end")
+  tab.click("Remove Ring end")
+  tab.type("New point", "Tag hole")
+  tab.press("enter")
+  expect tab.value(css("#buyer-from")) == ""
+}

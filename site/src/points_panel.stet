@@ -1,9 +1,9 @@
 // The list of named points, in their order along the instrument.
-import icons { Icon }
 import extra/sortable { Sortable }
 import widgets/toasts
 import ./desk
 import ./order { Point }
+import ./remove_button { RemoveButton }
 
 pub view PointsPanel() {
   var name = ""
@@ -71,13 +71,6 @@ view PointRow(point: Point) {
 
   <div class="point-row">
     <input aria-label="Name of {point.name}" value={point.name} on.change={rename(value)}/>
-    <button
-      class="ghost icon small"
-      aria-label="Remove {point.name}"
-      data-tip="Remove"
-      on.click={remove()}
-    >
-      <Icon name={icons.x}/>
-    </button>
+    <RemoveButton name={point.name} on.remove={remove()}/>
   </div>
 }

@@ -1,3 +1,4 @@
+import ./notation
 import ./samples { limits, order_of }
 
 fn tightened_limits(order: Order) -> List<Limits>? {
@@ -68,5 +69,31 @@ test "tightening succeeds when there's room, and leaves the workshop what it can
   after = tightened(order, order.buyer[0]) else panic("±0.1 mm has room for three links of ±0.02")
   for dimension in after.workshop {
     expect dimension.tightened is none or dimension.limits().width() >= 2 * order.finest
+  }
+}
+
+type Letter = Int where 0 <= it <= 4
+data Drawn { from: Letter, to: Letter, above: u8, below: u8 }
+
+// Every point is an inch from the last, so the nominal sizes agree however the dimensions cross.
+fn lines_for(drawn: [Drawn], unit: length.Unit) -> List<Text> {
+  drawn.filter(it => it.from != it.to).map(it => {
+    ends = "{"ABCDE"[it.from..it.from + 1]}{"ABCDE"[it.to..it.to + 1]}"
+    nominal = notation.figure((it.from - it.to).abs() * length.inch, unit)
+    step = if unit == :mm { 3 * length.micron } else { length.inch / 10_000 }
+    "{ends} {nominal} +{notation.figure(it.above * step, unit)}/-{notation.figure(it.below * step, unit)}"
+  })
+}
+
+test "settling one dimension never unsettles another" (workshop: [Drawn; 6], buyer: [Drawn; 3]) {
+  set_time_limit(120s)
+  (metric, inch) = (lines_for(workshop, :mm), lines_for(buyer, :inches))
+  order = order_of(metric.map(it => it[..]), inch.map(it => it[..]))
+  before = comparison.compare(order).findings
+  for finding in before {
+    after = tightened(order, finding.dimension) else continue
+    for other in before {
+      expect other.verdict != :passes or comparison.judge(after, other.dimension).verdict == :passes
+    }
   }
 }
