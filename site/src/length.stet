@@ -17,9 +17,9 @@ pub const thousandth_inch: Grain = inch / 1000
 
 // A drawing's figures are multiples of its unit's grain. That's 0.001 mm, or 0.000005 in, which is
 // fine enough for five decimal places and for sixty-fourths.
-pub table Unit | symbol: Str | size: Grain | grain: Grain | usual_places: Int {
-  mm           | "mm"        | millimeter  | micron       | 2
-  inches       | "in"        | inch        | 127          | 3
+pub table Unit | symbol: Str | grain: Grain | usual_places: Int {
+  mm           | "mm"        | micron       | 2
+  inches       | "in"        | 127          | 3
 }
 
 // Returns the length of so many millionths of this unit, or none if that's finer than its grain.

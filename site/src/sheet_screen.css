@@ -47,4 +47,7 @@ td small, .words { white-space: normal }
 @media print {
   .print-bar { display: none }
   .sheet { max-width: none; padding: 2px; font-size: 8.5pt; box-shadow: none }
+  /* This lets a usual order fit on one page, on the buyer's Letter paper as well as on A4. */
+  .sheet > :global(svg) { width: 84%; margin-inline: auto }
+  .signatures { break-before: avoid }
 }
