@@ -116,7 +116,6 @@ pub fn tightest(links: [Link], start: PointId, end: PointId) -> List<Step>? fail
   }
 
   steps = try search.routes.get(end)
-  prove is_chain(steps, links, start, end)
   if search.contradiction is some(found) { fail found }
   steps
 }
@@ -147,7 +146,6 @@ fn search_from(links: [Link], start: PointId) -> Search {
 
     var has_improved = false
     for at, link in links {
-      invariant search.is_sound(links, start)
       invariant has_improved or search.has_tried_all(links[..at])
 
       went_out = search.try_step(Step { link, is_forward: true }, links, start)

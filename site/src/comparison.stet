@@ -35,6 +35,7 @@ pub fn worst_case(links: [Link], left: PointId, right: PointId) -> Stack? fails 
   prove every part: Part {
     if meets(part, links) { lies_in(part, left, right, range) }
   } by {
+    // The chain out bounds the distance from above, and the chain back bounds it from below.
     chains.no_part_exceeds(part, links, out, left, right)
     chains.no_part_exceeds(part, links, back, right, left)
   }

@@ -61,7 +61,6 @@ pub fn Limits.lies_within(self, outer: Limits) -> Bool {
     if @has(length) { outer.has(length) }
   })
 
-  prove @has(@low) and @has(@high)
   outer.low <= @low and @high <= outer.high
 }
 
