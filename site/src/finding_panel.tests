@@ -31,6 +31,10 @@ test "the chart shows the link at which the range outgrows the buyer's band" {
   per_mm = number(tab, worst, "width") / 1.6
   expect (number(tab, band, "width") / per_mm - 1.016).abs() < 0.001
   expect ((number(tab, band, "x") - number(tab, worst, "x")) / per_mm - 0.243).abs() < 0.001
+
+  (under, over) = (".bar.last .whole + .beyond", ".bar.last .beyond + .beyond")
+  expect (number(tab, under, "width") / per_mm - 0.243).abs() < 0.001
+  expect (number(tab, over, "width") / per_mm - 0.341).abs() < 0.001
 }
 
 fn number(tab: test_tabs.BrowserTab, selector: Str, name: Str) -> F64 {

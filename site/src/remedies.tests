@@ -48,6 +48,14 @@ test "a direct dimension isn't offered where there already is one" {
   expect direct_control(order, order.buyer[0]) is none
 }
 
+test "a direct dimension isn't offered if the other dimensions leave only a sliver of it" {
+  // The buyer allows up to 25.654 mm. These chains begin at 25.62 and at 25.61.
+  sliver = order_of(["AB 13 .2", "BC 13.02 .2"], ["AC 1 .01"])
+  expect direct_control(sliver, sliver.buyer[0]) is none
+  enough = order_of(["AB 13 .2", "BC 13.01 .2"], ["AC 1 .01"])
+  expect direct_control(enough, enough.buyer[0]) is not none
+}
+
 test "a concession asks for just what's needed" {
   // The chain reaches 25.9 mm, which is 1.01969 in.
   order = order_of(["AB 25.4 +.5/-.1"], ["AB 1 .0105"])

@@ -23,6 +23,7 @@ test "an order that's settled in all three ways makes an agreed sheet" {
   tab.click("Request a concession")
   tab.click("Save request")
   tab.type("Who answered, and when", "M. Ortiz, 8 Jan")
+  expect not tab.is_visible("Go to the sheet")
   tab.click("Granted")
   tab.click("Go to the sheet")
 
@@ -30,6 +31,10 @@ test "an order that's settled in all three ways makes an agreed sheet" {
   expect tab.count(css(".open-items")) == 0
   expect tab.texts(css(".parties dd"))[..3]
     == ["Lakeshore Surgical, Chicago", "Chenab Instruments, Sialkot", "Example 1042"]
+  expect tab.texts(css(".checks tr:nth-child(4) td"))[..3]
+    == ["W4", "Ratchet → Ring end", "32.00 +0/−0.20"]
+  expect tab.texts(css(".requirements tr:nth-child(2) td"))[..3]
+    == ["B2", "Ring end → Serration end", "4.565 ±0.020"]
   expect tab.texts(css(".checks .limit")) == [
     "23.800", "24.200", "37.850", "38.150", "69.750", "70.250", "31.800", "32.000", "12.320",
     "13.080",

@@ -14,7 +14,8 @@ test "a tightening shows its effect before it's saved, and can be taken back" {
 
   tab.press("enter")
   expect verdicts(tab)[3] == "Passes" and worst_case(tab) == ["31.800", "32.000"]
-  expect tab.texts(css(".term del")) == ["±0.20"]
+  expect tab.texts(css(".term span, .term del")) == ["32.00 +0/−0.20", "±0.20"]
+  expect tab.texts(css(".workshop-line.selected .label")) == ["+ W4 32.00 +0/−0.20"]
 
   tab.click("Tighten W4")
   expect tab.value("Variation") == "+0/−0.20"
