@@ -54,7 +54,7 @@ Two more rules are checked on every call, and not proved of the method: a propos
 - That a tightening is found when there's room, and stays within what the workshop can hold. It's a simple search, which may miss one that exists.
 - Saving, Undo, files and two tabs at once.
 
-Printing was checked by hand, in Chromium only. The forceps in the diagram are a sketch, which follows points with names such as Tip, Pivot and Ratchet.
+The print layout was checked by hand, in Chromium only, and never on a printer. The forceps in the diagram are a sketch, which follows points with names such as Tip, Pivot and Ratchet.
 
 ## The code
 

@@ -28,6 +28,7 @@ pub view DimensionForm(
       :ready(span, drawn) => {
         on.save((span, drawn))
 
+        // A form that began filled in closes once it's saved, so it has nothing to clear.
         is_correction = first != Entry {}
         if is_correction { return }
 
