@@ -58,6 +58,11 @@ pub type Order {
   claim every dimension in @workshop { has_ends(@points, dimension.span) }
   // allow(slow-guard): A drawing has tens of points and dimensions.
   claim every dimension in @buyer { has_ends(@points, dimension.span) }
+  // These three hold of every edit, including one that's added later. No tightening or concession
+  // is carried over to other figures, and nothing but the buyer's answer grants a concession.
+  claim every method { keeps_tightened_figures(old @workshop, @workshop) }
+  claim every method { keeps_conceded_figures(old @buyer, @buyer) }
+  claim every method except [record_answer] { grants_nothing_new(old @buyer, @buyer) }
 
 pub Order is Json
 
@@ -72,7 +77,15 @@ pub fn Order.title(self) -> Str {
 }
 
 // How many points come before this one.
-pub fn Order.place_of(self, id: PointId) -> Size? { @points.find_where(point => point.id == id) }
+pub fn Order.place_of(self, id: PointId) -> Size? {
+  claim if result is some(at) {
+    at < @points.size and @points[at].id == id
+  } else {
+    every point in @points { point.id != id }
+  }
+
+  @points.find_where(point => point.id == id)
+}
 
 pub fn Order.name_of(self, id: PointId) -> Str {
   @points.first_where(point => point.id == id)?.name else "A removed point"
@@ -121,12 +134,28 @@ pub fn Order.dimensions_at(self, id: PointId) -> Int {
 
 // Adds a point at the far end, and returns its id.
 pub fn Order.add_point(edit self, name: Str) -> ignorable PointId {
+  claim if fails {
+    self == old self
+  } else {
+    self == Order { ..old self, points: @points }
+      and @points == old @points + [Point { id: result, name: unicode.trim(name) }]
+  }
+
   id = (@points.map(point => point.id).max() else 0) + 1
   @points.push(Point { id, name: @free_name(name, id) })
   id
 }
 
 pub fn Order.rename_point(edit self, id: PointId, name: Str) {
+  claim self == Order { ..old self, points: @points } and @points.size == old @points.size
+  claim every at, before in old @points {
+    if succeeds and before.id == id {
+      @points[at] == Point { id, name: unicode.trim(name) }
+    } else {
+      @points[at] == before
+    }
+  }
+
   at = @place_of(id) else fail Refusal.missing
   @points[at].name = @free_name(name, id)
 }
@@ -143,6 +172,16 @@ fn Order.free_name(self, typed: Str, id: PointId) -> Text {
 
 // Puts a point just before another, or last.
 pub fn Order.move_point(edit self, id: PointId, before: PointId?) {
+  claim fails == not (old @points).any(it => it.id == id)
+  claim self == Order { ..old self, points: @points } and is_permutation(@points, old @points)
+  claim if (old self).place_of(id) is some(from) {
+    others = (old @points)[..from] + (old @points)[from + 1..]
+    to = others.find_where(it => it.id == before) else others.size
+    @points == others[..to] + [(old @points)[from]] + others[to..]
+  } else {
+    self == old self
+  }
+
   at = @place_of(id) else fail Refusal.missing
   moved = @points.remove(at)
   @points.insert(@points.find_where(point => point.id == before) else @points.size, moved)
@@ -150,6 +189,17 @@ pub fn Order.move_point(edit self, id: PointId, before: PointId?) {
 
 // The dimensions that begin or end there go with it.
 pub fn Order.remove_point(edit self, id: PointId) {
+  claim fails == not (old @points).any(it => it.id == id)
+  claim if fails {
+    self == old self
+  } else {
+    @points == (old @points).filter(it => it.id != id)
+      and @workshop == (old @workshop).filter(it => it.span.from != id and it.span.to != id)
+      and @buyer == (old @buyer).filter(it => it.span.from != id and it.span.to != id)
+  }
+
+  claim @details == old @details and @finest == old @finest
+
   at = @place_of(id) else fail Refusal.missing
   @workshop.retain(it => not it.span.touches(id))
   @buyer.retain(it => not it.span.touches(id))
@@ -159,6 +209,17 @@ pub fn Order.remove_point(edit self, id: PointId) {
 // Returns the new dimension's number.
 pub fn Order.add_dimension(edit self, side: Side, span: Span, drawn: Callout) -> ignorable Int {
   require drawn.is_in(side.unit)
+  claim succeeds == has_ends(old @points, span)
+  claim if fails { self == old self }
+  claim if succeeds and side == :workshop {
+    self == Order { ..old self, workshop: @workshop }
+      and @workshop == old @workshop + [WorkshopDimension { number: result, span, drawn }]
+  }
+
+  claim if succeeds and side == :buyer {
+    self == Order { ..old self, buyer: @buyer }
+      and @buyer == old @buyer + [BuyerDimension { number: result, span, drawn }]
+  }
 
   if not has_ends(@points, span) { fail Refusal.missing }
   if side == :workshop {
@@ -175,6 +236,33 @@ pub fn Order.add_dimension(edit self, side: Side, span: Span, drawn: Callout) ->
 // A tightening or a concession was made for the old figures, so it's dropped if they change.
 pub fn Order.correct_dimension(edit self, side: Side, number: Int, span: Span, drawn: Callout) {
   require drawn.is_in(side.unit)
+  claim succeeds == (has_ends(old @points, span) and (old self).has_dimension(side, number))
+  claim if side == :workshop { @differs_only_in_workshop(old self, number) }
+  claim if side == :buyer { @differs_only_in_buyer(old self, number) }
+  claim if fails { self == old self }
+  claim every at, before in old @workshop {
+    if succeeds and side == :workshop and before.number == number {
+      tightened = if before.span == span and before.drawn == drawn {
+        before.tightened
+      } else {
+        none
+      }
+
+      @workshop[at] == WorkshopDimension { ..before, span, drawn, tightened }
+    }
+  }
+
+  claim every at, before in old @buyer {
+    if succeeds and side == :buyer and before.number == number {
+      concession = if before.span == span and before.drawn == drawn {
+        before.concession
+      } else {
+        none
+      }
+
+      @buyer[at] == BuyerDimension { number, span, drawn, concession }
+    }
+  }
 
   if not has_ends(@points, span) { fail Refusal.missing }
   if side == :workshop {
@@ -189,6 +277,11 @@ pub fn Order.correct_dimension(edit self, side: Side, number: Int, span: Span, d
 }
 
 pub fn Order.remove_dimension(edit self, side: Side, number: Int) {
+  claim succeeds == (old self).has_dimension(side, number)
+  claim @workshop == (old @workshop).filter(it => side != :workshop or it.number != number)
+  claim @buyer == (old @buyer).filter(it => side != :buyer or it.number != number)
+  claim @points == old @points and @details == old @details and @finest == old @finest
+
   match side {
     :workshop => _ = @workshop.remove(@find_workshop(number))
     :buyer => _ = @buyer.remove(@find_buyer(number))
@@ -206,6 +299,15 @@ fn Order.find_buyer(self, number: Int) -> Size {
 // Adds a dimension that the workshop's own drawing doesn't have.
 pub fn Order.add_control(edit self, span: Span, drawn: Callout) {
   require drawn.is_in(:mm)
+  claim succeeds == has_ends(old @points, span)
+  claim if fails {
+    self == old self
+  } else {
+    self == Order { ..old self, workshop: @workshop }
+      and @workshop.last() is some(added)
+      and @workshop == old @workshop + [added]
+      and added == WorkshopDimension { number: added.number, span, drawn, is_added: true }
+  }
 
   at = @find_workshop(@add_dimension(:workshop, span, drawn))
   @workshop[at].is_added = true
@@ -213,7 +315,19 @@ pub fn Order.add_control(edit self, span: Span, drawn: Callout) {
 
 // Passing the drawn limits takes a tightening back.
 pub fn Order.tighten(edit self, number: Int, limits: Limits) {
-  claim @buyer == old @buyer and @points == old @points
+  claim succeeds == (old @workshop).any(
+    it => it.number == number
+      and limits.lies_within(it.drawn.limits)
+      and limits.is_on(length.micron)
+  )
+  claim @differs_only_in_workshop(old self, number)
+  claim if fails { self == old self }
+  claim every at, before in old @workshop {
+    if succeeds and before.number == number {
+      tightened = if limits == before.drawn.limits { none } else { some(limits) }
+      @workshop[at] == WorkshopDimension { ..before, tightened }
+    }
+  }
 
   at = @find_workshop(number)
   if not dimensions.is_tighter(limits, @workshop[at].drawn) { fail Refusal.not_tighter }
@@ -231,6 +345,17 @@ pub fn Order.request_concession(edit self, number: Int, limits: Limits) {
     }
   }
 
+  claim succeeds == (old @buyer).any(
+    it => it.number == number
+      and limits != it.drawn.limits
+      and dimensions.is_wider(limits, it.drawn)
+  )
+  claim if fails {
+    self == old self
+  } else {
+    @has_new_concession(old self, number, Concession { limits, answer: :awaited, reference: "" })
+  }
+
   at = @find_buyer(number)
   drawn = @buyer[at].drawn
   if limits == drawn.limits or not dimensions.is_wider(limits, drawn) { fail Refusal.not_wider }
@@ -238,12 +363,90 @@ pub fn Order.request_concession(edit self, number: Int, limits: Limits) {
 }
 
 pub fn Order.record_answer(edit self, number: Int, answer: Answer, reference: Str) {
+  claim succeeds == (old @buyer).any(it => it.number == number and it.concession is not none)
+  claim if fails { self == old self }
+
+  // The answer is to the limits that were asked for, and to no others.
+  claim every before in old @buyer {
+    if before.number == number and before.concession is some(asked) {
+      @has_new_concession(old self, number, Concession {
+        ..asked,
+        answer,
+        reference: reference.trim(),
+      })
+    }
+  }
+
   at = @find_buyer(number)
   asked = @buyer[at].concession else fail Refusal.missing
   @buyer[at].concession = Concession { limits: asked.limits, answer, reference: reference.trim() }
 }
 
 pub fn Order.withdraw_concession(edit self, number: Int) {
+  claim succeeds == (old self).has_dimension(:buyer, number)
+  claim if fails { self == old self } else { @has_new_concession(old self, number, none) }
+
   at = @find_buyer(number)
   @buyer[at].concession = none
+}
+
+spec fn keeps_tightened_figures(before: [WorkshopDimension], after: [WorkshopDimension]) -> Bool {
+  every now in after {
+    now.tightened is none or any was in before {
+      was.number == now.number and was.span == now.span and was.drawn == now.drawn
+    }
+  }
+}
+
+spec fn keeps_conceded_figures(before: [BuyerDimension], after: [BuyerDimension]) -> Bool {
+  every now in after {
+    now.concession is none or any was in before {
+      was.number == now.number and was.span == now.span and was.drawn == now.drawn
+    }
+  }
+}
+
+spec fn grants_nothing_new(before: [BuyerDimension], after: [BuyerDimension]) -> Bool {
+  every now in after {
+    if now.concession is some(asked) and asked.answer == :granted { before.has(now) }
+  }
+}
+
+spec fn Order.has_dimension(self, side: Side, number: Int) -> Bool {
+  match side {
+    :workshop => @workshop.any(it => it.number == number)
+    :buyer => @buyer.any(it => it.number == number)
+  }
+}
+
+// Everything is as it was, except perhaps the workshop dimension that has this number.
+spec fn Order.differs_only_in_workshop(self, before: Order, number: Int) -> Bool {
+  @has_frame_of(before)
+    and @buyer == before.buyer
+    and @workshop.size == before.workshop.size
+    and (every at, was in before.workshop { was.number == number or @workshop[at] == was })
+}
+
+// Everything is as it was, except perhaps the buyer dimension that has this number.
+spec fn Order.differs_only_in_buyer(self, before: Order, number: Int) -> Bool {
+  @has_frame_of(before)
+    and @workshop == before.workshop
+    and @buyer.size == before.buyer.size
+    and (every at, was in before.buyer { was.number == number or @buyer[at] == was })
+}
+
+spec fn Order.has_frame_of(self, before: Order) -> Bool {
+  @points == before.points and @details == before.details and @finest == before.finest
+}
+
+// One buyer dimension now has this concession. Its figures, and all else, are as they were.
+spec fn Order.has_new_concession(
+  self,
+  before: Order,
+  number: Int,
+  concession: Concession?,
+) -> Bool {
+  @differs_only_in_buyer(before, number) and every at, was in before.buyer {
+    if was.number == number { @buyer[at] == BuyerDimension { ..was, concession } }
+  }
 }

@@ -73,6 +73,21 @@ test "changing a dimension drops what was agreed for it, and saving it unchanged
   expect made.workshop[0].tightened is none and made.buyer[0].concession is none
 }
 
+test "a granted concession goes when only the buyer's size or variation is corrected" {
+  var made = order_of([], ["AB 1 .01", "AC 2 .01"])
+  for number in [1, 2] {
+    made.request_concession(number, limits(".5", "2.5", :inches))
+    made.record_answer(number, :granted, "Email")
+  }
+
+  other = copy made.buyer[1]
+  (distance, variation) = each(("1.1", ".01"), ("1", ".005"))
+  drawn = notation.read_callout(distance, variation, :inches)
+  made.correct_dimension(:buyer, 1, Span { from: 1, to: 2 }, drawn)
+  expect made.buyer[0].concession is none and made.buyer[0].agreed_limits() == drawn.limits
+  expect made.buyer[1] == other
+}
+
 test "a saved order reads back, unless it has been made to break a rule" {
   var made = order_of(["AB 10 .1"], ["BA 1 .01"])
   made.tighten(1, limits("9.95", "10.05"))
