@@ -208,6 +208,38 @@ pub spec fn meets(part: Part, links: [Link]) -> Bool {
   }
 }
 
+// Places `start` and every point that's joined to it, so that they meet all of their dimensions.
+pub fn sample_part(links: [Link], start: PointId) -> Part fails Contradiction {
+  claim if succeeds {
+    result.has(start) and every link in links {
+      if result.has(link.left) or result.has(link.right) {
+        result.has(link.left)
+          and result.has(link.right)
+          and link.limits.low <= distance(result, link.left, link.right) <= link.limits.high
+      }
+    }
+  }
+
+  claim if fails Contradiction { steps } { is_impossible(steps, links) }
+
+  search = search_from(links, start)
+  if search.contradiction is some(found) { fail found }
+
+  // Each point goes as far as its tightest chain lets it.
+  var part = Part()
+  for point, steps in search.routes {
+    invariant every id: PointId {
+      part.has(id) == (search.routes.has(id) and not _rest.has(id))
+    }
+
+    invariant every id, route in search.routes { _rest.has(id) or part.get(id) == travel(route) }
+
+    part[point] = reach(steps)
+  }
+
+  part
+}
+
 // No part that's made to the drawing gets past a chain's reach, so that really is a worst case.
 pub proof fn no_part_exceeds(
   part: Part,

@@ -3,6 +3,7 @@ import ./chains { Contradiction, Link, Part, PointId, Step, distance, is_chain, 
 import ./dimensions { BuyerDimension }
 import ./length { Limits }
 import ./order { Order, Point }
+import ./sequence { is_made_to }
 
 // The worst case between two points. The chain `out` gives the longest that the distance can be,
 // and the chain `back`, which runs the other way, gives the shortest.
@@ -128,12 +129,15 @@ pub fn Finding.excess(self) -> (Int, Int)? {
 }
 
 // Something in the workshop's figures that has to be put right before any verdict can be trusted.
-pub type Flaw = contradiction(Contradiction) | out_of_order(Point, Point)
+// `misfits` numbers the dimensions that disagree with the order of the points, when no two
+// neighbors are to blame.
+pub type Flaw = contradiction(Contradiction) | out_of_order(Point, Point) | misfits(List<Int>)
 
 pub data Comparison { findings: List<Finding>, flaw: Flaw? }
 
 pub fn compare(order: Order) -> Comparison {
   claim result.findings == order.buyer.map(dimension => judge(order, dimension))
+  claim result.flaw == find_flaw(order)
 
   Comparison {
     findings: order.buyer.map(dimension => judge(order, dimension)),
@@ -142,10 +146,16 @@ pub fn compare(order: Order) -> Comparison {
 }
 
 pub fn find_flaw(order: Order) -> Flaw? {
+  // There's no flaw just when some part can be made to the workshop's dimensions, with its points
+  // in their listed order.
+  claim (result is none) == (any part: Part { is_made_to(part, order) })
+
+  misfits = try sequence.find_misfits(order)
   links = order.links()
   if chains.find_contradiction(links) is some(found) { return :contradiction(found) }
 
-  // Each point is checked against the next one that the workshop's dimensions join it to.
+  // The likeliest slip is between a point and the next one that the workshop's dimensions join it
+  // to, so that's named if it's there.
   for at, point in order.points {
     for later in order.points[at + 1..] {
       out = chains.tightest(links, point.id, later.id) catch found { return :contradiction(found) }
@@ -154,7 +164,7 @@ pub fn find_flaw(order: Order) -> Flaw? {
     }
   }
 
-  none
+  :misfits(misfits)
 }
 
 pub fn Comparison.finding(self, number: Int) -> Finding? {

@@ -65,4 +65,79 @@ test "points that are listed out of order are noticed, and hold up the agreement
     and (first.name, second.name) == ("B", "D")
 }
 
+test "a point that's out of order is noticed behind a neighbor with a loose tolerance" {
+  // B may be on either side of both A and C, but C is always before A.
+  order = order_of(["AD 25.4 .1", "BD 25.4 1", "CD 26 .1"], ["AD 1 .01"])
+  expect verdicts(order) == [:passes] and not compare(order).is_agreed()
+}
+
+test "a dimension that's too long for its place is noticed, though no chain joins it to the rest" {
+  too_long = order_of(["AD 25.4 .1", "BC 25.602 .101"], ["AD 1 .01"])
+  expect verdicts(too_long) == [:passes] and not compare(too_long).is_agreed()
+  expect compare(order_of(["AD 25.4 .1", "BC 25.601 .101"], ["AD 1 .01"])).is_agreed()
+}
+
+test "the longest dimensions, end to end, are no flaw" {
+  expect find_flaw(order_of(["AB 10000 0", "BC 10000 0", "DE 10000 0"], [])) is none
+}
+
 test "an order with nothing to check isn't agreed" { expect not compare(Order()).is_agreed() }
+
+type Place = Int where 0 <= it <= 3
+type Small = Int where 0 <= it <= 3
+data Drawn { from: Place, to: Place, low: Small, width: Small }
+
+// The points A to D are at places 0 to 3 in the list, and the limits are whole millimeters up to 4.
+fn sketched(drawn: [Drawn]) -> Order {
+  lines = drawn.map(it => {
+    ends = "{"ABCD"[it.from..it.from + 1]}{"ABCD"[it.to..it.to + 1]}"
+    "{ends} 5 -{5 - high_of(it)}/-{5 - it.low}"
+  })
+
+  order_of(lines.map(it => it[..]), [])
+}
+
+fn high_of(drawn: Drawn) -> Int { min(drawn.low + drawn.width, 4) }
+
+// Tries every place for each of the four points, and keeps the parts that meet the drawing.
+fn every_part(drawn: [Drawn]) -> List<List<Int>> {
+  var parts = List<List<Int>>()
+  for b in -12..=12 {
+    for c in -12..=12 {
+      for d in -12..=12 {
+        at = [0, b, c, d]
+        if drawn.all(
+          it => it.low <= at[max(it.from, it.to)] - at[min(it.from, it.to)] <= high_of(it)
+        ) {
+          parts.push(at)
+        }
+      }
+    }
+  }
+
+  parts
+}
+
+fn is_in_order(places: List<Int>) -> Bool { places[0] <= places[1] <= places[2] <= places[3] }
+
+test "there's a flaw just when no part can be made with its points in the listed order" (
+  all_drawn: [Drawn; 5],
+  count: Small,
+) {
+  set_time_limit(120s)
+  drawn = all_drawn[..count + 2].filter(it => it.from != it.to)
+  parts = every_part(drawn)
+  flaw = find_flaw(sketched(drawn))
+  expect (flaw is none) == parts.any(is_in_order)
+  expect (flaw is some(:contradiction(_))) == parts.is_empty()
+
+  // What's blamed really is at fault. A point's id and a dimension's number count from 1.
+  if flaw is some(:out_of_order(first, second)) {
+    expect first.id < second.id
+      and parts.all(places => places[second.id - 1] < places[first.id - 1])
+  }
+
+  if flaw is some(:misfits(numbers)) {
+    expect not every_part(numbers.map(number => drawn[number - 1])).any(is_in_order)
+  }
+}

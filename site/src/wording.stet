@@ -95,12 +95,16 @@ fn margin(finding: Finding) -> Int {
 pub fn explain_flaw(flaw: Flaw) -> Text {
   match flaw {
     :contradiction(found) => {
-      tags =
-        found.steps.map(step => step.link.number).sorted().map(number => Side.workshop.tag(number))
-      "No part can meet {listed(tags)} at once: at best they miss by {mm(-chains.reach(found.steps))}. Check their figures, and the order of the points."
+      tags = workshop_tags(found.steps.map(step => step.link.number))
+      "No part can meet {tags} at once: at best they miss by {mm(-chains.reach(found.steps))}. Check their figures, and the order of the points."
     }
+    :misfits(numbers) => "No part can meet {workshop_tags(numbers)} with its points in the order that they're listed. Check their figures, and the order of the points."
     :out_of_order(first, second) => "“{first.name}” is listed before “{second.name}”, but the workshop's dimensions put it after. Check their figures, and the order of the points."
   }
+}
+
+fn workshop_tags(numbers: [Int]) -> Text {
+  listed(numbers.sorted().map(number => Side.workshop.tag(number)))
 }
 
 // A message to the buyer. The worst case is rounded outward, so that it's never understated.

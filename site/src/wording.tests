@@ -27,3 +27,9 @@ test "a contradiction names its dimensions, and how far apart they are" {
   expect comparison.find_flaw(order).map(it => explain_flaw(it))
     == "No part can meet W1, W2 and W3 at once: at best they miss by 5.10 mm. Check their figures, and the order of the points."
 }
+
+test "dimensions that don't fit the order of the points are named, and no others" {
+  order = order_of(["BC 50.8 .1", "DE 9 .1", "AD 25.4 .1"], [])
+  expect comparison.find_flaw(order).map(it => explain_flaw(it))
+    == "No part can meet W1 and W3 with its points in the order that they're listed. Check their figures, and the order of the points."
+}
