@@ -195,6 +195,16 @@ proof fn none_is_tighter(
   }
 }
 
+// If a drawing is in whole microns, so is the sum of any chain on it.
+pub proof fn travel_is_whole(links: [Link], steps: [Step]) {
+  claim if links.all(link => link.limits.is_on(length.micron))
+      and steps.all(step => links.has(step.link)) {
+    travel(steps) % length.micron == 0
+  }
+
+  if steps.size > 0 { travel_is_whole(links, steps[..steps.size - 1]) }
+}
+
 // A finished instrument, as the place of each point along it.
 pub type Part = Map<PointId, Int>
 

@@ -74,6 +74,29 @@ pub fn judge(order: Order, dimension: BuyerDimension) -> Finding {
         and stack.range.high <= dimension.drawn.limits.high)
   }
 
+  // Short of that, it's conceded just when the buyer has granted limits that hold the whole range.
+  claim if result.stack is some(stack) and result.verdict != :passes {
+    (result.verdict == :conceded)
+      == (dimension.concession is some(asked)
+        and asked.answer == :granted
+        and asked.limits.low <= stack.range.low
+        and stack.range.high <= asked.limits.high)
+  }
+
+  // Each end of the range is the sum of a real chain, and every part lies between them.
+  claim if result.stack is some(stack) {
+    is_chain(stack.out, links, left, right)
+      and stack.range.high == travel(stack.out)
+      and is_chain(stack.back, links, right, left)
+      and stack.range.low == -travel(stack.back)
+      and every part: Part {
+        if meets(part, links) { lies_in(part, left, right, stack.range) }
+      }
+  }
+
+  // It's in whole microns, so it's shown with no rounding.
+  claim if result.stack is some(stack) { stack.range.is_on(length.micron) }
+
   // That range is as narrow as any chain makes it, so a better chain is never overlooked.
   claim if result.stack is some(stack) {
     every steps: List<Step> {
@@ -113,6 +136,8 @@ pub fn judge(order: Order, dimension: BuyerDimension) -> Finding {
   }
 
   stack = found else return Finding { dimension, verdict: :uncontrolled }
+  proof chains.travel_is_whole(links, stack.out)
+  proof chains.travel_is_whole(links, stack.back)
   Finding { dimension, verdict: verdict_on(stack.range, dimension), stack }
 }
 

@@ -38,7 +38,12 @@ pub fn is_tighter(limits: Limits, drawn: Callout) -> Bool {
 }
 
 // The limits that the workshop has to work to.
-pub fn WorkshopDimension.limits(self) -> Limits { @tightened else @drawn.limits }
+pub fn WorkshopDimension.limits(self) -> Limits {
+  claim @drawn.limits.low <= result.low and result.high <= @drawn.limits.high
+  claim result.low % 1000 == 0 and result.high % 1000 == 0
+
+  @tightened else @drawn.limits
+}
 
 pub fn WorkshopDimension.callout(self) -> Callout {
   Callout { nominal: @drawn.nominal, limits: @limits() }
@@ -75,5 +80,10 @@ pub fn is_wider(limits: Limits, drawn: Callout) -> Bool {
 
 // The limits that the buyer has agreed to. A concession counts only once it has been granted.
 pub fn BuyerDimension.agreed_limits(self) -> Limits {
+  claim result == match @concession {
+    some(Concession { limits, answer: :granted, .. }) => limits
+    else => @drawn.limits
+  }
+
   if @concession is some(asked) and asked.answer == :granted { asked.limits } else { @drawn.limits }
 }

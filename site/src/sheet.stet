@@ -1,9 +1,11 @@
 // What goes on the inspection sheet.
-import ./comparison { Finding }
-import ./dimensions { Side, WorkshopDimension }
-import ./length { Limits }
+import ./chains { Part, meets }
+import ./comparison { Finding, lies_in }
+import ./dimensions { Answer, Side, WorkshopDimension }
+import ./length { Limits, micron }
 import ./notation
 import ./order { Order }
+import ./sequence { is_made_to }
 import ./wording
 
 // A buyer's dimension, with the limits that are printed for it in millimeters.
@@ -22,17 +24,65 @@ pub data Sheet {
 pub fn sheet_for(order: Order) -> Sheet {
   claim result.checks == order.workshop and result.requirements.size == order.buyer.size
 
-  // A sheet is only agreed if every one of the buyer's dimensions passes or has been conceded.
-  claim if result.is_agreed {
-    every dimension in order.buyer {
-      comparison.judge(order, dimension).verdict is :passes | :conceded
-    }
-  }
+  // A sheet is agreed just when the buyer has a dimension, each one passes or has been conceded,
+  // and a part can be made to the workshop's dimensions with its points in their listed order.
+  claim result.is_agreed
+    == (not order.buyer.is_empty()
+      and (every dimension in order.buyer {
+        comparison.judge(order, dimension).verdict is :passes | :conceded
+      })
+      and (any part: Part { is_made_to(part, order) }))
+
+  // A draft always says why it's one.
+  claim result.is_agreed == result.open_items.is_empty()
+
+  // Each tightened or added dimension has a line among the changes, as does each concession in
+  // force.
+  claim result.changes.size
+    == order.workshop.count(it => it.is_added or it.tightened is not none)
+      + result.requirements.count(
+        it => it.finding.verdict != :passes
+          and it.finding.dimension.concession?.answer == Answer.granted
+      )
 
   // No printed limit is wider than the buyer agreed to.
   claim every at, requirement in result.requirements {
     agreed = order.buyer[at].agreed_limits()
     agreed.low <= requirement.limits.low and requirement.limits.high <= agreed.high
+  }
+
+  // Each row has its own dimension's verdict, and limits less than a micron inside those in force.
+  // A dimension that passes is held to its drawing.
+  claim every at, row in result.requirements {
+    dimension = order.buyer[at]
+    exact = if row.finding.verdict == :passes {
+      dimension.drawn.limits
+    } else {
+      dimension.agreed_limits()
+    }
+
+    row.finding == comparison.judge(order, dimension)
+      and 0 <= row.limits.low - exact.low < micron
+      and 0 <= exact.high - row.limits.high < micron
+  }
+
+  // Whoever compares a row's worst case with its printed limits comes to the row's own verdict.
+  claim every row in result.requirements {
+    if row.finding.stack is some(stack) {
+      (row.limits.low <= stack.range.low and stack.range.high <= row.limits.high)
+        == (row.finding.verdict is :passes | :conceded)
+    }
+  }
+
+  // An agreed sheet never disagrees with itself: a piece that meets its checks is within every one
+  // of the buyer's limits, as they're printed.
+  claim if result.is_agreed {
+    every at, row in result.requirements {
+      (left, right) = order.ends(order.buyer[at].span)
+      every part: Part {
+        if meets(part, order.links()) { lies_in(part, left, right, row.limits) }
+      }
+    }
   }
 
   compared = comparison.compare(order)
@@ -58,6 +108,8 @@ fn requirement_of(finding: Finding) -> Requirement {
 }
 
 fn workshop_change(dimension: WorkshopDimension) -> Text? {
+  claim (result is not none) == (dimension.is_added or dimension.tightened is not none)
+
   (tag, now) = (Side.workshop.tag(dimension.number), notation.written(dimension.callout(), :mm))
   if dimension.is_added {
     return "{tag} is added to the workshop's drawing, as {now} mm."
@@ -68,6 +120,9 @@ fn workshop_change(dimension: WorkshopDimension) -> Text? {
 }
 
 fn concession(finding: Finding) -> Text? {
+  claim (result is not none)
+    == (finding.verdict != :passes and finding.dimension.concession?.answer == Answer.granted)
+
   dimension = finding.dimension
   asked = try dimension.concession
   if finding.verdict == :passes or asked.answer != :granted { return none }
@@ -76,6 +131,8 @@ fn concession(finding: Finding) -> Text? {
 }
 
 fn open_items(compared: comparison.Comparison) -> List<Text> {
+  claim result.is_empty() == compared.is_agreed()
+
   var items = List<Text>()
   if compared.findings.is_empty() {
     items.push("None of the buyer's dimensions has been entered.")

@@ -26,3 +26,19 @@ test "a contradiction that no buyer dimension rests on still keeps the sheet a d
   sheet = sheet_for(order_of(["AB 25.4 .1", "CD 10 .1", "DC 11 .1"], ["AB 1 .01"]))
   expect not sheet.is_agreed and sheet.open_items.size == 1
 }
+
+test "points out of order keep the sheet a draft, until they're moved" {
+  var order = order_of(["AB 50.8 .1", "AD 25.4 .1"], ["AB 2 .01"])
+  expect not sheet_for(order).is_agreed
+  expect sheet_for(order).open_items == [
+    "“B” is listed before “D”, but the workshop's dimensions put it after. Check their figures, and the order of the points.",
+  ]
+  order.move_point(4, 2)
+  expect sheet_for(order).is_agreed
+}
+
+test "a sheet with no buyer dimension is a draft" {
+  sheet = sheet_for(order_of(["AB 25.4 .1"], []))
+  expect not sheet.is_agreed
+  expect sheet.open_items == ["None of the buyer's dimensions has been entered."]
+}

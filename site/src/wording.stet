@@ -10,6 +10,7 @@ import ./order { Order }
 // they're too close together for that.
 pub fn shown_limits(limits: Limits) -> Limits {
   claim limits.low <= result.low and result.high <= limits.high
+  claim result.low - limits.low < micron and limits.high - result.high < micron
 
   limits.rounded_in(micron) else limits
 }
