@@ -120,12 +120,7 @@ fn every_part(drawn: [Drawn]) -> List<List<Int>> {
 
 fn is_in_order(places: List<Int>) -> Bool { places[0] <= places[1] <= places[2] <= places[3] }
 
-test "there's a flaw just when no part can be made with its points in the listed order" (
-  all_drawn: [Drawn; 5],
-  count: Small,
-) {
-  set_time_limit(120s)
-  drawn = all_drawn[..count + 2].filter(it => it.from != it.to)
+fn check_flaw(drawn: [Drawn]) {
   parts = every_part(drawn)
   flaw = find_flaw(sketched(drawn))
   expect (flaw is none) == parts.any(is_in_order)
@@ -139,5 +134,30 @@ test "there's a flaw just when no part can be made with its points in the listed
 
   if flaw is some(:misfits(numbers)) {
     expect not every_part(numbers.map(number => drawn[number - 1])).any(is_in_order)
+  }
+}
+
+test "there's a flaw just when no part can be made with its points in the listed order" (
+  drawn: [Drawn; 5],
+  count: Small,
+) {
+  set_time_limit(120s)
+  check_flaw(drawn[..count + 2].filter(it => it.from != it.to))
+}
+
+// Random drawings seldom have a flaw that no two neighbors show, so this tries a small world whole.
+test "the same holds of every drawing of three dimensions that are short, long or loose" {
+  set_time_limit(120s)
+  var choices = List<Drawn>()
+  for (from, to) in [(0, 1), (0, 2), (0, 3), (2, 1), (3, 1), (3, 2)] {
+    for (low, width) in [(1, 0), (2, 0), (0, 3)] { choices.push(Drawn { from, to, low, width }) }
+  }
+
+  for third in 0..choices.size {
+    for second in 0..third {
+      for first in 0..second {
+        check_flaw([choices[first], choices[second], choices[third]])
+      }
+    }
   }
 }
