@@ -30,6 +30,13 @@ pub fn worst_case(links: [Link], left: PointId, right: PointId) -> Stack? fails 
     }
   }
 
+  // It's never wider than a dimension that runs straight between the two points.
+  claim if succeeds and result is some(stack) {
+    every link in links {
+      if link.left == left and link.right == right { stack.range.lies_within(link.limits) }
+    }
+  }
+
   out = try chains.tightest(links, left, right)
   back = chains.tightest(links, right, left) else panic("a chain can be followed both ways")
   range = Limits { low: -chains.reach(back), high: chains.reach(out) }

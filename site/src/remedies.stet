@@ -2,31 +2,75 @@
 // order, and is only offered if the dimension then passes.
 import ./chains { Step }
 import ./comparison { Finding, Stack }
-import ./dimensions { BuyerDimension, WorkshopDimension }
+import ./dimensions { BuyerDimension, Span, WorkshopDimension }
 import ./length { Callout, Limits, hundredth_mm }
 import ./order { Order }
 
 // Returns the order with the chain tightened until this dimension passes, or none if that would
 // take a tolerance finer than the workshop can hold.
 pub fn tightened(order: Order, dimension: BuyerDimension) -> Order? {
-  claim if result is some(after) { is_cured(after, dimension) and after.buyer == order.buyer }
+  claim if result is some(after) { is_cured(after, dimension) and is_trimmed(after, order) }
+  claim if result is some(after) {
+    every at, was in order.workshop { after.workshop[at] == was or has_room(after, was.span) }
+  }
 
   stack = try comparison.judge(order, dimension).stack
   after = try trim_chain(order, stack, dimension.drawn.limits)
-  if after.buyer == order.buyer and is_cured(after, dimension) { after } else { none }
+  for at, was in order.workshop {
+    if after.workshop[at] != was and not has_room(after, was.span) { return none }
+  }
+
+  if is_cured(after, dimension) { after } else { none }
+}
+
+// Nothing has changed but the tightening of some workshop dimensions. Each of those is within the
+// limits that it had, and no finer than the workshop can hold.
+spec fn is_trimmed(after: Order, before: Order) -> Bool {
+  after.details == before.details
+    and after.finest == before.finest
+    and after.points == before.points
+    and after.buyer == before.buyer
+    and after.workshop.size == before.workshop.size
+    and every at, was in before.workshop {
+      now = after.workshop[at]
+      now == was
+        or (now == WorkshopDimension { ..was, tightened: now.tightened }
+          and was.limits().low <= now.limits().low
+          and now.limits().high <= was.limits().high
+          and now.limits().high - now.limits().low >= 2 * before.finest)
+    }
 }
 
 fn is_cured(order: Order, dimension: BuyerDimension) -> Bool {
+  claim if result { comparison.judge(order, dimension).verdict == :passes }
+
   comparison.judge(order, dimension).verdict == :passes
     and chains.find_contradiction(order.links()) is none
+}
+
+// The other dimensions may leave only a sliver of one's own range, which nobody could hit.
+fn has_room(order: Order, span: Span) -> Bool {
+  claim if result {
+    every dimension in order.workshop {
+      dimension.span != span or dimension.limits().high - dimension.limits().low >= 2 * order.finest
+    }
+  }
+
+  (left, right) = order.ends(span)
+  found = comparison.worst_case(order.links(), left, right) catch _ { return false }
+  found is some(stack) and stack.range.width() >= 2 * order.finest
 }
 
 // Takes a little at a time from whichever end of the range is further out, so that both ends get
 // their share before the links run out of room.
 fn trim_chain(order: Order, stack: Stack, wanted: Limits) -> Order? {
+  claim if result is some(after) { is_trimmed(after, order) }
+
   var after = order
   var over = stack.range.high - wanted.high, under = wanted.low - stack.range.low
   while over > 0 or under > 0 {
+    invariant is_trimmed(after, order)
+
     if over >= under {
       over -= try trim_loosest(edit after, stack.out, over)
     } else {
@@ -40,6 +84,9 @@ fn trim_chain(order: Order, stack: Stack, wanted: Limits) -> Order? {
 // Shortens a chain's reach at the link that strays furthest from its nominal size, and returns by
 // how much. It goes by hundredths of a millimeter, or faster when there's a long way to go.
 fn trim_loosest(edit order: Order, steps: [Step], excess: Int) -> Int? {
+  proved require excess > 0
+  claim is_trimmed(order, old order)
+
   least_width = 2 * order.finest
   links = steps.filter_map(
     step => order.workshop_dimension(step.link.number).map(it => (it, step.is_forward))
@@ -75,6 +122,14 @@ pub fn direct_control(order: Order, dimension: BuyerDimension) -> Callout? {
     control.is_in(:mm) and control.limits.lies_within(dimension.drawn.limits)
   }
 
+  // It's no finer than the workshop can hold, and once it's added the buyer's dimension passes.
+  claim if result is some(control) {
+    control.limits.high - control.limits.low >= 2 * order.finest
+      and with_control(order, dimension.span, control) is some(after)
+      and is_cured(after, dimension)
+      and has_room(after, dimension.span)
+  }
+
   // Two dimensions between the same points would only confuse the workshop.
   ends = order.ends(dimension.span)
   if order.workshop.any(it => order.ends(it.span) == ends) { return none }
@@ -85,13 +140,16 @@ pub fn direct_control(order: Order, dimension: BuyerDimension) -> Callout? {
   if nominal <= 0 { return none }
   control = Callout { nominal, limits }
 
-  var after = copy order
-  after.add_control(dimension.span, control) catch _ { return none }
-  if not is_cured(after, dimension) { return none }
+  after = try with_control(order, dimension.span, control)
+  if is_cured(after, dimension) and has_room(after, dimension.span) { control } else { none }
+}
 
-  // The other dimensions may leave only a sliver of the new one's range, which nobody could hit.
-  left_over = (try comparison.judge(after, dimension).stack).range.width()
-  if left_over >= 2 * order.finest { control } else { none }
+fn with_control(order: Order, span: Span, control: Callout) -> Order? {
+  require control.is_in(:mm)
+
+  var after = copy order
+  after.add_control(span, control) catch _ { return none }
+  after
 }
 
 // The least that the buyer would have to allow, to a thousandth of an inch. A side that's already
@@ -101,6 +159,22 @@ pub fn least_concession(finding: Finding) -> Limits? {
     finding.stack is some(stack)
       and stack.range.lies_within(asked)
       and finding.dimension.drawn.limits.lies_within(asked)
+  }
+
+  // It asks for less than a thousandth of an inch more than is needed, and only on a side that's
+  // out.
+  claim if result is some(asked) and finding.stack is some(stack) {
+    (worst, allowed) = (stack.range, finding.dimension.drawn.limits)
+    (if worst.low < allowed.low {
+      worst.low - asked.low < 25_400
+    } else {
+      asked.low == allowed.low
+    })
+      and (if worst.high > allowed.high {
+        asked.high - worst.high < 25_400
+      } else {
+        asked.high == allowed.high
+      })
   }
 
   (range, drawn) = ((try finding.stack).range, finding.dimension.drawn)

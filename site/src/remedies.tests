@@ -56,6 +56,21 @@ test "a direct dimension isn't offered if the other dimensions leave only a sliv
   expect direct_control(enough, enough.buyer[0]) is not none
 }
 
+test "nor is a tightening offered that leaves only a sliver of what it tightens" {
+  // W3 would be cut to 25.65 mm, and the other chain begins at 25.62 or at 25.61.
+  expect tightened_limits(order_of(["AB 13 .2", "BC 13.02 .2", "AC 25.8 .2"], ["AC 1 .01"])) is none
+  expect tightened_limits(order_of(["AB 13 .2", "BC 13.01 .2", "AC 25.8 .2"], ["AC 1 .01"]))
+    == some([limits("12.8", "13.2"), limits("12.81", "13.21"), limits("25.6", "25.65")])
+}
+
+test "a direct dimension may be just as fine as the workshop can hold, and no finer" {
+  var order = order_of([], ["AB 1 .002"])
+  order.finest = 50 * length.micron
+  expect direct_control(order, order.buyer[0])?.limits == limits("25.35", "25.45")
+  order.finest = 51 * length.micron
+  expect direct_control(order, order.buyer[0]) is none
+}
+
 test "a concession asks for just what's needed" {
   // The chain reaches 25.9 mm, which is 1.01969 in.
   order = order_of(["AB 25.4 +.5/-.1"], ["AB 1 .0105"])
@@ -99,9 +114,19 @@ test "settling one dimension never unsettles another" (workshop: [Drawn; 6], buy
   order = order_of(metric.map(it => it[..]), inch.map(it => it[..]))
   before = comparison.compare(order).findings
   for finding in before {
-    after = tightened(order, finding.dimension) else continue
-    for other in before {
-      expect other.verdict != :passes or comparison.judge(after, other.dimension).verdict == :passes
+    control = direct_control(order, finding.dimension)
+    controlled = if control is some(it) {
+      with_control(order, finding.dimension.span, it)
+    } else {
+      none
+    }
+
+    for proposal in [tightened(order, finding.dimension), controlled] {
+      after = proposal else continue
+      for other in before {
+        expect other.verdict != :passes
+          or comparison.judge(after, other.dimension).verdict == :passes
+      }
     }
   }
 }
