@@ -11,7 +11,7 @@ hgroup p { margin: 0; font-size: 0.9em; font-weight: 700; letter-spacing: 0.1em;
 h2 { margin: 0; font-size: 1.8em; overflow-wrap: anywhere }
 h3 { margin: 0 0 0.35em; font-size: 1.05em; break-after: avoid }
 ul { margin: 0; padding-inline-start: 1.2em }
-li { margin: 0.1em 0 }
+li { margin: 0.1em 0; overflow-wrap: anywhere }
 small { display: block; font-size: 0.85em; color: #4a5562 }
 table + small { margin-top: 0.35em }
 
@@ -29,6 +29,7 @@ tr { break-inside: avoid }
 th, td { height: auto; padding: 0.3em 0.5em; border: 1px solid #8b96a3; font-size: 1em; line-height: 1.25; vertical-align: middle; white-space: nowrap }
 th { background: #eef1f5; color: inherit; font-size: 0.88em; font-weight: 600 }
 td small, .words { white-space: normal }
+.words { overflow-wrap: anywhere }
 .checks td { height: 2.3em }
 .reading { width: 8.5% }
 .limit { font-weight: 700; text-align: end }

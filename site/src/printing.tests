@@ -1,0 +1,85 @@
+// Looks at the sheet with its print styles, in a window that's the size of the paper.
+import test_tabs { BrowserTab, css, open_tab }
+
+with test_tabs
+
+// Inside the 12 mm margins, in pixels. A4 is the narrower paper, and Letter is the shorter.
+const paper_width = 703
+const paper_height = 965
+
+fn print_sheet(tab: BrowserTab) {
+  tab.click("Sheet")
+  tab.resize(paper_width, paper_height)
+  tab.set_printing(true)
+}
+
+// The text of each match that shows, once it's known to lie whole on the paper. A long sheet may
+// run on to a second page.
+fn printed(tab: BrowserTab, selector: Str) -> List<Text> {
+  sheet = tab.bounding_box(css(".sheet"))
+  for box in tab.bounding_boxes(css(selector)) {
+    expect box.width >= 10.0 and box.height >= 10.0
+    expect box.x >= 0.0 and box.x + box.width <= F64(paper_width)
+    expect box.y >= 0.0 and box.y + box.height <= sheet.y + sheet.height
+  }
+
+  expect not tab.overflows_horizontally(css(selector))
+  tab.texts(css(selector))
+}
+
+fn settle_example(tab: BrowserTab, reference: Str) {
+  for step in ["Show B4", "Tighten", "Show B5", "Add to the workshop", "Show B2"] {
+    tab.click(step)
+  }
+
+  tab.click("Request a concession")
+  tab.click("Save request")
+  tab.type("Who answered, and when", reference)
+  tab.click("Granted")
+}
+
+test "a draft prints with its stamp, its open items and every limit, and nowhere to sign" {
+  tab = open_tab("/")
+  print_sheet(tab)
+  expect printed(tab, ".stamp") == ["Draft, not agreed"]
+  expect printed(tab, ".open-items li").map(item => "{item[..2]}") == ["B2", "B4", "B5"]
+  expect printed(tab, ".checks .limit")
+    == ["23.800", "24.200", "37.850", "38.150", "69.750", "70.250", "31.800", "32.200"]
+  expect printed(tab, ".requirements .limit") == [
+    "138.684", "140.716", "115.443", "116.459", "101.473", "102.489", "31.496", "32.004", "12.319",
+    "13.081",
+  ]
+  expect printed(tab, ".requirements .result")
+    == ["Passes", "Fails", "Passes", "Fails", "Uncontrolled"]
+  expect tab.count(css(".signatures")) == 0
+}
+
+test "an agreed sheet prints on one page, with all that it had on the screen" {
+  tab = open_tab("/")
+  settle_example(tab, "M. Ortiz, 8 Jan")
+  tab.click("Sheet")
+  cells = ".sheet h2, .sheet h3, .sheet dd, .sheet th, .sheet td, .sheet li"
+  on_screen = tab.texts(css(cells))
+  expect tab.texts(css(".top-bar, .print-bar")).size == 2
+
+  print_sheet(tab)
+  expect printed(tab, ".stamp") == ["Agreed"]
+  expect printed(tab, cells) == on_screen
+  expect printed(tab, ".limit").size == 20 and printed(tab, ".changes li").size == 3
+  expect printed(tab, ".signatures b") == ["Inspector", "For the workshop", "For the buyer"]
+  sheet = tab.bounding_box(css(".sheet"))
+  expect sheet.y + sheet.height <= F64(paper_height) and not tab.overflows_horizontally(css("html"))
+  expect tab.texts(css(".top-bar, .print-bar")).is_empty()
+}
+
+test "a long word pushes nothing off the paper" {
+  tab = open_tab("/")
+  settle_example(tab, "mail/{"0123456789".repeat(15)}")
+  tab.click("Drawings")
+  tab.type("Name of Pivot", "Boxlock_pivot_pin_centerline_datum_A_per_drawing_KF1042_revision_C")
+  tab.press("enter")
+  print_sheet(tab)
+  expect printed(tab, ".limit").size == 20 and printed(tab, ".result").size == 5
+  expect printed(tab, ".changes li").size == 3
+  expect not tab.overflows_horizontally(css("html"))
+}
