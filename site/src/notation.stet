@@ -41,6 +41,17 @@ pub fn read_variation(typed: Str, unit: Unit) -> Variation {
 }
 
 pub fn callout_of(nominal: Int, variation: Variation) -> Callout {
+  claim if succeeds {
+    result.nominal == nominal
+      and result.limits.low == nominal + variation.low
+      and result.limits.high == nominal + variation.high
+  }
+
+  claim succeeds
+    == (nominal > 0
+      and nominal + variation.low >= 0
+      and max(nominal, nominal + variation.high) <= 10_000_000_000)
+
   (low, high) = (nominal + variation.low, nominal + variation.high)
   if nominal <= 0 or low < 0 { fail Mistake.below_zero }
   if max(nominal, high) > length.longest { fail Mistake.too_long }

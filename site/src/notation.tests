@@ -71,6 +71,29 @@ test "what's written reads back the same" (unit: Unit, size: u16, a: i16, b: i16
   expect read_callout(figure(nominal, unit), variation(callout, unit), unit) == callout
 }
 
+type Whole = Int where 0 <= it <= 392
+type Places = Int where 0 <= it <= 99_999
+
+// Reading back what's written would miss a mistake that both made, so these do their own sums.
+test "a decimal is read and written as the length that it names" (whole: Whole, places: Places) {
+  inches = "{whole}.{places.zero_pad(5)}"
+  expect read_length(inches, :inches) == (whole * 100_000 + places) * 254
+  expect figure((whole * 100_000 + places) * 254, :inches, places: 5) == inches
+
+  millimeters = "{whole}.{(places % 1000).zero_pad(3)}"
+  expect read_length(millimeters, :mm) == (whole * 1000 + places % 1000) * 1000
+  expect microns((whole * 1000 + places % 1000) * 1000) == millimeters
+}
+
+test "every fraction down to sixty-fourths is read as the length that it names" (whole: Whole) {
+  for below in [2, 4, 8, 16, 32, 64] {
+    for above in 1..below {
+      expect read_length("{whole} {above}/{below}", :inches) * below
+        == (whole * below + above) * 25_400_000
+    }
+  }
+}
+
 test "any text is either refused or read to the unit's grain" (unit: Unit, picks: List<u8>) {
   pieces = ["0", "1", "64", ".", "/", " ", "+", "-", "±", "−", "in", "é"]
   text = picks.map(pick => pieces[pick % 12]).join("")
