@@ -16,10 +16,27 @@ pub fn Shelf.add(edit self, take order: Order) {
   @turn += 1
 }
 
-pub fn Shelf.reopen(edit self, at: Int) { @add(@others.remove(at)) }
+pub fn Shelf.reopen(edit self, at: Int) {
+  require 0 <= at < @others.size
+  claim @open == (old @others)[at]
+
+  // The order that was open is kept, unless it's blank, and so is every other.
+  claim @others
+    == (if old @open == Order() { [] } else { [old @open] })
+      + (old @others)[..at]
+      + (old @others)[at + 1..]
+
+  @add(@others.remove(at))
+}
 
 // The latest of the others takes its place, or else a blank one.
 pub fn Shelf.delete_open(edit self) {
+  claim if (old @others).is_empty() {
+    @open == Order() and @others.is_empty()
+  } else {
+    [@open] + @others == old @others
+  }
+
   @open = if @others.is_empty() { Order() } else { @others.remove(0) }
   @turn += 1
 }
