@@ -18,6 +18,7 @@ test "a concession settles a dimension only while it's granted" {
   expect verdicts(tab)[1] == "Fails" and tab.texts(css(".result small")) == ["Concession awaited"]
   tab.click("Granted")
   expect verdicts(tab)[1] == "Conceded"
+  expect tab.texts(css(".findings .figures small"))[2] == "115.443 to 116.459 mm"
   expect tab.texts(css(".summary h2")) == ["2 of 5 buyer dimensions break the order"]
   tab.click("Refused")
   expect verdicts(tab)[1] == "Fails"

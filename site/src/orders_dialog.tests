@@ -75,6 +75,19 @@ test "an order is deleted only once that's confirmed, and Undo brings it back" {
   expect title(tab) == "Kelly forceps, 5½ in"
 }
 
+test "a yes doesn't delete an order that another tab opened meanwhile" {
+  tab = open_tab("/")
+  other = open_tab("/")
+  tab.click("Orders")
+  tab.click("Delete this order")
+
+  other.click("enter your own drawings")
+  other.type("Instrument", "Mosquito forceps")
+  other.press("enter")
+  tab.click(css(".confirm-buttons .danger"))
+  expect tab.texts(css(".description b")) == ["Mosquito forceps", "Kelly forceps, 5½ in"]
+}
+
 test "a downloaded order opens in another browser, and a damaged one doesn't" {
   tab = open_tab("/")
   tab.click("Tighten")

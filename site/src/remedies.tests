@@ -31,6 +31,13 @@ test "a chain that misses the buyer's limits altogether can't be tightened into 
   expect direct_control(order, order.buyer[0]) is none
 }
 
+test "nothing is proposed while the workshop's dimensions contradict each other, anywhere" {
+  expect tightened_limits(order_of(["AB 25.4 .5", "CD 10 .1", "DC 10 .1"], ["AB 1 .01"]))
+    is not none
+  order = order_of(["AB 25.4 .5", "CD 10 .1", "DC 11 .1"], ["AB 1 .01", "AE 4 .01"])
+  expect tightened_limits(order) is none and direct_control(order, order.buyer[1]) is none
+}
+
 test "a huge tolerance is trimmed without a long wait" {
   order = order_of(["AB 2540 2000", "BC 2540 2000"], ["AC 200 .01"])
   expect tightened_limits(order) is not none

@@ -22,6 +22,17 @@ test "a request that hasn't been answered is an open item, and no change" {
   ]
 }
 
+test "a refused request is an open item too, and widens nothing" {
+  var order = order_of(["AB 25.4 +.5/0"], ["AB 1 .01"])
+  order.request_concession(1, limits(".98", "1.02", :inches))
+  order.record_answer(1, :refused, "")
+  sheet = sheet_for(order)
+  expect sheet.requirements[0].limits == limits("25.146", "25.654")
+  expect sheet.open_items == [
+    "B1: A part can meet every workshop dimension and still be 0.246 mm too long. A concession was refused.",
+  ]
+}
+
 test "a contradiction that no buyer dimension rests on still keeps the sheet a draft" {
   sheet = sheet_for(order_of(["AB 25.4 .1", "CD 10 .1", "DC 11 .1"], ["AB 1 .01"]))
   expect not sheet.is_agreed and sheet.open_items.size == 1

@@ -33,3 +33,16 @@ test "dimensions that don't fit the order of the points are named, and no others
   expect comparison.find_flaw(order).map(it => explain_flaw(it))
     == "No part can meet W1 and W3 with its points in the order that they're listed. Check their figures, and the order of the points."
 }
+
+fn headline_of(workshop: [Str], buyer: [Str]) -> Text {
+  headline(comparison.compare(order_of(workshop, buyer)))
+}
+
+test "the headline says that all is settled only of an order that's agreed" {
+  expect headline_of(["AB 25.4 .1"], ["AB 1 .01"]) == "Every buyer dimension is settled"
+  expect headline_of(["AB 25.4 .1"], ["AB 1 .01", "AC 2 .01"])
+    == "1 of 2 buyer dimensions breaks the order"
+  expect headline_of(["AB 25.4 .1", "AC 10 .1"], ["AB 1 .01"])
+    == "The workshop's figures need checking"
+  expect headline_of(["AB 25.4 .1"], []) == "There's nothing to compare yet"
+}
