@@ -25,40 +25,65 @@ Changes can be undone until the page is reloaded, or another tab saves. **Orders
 The brief left these open, and this is what was decided.
 
 - **Several chains between two points.** A part has to meet every workshop dimension, so each end of the range comes from the chain that's tightest for it. The sheet has every workshop dimension measured.
-- **Figures that can't be right.** If the workshop's dimensions contradict each other, nothing that they join passes. That keeps the sheet a draft, and so do figures that disagree with the order of the points.
+- **Figures that can't be right.** If the workshop's dimensions contradict each other, nothing that they join passes. That keeps the sheet a draft, and so do figures that disagree with the order of the points: some one part has to meet them all with its points as they're listed. Two points may coincide.
 - **A concession** counts only once it's granted, and only if it covers the whole range. The dimension is then *conceded*, and is never said to pass. An uncontrolled one can't be conceded. The suggested request is the worst case taken outward to 0.001 in: a new limit for the buyer to answer, which widens nothing until then.
 - **Changing a dimension** drops its tightening or its concession, and changing a concession's limits drops its answer.
+- **A proposal** is never finer than the workshop can hold, counting what its other dimensions leave of the range. It may show that the points are listed out of order, and the sheet then stays a draft.
 - **Precision.** Millimeters have up to three decimal places, and inches five, or sixty-fourths. A figure that can't be kept exactly is refused, and so is one over 10 m.
 - **"Agreed"** rests on what the inspector has recorded. The signatures go on the paper.
 
 ## What's proved
 
-These hold for every order, whenever the calculation returns.
+These hold for every order, whenever the calculation returns. They're about the figures once they've been read, and stop before anything is written out or drawn.
 
-- If a dimension passes, every part that meets the workshop's dimensions is within the buyer's drawn limits. If it's conceded, every such part is within limits that were granted. (comparison.stet)
-- A dimension that has a range passes exactly when that range is within the limits, and no chain gives a narrower range. (comparison.stet, chains.stet)
+**Verdicts** (comparison.stet, chains.stet, length.stet)
+
+- If a dimension passes, every part that meets the workshop's dimensions is within the buyer's drawn limits. If it's conceded, every such part is within limits that were granted.
+- A dimension that has a range passes exactly when that range is within the limits. Otherwise it's conceded exactly when granted limits hold the range. Each end of the range is the sum of a real chain, and no chain gives a narrower one.
 - A dimension is uncontrolled exactly when no chain joins its points. It's called contradictory only if no part can meet the workshop's dimensions.
-- A number of inches becomes exactly 25.4 times as many millimeters. (length.stet)
-- A sheet is agreed only if every buyer dimension passes or is conceded, and the buyer's limits that are worked out for it are never wider than were agreed. (sheet.stet)
-- For a range in whole microns, the rounded limits give the same verdict as the exact ones. (wording.stet)
-- Requesting a concession doesn't put it in force, and the suggested one covers the worst case. (order.stet, remedies.stet)
-- Every dimension lies between two of the order's points, whatever is edited. A saved order or a file is checked for this as it's read.
+- A number of inches becomes exactly 25.4 times as many millimeters.
 
-Two more rules are checked on every call, and not proved of the method: a proposed tightening or direct dimension is offered only if the dimension then passes, and a tightening can't go outside the drawn limits.
+**The sheet** (sheet.stet, sequence.stet)
+
+- It's agreed exactly when the buyer has a dimension, each one passes or is conceded, and some part meets the workshop's dimensions with its points in their listed order, each at most 10 m from the next. A draft always has an open item, and an agreed sheet has none.
+- A part that meets the workshop's limits on an agreed sheet is within all of the buyer's rounded limits there.
+- Those limits are never wider than were agreed, and are less than 0.001 mm inside the ones in force. Comparing a row's worst case with them tells whether it's settled, just as the exact ones would.
+- It lists as many changes as there are tightened or added dimensions and concessions in force.
+
+**Edits** (order.stet, shelf.stet)
+
+- Correcting a dimension's points or figures drops its tightening or concession, and saving it unchanged doesn't.
+- Adding, renaming or moving a point changes no dimension's figures, tightening or concession. Removing one takes just the dimensions that end there.
+- Adding, correcting, removing or tightening a dimension, and requesting, answering or withdrawing a concession, change only that dimension, and only in that way. A refused edit changes nothing.
+- No edit carries a tightening or a concession over to other figures, and none but recording an answer grants a concession. A new request always awaits its answer. Undo and opening a file replace the whole order, and aren't edits.
+- The limits that the workshop works to are always within those that it drew.
+- Every dimension lies between two of the order's points, whatever is edited.
+- Starting, opening or deleting an order loses no other, unless it's blank.
+
+**Proposals** (remedies.stet)
+
+- A proposed tightening only narrows workshop limits, and changes nothing else. A direct dimension lies within the buyer's limits. Neither has limits finer than the workshop can hold.
+- A suggested concession covers the worst case by less than 0.001 in, and leaves a side that's already met as it was drawn.
+
+## What's checked on every call
+
+- A tightening or a direct dimension is tried on a copy of the order. It's offered only if the buyer's dimension then passes, and the other dimensions leave what it tightens or adds a range that the workshop can hold. The proof shows that neither is offered without that check.
+- A saved order or a file is checked as it's read: its dimensions lie between its points, a tightening within the drawn limits, and a concession around them.
 
 ## What's only tested
 
-- Reading what's typed, writing figures out, and all that the screens and the sheet draw. Page tests compare the tables, the sum, the chart and the sheet with answers that were worked out by hand.
-- That every contradiction is found, that the search ends, and that some part really reaches the worst case. These are compared with trying every possible part of small, random drawings.
-- Noticing points that are out of order.
-- That a tightening is found when there's room, and stays within what the workshop can hold. It's a simple search, which may miss one that exists.
+- Reading what's typed and writing figures out, against examples and plain arithmetic, and the rules for a point's name.
+- The wording, which edit each control makes, and all that the screens and the sheet draw. Page tests compare the tables, the sum, the chart and the sheet with answers that were worked out by hand.
+- That the search ends, that some part really reaches the worst case, and which flaw is named, with the points or dimensions that it blames. These are compared with trying every possible part of small drawings.
+- That a proposal is found when there's room, and never stops another dimension from passing. Tightening is a simple search, which may miss one that exists.
 - Saving, Undo, files and two tabs at once.
+- The printout of the example, as a draft and agreed. With the print styles at the paper's width, printing.tests reads back the stamp, the limits and the signatures, and tries long names. test/paper.mjs checks that the stamp, the limits and the results leave ink, and that the PDF has one page on A4 and on Letter.
 
-The print layout was checked by hand, in Chromium only, and never on a printer. The forceps in the diagram are a sketch, which follows points with names such as Tip, Pivot and Ratchet.
+Printing was tried in Chromium only, and never on a printer. No test looks at where a longer sheet breaks between pages. The forceps in the diagram are a sketch, which follows points with names such as Tip, Pivot and Ratchet.
 
 ## The code
 
-It's all in site/src. The rules have no vars or views: length, notation, chains, dimensions, order, comparison, remedies, sheet and shelf, with wording, entry, buildup and layout to prepare what's shown. desk.stet has the saved state, and the rest are views.
+It's all in site/src. The rules have no vars or views: length, notation, chains, dimensions, order, sequence, comparison, remedies, sheet and shelf, with wording, entry, buildup and layout to prepare what's shown. desk.stet has the saved state, and the rest are views.
 
 It uses Stet's look, data_table, sortable, zoomable, undo, uploads, icons, dialog, tabs, toasts, tooltips and shortcuts. It leaves out these parts:
 
