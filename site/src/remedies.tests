@@ -38,6 +38,18 @@ test "nothing is proposed while the workshop's dimensions contradict each other,
   expect tightened_limits(order) is none and direct_control(order, order.buyer[1]) is none
 }
 
+test "a direct dimension isn't offered if it can't fit between the points around it" {
+  order = order_of(["AD 25.4 .1"], ["BC 2 .01", "BC .5 .01"])
+  expect direct_control(order, order.buyer[0]) is none
+  expect direct_control(order, order.buyer[1]) is not none
+}
+
+test "a tightening isn't offered if it would put a point before the one that it follows" {
+  // C would be held to 25.65 mm at most, and B is at least 25.8 or 25.5 mm along.
+  expect tightened_limits(order_of(["AC 25.5 .5", "AB 25.9 .1"], ["AC 1 .01"])) is none
+  expect tightened_limits(order_of(["AC 25.5 .5", "AB 25.6 .1"], ["AC 1 .01"])) is not none
+}
+
 test "a huge tolerance is trimmed without a long wait" {
   order = order_of(["AB 2540 2000", "BC 2540 2000"], ["AC 200 .01"])
   expect tightened_limits(order) is not none

@@ -1,5 +1,5 @@
 import test_tabs { css, open_tab, role }
-import ./steps { verdicts, worst_case }
+import ./steps { enter, verdicts, worst_case }
 
 with test_tabs
 
@@ -35,4 +35,19 @@ test "a looser or unreadable variation can't be saved, and Escape leaves things 
   tab.type("Variation", "0.01")
   tab.press("escape")
   expect worst_case(tab) == ["115.200", "116.800"] and tab.is_disabled("Undo")
+}
+
+test "a tightening that no part could meet says so before it's saved" {
+  tab = open_tab("/")
+  tab.click("Drawings")
+  enter(tab, "workshop", "Ratchet", "Ring center", "32.15", "0.05")
+  tab.click("Compare")
+  tab.click("Show B4")
+  tab.click("Tighten W4")
+  tab.type("Variation", "+0.1/-0.2")
+  expect tab.count(css("dialog .flaw")) == 0
+  tab.type("Variation", "+0/-0.2")
+  expect tab.texts(css("dialog .flaw")) == [
+    "“Ring center” is listed before “Ring end”, but the workshop's dimensions put it after. Check their figures, and the order of the points.",
+  ]
 }
