@@ -1,10 +1,11 @@
 // Proposes ways to settle a dimension that doesn't pass. A proposal is tried on a copy of the
 // order, and is only offered if the dimension then passes.
-import ./chains { Step }
+import ./chains { Part, Step }
 import ./comparison { Finding, Stack }
 import ./dimensions { BuyerDimension, Span, WorkshopDimension }
 import ./length { Callout, Limits, hundredth_mm }
 import ./order { Order }
+import ./sequence { is_made_to }
 
 // Returns the order with the chain tightened until this dimension passes, or none if that would
 // take a tolerance finer than the workshop can hold.
@@ -43,6 +44,11 @@ spec fn is_trimmed(after: Order, before: Order) -> Bool {
 
 fn is_cured(order: Order, dimension: BuyerDimension) -> Bool {
   claim if result { comparison.judge(order, dimension).verdict == :passes }
+
+  // A pass is worth nothing unless the workshop can still make the part.
+  claim if result {
+    any part: Part { is_made_to(part, order) }
+  }
 
   comparison.judge(order, dimension).verdict == :passes
     and chains.find_contradiction(order.links()) is none
