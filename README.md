@@ -28,7 +28,7 @@ The brief left these open, and this is what was decided.
 - **Figures that can't be right.** If the workshop's dimensions contradict each other, nothing that they join passes. That keeps the sheet a draft, and so do figures that disagree with the order of the points: some one part has to meet them all with its points as they're listed. Two points may coincide.
 - **A concession** counts only once it's granted, and only if it covers the whole range. The dimension is then *conceded*, and is never said to pass. An uncontrolled one can't be conceded. The suggested request is the worst case taken outward to 0.001 in: a new limit for the buyer to answer, which widens nothing until then.
 - **Changing a dimension** drops its tightening or its concession, and changing a concession's limits drops its answer.
-- **A proposal** is never finer than the workshop can hold, counting what its other dimensions leave of the range. It may show that the points are listed out of order, and the sheet then stays a draft.
+- **A proposal** is never finer than the workshop can hold, counting what its other dimensions leave of the range. It always leaves a part that can be made with its points in order, so there's none while the figures can't be right.
 - **Precision.** Millimeters have up to three decimal places, and inches five, or sixty-fourths. A figure that can't be kept exactly is refused, and so is one over 10 m.
 - **"Agreed"** rests on what the inspector has recorded. The signatures go on the paper.
 
@@ -67,7 +67,7 @@ These hold for every order, whenever the calculation returns. They're about the 
 
 ## What's checked on every call
 
-- A tightening or a direct dimension is tried on a copy of the order. It's offered only if the buyer's dimension then passes, and the other dimensions leave what it tightens or adds a range that the workshop can hold. The proof shows that neither is offered without that check.
+- A tightening or a direct dimension is tried on a copy of the order. It's offered only if the buyer's dimension then passes, some part can still be made with its points in order, and the other dimensions leave what it tightens or adds a range that the workshop can hold. The proof shows that neither is offered without that check.
 - A saved order or a file is checked as it's read: its dimensions lie between its points, a tightening within the drawn limits, and a concession around them.
 
 ## What's only tested

@@ -1,7 +1,6 @@
 // The small labels and notices that every screen shares.
 import icons { Icon }
-import ./comparison { Verdict }
-import ./desk
+import ./comparison { Flaw, Verdict }
 import ./dimensions { Side }
 import ./wording
 
@@ -22,8 +21,8 @@ pub view VerdictBadge(verdict: Verdict) {
   </span>
 }
 
-pub view FlawAlert() {
-  if desk.compared.flaw is some(flaw) {
-    <p class="alert danger flaw" role="alert">{wording.explain_flaw(flaw)}</p>
+pub view FlawAlert(flaw: Flaw?) {
+  if flaw is some(found) {
+    <p class="alert danger flaw" role="alert">{wording.explain_flaw(found)}</p>
   }
 }

@@ -84,5 +84,5 @@ view Summary() {
       "."
     </p>
   }
-  <FlawAlert/>
+  <FlawAlert flaw={desk.compared.flaw}/>
 }

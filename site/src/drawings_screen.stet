@@ -26,7 +26,7 @@ pub view DrawingsScreen() {
           <Zoomable label="Diagram"><Diagram/></Zoomable>
         }
       </div>
-      <FlawAlert/>
+      <FlawAlert flaw={desk.compared.flaw}/>
       <div class="pair">
         <DrawingPanel side={:workshop} title="Workshop's drawing"/>
         <DrawingPanel side={:buyer} title="Buyer's drawing"/>

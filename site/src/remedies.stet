@@ -1,5 +1,5 @@
 // Proposes ways to settle a dimension that doesn't pass. A proposal is tried on a copy of the
-// order, and is only offered if the dimension then passes.
+// order, and is only offered if the dimension then passes and a part can still be made.
 import ./chains { Part, Step }
 import ./comparison { Finding, Stack }
 import ./dimensions { BuyerDimension, Span, WorkshopDimension }
@@ -50,8 +50,7 @@ fn is_cured(order: Order, dimension: BuyerDimension) -> Bool {
     any part: Part { is_made_to(part, order) }
   }
 
-  comparison.judge(order, dimension).verdict == :passes
-    and chains.find_contradiction(order.links()) is none
+  comparison.judge(order, dimension).verdict == :passes and sequence.find_misfits(order) is none
 }
 
 // The other dimensions may leave only a sliver of one's own range, which nobody could hit.

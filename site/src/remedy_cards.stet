@@ -8,9 +8,18 @@ import ./notation
 import ./remedies
 
 pub view Remedies(finding: Finding) {
-  if finding.verdict == :outside { <Tightening dimension={finding.dimension}/> }
-  if finding.verdict is :outside | :uncontrolled { <DirectControl finding={finding}/> }
+  if finding.verdict is :outside | :uncontrolled { <Proposals finding={finding}/> }
   <ConcessionCard finding={finding}/>
+}
+
+view Proposals(finding: Finding) {
+  if desk.compared.flaw is not none {
+    <p class="note">"Nothing can be proposed to the workshop until its figures are put right."</p>
+    return
+  }
+
+  if finding.verdict == :outside { <Tightening dimension={finding.dimension}/> }
+  <DirectControl finding={finding}/>
 }
 
 view Tightening(dimension: BuyerDimension) {
@@ -30,7 +39,7 @@ view Tightening(dimension: BuyerDimension) {
       </ul>
     } else {
       <p class="note">
-        "No tightening was found that fits, if the workshop can't hold finer than ±{notation.mm(desk.order.finest)}. Check that both drawings were entered correctly."
+        "No tightening was found that fits, if the workshop can't hold finer than ±{notation.mm(desk.order.finest)}. Check both drawings, and the order of the points."
       </p>
     }
   </div>
@@ -55,7 +64,7 @@ view DirectControl(finding: Finding) {
     </div>
   } else if finding.verdict == :uncontrolled {
     <p class="note">
-      "The buyer's limits are finer than the workshop can hold, or its other dimensions disagree. To add a dimension yourself, go to Drawings."
+      "The buyer's limits are finer than the workshop can hold, or don't fit its other dimensions and the order of the points. To add a dimension yourself, go to Drawings."
     </p>
   }
 }

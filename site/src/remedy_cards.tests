@@ -1,5 +1,5 @@
 import test_tabs { css, open_tab }
-import ./steps { verdicts, worst_case }
+import ./steps { enter, verdicts, worst_case }
 
 with test_tabs
 
@@ -36,6 +36,15 @@ test "a direct dimension settles a failing one without touching its chain" {
   tab.click("Add to the workshop")
   expect verdicts(tab)[1] == "Passes" and worst_case(tab) == ["115.450", "116.450"]
   expect tab.texts(css(".term .tag")) == ["W5"]
+}
+
+test "while the points are out of order, nothing is proposed, and the page says why" {
+  tab = open_tab("/")
+  tab.click("Drawings")
+  enter(tab, "workshop", "Ratchet", "Ring center", "40", "0.1")
+  tab.click("Compare")
+  expect tab.texts(css(".remedy h3")) == ["Ask the buyer"]
+  expect tab.is_visible("Nothing can be proposed to the workshop until its figures are put right.")
 }
 
 test "a second tab sees a change, and can't undo over it" {

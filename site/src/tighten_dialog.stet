@@ -1,6 +1,6 @@
 // Lets the inspector tighten one workshop dimension by hand, and see the effect as she types.
 import widgets/dialog
-import ./badges { Tag, VerdictBadge }
+import ./badges { FlawAlert, Tag, VerdictBadge }
 import ./comparison { Finding }
 import ./desk
 import ./dimensions { Side, WorkshopDimension }
@@ -70,6 +70,7 @@ pub view TightenDialog(dimension: WorkshopDimension, on.close) {
             </li>
           }
         </ul>
+        <FlawAlert flaw={comparison.find_flaw(after)}/>
       }
       <footer>
         if dimension.tightened is not none {
