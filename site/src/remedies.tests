@@ -90,6 +90,26 @@ test "a direct dimension may be just as fine as the workshop can hold, and no fi
   expect direct_control(order, order.buyer[0]) is none
 }
 
+test "a tightening is found when there's room in microns, but not in hundredths" {
+  // The buyer allows 75.865 to 76.027 mm, and four links of ±0.02 need 0.16 mm of that.
+  order = order_of(["AB 19 .1", "BC 19 .1", "CD 19 .1", "DE 19 .1"], ["AE 2.99 .0032"])
+  expect tightened_limits(order) is not none
+}
+
+test "so is a direct dimension" {
+  // The buyer's limits are 9.4742 and 9.5758 mm.
+  var order = order_of([], ["AB .375 .002"])
+  order.finest = 50 * length.micron
+  expect direct_control(order, order.buyer[0])
+    == Callout { nominal: 9_525_000, limits: limits("9.475", "9.575") }
+}
+
+test "a loose dimension straight between the points is tightened if the chain has no room" {
+  order = order_of(["AB 12.7 .02", "BC 12.7 .02", "CA 25.4 .2"], ["AC 1 .001"])
+  expect tightened_limits(order)
+    == some([limits("12.68", "12.72"), limits("12.68", "12.72"), limits("25.38", "25.42")])
+}
+
 test "a concession asks for just what's needed" {
   // The chain reaches 25.9 mm, which is 1.01969 in.
   order = order_of(["AB 25.4 +.5/-.1"], ["AB 1 .0105"])
