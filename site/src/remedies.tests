@@ -134,6 +134,46 @@ test "tightening succeeds when there's room, and leaves the workshop what it can
   }
 }
 
+// The buyer's limits are drawn in ten-thousandths of an inch around 2 in. Returns the line for
+// them, and the least and the most whole microns that they allow.
+fn near_two_inches(above: u8, below: u8) -> (Text, Int, Int) {
+  line = "DB 2 +.{Int(above).zero_pad(4)}/-.{Int(below).zero_pad(4)}"
+  (line, 50_800 - Int(below) * 254 / 100, 50_800 + Int(above) * 254 / 100)
+}
+
+test "a lone chain is tightened just when the buyer leaves room for each of its links" (
+  microns: [u8; 3],
+  above: u8,
+  below: u8,
+) {
+  set_time_limit(120s)
+  sizes = microns.map(n => "0.{Int(n).zero_pad(3)}")
+  (line, least, most) = near_two_inches(above, below)
+  var order = order_of(["AB 12.7 {sizes[0]}", "AC 50.8 {sizes[1]}", "CD 12.7 {sizes[2]}"], [line])
+  spread = microns.sum(n => Int(n))
+  room = min(most, 50_800 + spread) - max(least, 50_800 - spread)
+
+  // A link that's already finer than the workshop can hold needs only its own width.
+  var finest = 0
+  while finest < 256 and microns.sum(n => 2 * min(Int(n), finest + 1)) <= room { finest += 1 }
+  order.finest = finest * length.micron
+  expect tightened_limits(order) is not none
+  order.finest += length.micron
+  expect (tightened_limits(order) is none) == (room < 2 * spread)
+}
+
+test "an uncontrolled dimension gets a direct one just when the workshop can hold it" (
+  above: u8,
+  below: u8,
+) {
+  (line, least, most) = near_two_inches(above, below)
+  var order = order_of([], [line])
+  order.finest = (most - least) / 2 * length.micron
+  expect direct_control(order, order.buyer[0]) is not none
+  order.finest += length.micron
+  expect direct_control(order, order.buyer[0]) is none
+}
+
 type Letter = Int where 0 <= it <= 4
 data Drawn { from: Letter, to: Letter, above: u8, below: u8 }
 
