@@ -28,7 +28,7 @@ The brief left these open, and this is what was decided.
 - **Figures that can't be right.** If the workshop's dimensions contradict each other, nothing that they join passes. That keeps the sheet a draft, and so do figures that disagree with the order of the points: some one part has to meet them all with its points as they're listed. Two points may coincide.
 - **A concession** counts only once it's granted, and only if it covers the whole range. The dimension is then *conceded*, and is never said to pass. An uncontrolled one can't be conceded. The suggested request is the worst case taken outward to 0.001 in: a new limit for the buyer to answer, which widens nothing until then.
 - **Changing a dimension** drops its tightening or its concession, and changing a concession's limits drops its answer.
-- **A proposal** is never finer than the workshop can hold, counting what its other dimensions leave of the range. It always leaves a part that can be made with its points in order, so there's none while the figures can't be right.
+- **A proposal** is never finer than the workshop can hold, counting what its other dimensions leave of the range. It's in hundredths of a millimeter, or in microns if only those fit. It always leaves a part that can be made with its points in order, so there's none while the figures can't be right.
 - **Precision.** Millimeters have up to three decimal places, and inches five, or sixty-fourths. A figure that can't be kept exactly is refused, and so is one over 10 m.
 - **"Agreed"** rests on what the inspector has recorded. The signatures go on the paper.
 
@@ -75,7 +75,7 @@ These hold for every order, whenever the calculation returns. They're about the 
 - Reading what's typed and writing figures out, against examples and plain arithmetic, and the rules for a point's name.
 - The wording, which edit each control makes, and all that the screens and the sheet draw. Page tests compare the tables, the sum, the chart and the sheet with answers that were worked out by hand.
 - That the search ends, that some part really reaches the worst case, and which flaw is named, with the points or dimensions that it blames. These are compared with trying every possible part of small drawings.
-- That a proposal is found when there's room, and never stops another dimension from passing. Tightening is a simple search, which may miss one that exists.
+- That a lone chain is tightened, and an uncontrolled dimension gets a direct one, just when there's room, and that no proposal stops another dimension from passing. Where several chains join two points, only the tightest and a dimension straight between them are tried, so a tightening may be missed.
 - Saving, Undo, files and two tabs at once.
 - The printout of the example, as a draft and agreed. With the print styles at the paper's width, printing.tests reads back the stamp, the limits and the signatures, and tries long names. test/paper.mjs checks that the stamp, the limits and the results leave ink, and that the PDF has one page on A4 and on Letter.
 

@@ -3,9 +3,13 @@
 import ./chains { Part, Step }
 import ./comparison { Finding, Stack }
 import ./dimensions { BuyerDimension, Span, WorkshopDimension }
-import ./length { Callout, Limits, hundredth_mm }
+import ./length { Callout, Grain, Limits, hundredth_mm, micron }
 import ./order { Order }
 import ./sequence { is_made_to }
+
+// A proposal is in round hundredths of a millimeter, unless there's only room for one in microns.
+type Scale = Grain where it == hundredth_mm or it == micron
+const scales: List<Scale> = [hundredth_mm, micron]
 
 // Returns the order with the chain tightened until this dimension passes, or none if that would
 // take a tolerance finer than the workshop can hold.
@@ -15,13 +19,34 @@ pub fn tightened(order: Order, dimension: BuyerDimension) -> Order? {
     every at, was in order.workshop { after.workshop[at] == was or has_room(after, was.span) }
   }
 
-  stack = try comparison.judge(order, dimension).stack
-  after = try trim_chain(order, stack, dimension.drawn.limits)
-  for at, was in order.workshop {
-    if after.workshop[at] != was and not has_room(after, was.span) { return none }
+  for stack in stacks_to_trim(order, dimension) {
+    for scale in scales {
+      after = trim_chain(order, stack, dimension.drawn.limits, scale) else continue
+      if changes_have_room(after, order) and is_cured(after, dimension) { return after }
+    }
   }
 
-  if is_cured(after, dimension) { after } else { none }
+  none
+}
+
+// The tightest chain needs the least trimming. If that won't do, a dimension that runs straight
+// between the two points may.
+fn stacks_to_trim(order: Order, dimension: BuyerDimension) -> List<Stack> {
+  (left, right) = order.ends(dimension.span)
+  straight = order.links().filter(it => it.left == left and it.right == right)
+  [order.links(), straight].filter_map(links => comparison.worst_case(links, left, right)) catch _ {
+    return []
+  }
+}
+
+fn changes_have_room(after: Order, before: Order) -> Bool {
+  proved require after.workshop.size == before.workshop.size
+
+  for at, was in before.workshop {
+    if after.workshop[at] != was and not has_room(after, was.span) { return false }
+  }
+
+  true
 }
 
 // Nothing has changed but the tightening of some workshop dimensions. Each of those is within the
@@ -68,7 +93,7 @@ fn has_room(order: Order, span: Span) -> Bool {
 
 // Takes a little at a time from whichever end of the range is further out, so that both ends get
 // their share before the links run out of room.
-fn trim_chain(order: Order, stack: Stack, wanted: Limits) -> Order? {
+fn trim_chain(order: Order, stack: Stack, wanted: Limits, scale: Scale) -> Order? {
   claim if result is some(after) { is_trimmed(after, order) }
 
   var after = order
@@ -77,9 +102,9 @@ fn trim_chain(order: Order, stack: Stack, wanted: Limits) -> Order? {
     invariant is_trimmed(after, order)
 
     if over >= under {
-      over -= try trim_loosest(edit after, stack.out, over)
+      over -= try trim_loosest(edit after, stack.out, over, scale)
     } else {
-      under -= try trim_loosest(edit after, stack.back, under)
+      under -= try trim_loosest(edit after, stack.back, under, scale)
     }
   }
 
@@ -87,8 +112,8 @@ fn trim_chain(order: Order, stack: Stack, wanted: Limits) -> Order? {
 }
 
 // Shortens a chain's reach at the link that strays furthest from its nominal size, and returns by
-// how much. It goes by hundredths of a millimeter, or faster when there's a long way to go.
-fn trim_loosest(edit order: Order, steps: [Step], excess: Int) -> Int? {
+// how much. It goes by one mark of the scale, or faster when there's a long way to go.
+fn trim_loosest(edit order: Order, steps: [Step], excess: Int, scale: Scale) -> Int? {
   proved require excess > 0
   claim is_trimmed(order, old order)
 
@@ -100,7 +125,7 @@ fn trim_loosest(edit order: Order, steps: [Step], excess: Int) -> Int? {
   (loosest, is_forward) = try roomy.max_by(((dimension, is_upper)) => stray(dimension, is_upper))
 
   limits = loosest.limits()
-  stride = length.round_up(excess / (8 * steps.size) + 1, hundredth_mm)
+  stride = length.round_up(excess / (8 * steps.size) + 1, scale)
   cut = min(stride, limits.width() - least_width)
   trimmed = if is_forward {
     Limits { low: limits.low, high: limits.high - cut }
@@ -139,14 +164,20 @@ pub fn direct_control(order: Order, dimension: BuyerDimension) -> Callout? {
   ends = order.ends(dimension.span)
   if order.workshop.any(it => order.ends(it.span) == ends) { return none }
 
-  limits = try dimension.drawn.limits.rounded_in(hundredth_mm)
-  nearest = length.round_down(dimension.drawn.nominal + hundredth_mm / 2, hundredth_mm)
-  nominal = nearest.clamp(limits.low, limits.high)
-  if nominal <= 0 { return none }
-  control = Callout { nominal, limits }
+  for scale in scales {
+    control = converted(dimension.drawn, scale) else continue
+    after = try with_control(order, dimension.span, control)
+    if is_cured(after, dimension) and has_room(after, dimension.span) { return control }
+  }
 
-  after = try with_control(order, dimension.span, control)
-  if is_cured(after, dimension) and has_room(after, dimension.span) { control } else { none }
+  none
+}
+
+// A buyer's figures in millimeters, with the limits rounded inward.
+fn converted(drawn: Callout, scale: Scale) -> Callout? {
+  limits = try drawn.limits.rounded_in(scale)
+  nominal = length.round_down(drawn.nominal + scale / 2, scale).clamp(limits.low, limits.high)
+  if nominal > 0 { Callout { nominal, limits } } else { none }
 }
 
 fn with_control(order: Order, span: Span, control: Callout) -> Order? {
