@@ -33,6 +33,15 @@ test "a refused request is an open item too, and widens nothing" {
   ]
 }
 
+test "an uncontrolled dimension isn't said to be accepted, though it once was" {
+  var order = order_of(["AB 25.4 .5"], ["AB 1 .01"])
+  order.request_concession(1, limits(".98", "1.02", :inches))
+  order.record_answer(1, :granted, "Email")
+  order.remove_dimension(:workshop, 1)
+  expect sheet_for(order).changes
+    == ["B1 has a concession for 1.000 ±0.020 in (Email), which doesn't settle it."]
+}
+
 test "a contradiction that no buyer dimension rests on still keeps the sheet a draft" {
   sheet = sheet_for(order_of(["AB 25.4 .1", "CD 10 .1", "DC 11 .1"], ["AB 1 .01"]))
   expect not sheet.is_agreed and sheet.open_items.size == 1
