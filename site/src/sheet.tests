@@ -42,6 +42,23 @@ test "an uncontrolled dimension isn't said to be accepted, though it once was" {
     == ["B1 has a concession for 1.000 ±0.020 in (Email), which doesn't settle it."]
 }
 
+test "the sheet says that a dimension is accepted just when its row says that it's conceded" {
+  var seen = Set<comparison.Verdict>()
+  for workshop in ["AB 25.4 .1", "AB 25.4 .5", "AB 25.4 .9", "CD 9 .1", "AB 25 .1,BA 26 .1"] {
+    for answer in Answer.all {
+      var order = order_of(workshop.split(',').list(), ["AB 1 .01"])
+      order.request_concession(1, limits(".98", "1.02", :inches))
+      order.record_answer(1, answer, "")
+      sheet = sheet_for(order)
+      verdict = sheet.requirements[0].finding.verdict
+      expect sheet.changes.any(line => line.contains("accepted")) == (verdict == :conceded)
+      seen.add(verdict)
+    }
+  }
+
+  expect seen.size == comparison.Verdict.all.size
+}
+
 test "a contradiction that no buyer dimension rests on still keeps the sheet a draft" {
   sheet = sheet_for(order_of(["AB 25.4 .1", "CD 10 .1", "DC 11 .1"], ["AB 1 .01"]))
   expect not sheet.is_agreed and sheet.open_items.size == 1
