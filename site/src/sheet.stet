@@ -127,7 +127,10 @@ fn concession(finding: Finding) -> Text? {
   asked = try dimension.concession
   if finding.verdict == :passes or asked.answer != :granted { return none }
   reference = if asked.reference.is_empty() { "" } else { " ({asked.reference})" }
-  "{Side.buyer.tag(dimension.number)} is accepted by concession at {wording.in_inches(dimension, asked.limits)}{reference}."
+  tag = Side.buyer.tag(dimension.number)
+  terms = "{wording.in_inches(dimension, asked.limits)}{reference}"
+  if finding.verdict == :conceded { return "{tag} is accepted by concession at {terms}." }
+  "{tag} has a concession for {terms}, which doesn't settle it."
 }
 
 fn open_items(compared: comparison.Comparison) -> List<Text> {
