@@ -47,7 +47,7 @@ view Page() {
     <main>
       if desk.is_unreadable {
         <p class="alert warning unreadable" role="alert">
-          "The orders that were saved in this browser couldn't be read, so this is the example."
+          "The orders that were saved in this browser couldn't be read, so this is the example or an old copy."
         </p>
       }
       <tabs.Panel id="screens" key={desk.session}>

@@ -7,8 +7,11 @@ import ./example
 import ./order { Order, Refusal }
 import ./shelf { Shelf }
 
+// The area `:unsent` outlasts a crash. Earlier versions saved in `:local`, and what they left there
+// stands in until the first change.
+live earlier = storage.slot("orders", Shelf { open: example.forceps() })
 live shelf =
-  storage.slot("orders", Shelf { open: example.forceps() }, on.outside_change: start_afresh())
+  storage.slot("orders", @earlier.value, area: :unsent, on.outside_change: start_afresh())
 
 var history = undo.History<Shelf>.new(max_steps: 200)
 
@@ -20,7 +23,7 @@ pub live session = "{@outside_changes} {@shelf.value.turn}"
 pub live order = @shelf.value.open
 pub live others = @shelf.value.others
 pub live compared = comparison.compare(@order)
-pub live is_unreadable = @shelf.is_unreadable
+pub live is_unreadable = @shelf.is_unreadable or (@shelf.found is none and @earlier.is_unreadable)
 pub live can_undo = @history.can_undo()
 pub live can_redo = @history.can_redo()
 

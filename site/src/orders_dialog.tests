@@ -1,4 +1,7 @@
-import test_tabs { BrowserTab, css, open_tab }
+import json
+import test_tabs { BrowserTab, TabStorageArea, css, open_tab }
+import ./samples { order_of }
+import ./shelf { Shelf }
 import ./steps { enter, verdicts, worst_case }
 
 with test_tabs
@@ -108,7 +111,20 @@ test "a downloaded order opens in another browser, and a damaged one doesn't" {
 test "saved orders that can't be read are reported" {
   tab = open_tab("/")
   expect tab.count(css(".unreadable")) == 0
-  tab.store(:local, "orders", "\{")
+  tab.store(each(TabStorageArea.unsent, :local), "orders", "\{")
   tab.reload()
   expect tab.count(css(".unreadable")) == 1
+}
+
+test "orders that an earlier version saved are all still there, before and after a change" {
+  tab = open_tab("/")
+  saved = Shelf { open: order_of(["AB 25.4 .5"], ["AB 1 .01"]), others: [example.forceps()] }
+  tab.store(:local, "orders", json.encode(saved))
+  tab.reload()
+  expect verdicts(tab) == ["Fails"]
+  tab.click("Tighten")
+  tab.reload()
+  expect verdicts(tab) == ["Passes"]
+  tab.click("Orders")
+  expect tab.texts(css(".description b")) == ["Untitled order", "Kelly forceps, 5½ in"]
 }
