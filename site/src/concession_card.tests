@@ -36,6 +36,15 @@ test "a reference that's still being typed is kept when an answer is clicked" {
   expect tab.value("Who answered, and when") == "M. Ortiz, 8 Jan" and verdicts(tab)[1] == "Conceded"
 }
 
+test "a reference that was the last thing typed is still there after a reload" {
+  tab = request_least()
+  tab.click("Granted")
+  tab.type("Who answered, and when", "M. Ortiz, 8 Jan")
+  tab.reload()
+  tab.click("Show B2")
+  expect tab.value("Who answered, and when") == "M. Ortiz, 8 Jan"
+}
+
 test "new limits need a new answer, and the same limits don't" {
   tab = request_least()
   tab.click("Granted")
