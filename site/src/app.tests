@@ -1,4 +1,4 @@
-import test_tabs { css, open_tab, wait }
+import test_tabs { BrowserTab, css, open_tab, wait }
 
 with test_tabs
 
@@ -27,6 +27,42 @@ test "every screen fits a phone, and picking a row there brings its chain into v
     tab.click(screen)
     expect not tab.overflows_horizontally(css("html"))
   }
+}
+
+test "every field that has no button of its own keeps what was typed when the page is closed" {
+  set_time_limit(120s)
+  var tab = open_tab("/"), tried = 0
+  tab.click("Request a concession")
+  tab.click("Save request")
+  for screen in ["Drawings", "Compare", "Sheet"] {
+    tab.click(screen)
+    for at in 0..tab.count(css(loose_field)) {
+      typed = "0.{101 + tried}"
+      tab.type(tab_to_loose_field(tab, at), typed)
+      tab.close()
+      tab = open_tab("/")
+      tab.click(screen)
+      expect tab.value(tab_to_loose_field(tab, at)) == typed
+      tab.click(screen)
+      tried += 1
+    }
+  }
+
+  // They're six points, four details, the finest tolerance and the concession's reference.
+  expect tried == 12
+}
+
+const loose_field = "main input:not(form input)"
+
+// Presses Tab until it has passed so many such fields, and returns a target for the next.
+fn tab_to_loose_field(tab: BrowserTab, skipped: Int) -> Text {
+  focused = css("{loose_field}:focus")
+  for _ in 0..=skipped {
+    tab.press("tab")
+    while tab.count(focused) == 0 { tab.press("tab") }
+  }
+
+  focused
 }
 
 test "no screen panics under random clicks and typing" {
