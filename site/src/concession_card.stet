@@ -9,6 +9,7 @@ import ./length { Callout, Limits }
 import ./notation
 import ./order { Refusal }
 import ./remedies
+import ./saved_field { SavedField }
 import ./variation_field { Reading, VariationField }
 import ./wording
 
@@ -64,11 +65,11 @@ view Request(finding: Finding, asked: Concession, on.change) {
           </button>
         }
       </div>
-      <input
+      <SavedField
         aria-label="Who answered, and when"
         placeholder="Who answered, and when"
-        value={asked.reference}
-        on.change={record(asked.answer, value)}
+        text={asked.reference}
+        on.save={record(asked.answer, value)}
       />
     </div>
     <div class="links">

@@ -10,6 +10,7 @@ import ./shelf { Shelf }
 // The area `:unsent` outlasts a crash. Earlier versions saved in `:local`, and what they left there
 // stands in until the first change.
 live earlier = storage.slot("orders", Shelf { open: example.forceps() })
+
 live shelf =
   storage.slot("orders", @earlier.value, area: :unsent, on.outside_change: start_afresh())
 

@@ -2,6 +2,7 @@
 import widgets/toasts
 import ./desk
 import ./notation
+import ./saved_field { SavedField }
 
 pub view DetailsPanel() {
   details = desk.order.details
@@ -10,36 +11,39 @@ pub view DetailsPanel() {
     <h2>"Order"</h2>
     <label>
       "Instrument"
-      <input
-        value={details.instrument}
-        on.change={desk.change(it => it.details.instrument = value.trim())}
+      <SavedField
+        text={details.instrument}
+        on.save={desk.change(it => it.details.instrument = value.trim())}
       />
     </label>
     <label>
       "Order number"
-      <input
-        value={details.reference}
-        on.change={desk.change(it => it.details.reference = value.trim())}
+      <SavedField
+        text={details.reference}
+        on.save={desk.change(it => it.details.reference = value.trim())}
       />
     </label>
     <label>
       "Buyer"
-      <input value={details.buyer} on.change={desk.change(it => it.details.buyer = value.trim())}/>
+      <SavedField
+        text={details.buyer}
+        on.save={desk.change(it => it.details.buyer = value.trim())}
+      />
     </label>
     <label>
       "Workshop"
-      <input
-        value={details.workshop}
-        on.change={desk.change(it => it.details.workshop = value.trim())}
+      <SavedField
+        text={details.workshop}
+        on.save={desk.change(it => it.details.workshop = value.trim())}
       />
     </label>
     <label>
       "Finest it can hold, ± mm"
-      <input
+      <SavedField
         aria-label="Finest it can hold"
         inputmode="decimal"
-        value={notation.figure(desk.order.finest, :mm)}
-        on.change={set_finest(value)}
+        text={notation.figure(desk.order.finest, :mm)}
+        on.save={set_finest(value)}
       />
       <small>"The page proposes nothing finer than this."</small>
     </label>

@@ -4,6 +4,7 @@ import widgets/toasts
 import ./desk
 import ./order { Point }
 import ./remove_button { RemoveButton }
+import ./saved_field { SavedField }
 
 pub view PointsPanel() {
   var name = ""
@@ -70,7 +71,7 @@ view PointRow(point: Point) {
   }
 
   <div class="point-row">
-    <input aria-label="Name of {point.name}" value={point.name} on.change={rename(value)}/>
+    <SavedField aria-label="Name of {point.name}" text={point.name} on.save={rename(value)}/>
     <RemoveButton name={point.name} on.remove={remove()}/>
   </div>
 }

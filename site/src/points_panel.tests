@@ -34,6 +34,17 @@ test "a new name shows everywhere, and a taken one is turned down" {
   expect tab.has_text(css(".findings"), "Ring end → Box joint")
 }
 
+test "a name that was undone stays undone when the page is left" {
+  tab = open_drawings()
+  tab.type("Name of Pivot", "Box joint")
+  tab.press("enter")
+  tab.press("s")
+  tab.press("backspace")
+  tab.click("Undo")
+  tab.reload()
+  expect names(tab)[2] == "Pivot"
+}
+
 test "removing a point takes its dimensions, and Undo brings them back" {
   tab = open_drawings()
   tab.click("Remove Pivot")
