@@ -1,4 +1,4 @@
-import test_tabs { BrowserTab, css, open_tab, wait }
+import test_tabs { BrowserTab, css, open_tab, role, wait }
 
 with test_tabs
 
@@ -36,33 +36,34 @@ test "every field that has no button of its own keeps what was typed when the pa
   tab.click("Save request")
   for screen in ["Drawings", "Compare", "Sheet"] {
     tab.click(screen)
-    for at in 0..tab.count(css(loose_field)) {
-      typed = "0.{101 + tried}"
-      tab.type(tab_to_loose_field(tab, at), typed)
+    var typed = List<Text>()
+    for at, (name, _) in loose_fields(tab) {
+      typed.push("0.{101 + at}")
+      tab.type(role(:field, name), typed[at])
       tab.close()
       tab = open_tab("/")
       tab.click(screen)
-      expect tab.value(tab_to_loose_field(tab, at)) == typed
-      tab.click(screen)
-      tried += 1
     }
+
+    expect loose_fields(tab).map(((_, value)) => value) == typed
+    tried += typed.size
   }
 
   // They're six points, four details, the finest tolerance and the concession's reference.
   expect tried == 12
 }
 
-const loose_field = "main input:not(form input)"
-
-// Presses Tab until it has passed so many such fields, and returns a target for the next.
-fn tab_to_loose_field(tab: BrowserTab, skipped: Int) -> Text {
-  focused = css("{loose_field}:focus")
-  for _ in 0..=skipped {
+// Tabs through the screen, and returns the name and value of each field that isn't in a form.
+fn loose_fields(tab: BrowserTab) -> List<(Text, Text)> {
+  loose = "main input:not(form input)"
+  focused = css("{loose}:focus")
+  var found = List<(Text, Text)>()
+  while found.size < tab.count(css(loose)) {
     tab.press("tab")
-    while tab.count(focused) == 0 { tab.press("tab") }
+    if tab.count(focused) == 1 { found.push((tab.name_of(focused), tab.value(focused))) }
   }
 
-  focused
+  found
 }
 
 test "no screen panics under random clicks and typing" {
