@@ -111,7 +111,10 @@ main { max-width: 96rem; margin-inline: auto; padding: 1.25rem 1.5rem 3rem }
   .steps { grid-area: 2 / 1 / auto / -1; justify-content: space-between; min-height: 2.75rem; margin: 0 }
 }
 
-@page { margin: 12mm }
+@page {
+  margin: 12mm;
+  @bottom-right { content: "Page " counter(page) " of " counter(pages); font: 7.5pt sans-serif; vertical-align: top; padding-top: 1mm }
+}
 
 @media print {
   html, body { background: #fff }

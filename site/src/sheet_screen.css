@@ -37,6 +37,7 @@ td small, .words { white-space: normal }
 
 .signatures { display: grid; grid-template-columns: repeat(3, 1fr); gap: 1.5em; padding-top: 2.8em; break-inside: avoid }
 .signatures > div { padding-top: 0.25em; border-top: 1px solid }
+.running-foot { display: none }
 
 @media screen and (max-width: 52rem) {
   .sheet { padding: 1.25rem 1rem }
@@ -49,6 +50,11 @@ td small, .words { white-space: normal }
   .print-bar { display: none }
   .sheet { max-width: none; padding: 2px; font-size: 8.5pt; box-shadow: none }
   /* This lets a usual order fit on one page, on the buyer's Letter paper as well as on A4. */
+  .sheet > * + *, .sheet > section, .sheet > :global(svg) { margin-top: 0.8em }
   .sheet > :global(svg) { width: 84%; margin-inline: auto }
   .signatures { break-before: avoid }
+  /* A browser repeats a table's foot on each page, and leaves room for it. */
+  .sheet { display: table; table-layout: fixed; width: 100% }
+  .running-foot { display: table-footer-group; break-inside: avoid }
+  .running-foot small { padding-top: 0.9em; text-align: center; overflow-wrap: anywhere }
 }

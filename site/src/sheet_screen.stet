@@ -33,7 +33,12 @@ pub view SheetScreen() {
     <Requirements requirements={@sheet.requirements}/>
     <Items class="changes" title="Changes to the drawings" items={@sheet.changes}/>
     if @sheet.is_agreed { <Signatures/> }
+    <RunningFoot is_agreed={@sheet.is_agreed}/>
   </article>
+}
+
+fn standing(is_agreed: Bool) -> Str {
+  if is_agreed { "Agreed" } else { "Draft, not agreed" }
 }
 
 view Heading(is_agreed: Bool) {
@@ -44,9 +49,7 @@ view Heading(is_agreed: Bool) {
       <p>"Inspection sheet"</p>
       <h2>{desk.order.title()}</h2>
     </hgroup>
-    <strong class="stamp" class.agreed={is_agreed}>
-      if is_agreed { "Agreed" } else { "Draft, not agreed" }
-    </strong>
+    <strong class="stamp" class.agreed={is_agreed}>{standing(is_agreed)}</strong>
   </header>
   <dl class="parties">
     <div><dt>"Buyer"</dt><dd>{details.buyer}</dd></div>
@@ -73,7 +76,7 @@ view Checks(checks: [WorkshopDimension]) {
     <table>
       <thead>
         <tr>
-          <th>"No."</th><th>"Between"</th><th>"Size"</th><th>"Least"</th><th>"Most"</th>
+          <th>"No."</th><th>"Between"</th><th>"Size, mm"</th><th>"Least"</th><th>"Most"</th>
           for piece in 1..=pieces_sampled { <th class="reading">"Piece {piece}"</th> }
         </tr>
       </thead>
@@ -139,4 +142,17 @@ view Signatures() {
       <div><b>{role}</b><small>"Name, signature and date"</small></div>
     }
   </footer>
+}
+
+// This is printed on every page, since the pages of a long sheet can be parted.
+view RunningFoot(is_agreed: Bool) {
+  reference = desk.order.details.reference
+
+  <div class="running-foot">
+    <small>
+      <b>{standing(is_agreed)}</b>
+      " · {desk.order.title()}"
+      if not reference.is_empty() { " · Order {reference}" }
+    </small>
+  </div>
 }
