@@ -38,7 +38,10 @@ await withSite(async start => {
     "Sheet", "Drawings", "Remove جوڑ", "Orders", "Delete this order",
   ]) {
     await browser.click(step)
-    for (const text of await browser.inPage(scrambled)) found.add(text)
+    for (const media of ["print", "screen"]) {
+      await browser.send("Emulation.setEmulatedMedia", { media })
+      for (const text of await browser.inPage(scrambled)) found.add(text)
+    }
   }
 
   assert.match(await browser.inPage(() => document.querySelector("pre").textContent), /1042-7/)

@@ -91,7 +91,20 @@ pub fn Order.name_of(self, id: PointId) -> Str {
   @points.first_where(point => point.id == id)?.name else "A removed point"
 }
 
-pub fn Order.describe(self, span: Span) -> Text { "{@name_of(span.from)} → {@name_of(span.to)}" }
+pub fn Order.describe(self, span: Span) -> Text {
+  "{set_apart(@name_of(span.from))} → {set_apart(@name_of(span.to))}"
+}
+
+const first_right_to_left: Char = '\u{590}'
+
+// A name in Urdu would turn round the arrow or the figures after it, but for a left-to-right mark.
+pub fn set_apart(name: Str) -> Text {
+  for letter in name.chars {
+    if letter >= first_right_to_left { return "{name}\u{200E}" }
+  }
+
+  name
+}
 
 // Returns a span's points in their order along the instrument.
 pub fn Order.ends(self, span: Span) -> (PointId, PointId) {

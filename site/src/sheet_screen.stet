@@ -4,6 +4,7 @@ import ./desk
 import ./diagram { Diagram }
 import ./dimensions { Side, WorkshopDimension }
 import ./notation
+import ./order { set_apart }
 import ./sheet { Requirement }
 import ./wording
 
@@ -151,7 +152,7 @@ view RunningFoot(is_agreed: Bool) {
   <div class="running-foot">
     <small>
       <b>{standing(is_agreed)}</b>
-      " · {desk.order.title()}"
+      " · {set_apart(desk.order.title())}"
       if not reference.is_empty() { " · Order {reference}" }
     </small>
   </div>

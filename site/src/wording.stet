@@ -4,7 +4,7 @@ import ./comparison { Comparison, Finding, Flaw, Stack }
 import ./dimensions { BuyerDimension, Concession, Side }
 import ./length { Callout, Limits, micron }
 import ./notation { mm }
-import ./order { Order }
+import ./order { Order, set_apart }
 
 // A buyer's limits as they're shown in millimeters. They're rounded inward, or left exact if
 // they're too close together for that.
@@ -113,7 +113,7 @@ pub fn request_letter(order: Order, finding: Finding, asked: Concession) -> Text
   dimension = finding.dimension
   reference = if order.details.reference.is_blank() { "" } else { " ({order.details.reference})" }
   var lines: List<Text> = [
-    "Concession request: {order.title()}{reference}",
+    "Concession request: {set_apart(order.title())}{reference}",
     "Dimension {Side.buyer.tag(dimension.number)}, {order.describe(dimension.span)}",
     "Your drawing: {spelled_out(dimension, dimension.drawn.limits)}",
   ]
