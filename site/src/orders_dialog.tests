@@ -108,6 +108,19 @@ test "a downloaded order opens in another browser, and a damaged one doesn't" {
   expect verdicts(other) == ["Passes", "Passes", "Passes", "Fails", "Uncontrolled"]
 }
 
+test "a file isn't opened if two points share a name, or no point could be added to it" {
+  (was, now) = each((`"Pivot"`, `"Tip"`), (`"id":5`, `"id":9223372036854775807`))
+  var order = order_of([], [])
+  order.rename_point(1, "Tip")
+  order.rename_point(2, "Pivot")
+
+  tab = open_tab("/")
+  tab.add_file("edited.json", "application/json", json.encode(order).replace(was, now).bytes)
+  tab.click("Orders")
+  tab.type(css("input[type=file]"), "edited.json")
+  expect tab.is_visible("That file isn't an order from this page, or it has been damaged.")
+}
+
 test "saved orders that can't be read are reported" {
   tab = open_tab("/")
   expect tab.count(css(".unreadable")) == 0
