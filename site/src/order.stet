@@ -72,6 +72,9 @@ fn has_ends(points: [Point], span: Span) -> Bool {
 
 pub fn Order.new() -> Order { Order { points: [], workshop: [], buyer: [] } }
 
+// Returns none if the text isn't an order that could have been entered here.
+pub fn Order.from_file(text: Str) -> Order? { json.try_decode<Order>(text) }
+
 pub fn Order.title(self) -> Str {
   if @details.instrument.is_blank() { "Untitled order" } else { @details.instrument }
 }

@@ -1,5 +1,6 @@
 import ./notation
 import ./samples { limits, order_of }
+import ./sheet
 
 test "a point needs a name of its own" {
   var made = Order()
@@ -97,4 +98,40 @@ test "a saved order reads back, unless it has been made to break a rule" {
   expect json.try_decode<Order>(text.replace(`"from":2`, `"from":9`)) is none
   expect json.try_decode<Order>(text.replace(`"id":3`, `"id":4`)) is none
   expect json.try_decode<Order>("\{}") is none
+}
+
+test "whichever value in a file is changed, what opens could have been typed, and can be worked on" {
+  var made = order_of(["AB 25.4 .5", "BC 10 .1"], ["BA 1 .01"])
+  made.tighten(1, limits("25", "25.8"))
+  made.request_concession(1, limits(".98", "1.02", :inches))
+  text = json.encode(made)
+  expect Order.from_file(text) == made
+
+  odd = each(
+    "0",
+    "-1",
+    "{Int.max_value()}",
+    "{Int.min_value()}",
+    `""`,
+    `" "`,
+    `"a"`,
+    `" B"`,
+    "null",
+  )
+  for at, byte in text.bytes {
+    if byte != ':' { continue }
+    end = text.bytes.skip(at, ascii_set_where(c => c != ',' and c != '}'))
+    var opened = Order.from_file("{text[..at]}:{odd}{text[end..]}") else continue
+
+    var typed = Order()
+    for point in opened.points { typed.add_point(point.name) }
+    expect opened.workshop.all(it => it.number > 0) and opened.buyer.all(it => it.number > 0)
+
+    span = Span { from: opened.points[0].id, to: opened.add_point("F") }
+    for side in Side.all {
+      opened.add_dimension(side, span, notation.read_callout("99", "1", side.unit))
+    }
+
+    expect sheet.sheet_for(opened).requirements.size == 2
+  }
 }

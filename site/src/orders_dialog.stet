@@ -36,7 +36,7 @@ pub view OrdersDialog(on.close) {
     skip if running
 
     text = if Files.size(file) <= largest_file { await Files.read_text(file) } else { none }
-    if text is some(contents) and json.try_decode<Order>(contents) is some(order) {
+    if text is some(contents) and Order.from_file(contents) is some(order) {
       begin(order)
     } else {
       @problem = "That file isn't an order from this page, or it has been damaged."
