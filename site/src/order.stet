@@ -72,8 +72,22 @@ fn has_ends(points: [Point], span: Span) -> Bool {
 
 pub fn Order.new() -> Order { Order { points: [], workshop: [], buyer: [] } }
 
-// Returns none if the text isn't an order that could have been entered here.
-pub fn Order.from_file(text: Str) -> Order? { json.try_decode<Order>(text) }
+// Ids and numbers count up from 1, and nobody enters this many.
+const highest_number = 1_000_000_000
+
+// Returns none if the text isn't an order that could have been entered here. These checks aren't
+// claims on the type, since one saved order that broke them would make all the rest unreadable.
+pub fn Order.from_file(text: Str) -> Order? {
+  order = try json.try_decode<Order>(text)
+  for point in order.points {
+    _ = order.free_name(point.name, point.id) catch _ { return none }
+  }
+
+  numbers = order.points.map(it => it.id)
+    + order.workshop.map(it => it.number)
+    + order.buyer.map(it => it.number)
+  if numbers.all(it => 1 <= it <= highest_number) { order } else { none }
+}
 
 pub fn Order.title(self) -> Str {
   if @details.instrument.is_blank() { "Untitled order" } else { @details.instrument }
