@@ -197,6 +197,13 @@ pub fn least_concession(finding: Finding) -> Limits? {
       and finding.dimension.drawn.limits.lies_within(asked)
   }
 
+  // There's one for every range that's out, unless it goes below zero or to about 10 m.
+  claim if finding.stack is some(stack)
+      and 0 <= stack.range.low
+      and stack.range.high <= length.longest - 25_400 {
+    (result is none) == stack.range.lies_within(finding.dimension.drawn.limits)
+  }
+
   // It asks for less than a thousandth of an inch more than is needed, and only on a side that's
   // out.
   claim if result is some(asked) and finding.stack is some(stack) {

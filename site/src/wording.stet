@@ -11,6 +11,7 @@ import ./order { Order, set_apart }
 pub fn shown_limits(limits: Limits) -> Limits {
   claim limits.low <= result.low and result.high <= limits.high
   claim result.low - limits.low < micron and limits.high - result.high < micron
+  claim if limits.high - limits.low >= micron { result.is_on(micron) }
 
   limits.rounded_in(micron) else limits
 }
