@@ -1,3 +1,4 @@
+import ./notation
 import ./samples { limits, order_of }
 
 fn verdicts(order: Order) -> List<Verdict> { compare(order).findings.map(it => it.verdict) }
@@ -158,6 +159,59 @@ test "the same holds of every drawing of three dimensions that are short, long o
       for first in 0..second {
         check_flaw([choices[first], choices[second], choices[third]])
       }
+    }
+  }
+}
+
+type Far = Int where 0 <= it <= 11
+data Measured { from: Far, to: Far, error: Small, spread: u8 }
+
+// Floyd and Warshall's table of how far each point can lie beyond each other one.
+fn farthest(links: [Link]) -> Map<(Int, Int), Int> {
+  var most = Map<(Int, Int), Int>()
+  for link in links {
+    keep_least(edit most, (link.left, link.right), link.limits.high)
+    keep_least(edit most, (link.right, link.left), -link.limits.low)
+  }
+
+  for via in 1..=12 {
+    for from in 1..=12 {
+      for to in 1..=12 {
+        total = (most.get((from, via)) else continue) + (most.get((via, to)) else continue)
+        keep_least(edit most, (from, to), total)
+      }
+    }
+  }
+
+  most
+}
+
+fn keep_least(edit most: Map<(Int, Int), Int>, ends: (Int, Int), size: Int) {
+  most[ends] = min(most.get(ends) else size, size)
+}
+
+test "on a tangled drawing of twelve points, the search ends with another method's answer" (
+  drawn: [Measured; 24],
+) {
+  set_time_limit(120s)
+  var order = Order()
+  for id in 1..=12 { order.add_point("{id}") }
+  for it in drawn.filter(it => it.from != it.to) {
+    nominal = (it.from - it.to).abs() * length.inch + it.error * 20 * length.micron
+    spread = Int(it.spread) * length.micron
+    callout = notation.callout_of(nominal, Limits { low: -spread, high: spread })
+    order.add_dimension(:workshop, dimensions.Span { from: it.from + 1, to: it.to + 1 }, callout)
+  }
+
+  most = farthest(order.links())
+  for far in 2..=12 {
+    if not most.has((1, far)) {
+      expect worst_case(order.links(), 1, far) is none
+    } else if most.any(((from, to), size) => from == to and size < 0 and most.has((1, to))) {
+      expect worst_case(order.links(), 1, far) fails Contradiction { .. }
+    } else {
+      range = worst_case(order.links(), 1, far)?.range else panic("they're joined")
+      expect most.get((1, far)) == range.high and most.get((far, 1)) == -range.low
     }
   }
 }
