@@ -6,14 +6,25 @@ It opens on an example, runs in the browser with no server, and keeps its orders
 
 1. **Drawings.** List the named points in order along the instrument. Enter each drawing's dimensions between them, as they're written: `38`, `.250` or `5 1/2`, with a variation such as `0.1` or `+0.2/-0.1`.
 2. **Compare.** Pick a buyer dimension to see its chain, and the link at which the range outgrows the limits. Tighten the chain, add a direct dimension, or request a concession and record the answer.
-3. **Sheet.** Print the inspection sheet. It's stamped as a draft, with nowhere to sign, until every dimension is settled.
+3. **Sheet.** Print the inspection sheet. It's stamped as a draft, with nowhere to sign, until every dimension is settled. Each page names the order, and says whether it's agreed.
 
-Changes can be undone until the page is reloaded, or another tab saves. **Orders** starts another order, and downloads or opens one as a file.
+Changes are saved as they're made, and can be undone until the page is reloaded, or another tab saves. **Orders** starts another order, and downloads or opens one as a file.
 
     stet run --watch                  # serves it at http://127.0.0.1:8080
     stet prove --thorough             # proves the claims
     stet test --thorough --scripts    # runs the tests, which need Node 22.15 and Chromium
     stet release                      # writes the site to site/dist
+
+## Questions for the owner
+
+The brief doesn't settle these. The first two bear on what "Agreed" means, so answer them before a release.
+
+1. **Should a sheet be agreed if hardly any part can meet it?** Today one exact part is enough. With 12.6 ±0.1 twice and a mistyped overall of 25.9 ±0.5, only 25.400 mm fits, and 1 ±.001 in passes with no warning. So does a tightening by hand to ±0. The sheet could stay a draft while any range is finer than the workshop can hold, but that would also stop a drawing that's meant to be so fine.
+2. **Should a granted concession outlive a new name?** Today it stays when the buyer, the order number or one of its points is renamed, so an order that's reused for another buyer is still agreed. Asking again would be safer, but would also follow every corrected typo.
+3. **May two close points change places on a part?** Today the worst case allows it. Points at 10 ±0.2 and 10.3 ±0.2 are −0.1 to 0.7 mm apart, which fails, and no concession is offered or could cover it. The range could stop at zero, but nothing on the sheet checks the points' order.
+4. **Should a form that hasn't been sent be kept?** A half-entered dimension or new point goes at a reload, a change of screen, or another tab's save. It could be kept as a draft.
+5. **Should damaged saves be recoverable from the page?** One unreadable order hides them all, and the warning goes at the next change. The text stays in the browser's storage, but only a programmer can reach it. The page could offer it as a file.
+6. **Should an order have a largest size?** It has none, apart from 1 MB for a file. The page loads 80 points in half a second, 160 in 2 s and 320 in 20 s. A far larger file would stall it at every visit, with the other orders behind it.
 
 ## The rules
 
@@ -29,7 +40,7 @@ The brief left these open, and this is what was decided.
 - **A concession** counts only once it's granted, and only if it covers the whole range. The dimension is then *conceded*, and is never said to pass. An uncontrolled one can't be conceded. The suggested request is the worst case taken outward to 0.001 in: a new limit for the buyer to answer, which widens nothing until then.
 - **Changing a dimension** drops its tightening or its concession, and changing a concession's limits drops its answer.
 - **A proposal** is never finer than the workshop can hold, counting what its other dimensions leave of the range. It's in hundredths of a millimeter, or in microns if only those fit. It always leaves a part that can be made with its points in order, so there's none while the figures can't be right.
-- **Precision.** Millimeters have up to three decimal places, and inches five, or sixty-fourths. A figure that can't be kept exactly is refused, and so is one over 10 m.
+- **Precision.** Millimeters have up to three decimal places, and inches go by 0.000005, which takes in five places and sixty-fourths. A figure that can't be kept exactly is refused, and so is one over 10 m.
 - **"Agreed"** rests on what the inspector has recorded. The signatures go on the paper.
 
 ## What's proved
@@ -63,23 +74,25 @@ These hold for every order, whenever the calculation returns. They're about the 
 **Proposals** (remedies.stet)
 
 - A proposed tightening only narrows workshop limits, and changes nothing else. A direct dimension lies within the buyer's limits. Neither has limits finer than the workshop can hold.
-- A suggested concession covers the worst case by less than 0.001 in, and leaves a side that's already met as it was drawn.
+- A suggested concession covers the worst case by less than 0.001 in, and leaves a side that's already met as it was drawn. There's one for every range that's out, unless it goes below zero or within 0.001 in of 10 m.
 
 ## What's checked on every call
 
 - A tightening or a direct dimension is tried on a copy of the order. It's offered only if the buyer's dimension then passes, some part can still be made with its points in order, and the other dimensions leave what it tightens or adds a range that the workshop can hold. The proof shows that neither is offered without that check.
-- A saved order or a file is checked as it's read: its dimensions lie between its points, a tightening within the drawn limits, and a concession around them.
+- A saved order or a file is checked as it's read: its dimensions lie between its points, a tightening within the drawn limits, and a concession around them. A file's points also need names of their own, and its ids and numbers have to be from 1 to a billion.
 
 ## What's only tested
 
 - Reading what's typed and writing figures out, against examples and plain arithmetic, and the rules for a point's name.
 - The wording, which edit each control makes, and all that the screens and the sheet draw. Page tests compare the tables, the sum, the chart and the sheet with answers that were worked out by hand.
-- That the search ends, that some part really reaches the worst case, and which flaw is named, with the points or dimensions that it blames. These are compared with trying every possible part of small drawings.
+- That the search ends, that some part really reaches the worst case, and which flaw is named, with the points or dimensions that it blames. These are compared with trying every possible part of small drawings, and the search with another method on twelve points. The part that reaches a worst case may have its points out of order (question 3).
 - That a lone chain is tightened, and an uncontrolled dimension gets a direct one, just when there's room, and that no proposal stops another dimension from passing. Where several chains join two points, only the tightest and a dimension straight between them are tried, so a tightening may be missed.
-- Saving, Undo, files and two tabs at once.
+- Saving, Undo, files, two tabs at once, and closing the page in the middle of typing. test/crash.mjs kills the browser three seconds after a change, and finds it kept.
+- That Urdu names turn no arrow or figure round, in test/urdu.mjs.
 - The printout of the example, as a draft and agreed. With the print styles at the paper's width, printing.tests reads back the stamp, the limits and the signatures, and tries long names. test/paper.mjs checks that the stamp, the limits and the results leave ink, and that the PDF has one page on A4 and on Letter.
+- Longer sheets, in test/long_sheet.mjs. Each page of the PDF has the order, its standing and a page number, and no row is cut or lost at a break.
 
-Printing was tried in Chromium only, and never on a printer. No test looks at where a longer sheet breaks between pages. The forceps in the diagram are a sketch, which follows points with names such as Tip, Pivot and Ratchet.
+Printing was tried in Chromium only, and never on a printer. Another browser may leave out the page numbers, or print the foot on the last page only. The forceps in the diagram are a sketch, which follows points with names such as Tip, Pivot and Ratchet.
 
 ## The code
 
