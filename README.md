@@ -15,23 +15,21 @@ Changes are saved as they're made, and can be undone until the page is reloaded,
     stet test --thorough --scripts    # runs the tests, which need Node 22.15 and Chromium
     stet release                      # writes the site to site/dist
 
-## Questions for the owner
-
-The brief doesn't settle these. The first two bear on what "Agreed" means, so answer them before a release.
-
-1. **Should a sheet be agreed if hardly any part can meet it?** Today one exact part is enough. With 12.6 ±0.1 twice and a mistyped overall of 25.9 ±0.5, only 25.400 mm fits, and 1 ±.001 in passes with no warning. So does a tightening by hand to ±0. The sheet could stay a draft while any range is finer than the workshop can hold, but that would also stop a drawing that's meant to be so fine.
-2. **Should a granted concession outlive a new name?** Today it stays when the buyer, the order number or one of its points is renamed, so an order that's reused for another buyer is still agreed. Asking again would be safer, but would also follow every corrected typo.
-3. **May two close points change places on a part?** Today the worst case allows it. Points at 10 ±0.2 and 10.3 ±0.2 are −0.1 to 0.7 mm apart, which fails, and no concession is offered or could cover it. The range could stop at zero, but nothing on the sheet checks the points' order.
-4. **Should a form that hasn't been sent be kept?** A half-entered dimension or new point goes at a reload, a change of screen, or another tab's save. It could be kept as a draft.
-5. **Should damaged saves be recoverable from the page?** One unreadable order hides them all, and the warning goes at the next change. The text stays in the browser's storage, but only a programmer can reach it. The page could offer it as a file.
-6. **Should an order have a largest size?** It has none, apart from 1 MB for a file. The page loads 80 points in half a second, 160 in 2 s and 320 in 20 s. A far larger file would stall it at every visit, with the other orders behind it.
-
 ## The rules
 
 - A dimension passes only when its whole worst-case range lies within the buyer's limits. Touching a limit is within it.
 - An inch is exactly 25.4 mm. Lengths are whole nanometers, so no verdict rests on rounding.
 - Rounding never widens a limit. Converted limits are shown rounded inward, to 0.001 mm.
 - A dimension with no connecting chain is uncontrolled.
+
+The owner has settled these.
+
+- **The workshop needs room.** A workshop dimension's *room* is the range that it takes over all parts that meet every workshop dimension with their points in the listed order. The sheet stays a draft while any room is narrower than twice "Finest it can hold", whatever the cause. Exactly twice is enough. The warning names those dimensions, and shows wherever other figures that can't be right do, though a contradiction or a disorder is reported first. Nothing is proposed to the workshop meanwhile, and no proposal brings it about. It changes no verdict or worst case.
+- **An answer belongs to one buyer and one order.** Changing or clearing Buyer or Order number puts every granted or refused concession back to Awaited, with its limits and its note, and the page says which. One Undo brings back the name and the answers. Filling in a blank field keeps the answers, and so does changing only capitals or spacing, as from "PO 7" to "po7". So does renaming the instrument, the workshop or a point.
+- **Close points.** A worst case may go below zero, since nothing on the sheet checks the points' order.
+- **A half-entered form** isn't kept.
+- **One damaged order doesn't hide the rest.** Every saved order that can be read opens unchanged. What can't be read is kept, and a warning stays until she discards it, which she has to confirm. The warning offers the text as a file. Saved work is lost only when she deletes or discards it.
+- **The largest order** has 50 points, and 100 dimensions on each drawing. Adding more is refused with the limit, and so is opening a larger file. No direct dimension is proposed for a full drawing. A larger order that's already saved opens and can be worked on, but can't grow where it's over the limit.
 
 The brief left these open, and this is what was decided.
 
@@ -85,7 +83,7 @@ These hold for every order, whenever the calculation returns. They're about the 
 
 - Reading what's typed and writing figures out, against examples and plain arithmetic, and the rules for a point's name.
 - The wording, which edit each control makes, and all that the screens and the sheet draw. Page tests compare the tables, the sum, the chart and the sheet with answers that were worked out by hand.
-- That the search ends, that some part really reaches the worst case, and which flaw is named, with the points or dimensions that it blames. These are compared with trying every possible part of small drawings, and the search with another method on twelve points. The part that reaches a worst case may have its points out of order (question 3).
+- That the search ends, that some part really reaches the worst case, and which flaw is named, with the points or dimensions that it blames. These are compared with trying every possible part of small drawings, and the search with another method on twelve points. The part that reaches a worst case may have its points out of order.
 - That a lone chain is tightened, and an uncontrolled dimension gets a direct one, just when there's room, and that no proposal stops another dimension from passing. Where several chains join two points, only the tightest and a dimension straight between them are tried, so a tightening may be missed.
 - Saving, Undo, files, two tabs at once, and closing the page in the middle of typing. test/crash.mjs kills the browser three seconds after a change, and finds it kept.
 - That Urdu names turn no arrow or figure round, in test/urdu.mjs.
