@@ -37,7 +37,7 @@ The brief left these open, and this is what was decided.
 - **Figures that can't be right.** If the workshop's dimensions contradict each other, nothing that they join passes. That keeps the sheet a draft, and so do figures that disagree with the order of the points: some one part has to meet them all with its points as they're listed. Two points may coincide.
 - **A concession** counts only once it's granted, and only if it covers the whole range. The dimension is then *conceded*, and is never said to pass. An uncontrolled one can't be conceded. The suggested request is the worst case taken outward to 0.001 in: a new limit for the buyer to answer, which widens nothing until then.
 - **Changing a dimension** drops its tightening or its concession, and changing a concession's limits drops its answer.
-- **A proposal** is never finer than the workshop can hold, counting what its other dimensions leave of the range. It's in hundredths of a millimeter, or in microns if only those fit. It always leaves a part that can be made with its points in order, so there's none while the figures can't be right.
+- **A proposal** is never finer than the workshop can hold, counting what its other dimensions leave of the range. It's in hundredths of a millimeter, or in microns if only those fit. It always leaves a part that can be made with its points in order, and room on every dimension, so there's none while the figures can't be right.
 - **Precision.** Millimeters have up to three decimal places, and inches go by 0.000005, which takes in five places and sixty-fourths. A figure that can't be kept exactly is refused, and so is one over 10 m.
 - **"Agreed"** rests on what the inspector has recorded. The signatures go on the paper.
 
@@ -54,7 +54,8 @@ These hold for every order, whenever the calculation returns. They're about the 
 
 **The sheet** (sheet.stet, sequence.stet)
 
-- It's agreed exactly when the buyer has a dimension, each one passes or is conceded, and some part meets the workshop's dimensions with its points in their listed order, each at most 10 m from the next. A draft always has an open item, and an agreed sheet has none.
+- It's agreed exactly when the buyer has a dimension, each one passes or is conceded, some part meets the workshop's dimensions with its points in their listed order, each at most 10 m from the next, and every workshop dimension has room. That means two such parts on which it differs by at least twice the finest. A draft always has an open item, and an agreed sheet has none.
+- A lack of room is reported only if a part can be made, and blames exactly the dimensions that lack it. No limits that are measured on an agreed sheet are finer than the workshop can hold.
 - A part that meets the workshop's limits on an agreed sheet is within all of the buyer's rounded limits there.
 - Those limits are never wider than were agreed, and are less than 0.001 mm inside the ones in force. Comparing a row's worst case with them tells whether it's settled, just as the exact ones would.
 - It lists as many changes as there are tightened or added dimensions and concessions in force.
@@ -76,14 +77,14 @@ These hold for every order, whenever the calculation returns. They're about the 
 
 ## What's checked on every call
 
-- A tightening or a direct dimension is tried on a copy of the order. It's offered only if the buyer's dimension then passes, some part can still be made with its points in order, and the other dimensions leave what it tightens or adds a range that the workshop can hold. The proof shows that neither is offered without that check.
+- A tightening or a direct dimension is tried on a copy of the order. It's offered only if the buyer's dimension then passes, some part can still be made with its points in order, and every workshop dimension still has room. The proof shows that neither is offered without that check.
 - A saved order or a file is checked as it's read: its dimensions lie between its points, a tightening within the drawn limits, and a concession around them. A file's points also need names of their own, and its ids and numbers have to be from 1 to a billion.
 
 ## What's only tested
 
 - Reading what's typed and writing figures out, against examples and plain arithmetic, and the rules for a point's name.
 - The wording, which edit each control makes, and all that the screens and the sheet draw. Page tests compare the tables, the sum, the chart and the sheet with answers that were worked out by hand.
-- That the search ends, that some part really reaches the worst case, and which flaw is named, with the points or dimensions that it blames. These are compared with trying every possible part of small drawings, and the search with another method on twelve points. The part that reaches a worst case may have its points out of order.
+- That the search ends, that some part really reaches the worst case, and which contradiction or disorder is named, with the points or dimensions that it blames. These and the rooms are compared with trying every possible part of small drawings, and the search with another method on twelve points. The part that reaches a worst case may have its points out of order.
 - That a lone chain is tightened, and an uncontrolled dimension gets a direct one, just when there's room, and that no proposal stops another dimension from passing. Where several chains join two points, only the tightest and a dimension straight between them are tried, so a tightening may be missed.
 - Saving, Undo, files, two tabs at once, and closing the page in the middle of typing. test/crash.mjs kills the browser three seconds after a change, and finds it kept.
 - That Urdu names turn no arrow or figure round, in test/urdu.mjs.

@@ -63,13 +63,17 @@ pub spec fn is_impossible(steps: [Step], links: [Link]) -> Bool {
     and travel(steps) < 0
 }
 
+// A chain, with its reach kept beside it so that the search needn't add it up at every step.
+type Route { steps: List<Step> = [], reach: Int = 0 }
+  claim @reach == travel(@steps)
+
 // The tightest chain that's known so far from one start to each point, and any contradiction that
 // was met on the way.
-type Search { routes: Map<PointId, List<Step>>, contradiction: Contradiction? = none }
+type Search { routes: Map<PointId, Route>, contradiction: Contradiction? = none }
 
 spec fn Search.is_sound(self, links: [Link], start: PointId) -> Bool {
-  (@routes.get(start) is some(home) and travel(home) <= 0)
-    and (every end, steps in @routes { is_chain(steps, links, start, end) })
+  (@routes.get(start) is some(home) and home.reach <= 0)
+    and (every end, route in @routes { is_chain(route.steps, links, start, end) })
     and (if @contradiction is some(found) { is_impossible(found.steps, links) } else { true })
 }
 
@@ -78,7 +82,7 @@ spec fn Search.is_sound(self, links: [Link], start: PointId) -> Bool {
 spec fn Search.has_tried(self, step: Step) -> Bool {
   before = @routes.get(step.from()) else return true
   after = @routes.get(step.to()) else return false
-  @contradiction is not none or travel(after) <= travel(before) + travel([step])
+  @contradiction is not none or after.reach <= before.reach + travel([step])
 }
 
 spec fn Search.has_tried_all(self, links: [Link]) -> Bool {
@@ -88,8 +92,8 @@ spec fn Search.has_tried_all(self, links: [Link]) -> Bool {
 }
 
 spec fn Search.is_as_tight_as(self, other: [Step], end: PointId) -> Bool {
-  steps = @routes.get(end) else return false
-  @contradiction is not none or travel(steps) <= travel(other)
+  route = @routes.get(end) else return false
+  @contradiction is not none or route.reach <= travel(other)
 }
 
 // Returns the chain from `start` to `end` that reaches least far, or none if no chain joins them.
@@ -115,9 +119,9 @@ pub fn tightest(links: [Link], start: PointId, end: PointId) -> List<Step>? fail
     none_is_tighter(search, links, start, end, other)
   }
 
-  steps = try search.routes.get(end)
+  route = try search.routes.get(end)
   if search.contradiction is some(found) { fail found }
-  steps
+  route.steps
 }
 
 // Returns dimensions that can't all be met, if the drawing has any.
@@ -140,7 +144,7 @@ fn search_from(links: [Link], start: PointId) -> Search {
   claim result.is_sound(links, start) and result.has_tried_all(links)
 
   var search = Search { routes: Map() }
-  search.routes[start] = []
+  search.routes[start] = Route {}
   loop {
     invariant search.is_sound(links, start)
 
@@ -164,19 +168,23 @@ fn Search.try_step(edit self, step: Step, links: [Link], start: PointId) -> Bool
   claim if not result { identical(@routes, old @routes) and @has_tried(step) }
   claim if old @contradiction is not none { @contradiction is not none }
 
-  longer = (@routes.get(step.from()) else return false) + [step]
-  if @routes.get(step.to()) is some(known) {
-    // After a contradiction no chain is tightest, and it only matters which points are joined.
-    if @contradiction is not none or reach(known) <= reach(longer) { return false }
+  before = @routes.get(step.from()) else return false
+  total = before.reach + step.most()
 
-    loop_start = longer.find_where(earlier => earlier.from() == step.to())
-    if loop_start is some(at) and reach(longer[at..]) < 0 {
-      @contradiction = Contradiction { steps: longer[at..] }
-      return false
-    }
+  // After a contradiction no chain is tightest, and it only matters which points are joined.
+  if @routes.get(step.to()) is some(known)
+      and (@contradiction is not none or known.reach <= total) {
+    return false
   }
 
-  @routes[step.to()] = longer
+  longer = before.steps + [step]
+  loop_start = longer.find_where(earlier => earlier.from() == step.to())
+  if @routes.has(step.to()) and loop_start is some(at) and reach(longer[at..]) < 0 {
+    @contradiction = Contradiction { steps: longer[at..] }
+    return false
+  }
+
+  @routes[step.to()] = Route { steps: longer, reach: total }
   true
 }
 
@@ -230,6 +238,15 @@ pub fn sample_part(links: [Link], start: PointId) -> Part fails Contradiction {
     }
   }
 
+  // No part has a point farther beyond `start`.
+  claim if succeeds {
+    every other: Part, end: PointId {
+      if meets(other, links) and result.has(end) {
+        distance(other, start, end) <= distance(result, start, end)
+      }
+    }
+  }
+
   claim if fails Contradiction { steps } { is_impossible(steps, links) }
 
   search = search_from(links, start)
@@ -237,14 +254,24 @@ pub fn sample_part(links: [Link], start: PointId) -> Part fails Contradiction {
 
   // Each point goes as far as its tightest chain lets it.
   var part = Part()
-  for point, steps in search.routes {
+  for point, route in search.routes {
     invariant every id: PointId {
       part.has(id) == (search.routes.has(id) and not _rest.has(id))
     }
 
-    invariant every id, route in search.routes { _rest.has(id) or part.get(id) == travel(route) }
+    invariant every id, known in search.routes { _rest.has(id) or part.get(id) == known.reach }
 
-    part[point] = reach(steps)
+    part[point] = route.reach
+  }
+
+  prove every other: Part, end: PointId {
+    if meets(other, links) and search.routes.get(end) is some(route) {
+      distance(other, start, end) <= route.reach
+    }
+  } by {
+    if search.routes.get(end) is some(route) {
+      no_part_exceeds(other, links, route.steps, start, end)
+    }
   }
 
   part

@@ -3,7 +3,7 @@ import ./chains { Contradiction, Link, Part, PointId, Step, distance, is_chain, 
 import ./dimensions { BuyerDimension }
 import ./length { Limits }
 import ./order { Order, Point }
-import ./sequence { is_made_to }
+import ./sequence { has_room, is_made_to, is_workable }
 
 // The worst case between two points. The chain `out` gives the longest that the distance can be,
 // and the chain `back`, which runs the other way, gives the shortest.
@@ -162,8 +162,12 @@ pub fn Finding.excess(self) -> (Int, Int)? {
 
 // Something in the workshop's figures that has to be put right before any verdict can be trusted.
 // `misfits` numbers the dimensions that disagree with the order of the points, when no two
-// neighbors are to blame.
-pub type Flaw = contradiction(Contradiction) | out_of_order(Point, Point) | misfits(List<Int>)
+// neighbors are to blame. `cramped` has those that leave the workshop too little room.
+pub type Flaw =
+  | contradiction(Contradiction)
+  | out_of_order(Point, Point)
+  | misfits(List<Int>)
+  | cramped(List<Link>)
 
 pub data Comparison { findings: List<Finding>, flaw: Flaw? }
 
@@ -179,10 +183,24 @@ pub fn compare(order: Order) -> Comparison {
 
 pub fn find_flaw(order: Order) -> Flaw? {
   // There's no flaw just when some part can be made to the workshop's dimensions, with its points
-  // in their listed order.
-  claim (result is none) == (any part: Part { is_made_to(part, order) })
+  // in their listed order, and each of those dimensions has room.
+  claim (result is none) == is_workable(order)
 
-  misfits = try sequence.find_misfits(order)
+  // A contradiction or a disorder is reported first.
+  claim (result is none | some(:cramped(_))) == (any part: Part { is_made_to(part, order) })
+
+  // The dimensions that lack room are all named, and no others are.
+  claim if result is some(:cramped(named)) {
+    every link: Link {
+      named.has(link) == (order.links().has(link) and not has_room(order, link))
+    }
+  }
+
+  misfits = sequence.find_misfits(order) else {
+    cramped = sequence.find_cramped(order)
+    return if cramped.is_empty() { none } else { :cramped(cramped) }
+  }
+
   links = order.links()
   if chains.find_contradiction(links) is some(found) { return :contradiction(found) }
 

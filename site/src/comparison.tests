@@ -5,6 +5,10 @@ fn verdicts(order: Order) -> List<Verdict> { compare(order).findings.map(it => i
 
 fn range_of(order: Order) -> Limits? { compare(order).findings[0].stack?.range }
 
+fn cramped(order: Order) -> List<Int> {
+  if find_flaw(order) is some(:cramped(links)) { links.map(it => it.number) } else { [] }
+}
+
 test "a dimension from the other end collects the tolerance of both links" {
   order = order_of(["AB 38.1 +.1/-.2", "AD 139.7 +.3/-.05"], ["DB 4 .015"])
   expect range_of(order) == limits("101.45", "102.1")
@@ -75,11 +79,54 @@ test "a point that's out of order is noticed behind a neighbor with a loose tole
 test "a dimension that's too long for its place is noticed, though no chain joins it to the rest" {
   too_long = order_of(["AD 25.4 .1", "BC 25.602 .101"], ["AD 1 .01"])
   expect verdicts(too_long) == [:passes] and not compare(too_long).is_agreed()
-  expect compare(order_of(["AD 25.4 .1", "BC 25.601 .101"], ["AD 1 .01"])).is_agreed()
+
+  // One exact part meets these, which only a workshop that makes no error can agree to.
+  var just_fits = order_of(["AD 25.4 .1", "BC 25.601 .101"], ["AD 1 .01"])
+  expect cramped(just_fits) == [1, 2]
+  just_fits.finest = 0
+  expect compare(just_fits).is_agreed()
 }
 
 test "the longest dimensions, end to end, are no flaw" {
-  expect find_flaw(order_of(["AB 10000 0", "BC 10000 0", "DE 10000 0"], [])) is none
+  var order = order_of(["AB 10000 0", "BC 10000 0", "DE 10000 0"], [])
+  order.finest = 0
+  expect find_flaw(order) is none
+  expect find_flaw(order_of(["AB 10000 +0/-.04", "BC 10000 +0/-.04", "DE 10000 +0/-.04"], []))
+    is none
+}
+
+test "a mistyped overall length that only one part meets is a draft, though its verdict stands" {
+  var order = order_of(["AB 12.6 .1", "BC 12.6 .1", "AC 25.9 .5"], ["CA 1 .002"])
+  expect verdicts(order) == [:passes] and range_of(order) == limits("25.4", "25.4")
+  expect cramped(order) == [1, 2, 3] and not compare(order).is_agreed()
+  order.finest = 0
+  expect compare(order).is_agreed()
+}
+
+test "a room of exactly twice the finest is enough, and a micron less isn't" {
+  enough = order_of(["AB 12.6 .1", "BC 12.6 .1", "AC 25.86 .5"], ["CA 1 .002"])
+  expect range_of(enough) == limits("25.36", "25.4") and compare(enough).is_agreed()
+
+  var order = order_of(["AB 12.6 .1", "BC 12.6 .1", "AC 25.861 .5"], ["CA 1 .002"])
+  expect cramped(order) == [1, 2, 3] and not compare(order).is_agreed()
+  order.finest = 19 * length.micron
+  expect compare(order).is_agreed()
+}
+
+test "the order of the points can take the room, which leaves the worst case as it was" {
+  order = order_of(["AB 25.4 .2", "AC 25 .2", "DE 9 .1"], ["BA 1 .010"])
+  expect verdicts(order) == [:passes] and range_of(order) == limits("25.2", "25.6")
+  expect cramped(order) == [1, 2] and not compare(order).is_agreed()
+}
+
+test "a contradiction or a disorder is reported before a lack of room" {
+  expect find_flaw(order_of(["DE 9 0", "AB 10 .1", "BA 11 .1"], [])) is some(:contradiction(_))
+  expect find_flaw(order_of(["DE 9 0", "AB 11 .1", "AC 10 .1"], [])) is some(:out_of_order(_, _))
+}
+
+test "close points can have a worst case below zero" {
+  order = order_of(["AB 10 .2", "AC 10.3 .2"], ["BC .012 .01"])
+  expect range_of(order) == Limits { low: -100_000, high: 700_000 } and find_flaw(order) is none
 }
 
 test "an order with nothing to check isn't agreed" { expect not compare(Order()).is_agreed() }
@@ -123,7 +170,9 @@ fn is_in_order(places: List<Int>) -> Bool { places[0] <= places[1] <= places[2] 
 
 fn check_flaw(drawn: [Drawn]) {
   parts = every_part(drawn)
-  flaw = find_flaw(sketched(drawn))
+  var order = sketched(drawn)
+  order.finest = 0
+  flaw = find_flaw(order)
   expect (flaw is none) == parts.any(is_in_order)
   expect (flaw is some(:contradiction(_))) == parts.is_empty()
 
@@ -136,9 +185,26 @@ fn check_flaw(drawn: [Drawn]) {
   if flaw is some(:misfits(numbers)) {
     expect not every_part(numbers.map(number => drawn[number - 1])).any(is_in_order)
   }
+
+  for needed in 1..=3 {
+    order.finest = needed * length.millimeter / 2
+    expect cramped(order) == with_less_room(drawn, parts.filter(is_in_order), needed)
+    expect flaw is none or find_flaw(order) == flaw
+  }
 }
 
-test "there's a flaw just when no part can be made with its points in the listed order" (
+// Numbers the dimensions that vary by less than so many millimeters over these parts.
+fn with_less_room(drawn: [Drawn], parts: [List<Int>], needed: Int) -> List<Int> {
+  var numbers = List<Int>()
+  for at, it in drawn {
+    sizes = parts.map(places => (places[it.to] - places[it.from]).abs())
+    if (sizes.max() else continue) - (sizes.min() else continue) < needed { numbers.push(at + 1) }
+  }
+
+  numbers
+}
+
+test "there's a flaw just when no part can be made in the listed order, or a dimension lacks room" (
   drawn: [Drawn; 5],
   count: Small,
 ) {

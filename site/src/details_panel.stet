@@ -45,7 +45,7 @@ pub view DetailsPanel() {
         text={notation.figure(desk.order.finest, :mm)}
         on.save={set_finest(value)}
       />
-      <small>"The page proposes nothing finer than this."</small>
+      <small>"Nothing finer than this is proposed or agreed."</small>
     </label>
   </section>
 }

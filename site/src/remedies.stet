@@ -1,11 +1,11 @@
 // Proposes ways to settle a dimension that doesn't pass. A proposal is tried on a copy of the
-// order, and is only offered if the dimension then passes and a part can still be made.
-import ./chains { Part, Step }
+// order, and is only offered if the dimension then passes and the workshop still has room.
+import ./chains { Step }
 import ./comparison { Finding, Stack }
 import ./dimensions { BuyerDimension, Span, WorkshopDimension }
 import ./length { Callout, Grain, Limits, hundredth_mm, micron }
 import ./order { Order }
-import ./sequence { is_made_to }
+import ./sequence { is_workable }
 
 // A proposal is in round hundredths of a millimeter, unless there's only room for one in microns.
 type Scale = Grain where it == hundredth_mm or it == micron
@@ -15,14 +15,12 @@ const scales: List<Scale> = [hundredth_mm, micron]
 // take a tolerance finer than the workshop can hold.
 pub fn tightened(order: Order, dimension: BuyerDimension) -> Order? {
   claim if result is some(after) { is_cured(after, dimension) and is_trimmed(after, order) }
-  claim if result is some(after) {
-    every at, was in order.workshop { after.workshop[at] == was or has_room(after, was.span) }
-  }
+  claim if result is some(after) { is_workable(after) }
 
   for stack in stacks_to_trim(order, dimension) {
     for scale in scales {
       after = trim_chain(order, stack, dimension.drawn.limits, scale) else continue
-      if changes_have_room(after, order) and is_cured(after, dimension) { return after }
+      if is_cured(after, dimension) { return after }
     }
   }
 
@@ -37,16 +35,6 @@ fn stacks_to_trim(order: Order, dimension: BuyerDimension) -> List<Stack> {
   [order.links(), straight].filter_map(links => comparison.worst_case(links, left, right)) catch _ {
     return []
   }
-}
-
-fn changes_have_room(after: Order, before: Order) -> Bool {
-  proved require after.workshop.size == before.workshop.size
-
-  for at, was in before.workshop {
-    if after.workshop[at] != was and not has_room(after, was.span) { return false }
-  }
-
-  true
 }
 
 // Nothing has changed but the tightening of some workshop dimensions. Each of those is within the
@@ -70,25 +58,11 @@ spec fn is_trimmed(after: Order, before: Order) -> Bool {
 fn is_cured(order: Order, dimension: BuyerDimension) -> Bool {
   claim if result { comparison.judge(order, dimension).verdict == :passes }
 
-  // A pass is worth nothing unless the workshop can still make the part.
-  claim if result {
-    any part: Part { is_made_to(part, order) }
-  }
+  // A pass is worth nothing unless the workshop can still make the part, with room on every
+  // dimension.
+  claim if result { is_workable(order) }
 
-  comparison.judge(order, dimension).verdict == :passes and sequence.find_misfits(order) is none
-}
-
-// The other dimensions may leave only a sliver of one's own range, which nobody could hit.
-fn has_room(order: Order, span: Span) -> Bool {
-  claim if result {
-    every dimension in order.workshop {
-      dimension.span != span or dimension.limits().high - dimension.limits().low >= 2 * order.finest
-    }
-  }
-
-  (left, right) = order.ends(span)
-  found = comparison.worst_case(order.links(), left, right) catch _ { return false }
-  found is some(stack) and stack.range.width() >= 2 * order.finest
+  comparison.judge(order, dimension).verdict == :passes and comparison.find_flaw(order) is none
 }
 
 // Takes a little at a time from whichever end of the range is further out, so that both ends get
@@ -157,7 +131,7 @@ pub fn direct_control(order: Order, dimension: BuyerDimension) -> Callout? {
     control.limits.high - control.limits.low >= 2 * order.finest
       and with_control(order, dimension.span, control) is some(after)
       and is_cured(after, dimension)
-      and has_room(after, dimension.span)
+      and is_workable(after)
   }
 
   // Two dimensions between the same points would only confuse the workshop.
@@ -167,7 +141,7 @@ pub fn direct_control(order: Order, dimension: BuyerDimension) -> Callout? {
   for scale in scales {
     control = converted(dimension.drawn, scale) else continue
     after = try with_control(order, dimension.span, control)
-    if is_cured(after, dimension) and has_room(after, dimension.span) { return control }
+    if is_cured(after, dimension) { return control }
   }
 
   none

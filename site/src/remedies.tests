@@ -82,6 +82,23 @@ test "nor is a tightening offered that leaves only a sliver of what it tightens"
     == some([limits("12.8", "13.2"), limits("12.81", "13.21"), limits("25.6", "25.65")])
 }
 
+test "nothing is proposed while any dimension lacks room" {
+  var order = order_of(["AB 25.4 .5", "CD 10 .019"], ["AB 1 .01", "DE 1 .01"])
+  expect tightened_limits(order) is none and direct_control(order, order.buyer[1]) is none
+  order.finest = 19 * length.micron
+  expect tightened_limits(order) is not none and direct_control(order, order.buyer[1]) is not none
+}
+
+test "no proposal takes the room from a dimension that it leaves alone" {
+  // A to C would be held to 25.65 mm, or 25.654 at most. B begins at 25.615 or at 25.61.
+  for (near, is_offered) in [("AB 25.715 .1", false), ("AB 25.71 .1", true)] {
+    expect (tightened_limits(order_of(["AC 25.5 .5", near], ["AC 1 .01"])) is not none)
+      == is_offered
+    open = order_of([near], ["AC 1 .01"])
+    expect (direct_control(open, open.buyer[0]) is not none) == is_offered
+  }
+}
+
 test "a direct dimension may be just as fine as the workshop can hold, and no finer" {
   var order = order_of([], ["AB 1 .002"])
   order.finest = 50 * length.micron
@@ -128,10 +145,13 @@ test "tightening succeeds when there's room, and leaves the workshop what it can
     ["AB 12.7 {sizes[0]}", "AC 50.8 {sizes[1]}", "CD 12.7 {sizes[2]}"],
     ["DB 2 0.{(Int(wanted) % 40 + 4).zero_pad(3)}"],
   )
-  after = tightened(order, order.buyer[0]) else panic("±0.1 mm has room for three links of ±0.02")
-  for dimension in after.workshop {
-    expect dimension.tightened is none or dimension.limits().width() >= 2 * order.finest
+  if [a, b, c].any(n => n < 2) {
+    expect tightened(order, order.buyer[0]) is none
+    return
   }
+
+  after = tightened(order, order.buyer[0]) else panic("±0.1 mm has room for three links of ±0.02")
+  for dimension in after.workshop { expect dimension.limits().width() >= 2 * order.finest }
 }
 
 // The buyer's limits are drawn in ten-thousandths of an inch around 2 in. Returns the line for
@@ -153,13 +173,11 @@ test "a lone chain is tightened just when the buyer leaves room for each of its 
   spread = microns.sum(n => Int(n))
   room = min(most, 50_800 + spread) - max(least, 50_800 - spread)
 
-  // A link that's already finer than the workshop can hold needs only its own width.
-  var finest = 0
-  while finest < 256 and microns.sum(n => 2 * min(Int(n), finest + 1)) <= room { finest += 1 }
-  order.finest = finest * length.micron
+  // The three links share that room, and none may already be finer than the workshop can hold.
+  order.finest = min(room / 6, Int(microns.min() else 0)) * length.micron
   expect tightened_limits(order) is not none
   order.finest += length.micron
-  expect (tightened_limits(order) is none) == (room < 2 * spread)
+  expect tightened_limits(order) is none
 }
 
 test "an uncontrolled dimension gets a direct one just when the workshop can hold it" (

@@ -5,7 +5,7 @@ import ./dimensions { Answer, Side, WorkshopDimension }
 import ./length { Limits, micron }
 import ./notation
 import ./order { Order }
-import ./sequence { is_made_to }
+import ./sequence { is_workable }
 import ./wording
 
 // A buyer's dimension, with the limits that are printed for it in millimeters.
@@ -25,13 +25,19 @@ pub fn sheet_for(order: Order) -> Sheet {
   claim result.checks == order.workshop and result.requirements.size == order.buyer.size
 
   // A sheet is agreed just when the buyer has a dimension, each one passes or has been conceded,
-  // and a part can be made to the workshop's dimensions with its points in their listed order.
+  // a part can be made with its points in their listed order, and every workshop dimension has
+  // room.
   claim result.is_agreed
     == (not order.buyer.is_empty()
       and (every dimension in order.buyer {
         comparison.judge(order, dimension).verdict is :passes | :conceded
       })
-      and (any part: Part { is_made_to(part, order) }))
+      and is_workable(order))
+
+  // The workshop never signs for limits that are finer than it can hold.
+  claim if result.is_agreed {
+    every check in result.checks { check.limits().high - check.limits().low >= 2 * order.finest }
+  }
 
   // A draft always says why it's one.
   claim result.is_agreed == result.open_items.is_empty()

@@ -74,6 +74,14 @@ test "points out of order keep the sheet a draft, until they're moved" {
   expect sheet_for(order).is_agreed
 }
 
+test "too little room keeps the sheet a draft, which names the dimensions" {
+  sheet = sheet_for(order_of(["AB 12.6 .1", "BC 12.6 .1", "AC 25.9 .5"], ["CA 1 .002"]))
+  expect not sheet.is_agreed
+    and sheet.open_items == [
+      "The workshop has less room than it needs on W1, W2 and W3. Check the figures, or lower “Finest it can hold” if the workshop really can work so finely.",
+    ]
+}
+
 test "a sheet with no buyer dimension is a draft" {
   sheet = sheet_for(order_of(["AB 25.4 .1"], []))
   expect not sheet.is_agreed

@@ -44,10 +44,35 @@ test "a tightening that no part could meet says so before it's saved" {
   tab.click("Compare")
   tab.click("Show B4")
   tab.click("Tighten W4")
-  tab.type("Variation", "+0.1/-0.2")
+  tab.type("Variation", "+0.14/-0.2")
   expect tab.count(css("dialog .flaw")) == 0
+  tab.type("Variation", "+0.1/-0.2")
+  expect tab.has_text(css("dialog .flaw"), "less room than it needs on W4 and W5.")
   tab.type("Variation", "+0/-0.2")
   expect tab.texts(css("dialog .flaw")) == [
     "“Ring center” is listed before “Ring end”, but the workshop's dimensions put it after. Check their figures, and the order of the points.",
   ]
+}
+
+test "a tightening that leaves too little room warns, can be saved, and holds up every proposal" {
+  warning = "The workshop has less room than it needs on W1. Check the figures, or lower “Finest it can hold” if the workshop really can work so finely."
+  tab = open_tab("/")
+  tab.click("Tighten W1")
+  tab.type("Variation", "0.02")
+  expect tab.count(css(".flaw")) == 0
+  tab.type("Variation", "0.019")
+  expect tab.texts(css("dialog .flaw")) == [warning]
+  tab.click("Save")
+
+  expect tab.texts(css(".summary h2, .flaw")) == ["The workshop's figures need checking", warning]
+  tab.click("Drawings")
+  expect tab.texts(css(".flaw")) == [warning]
+  tab.click("Sheet")
+  expect tab.texts(css(".open-items li")).first() == warning
+  tab.click("Compare")
+  tab.click("Show B5")
+  expect not tab.is_visible("Add to the workshop")
+
+  for step in ["Show B2", "Tighten W1", "Restore as drawn", "Show B5"] { tab.click(step) }
+  expect tab.is_visible("Add to the workshop") and tab.count(css(".flaw")) == 0
 }

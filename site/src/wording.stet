@@ -101,6 +101,7 @@ pub fn explain_flaw(flaw: Flaw) -> Text {
       "No part can meet {tags} at once: at best they miss by {mm(-chains.reach(found.steps))}. Check their figures, and the order of the points."
     }
     :misfits(numbers) => "No part can meet {workshop_tags(numbers)} with its points in the order that they're listed. Check their figures, and the order of the points."
+    :cramped(links) => "The workshop has less room than it needs on {workshop_tags(links.map(link => link.number))}. Check the figures, or lower “Finest it can hold” if the workshop really can work so finely."
     :out_of_order(first, second) => "“{first.name}” is listed before “{second.name}”, but the workshop's dimensions put it after. Check their figures, and the order of the points."
   }
 }
