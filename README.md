@@ -66,6 +66,7 @@ These hold for every order, whenever the calculation returns. They're about the 
 - Adding, renaming or moving a point changes no dimension's figures, tightening or concession. Removing one takes just the dimensions that end there.
 - Adding, correcting, removing or tightening a dimension, and requesting, answering or withdrawing a concession, change only that dimension, and only in that way. A refused edit changes nothing.
 - No edit carries a tightening or a concession over to other figures, and none but recording an answer grants a concession. A new request always awaits its answer. Undo and opening a file replace the whole order, and aren't edits.
+- No edit leaves a concession granted once Buyer or Order number has become another name, or blank. Editing the order's details then changes just the answers, and otherwise no dimension. Which two names count as the same is only tested.
 - The limits that the workshop works to are always within those that it drew.
 - Every dimension lies between two of the order's points, whatever is edited.
 - Starting, opening or deleting an order loses no other, unless it's blank.

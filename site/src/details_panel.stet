@@ -1,8 +1,12 @@
 // What the order is and who it's between, which head the inspection sheet.
 import widgets/toasts
 import ./desk
+import ./dimensions { Answer }
 import ./notation
+import ./order { Details }
 import ./saved_field { SavedField }
+import ./screens
+import ./wording
 
 pub view DetailsPanel() {
   details = desk.order.details
@@ -13,28 +17,25 @@ pub view DetailsPanel() {
       "Instrument"
       <SavedField
         text={details.instrument}
-        on.save={desk.change(it => it.details.instrument = value.trim())}
+        on.save={change_details(it => it.instrument = value.trim())}
       />
     </label>
     <label>
       "Order number"
       <SavedField
         text={details.reference}
-        on.save={desk.change(it => it.details.reference = value.trim())}
+        on.save={change_details(it => it.reference = value.trim())}
       />
     </label>
     <label>
       "Buyer"
-      <SavedField
-        text={details.buyer}
-        on.save={desk.change(it => it.details.buyer = value.trim())}
-      />
+      <SavedField text={details.buyer} on.save={change_details(it => it.buyer = value.trim())}/>
     </label>
     <label>
       "Workshop"
       <SavedField
         text={details.workshop}
-        on.save={desk.change(it => it.details.workshop = value.trim())}
+        on.save={change_details(it => it.workshop = value.trim())}
       />
     </label>
     <label>
@@ -48,6 +49,41 @@ pub view DetailsPanel() {
       <small>"Nothing finer than this is proposed or agreed."</small>
     </label>
   </section>
+}
+
+fn change_details(make_change: fn(edit Details)) {
+  var changed = copy desk.order, details = copy desk.order.details
+  make_change(edit details)
+  numbers = changed.set_details(details)
+  desk.adopt(changed)
+  if not numbers.is_empty() {
+    @reopened = Reopened { session: desk.session, numbers: @unanswered + numbers }
+  }
+}
+
+// The buyer's dimensions whose answers a new name has taken back, and the order that they're in.
+data Reopened { session: Text = "", numbers: List<Int> = [] }
+
+var reopened = Reopened {}
+
+live unanswered = desk.order.buyer
+  .filter(it => @reopened.session == desk.session and @reopened.numbers.has(it.number))
+  .filter(it => it.concession?.answer == Answer.awaited)
+  .map(it => it.number)
+
+// A field also saves as the inspector leaves for another tab, so this notice has no time limit. It
+// goes when it's dismissed, or no longer true.
+task announce_reopened {
+  restart on @unanswered
+
+  if not @unanswered.is_empty() {
+    notice = wording.explain_reopened(@unanswered)
+    if await toasts.show_with_button(notice, "Go to Compare", kind: :warning, duration: 0s) {
+      screens.show(:compare)
+    }
+  }
+
+  @reopened = Reopened {}
 }
 
 fn set_finest(text: Str) {

@@ -87,3 +87,9 @@ pub fn BuyerDimension.agreed_limits(self) -> Limits {
 
   if @concession is some(asked) and asked.answer == :granted { asked.limits } else { @drawn.limits }
 }
+
+// The same dimension, with any concession awaiting its answer. The note of who answered stays.
+pub fn BuyerDimension.unanswered(self) -> BuyerDimension {
+  asked = @concession else return self
+  BuyerDimension { ..self, concession: Concession { ..asked, answer: :awaited } }
+}

@@ -10,12 +10,12 @@ pub fn forceps() -> Order {
 
 fn build() -> Order {
   var made = Order()
-  made.details = Details {
+  made.set_details(Details {
     instrument: "Kelly forceps, 5½ in",
     reference: "Example 1042",
     buyer: "Lakeshore Surgical, Chicago",
     workshop: "Chenab Instruments, Sialkot",
-  }
+  })
 
   tip = made.add_point("Tip")
   serrations = made.add_point("Serration end")

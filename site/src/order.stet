@@ -17,6 +17,25 @@ pub data Details {
 
 pub Details is Json
 
+// An answer that was given under the earlier details holds under these.
+fn Details.keep_answers_of(self, earlier: Details) -> Bool {
+  continues(@buyer, earlier.buyer) and continues(@reference, earlier.reference)
+}
+
+// A name goes on meaning the same if it fills in a blank, or only its capitals or spacing change.
+fn continues(name: Str, earlier: Str) -> Bool {
+  bare(earlier).is_empty() or bare(name) == bare(earlier)
+}
+
+fn bare(name: Str) -> Text {
+  var letters = ""
+  for letter in name.chars {
+    if not letter.is_space() { letters.push_char(letter) }
+  }
+
+  unicode.name_key(letters)
+}
+
 pub type Refusal = blank_name | name_taken | missing | not_tighter | not_wider
 
 pub fn Refusal.explain(self) -> Str {
@@ -34,7 +53,7 @@ pub type Finest = Int where 0 <= it <= length.longest and it % length.micron == 
 
 // The points are in their order along the instrument, which gives each dimension its direction.
 pub type Order {
-  pub details: Details = Details {},
+  pub readonly details: Details = Details {},
   pub finest: Finest = 2 * length.hundredth_mm,
   pub readonly points: List<Point>,
   pub readonly workshop: List<WorkshopDimension>,
@@ -63,6 +82,12 @@ pub type Order {
   claim every method { keeps_tightened_figures(old @workshop, @workshop) }
   claim every method { keeps_conceded_figures(old @buyer, @buyer) }
   claim every method except [record_answer] { grants_nothing_new(old @buyer, @buyer) }
+  // Nor does any edit leave a concession granted for another buyer or another order number.
+  claim every method {
+    (continues(@details.buyer, old @details.buyer)
+        and continues(@details.reference, old @details.reference))
+      or every dimension in @buyer { dimension.concession?.answer != Answer.granted }
+  }
 
 pub Order is Json
 
@@ -91,6 +116,34 @@ pub fn Order.from_file(text: Str) -> Order? {
 
 pub fn Order.title(self) -> Str {
   if @details.instrument.is_blank() { "Untitled order" } else { @details.instrument }
+}
+
+// An answer belongs to one buyer and one order. Returns the numbers of the buyer's dimensions whose
+// concessions need an answer again.
+pub fn Order.set_details(edit self, details: Details) -> ignorable List<Int> {
+  spec are_kept = continues(details.buyer, old @details.buyer)
+    and continues(details.reference, old @details.reference)
+  claim self == Order { ..old self, details, buyer: @buyer } and @buyer.size == old @buyer.size
+  claim every at, was in old @buyer {
+    if not are_kept and was.concession is some(asked) {
+      @buyer[at] == BuyerDimension { ..was, concession: Concession { ..asked, answer: :awaited } }
+    } else {
+      @buyer[at] == was
+    }
+  }
+
+  claim every number: Int {
+    result.has(number) == any at, was in old @buyer { was.number == number and @buyer[at] != was }
+  }
+
+  var reopened = List<Int>()
+  if not details.keep_answers_of(@details) {
+    reopened = @buyer.filter(it => it != it.unanswered()).map(it => it.number)
+    @buyer = @buyer.map(it => it.unanswered())
+  }
+
+  @details = details
+  reopened
 }
 
 // How many points come before this one.

@@ -135,3 +135,61 @@ test "whichever value in a file is changed, what opens could have been typed, an
     expect sheet.sheet_for(opened).requirements.size == 2
   }
 }
+
+// B1 to B3 have concessions that are granted, refused and awaited, and B4 has none.
+fn answered_under(details: Details) -> Order {
+  var made = order_of([], ["AB 1 .01", "AC 2 .01", "AD 2 .01", "AE 2 .01"])
+  made.set_details(details)
+  for at, answer in [Answer.granted, :refused, :awaited] {
+    made.request_concession(at + 1, limits(".5", "2.5", :inches))
+    made.record_answer(at + 1, answer, "Email")
+  }
+
+  made
+}
+
+fn with_name(name: Str, is_buyer: Bool) -> Details {
+  if is_buyer { Details { buyer: name } } else { Details { reference: name } }
+}
+
+test "another buyer or order number, or none, takes back every answer and nothing else" {
+  is_buyer = each(true, false)
+  (was, now) = each(
+    ("PO 7", "PO 8"),
+    ("PO 7", "PO 77"),
+    ("PO 7", "PO-7"),
+    ("PO 7", ""),
+    ("PO 7", "\u{A0}"),
+    ("Muller", "Müller"),
+    ("خریدار", "کارخانہ"),
+  )
+  var made = answered_under(with_name(was, is_buyer))
+  expect made.set_details(with_name(now, is_buyer)) == [1, 2]
+
+  awaited = Concession {
+    limits: limits(".5", "2.5", :inches),
+    answer: :awaited,
+    reference: "Email",
+  }
+
+  expect made.buyer.map(it => it.concession) == [some(awaited), some(awaited), some(awaited), none]
+  expect made.set_details(with_name(was, is_buyer)).is_empty()
+    and made.buyer[0].concession == awaited
+}
+
+test "filling in a blank, or changing only capitals or spacing, keeps the answers" {
+  is_buyer = each(true, false)
+  (was, now) = each(
+    ("", "PO 7"),
+    ("\u{A0}", "PO 7"),
+    ("PO 7", "po  7"),
+    ("PO 7", "PO7"),
+    ("PO 7", "PO\u{A0}7"),
+    ("Müller", "MÜLLER"),
+    ("Weiß", "WEISS"),
+  )
+  before = answered_under(with_name(was, is_buyer))
+  var made = copy before
+  expect made.set_details(with_name(now, is_buyer)).is_empty() and made.buyer == before.buyer
+  expect made.details == with_name(now, is_buyer)
+}

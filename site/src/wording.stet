@@ -110,6 +110,11 @@ fn workshop_tags(numbers: [Int]) -> Text {
   listed(numbers.sorted().map(number => Side.workshop.tag(number)))
 }
 
+pub fn explain_reopened(numbers: [Int]) -> Text {
+  tags = listed(numbers.map(number => Side.buyer.tag(number)))
+  "{tags} {if numbers.size == 1 { "needs" } else { "need" }} an answer again, since a concession belongs to one buyer and one order."
+}
+
 // A message to the buyer. The worst case is rounded outward, so that it's never understated.
 pub fn request_letter(order: Order, finding: Finding, asked: Concession) -> Text {
   dimension = finding.dimension
