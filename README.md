@@ -69,17 +69,18 @@ These hold for every order, whenever the calculation returns. They're about the 
 - No edit leaves a concession granted once Buyer or Order number has become another name, or blank. Editing the order's details then changes just the answers, and otherwise no dimension. Which two names count as the same is only tested.
 - The limits that the workshop works to are always within those that it drew.
 - Every dimension lies between two of the order's points, whatever is edited.
+- No edit takes an order past 50 points or 100 dimensions on a drawing, or further past them. Adding is never refused for size below those limits.
 - Starting, opening or deleting an order loses no other, unless it's blank.
 
 **Proposals** (remedies.stet)
 
-- A proposed tightening only narrows workshop limits, and changes nothing else. A direct dimension lies within the buyer's limits. Neither has limits finer than the workshop can hold.
+- A proposed tightening only narrows workshop limits, and changes nothing else. A direct dimension lies within the buyer's limits. Neither has limits finer than the workshop can hold. A full drawing gets no direct dimension.
 - A suggested concession covers the worst case by less than 0.001 in, and leaves a side that's already met as it was drawn. There's one for every range that's out, unless it goes below zero or within 0.001 in of 10 m.
 
 ## What's checked on every call
 
 - A tightening or a direct dimension is tried on a copy of the order. It's offered only if the buyer's dimension then passes, some part can still be made with its points in order, and every workshop dimension still has room. The proof shows that neither is offered without that check.
-- A saved order or a file is checked as it's read: its dimensions lie between its points, a tightening within the drawn limits, and a concession around them. A file's points also need names of their own, and its ids and numbers have to be from 1 to a billion.
+- A saved order or a file is checked as it's read: its dimensions lie between its points, a tightening within the drawn limits, and a concession around them. A file also has to be within the largest size, its points need names of their own, and its ids and numbers have to be from 1 to a billion.
 
 ## What's only tested
 

@@ -5,6 +5,7 @@ import ./dimensions { Side, Span }
 import ./entry { Entry, Field }
 import ./length { Callout }
 import ./notation
+import ./order { Refusal }
 import ./wording
 
 // `name` tells this form's fields from the other forms' on the screen, and `children` are its
@@ -22,15 +23,21 @@ pub view DimensionForm(
   var was_sent = false
   live outcome = @typed.read(desk.order, side.unit)
   live slip = if @was_sent and @outcome is :unfinished(found) { some(found) } else { none }
+  live is_correction = first != Entry {}
+  live is_refused = not @is_correction and desk.order.is_full(side)
 
   fn submit() {
+    if @is_refused {
+      @was_sent = true
+      return
+    }
+
     match copy @outcome {
       :ready(span, drawn) => {
         on.save((span, drawn))
 
         // A form that began filled in closes once it's saved, so it has nothing to clear.
-        is_correction = first != Entry {}
-        if is_correction { return }
+        if @is_correction { return }
 
         // A drawing tends to measure from one point again and again, so that one stays chosen.
         (@typed, @was_sent) = (Entry { from: span.from }, false)
@@ -77,7 +84,9 @@ pub view DimensionForm(
       </label>
     </div>
     <div class="ending">
-      if @slip is some(found) {
+      if @was_sent and @is_refused {
+        <p class="danger problem" role="alert">{Refusal.drawing_full.explain()}</p>
+      } else if @slip is some(found) {
         <p class="danger problem" role="alert">{found.message}</p>
       } else if @outcome is :ready(_, drawn) {
         <p class="note preview">{preview(drawn, side)}</p>

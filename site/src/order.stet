@@ -36,15 +36,37 @@ fn bare(name: Str) -> Text {
   unicode.name_key(letters)
 }
 
-pub type Refusal = blank_name | name_taken | missing | not_tighter | not_wider
+// An order that was saved before there were limits may be larger than this.
+pub const most_points = 50
+pub const most_dimensions = 100
 
-pub fn Refusal.explain(self) -> Str {
+pub type Refusal =
+  | blank_name
+  | name_taken
+  | missing
+  | not_tighter
+  | not_wider
+  | points_full
+  | drawing_full
+
+pub fn Refusal.explain(self) -> Text {
   match self {
     :blank_name => "Give the point a name."
     :name_taken => "Another point already has that name."
     :missing => "That's no longer in this order."
     :not_tighter => "Tightened limits have to lie within the drawn ones."
     :not_wider => "A concession has to be wider than the buyer's limits, and to include them."
+    :points_full => "An order can't have more than {most_points} points."
+    :drawing_full => "A drawing can't have more than {most_dimensions} dimensions."
+  }
+}
+
+pub type BadFile = not_an_order | too_large
+
+pub fn BadFile.explain(self) -> Text {
+  match self {
+    :not_an_order => "That file isn't an order from this page, or it has been damaged."
+    :too_large => "That file is too large. An order can have {most_points} points, and {most_dimensions} dimensions on each drawing."
   }
 }
 
@@ -82,7 +104,11 @@ pub type Order {
   claim every method { keeps_tightened_figures(old @workshop, @workshop) }
   claim every method { keeps_conceded_figures(old @buyer, @buyer) }
   claim every method except [record_answer] { grants_nothing_new(old @buyer, @buyer) }
-  // Nor does any edit leave a concession granted for another buyer or another order number.
+  // No edit takes an order past a limit, or further past one.
+  claim every method { @points.size <= max(old @points.size, 50) }
+  claim every method { @workshop.size <= max(old @workshop.size, 100) }
+  claim every method { @buyer.size <= max(old @buyer.size, 100) }
+  // No edit leaves a concession granted for another buyer or another order number.
   claim every method {
     (continues(@details.buyer, old @details.buyer)
         and continues(@details.reference, old @details.reference))
@@ -100,18 +126,28 @@ pub fn Order.new() -> Order { Order { points: [], workshop: [], buyer: [] } }
 // Ids and numbers count up from 1, and nobody enters this many.
 const highest_number = 1_000_000_000
 
-// Returns none if the text isn't an order that could have been entered here. These checks aren't
+// Fails if the text isn't an order that could have been entered here. These checks aren't
 // claims on the type, since one saved order that broke them would make all the rest unreadable.
-pub fn Order.from_file(text: Str) -> Order? {
-  order = try json.try_decode<Order>(text)
+pub fn Order.from_file(text: Str) -> Order fails BadFile {
+  claim if succeeds {
+    result.points.size <= 50 and result.workshop.size <= 100 and result.buyer.size <= 100
+  }
+
+  order = json.try_decode<Order>(text) else fail BadFile.not_an_order
+  if order.points.size > most_points
+      or max(order.workshop.size, order.buyer.size) > most_dimensions {
+    fail BadFile.too_large
+  }
+
   for point in order.points {
-    _ = order.free_name(point.name, point.id) catch _ { return none }
+    _ = order.free_name(point.name, point.id) catch _ { fail BadFile.not_an_order }
   }
 
   numbers = order.points.map(it => it.id)
     + order.workshop.map(it => it.number)
     + order.buyer.map(it => it.number)
-  if numbers.all(it => 1 <= it <= highest_number) { order } else { none }
+  if not numbers.all(it => 1 <= it <= highest_number) { fail BadFile.not_an_order }
+  order
 }
 
 pub fn Order.title(self) -> Str {
@@ -224,6 +260,9 @@ pub fn Order.add_point(edit self, name: Str) -> ignorable PointId {
       and @points == old @points + [Point { id: result, name: unicode.trim(name) }]
   }
 
+  claim (fails Refusal.points_full) == (old @points.size >= 50)
+
+  if @points.size >= most_points { fail Refusal.points_full }
   id = (@points.map(point => point.id).max() else 0) + 1
   @points.push(Point { id, name: @free_name(name, id) })
   id
@@ -289,10 +328,19 @@ pub fn Order.remove_point(edit self, id: PointId) {
   _ = @points.remove(at)
 }
 
+pub fn Order.is_full(self, side: Side) -> Bool {
+  claim result == if side == :workshop { @workshop.size >= 100 } else { @buyer.size >= 100 }
+
+  match side {
+    :workshop => @workshop.size >= most_dimensions
+    :buyer => @buyer.size >= most_dimensions
+  }
+}
+
 // Returns the new dimension's number.
 pub fn Order.add_dimension(edit self, side: Side, span: Span, drawn: Callout) -> ignorable Int {
   require drawn.is_in(side.unit)
-  claim succeeds == has_ends(old @points, span)
+  claim succeeds == (has_ends(old @points, span) and not (old self).is_full(side))
   claim if fails { self == old self }
   claim if succeeds and side == :workshop {
     self == Order { ..old self, workshop: @workshop }
@@ -304,6 +352,7 @@ pub fn Order.add_dimension(edit self, side: Side, span: Span, drawn: Callout) ->
       and @buyer == old @buyer + [BuyerDimension { number: result, span, drawn }]
   }
 
+  if @is_full(side) { fail Refusal.drawing_full }
   if not has_ends(@points, span) { fail Refusal.missing }
   if side == :workshop {
     number = (@workshop.last()?.number else 0) + 1
@@ -382,7 +431,7 @@ fn Order.find_buyer(self, number: Int) -> Size {
 // Adds a dimension that the workshop's own drawing doesn't have.
 pub fn Order.add_control(edit self, span: Span, drawn: Callout) {
   require drawn.is_in(:mm)
-  claim succeeds == has_ends(old @points, span)
+  claim succeeds == (has_ends(old @points, span) and not (old self).is_full(:workshop))
   claim if fails {
     self == old self
   } else {

@@ -1,5 +1,5 @@
 import ./notation
-import ./samples { limits, order_of }
+import ./samples { limits, order_of, order_sized }
 import ./sheet
 
 test "a point needs a name of its own" {
@@ -121,7 +121,7 @@ test "whichever value in a file is changed, what opens could have been typed, an
   for at, byte in text.bytes {
     if byte != ':' { continue }
     end = text.bytes.skip(at, ascii_set_where(c => c != ',' and c != '}'))
-    var opened = Order.from_file("{text[..at]}:{odd}{text[end..]}") else continue
+    var opened = Order.from_file("{text[..at]}:{odd}{text[end..]}") catch _ { continue }
 
     var typed = Order()
     for point in opened.points { typed.add_point(point.name) }
@@ -192,4 +192,25 @@ test "filling in a blank, or changing only capitals or spacing, keeps the answer
   var made = copy before
   expect made.set_details(with_name(now, is_buyer)).is_empty() and made.buyer == before.buyer
   expect made.details == with_name(now, is_buyer)
+}
+
+test "an order grows to 50 points and 100 dimensions on each drawing, and no further" {
+  var made = order_sized(49, 99, 99)
+  (span, side) = (Span { from: 1, to: 2 }, each(Side.workshop, :buyer))
+  drawn = notation.read_callout("1", ".1", side.unit)
+  made.add_point("Last")
+  made.add_dimension(side, span, drawn)
+
+  full = copy made
+  expect made.add_point("More") fails Refusal.points_full
+  expect made.add_dimension(side, span, drawn) fails Refusal.drawing_full
+  expect made == full and Side.all.filter(it => made.is_full(it)) == [side]
+}
+
+test "a file at the limits opens, and one that's over any of them doesn't" {
+  largest = order_sized(50, 100, 100)
+  expect Order.from_file(json.encode(largest)) == largest
+  for over in [order_sized(51, 1, 1), order_sized(3, 101, 1), order_sized(3, 1, 101)] {
+    expect Order.from_file(json.encode(over)) fails BadFile.too_large
+  }
 }

@@ -7,11 +7,11 @@ import widgets/dialog
 import ./comparison
 import ./desk
 import ./example
-import ./order { Order }
+import ./order { BadFile, Order }
 import ./screens
 import ./wording
 
-// An order's file is a few kilobytes, so anything near this size is some other file.
+// The largest order's file is some tens of kilobytes, so one of this size isn't even read.
 const largest_file = 1_000_000
 
 pub view OrdersDialog(on.close) {
@@ -35,12 +35,12 @@ pub view OrdersDialog(on.close) {
   action open_file(file: File) {
     skip if running
 
-    text = if Files.size(file) <= largest_file { await Files.read_text(file) } else { none }
-    if text is some(contents) and Order.from_file(contents) is some(order) {
-      begin(order)
-    } else {
-      @problem = "That file isn't an order from this page, or it has been damaged."
+    order = await read_order(file) catch bad {
+      @problem = bad.explain()
+      return
     }
+
+    begin(order)
   }
 
   action delete() {
@@ -115,6 +115,12 @@ view Description(order: Order, is_open: Bool) {
     if not order.details.reference.is_empty() { <small>{order.details.reference}</small> }
     <small>{@status}</small>
   </div>
+}
+
+fn read_order(file: File) -> Order fails BadFile {
+  if Files.size(file) > largest_file { fail BadFile.too_large }
+  text = await Files.read_text(file) else fail BadFile.not_an_order
+  Order.from_file(text)
 }
 
 fn download(order: Order) {

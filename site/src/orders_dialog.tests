@@ -1,6 +1,6 @@
 import json
 import test_tabs { BrowserTab, TabStorageArea, css, open_tab }
-import ./samples { order_of }
+import ./samples { order_of, order_sized }
 import ./shelf { Shelf }
 import ./steps { enter, verdicts, worst_case }
 
@@ -119,6 +119,62 @@ test "a file isn't opened if two points share a name, or no point could be added
   tab.click("Orders")
   tab.type(css("input[type=file]"), "edited.json")
   expect tab.is_visible("That file isn't an order from this page, or it has been damaged.")
+}
+
+fn open_as_file(tab: BrowserTab, text: Str) {
+  tab.add_file("order.json", "application/json", text.bytes)
+  tab.click("Orders")
+  tab.type(css("input[type=file]"), "order.json")
+}
+
+test "the largest order opens, and whatever is added to it is refused with the limit" {
+  set_time_limit(120s)
+  tab = open_tab("/")
+  open_as_file(tab, json.encode(order_sized(50, 100, 100)))
+  expect tab.texts(css(".tally li")) == ["Passes: 97", "Uncontrolled: 3"]
+  expect tab.has_text(css(".finding"), "A drawing can't have more than 100 dimensions.")
+  expect not tab.is_visible("Add to the workshop")
+  saved = tab.stored(:unsent, "orders")
+
+  tab.click("Drawings")
+  tab.type("New point", "P51")
+  tab.press("enter")
+  for side in ["workshop", "buyer"] { enter(tab, side, "P49", "P50", "1", "0.1") }
+  expect tab.texts(css(".problem")) == [
+    "An order can't have more than 50 points.",
+    "A drawing can't have more than 100 dimensions.",
+    "A drawing can't have more than 100 dimensions.",
+  ]
+  expect saved is not none and tab.stored(:unsent, "orders") == saved
+  expect tab.value(css("#buyer-distance")) == "1"
+}
+
+test "a larger file is refused with the limit, however large it is" {
+  tab = open_tab("/")
+  open_as_file(tab, each(json.encode(order_sized(51, 1, 1)), " ".repeat(1_000_001)))
+  expect tab.is_visible(
+    "That file is too large. An order can have 50 points, and 100 dimensions on each drawing."
+  )
+  expect tab.is_disabled("Undo")
+}
+
+test "a larger order that's already saved can be worked on, and grows only where it's not over" {
+  set_time_limit(120s)
+  tab = open_tab("/")
+  tab.store(:unsent, "orders", json.encode(Shelf { open: order_sized(60, 2, 101) }))
+  tab.reload()
+  tab.click("Drawings")
+  tab.type("New point", "P61")
+  tab.press("enter")
+  expect tab.texts(css(".problem")) == ["An order can't have more than 50 points."]
+
+  enter(tab, "workshop", "P59", "P60", "25.4", "0.3")
+  tab.click("Edit B1")
+  tab.type(css("#edited-variation"), ".02")
+  tab.click("Save")
+  tab.reload()
+  tab.click("Show B1")
+  expect verdicts(tab)[0] == "Passes" and worst_case(tab) == ["25.100", "25.700"]
 }
 
 test "saved orders that can't be read are reported" {

@@ -134,6 +134,8 @@ pub fn direct_control(order: Order, dimension: BuyerDimension) -> Callout? {
       and is_workable(after)
   }
 
+  claim if order.is_full(:workshop) { result is none }
+
   // Two dimensions between the same points would only confuse the workshop.
   ends = order.ends(dimension.span)
   if order.workshop.any(it => order.ends(it.span) == ends) { return none }

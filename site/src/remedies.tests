@@ -1,5 +1,5 @@
 import ./notation
-import ./samples { limits, order_of }
+import ./samples { limits, order_of, order_sized }
 
 fn tightened_limits(order: Order) -> List<Limits>? {
   tightened(order, order.buyer[0]).map(after => after.workshop.map(it => it.limits()))
@@ -60,6 +60,12 @@ test "a direct dimension has the buyer's limits, rounded inward" {
   order = order_of([], ["BA .25 .01"])
   expect direct_control(order, order.buyer[0])
     == Callout { nominal: 6_350_000, limits: limits("6.1", "6.6") }
+}
+
+test "a direct dimension isn't offered for a full drawing" {
+  (nearly, full) = (order_sized(5, 99, 100), order_sized(5, 100, 1))
+  expect direct_control(nearly, nearly.buyer[0]) is not none
+  expect direct_control(full, full.buyer[0]) is none
 }
 
 test "a direct dimension isn't offered where there already is one" {

@@ -5,6 +5,7 @@ import ./concession_card { ConcessionCard }
 import ./desk
 import ./dimensions { BuyerDimension }
 import ./notation
+import ./order { Refusal }
 import ./remedies
 
 pub view Remedies(finding: Finding) {
@@ -62,6 +63,10 @@ view DirectControl(finding: Finding) {
         "The workshop would also hold {notation.written(callout, :mm)} mm between these two points."
       </p>
     </div>
+  } else if desk.order.is_full(:workshop) {
+    <p class="note">
+      "No direct dimension can be added to the workshop's. {Refusal.drawing_full.explain()}"
+    </p>
   } else if finding.verdict == :uncontrolled {
     <p class="note">
       "The buyer's limits are finer than the workshop can hold, or don't fit its other dimensions and the order of the points. To add a dimension yourself, go to Drawings."

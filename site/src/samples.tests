@@ -1,8 +1,9 @@
 // Short ways for the tests to write an order.
-import ./dimensions { Side, Span }
+import json
+import ./dimensions { BuyerDimension, Side, Span, WorkshopDimension }
 import ./length { Limits, Unit }
 import ./notation
-import ./order { Order }
+import ./order { Order, Point }
 
 // The points are A, B, C, D and E, whose ids are 1 to 5. Each line reads like "AC 40 +0.2/-0.1".
 pub fn order_of(workshop: [Str], buyer: [Str]) -> Order {
@@ -21,4 +22,24 @@ fn add_line(edit made: Order, side: Side, line: Str) {
 
 pub fn limits(low: Str, high: Str, unit: Unit = :mm) -> Limits {
   Limits { low: notation.read_distance(low, unit), high: notation.read_distance(high, unit) }
+}
+
+// An order of any size, as an earlier version could have saved it. Each dimension is an inch
+// between two neighbors. The workshop's never reach the last point, which the buyer's begin at.
+pub fn order_sized(points: Int, workshop: Int, buyer: Int) -> Order {
+  (metric, inch) =
+    (notation.read_callout("25.4", ".1", :mm), notation.read_callout("1", ".01", :inches))
+  text = json.fill(
+    `{"points": ?, "workshop": ?, "buyer": ?}`,
+    List.filled_by(points, at => Point { id: at + 1, name: "P{at + 1}" }),
+    List.filled_by(workshop, at => {
+      from = at % (points - 2) + 1
+      WorkshopDimension { number: at + 1, span: Span { from, to: from + 1 }, drawn: metric }
+    }),
+    List.filled_by(buyer, at => {
+      from = points - at % (points - 1)
+      BuyerDimension { number: at + 1, span: Span { from, to: from - 1 }, drawn: inch }
+    }),
+  )
+  json.decode<Order>(text)
 }
