@@ -6,6 +6,7 @@ import widgets/tabs
 import widgets/toasts
 import widgets/tooltips
 import ./compare_screen { CompareScreen }
+import ./damage_alert { DamageAlert }
 import ./desk
 import ./drawings_screen { DrawingsScreen }
 import ./history_buttons { HistoryButtons }
@@ -14,6 +15,9 @@ import ./screens { Screen }
 import ./sheet_screen { SheetScreen }
 
 const config = site.Config { base: "./" }
+
+// Saved text that can't be read is discarded only once the inspector has confirmed it.
+claim before desk.discard_damaged(_) { dialog.confirm returned true }
 
 view Page() {
   var shows_orders = false
@@ -45,11 +49,7 @@ view Page() {
       </div>
     </header>
     <main>
-      if desk.is_unreadable {
-        <p class="alert warning unreadable" role="alert">
-          "The orders that were saved in this browser couldn't be read, so this is the example or an old copy."
-        </p>
-      }
+      if not desk.damaged.is_empty() { <DamageAlert/> }
       <tabs.Panel id="screens" key={desk.session}>
         match screens.current {
           :drawings => <DrawingsScreen/>

@@ -5,14 +5,23 @@ import extra/undo
 import ./comparison
 import ./example
 import ./order { Order, Refusal }
+import ./salvage
 import ./shelf { Shelf }
 
 // The area `:unsent` outlasts a crash. Earlier versions saved in `:local`, and what they left there
 // stands in until the first change.
-live earlier = storage.slot("orders", Shelf { open: example.forceps() })
+live earlier =
+  storage.slot("orders", first_shelf(), from_text: text => salvage.read_shelf(text, first_shelf()))
 
-live shelf =
-  storage.slot("orders", @earlier.value, area: :unsent, on.outside_change: start_afresh())
+live shelf = storage.slot<Shelf>(
+  "orders",
+  @earlier.value,
+  from_text: text => salvage.read_shelf(text, @earlier.value),
+  area: :unsent,
+  on.outside_change: start_afresh(),
+)
+
+fn first_shelf() -> Shelf { Shelf { open: example.forceps() } }
 
 var history = undo.History<Shelf>.new(max_steps: 200)
 
@@ -24,7 +33,7 @@ pub live session = "{@outside_changes} {@shelf.value.turn}"
 pub live order = @shelf.value.open
 pub live others = @shelf.value.others
 pub live compared = comparison.compare(@order)
-pub live is_unreadable = @shelf.is_unreadable or (@shelf.found is none and @earlier.is_unreadable)
+pub live damaged = @shelf.value.damaged
 pub live can_undo = @history.can_undo()
 pub live can_redo = @history.can_redo()
 
@@ -60,10 +69,19 @@ fn change_shelf(make_change: fn(edit Shelf)) {
 
 pub fn undo() {
   var next = copy @shelf.value
-  if @history.undo(edit next) { @shelf.set(next) }
+  if @history.undo(edit next) { go_to(next) }
 }
 
 pub fn redo() {
   var next = copy @shelf.value
-  if @history.redo(edit next) { @shelf.set(next) }
+  if @history.redo(edit next) { go_to(next) }
+}
+
+// Undo and Redo neither lose damaged text, nor bring back any that was discarded.
+fn go_to(step: Shelf) { @shelf.set(Shelf { ..step, damaged: @damaged }) }
+
+pub fn discard_damaged(texts: [Text]) {
+  var next = copy @shelf.value
+  next.discard(texts)
+  @shelf.set(next)
 }

@@ -3,12 +3,13 @@ import json { Json }
 import ./order { Order }
 
 // `turn` counts the times that a different order has been opened. The others have the latest first.
-pub data Shelf { open: Order, others: List<Order> = [], turn: Int = 0 }
+// `damaged` has the saved texts that couldn't be read as orders.
+pub data Shelf { open: Order, others: List<Order> = [], turn: Int = 0, damaged: List<Text> = [] }
 pub Shelf is Json
 
 // An order in which nothing has been entered isn't worth keeping.
 pub fn Shelf.add(edit self, take order: Order) {
-  claim @open == order
+  claim @open == order and @damaged == old @damaged
   claim @others == (if old @open == Order() { old @others } else { [old @open] + old @others })
 
   previous = replace(edit @open, order)
@@ -18,7 +19,7 @@ pub fn Shelf.add(edit self, take order: Order) {
 
 pub fn Shelf.reopen(edit self, at: Int) {
   require 0 <= at < @others.size
-  claim @open == (old @others)[at]
+  claim @open == (old @others)[at] and @damaged == old @damaged
 
   // The order that was open is kept, unless it's blank, and so is every other.
   claim @others
@@ -31,6 +32,7 @@ pub fn Shelf.reopen(edit self, at: Int) {
 
 // The latest of the others takes its place, or else a blank one.
 pub fn Shelf.delete_open(edit self) {
+  claim @damaged == old @damaged
   claim if (old @others).is_empty() {
     @open == Order() and @others.is_empty()
   } else {
@@ -39,4 +41,14 @@ pub fn Shelf.delete_open(edit self) {
 
   @open = if @others.is_empty() { Order() } else { @others.remove(0) }
   @turn += 1
+}
+
+// Only these texts go, since more may have been found after the inspector was asked.
+pub fn Shelf.discard(edit self, texts: [Text]) {
+  claim self == Shelf { ..old self, damaged: @damaged }
+  claim every text: Text {
+    @damaged.has(text) == ((old @damaged).has(text) and not texts.has(text))
+  }
+
+  @damaged.retain(text => not texts.has(text))
 }

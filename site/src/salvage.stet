@@ -1,0 +1,46 @@
+// Reads the saved orders one at a time if need be, so that damage to one doesn't hide the rest.
+import json { Json, RawJson }
+import ./order { Order }
+import ./shelf { Shelf }
+
+// What can't be read is among the result's `damaged`. If no order can be, it has the stand-in's.
+pub fn read_shelf(text: Str, stand_in: Shelf) -> Shelf {
+  json.decode_saved<Shelf>(text) catch _ {
+    found = salvage(text)
+    if found.orders.is_empty() {
+      return Shelf { ..stand_in, damaged: stand_in.damaged + found.damaged }
+    }
+
+    Shelf { open: found.orders[0], others: found.orders[1..], damaged: found.damaged }
+  }
+}
+
+data Salvage { orders: List<Order> = [], damaged: List<Text> = [] }
+
+// A saved Shelf, with its orders still unread.
+data Frame { open: RawJson, others: List<RawJson> = [], turn: Int = 0, damaged: List<Text> = [] }
+Frame is Json
+
+fn salvage(text: Str) -> Salvage {
+  // This is strict, or the orders under a damaged name such as "otherz" would be skipped and lost.
+  frame = json.decode_strict<Frame>(text) catch _ { return Salvage { damaged: [text] } }
+  var found = Salvage { damaged: frame.damaged }
+  for saved in [frame.open] + frame.others { found.take_in(saved.text()) }
+  found
+}
+
+// An order that has an unknown name in it opens, but its text is kept too, since that may be what's
+// left of a tightening or a concession.
+fn Salvage.take_in(edit self, text: Str) {
+  claim @orders
+    == old @orders + if json.try_decode<Order>(text) is some(order) { [order] } else { [] }
+  claim @damaged == if is_whole(text) { old @damaged } else { old @damaged + [text] }
+
+  if json.try_decode<Order>(text) is some(order) { @orders.push(order) }
+  if not is_whole(text) { @damaged.push(text) }
+}
+
+fn is_whole(text: Str) -> Bool {
+  _ = json.decode_strict<Order>(text) catch _ { return false }
+  true
+}

@@ -1,0 +1,41 @@
+import ./samples { limits, order_of }
+
+fn named(instrument: Str) -> Order {
+  var made = order_of(["AB 25.4 .5"], ["BA 1 .01"])
+  made.set_details(order.Details { instrument })
+  made.tighten(1, limits("25", "25.8"))
+  made.request_concession(1, limits(".98", "1.02", :inches))
+  made
+}
+
+fn three() -> List<Order> { [named("First"), named("Second"), named("Third")] }
+
+fn shelf_of(orders: [Order], damaged: List<Text> = []) -> Shelf {
+  Shelf { open: orders[0], others: orders[1..], damaged }
+}
+
+fn read(text: Str) -> Shelf { read_shelf(text, shelf_of([named("Stand-in")])) }
+
+test "a whole shelf reads back as it was saved" {
+  saved = Shelf { ..shelf_of(three(), damaged: ["Earlier"]), turn: 7 }
+  expect read(json.encode(saved)) == saved
+}
+
+test "whichever order is damaged, the others open and its text joins what was kept before" {
+  var rest = three()
+  whole = json.encode(rest.remove(each(0..3)))
+  broken = each(whole.replace(`"to":2`, `"to":9`), whole.replace("25800000", "99"), "null", "[]")
+  saved = json.encode(shelf_of(three(), damaged: ["Earlier"]))
+  expect read(saved.replace(whole, broken)) == shelf_of(rest, damaged: ["Earlier", broken])
+}
+
+test "an order with an unknown name in it opens, and its text is kept as well" {
+  shelf = read(json.encode(shelf_of([named("First")])).replace(`"concession"`, `"confession"`))
+  expect shelf.open.title() == "First" and shelf.damaged.size == 1
+  expect shelf.damaged[0].replace("confession", "concession") == json.encode(named("First"))
+}
+
+test "if nothing can be read, it's all kept, and the stand-in opens" {
+  text = each("", "\{", "null", "\{}", "Not JSON")
+  expect read(text) == shelf_of([named("Stand-in")], damaged: [text])
+}
