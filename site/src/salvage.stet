@@ -23,7 +23,7 @@ Frame is Json
 
 fn salvage(text: Str) -> Salvage {
   // This is strict, or the orders under a damaged name such as "otherz" would be skipped and lost.
-  frame = json.decode_strict<Frame>(text) catch _ { return Salvage { damaged: [text] } }
+  frame = json.decode_strict<Frame>(text) catch _ { return cut_out_orders(text) }
   var found = Salvage { damaged: frame.damaged }
   for saved in [frame.open] + frame.others { found.take_in(saved.text()) }
   found
@@ -40,7 +40,38 @@ fn Salvage.take_in(edit self, text: Str) {
   if not is_whole(text) { @damaged.push(text) }
 }
 
-fn is_whole(text: Str) -> Bool {
-  _ = json.decode_strict<Order>(text) catch _ { return false }
-  true
+fn is_whole(text: Str) -> Bool { whole_order(text) is not none }
+
+fn whole_order(text: Str) -> Order? {
+  json.decode_strict<Order>(text) catch _ { none }
+}
+
+// Every order is saved with this beginning. No name can hold it, since its quotes would be escaped.
+const opening = `{"details"`
+
+// One lost quote or bracket spoils the text as JSON, but not the orders on either side of it.
+fn cut_out_orders(text: Str) -> Salvage {
+  var orders = List<Order>(), rest = ""
+  for at, piece in text.split_text(opening) {
+    restored = if at == 0 { "{piece}" } else { "{opening}{piece}" }
+    if leading_order(restored) is some((order, size)) {
+      orders.push(order)
+      rest.add(restored[size..])
+    } else {
+      rest.add(restored)
+    }
+  }
+
+  Salvage { orders, damaged: [rest] }
+}
+
+// Returns the order that the text begins with, and its size. An order ends with its last list.
+fn leading_order(text: Str) -> (Order, Int)? {
+  for size in 2..=text.size {
+    if text.bytes[..size].ends_with("]}") and whole_order(text[..size]) is some(order) {
+      return (order, size)
+    }
+  }
+
+  none
 }
