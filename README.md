@@ -38,6 +38,7 @@ The brief left these open, and this is what was decided.
 - **A concession** counts only once it's granted, and only if it covers the whole range. The dimension is then *conceded*, and is never said to pass. An uncontrolled one can't be conceded. The suggested request is the worst case taken outward to 0.001 in: a new limit for the buyer to answer, which widens nothing until then.
 - **Changing a dimension** drops its tightening or its concession, and changing a concession's limits drops its answer.
 - **A proposal** is never finer than the workshop can hold, counting what its other dimensions leave of the range. It's in hundredths of a millimeter, or in microns if only those fit. It always leaves a part that can be made with its points in order, and room on every dimension, so there's none while the figures can't be right.
+- **Damaged text.** If no saved order can be read, the page opens on the example, or on an earlier version's copy. Undo neither drops the kept text nor takes back a discard, and the warning isn't printed. An order with an unknown field opens, and its text is kept too. Orders that an earlier version hid come back, once, with a warning for any that's damaged.
 - **Precision.** Millimeters have up to three decimal places, and inches go by 0.000005, which takes in five places and sixty-fourths. A figure that can't be kept exactly is refused, and so is one over 10 m.
 - **"Agreed"** rests on what the inspector has recorded. The signatures go on the paper.
 
@@ -60,7 +61,7 @@ These hold for every order, whenever the calculation returns. They're about the 
 - Those limits are never wider than were agreed, and are less than 0.001 mm inside the ones in force. Comparing a row's worst case with them tells whether it's settled, just as the exact ones would.
 - It lists as many changes as there are tightened or added dimensions and concessions in force.
 
-**Edits** (order.stet, shelf.stet)
+**Edits** (order.stet, shelf.stet, app.stet)
 
 - Correcting a dimension's points or figures drops its tightening or concession, and saving it unchanged doesn't.
 - Adding, renaming or moving a point changes no dimension's figures, tightening or concession. Removing one takes just the dimensions that end there.
@@ -70,7 +71,7 @@ These hold for every order, whenever the calculation returns. They're about the 
 - The limits that the workshop works to are always within those that it drew.
 - Every dimension lies between two of the order's points, whatever is edited.
 - No edit takes an order past 50 points or 100 dimensions on a drawing, or further past them. Adding is never refused for size below those limits.
-- Starting, opening or deleting an order loses no other, unless it's blank.
+- Starting, opening or deleting an order loses no other, unless it's blank, and no damaged text. Discarding takes only the texts that it's given, and the page does it only after a yes.
 
 **Proposals** (remedies.stet)
 
@@ -88,6 +89,7 @@ These hold for every order, whenever the calculation returns. They're about the 
 - The wording, which edit each control makes, and all that the screens and the sheet draw. Page tests compare the tables, the sum, the chart and the sheet with answers that were worked out by hand.
 - That the search ends, that some part really reaches the worst case, and which contradiction or disorder is named, with the points or dimensions that it blames. These and the rooms are compared with trying every possible part of small drawings, and the search with another method on twelve points. The part that reaches a worst case may have its points out of order.
 - That a lone chain is tightened, and an uncontrolled dimension gets a direct one, just when there's room, and that no proposal stops another dimension from passing. Where several chains join two points, only the tightest and a dimension straight between them are tried, so a tightening may be missed.
+- Finding the readable orders in a damaged save, and keeping the rest. That's tried with each byte of three saved orders lost or spoiled, and with the text cut off at each. Damage that leaves a valid order, such as a changed digit, can't be noticed.
 - Saving, Undo, files, two tabs at once, and closing the page in the middle of typing. test/crash.mjs kills the browser three seconds after a change, and finds it kept.
 - That Urdu names turn no arrow or figure round, in test/urdu.mjs.
 - The printout of the example, as a draft and agreed. With the print styles at the paper's width, printing.tests reads back the stamp, the limits and the signatures, and tries long names. test/paper.mjs checks that the stamp, the limits and the results leave ink, and that the PDF has one page on A4 and on Letter.
@@ -97,7 +99,7 @@ Printing was tried in Chromium only, and never on a printer. Another browser may
 
 ## The code
 
-It's all in site/src. The rules have no vars or views: length, notation, chains, dimensions, order, sequence, comparison, remedies, sheet and shelf, with wording, entry, buildup and layout to prepare what's shown. desk.stet has the saved state, and the rest are views.
+It's all in site/src. The rules have no vars or views: length, notation, chains, dimensions, order, sequence, comparison, remedies, sheet, shelf and salvage, with wording, entry, buildup and layout to prepare what's shown. desk.stet has the saved state, and the rest are views.
 
 It uses Stet's look, data_table, sortable, zoomable, undo, uploads, icons, dialog, tabs, toasts, tooltips and shortcuts. It leaves out these parts:
 

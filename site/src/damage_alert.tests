@@ -88,6 +88,27 @@ test "an earlier version's copy stands in if nothing newer can be read" {
   expect titles(tab) == ["Old copy"] and kept_text(tab) == "Not an order"
 }
 
+test "orders that an earlier version hid come back, once" {
+  (area, key) =
+    each((TabStorageArea.unsent, "orders.unread"), (:local, "orders.unread"), (:local, "orders"))
+  tab = open_on(:unsent, json.encode(Shelf { open: named("Since") }))
+  tab.store(area, key, saved_with_damage())
+  tab.reload()
+  expect titles(tab) == ["Since", "Second", "Third"] and kept_text(tab) == broken("First")
+
+  discard(tab)
+  for step in ["Orders", "Open Second", "Orders", "Delete this order"] { tab.click(step) }
+  tab.click(css(".confirm-buttons .danger"))
+  tab.reload()
+  expect titles(tab) == ["Since", "Third"] and not has_warning(tab)
+
+  // Nor does later damage to another order bring them back.
+  saved = tab.stored(:unsent, "orders") else panic("the changes were saved")
+  tab.store(:unsent, "orders", saved.replace(json.encode(named("Third")), broken("Third")))
+  tab.reload()
+  expect titles(tab) == ["Since"] and kept_text(tab) == broken("Third")
+}
+
 test "Undo and Redo neither lose the text, nor bring it back" {
   tab = open_on(:unsent, saved_with_damage())
   for step in ["Tighten", "Undo", "Redo"] { tab.click(step) }

@@ -13,13 +13,22 @@ import ./shelf { Shelf }
 live earlier =
   storage.slot("orders", first_shelf(), from_text: text => salvage.read_shelf(text, first_shelf()))
 
-live shelf = storage.slot<Shelf>(
+live saved = storage.slot<Shelf>(
   "orders",
   @earlier.value,
   from_text: text => salvage.read_shelf(text, @earlier.value),
   area: :unsent,
   on.outside_change: start_afresh(),
 )
+
+// They also left behind any text that they couldn't read, under one of these keys.
+var leftovers = [
+  Storage.get(:unsent, "orders.unread"),
+  Storage.get(:local, "orders.unread"),
+  Storage.get(:local, "orders"),
+].filter_map(text => text)
+
+live shelf = salvage.with_leftovers(@saved.value, @leftovers)
 
 fn first_shelf() -> Shelf { Shelf { open: example.forceps() } }
 
@@ -28,12 +37,12 @@ var history = undo.History<Shelf>.new(max_steps: 200)
 var outside_changes = 0
 
 // This changes whenever the open order may have been replaced, so that no form outlives its order.
-pub live session = "{@outside_changes} {@shelf.value.turn}"
+pub live session = "{@outside_changes} {@shelf.turn}"
 
-pub live order = @shelf.value.open
-pub live others = @shelf.value.others
+pub live order = @shelf.open
+pub live others = @shelf.others
 pub live compared = comparison.compare(@order)
-pub live damaged = @shelf.value.damaged
+pub live damaged = @shelf.damaged
 pub live can_undo = @history.can_undo()
 pub live can_redo = @history.can_redo()
 
@@ -60,28 +69,28 @@ pub fn reopen(at: Int) { change_shelf(it => it.reopen(at)) }
 pub fn delete_order() { change_shelf(it => it.delete_open()) }
 
 fn change_shelf(make_change: fn(edit Shelf)) {
-  var next = copy @shelf.value
+  var next = copy @shelf
   make_change(edit next)
-  if next == @shelf.value { return }
-  @history.record(@shelf.value)
-  @shelf.set(next)
+  if next == @shelf { return }
+  @history.record(@shelf)
+  @saved.set(next)
 }
 
 pub fn undo() {
-  var next = copy @shelf.value
+  var next = copy @shelf
   if @history.undo(edit next) { go_to(next) }
 }
 
 pub fn redo() {
-  var next = copy @shelf.value
+  var next = copy @shelf
   if @history.redo(edit next) { go_to(next) }
 }
 
 // Undo and Redo neither lose damaged text, nor bring back any that was discarded.
-fn go_to(step: Shelf) { @shelf.set(Shelf { ..step, damaged: @damaged }) }
+fn go_to(step: Shelf) { @saved.set(Shelf { ..step, damaged: @damaged }) }
 
 pub fn discard_damaged(texts: [Text]) {
-  var next = copy @shelf.value
+  var next = copy @shelf
   next.discard(texts)
-  @shelf.set(next)
+  @saved.set(next)
 }

@@ -11,20 +11,47 @@ pub fn read_shelf(text: Str, stand_in: Shelf) -> Shelf {
       return Shelf { ..stand_in, damaged: stand_in.damaged + found.damaged }
     }
 
-    Shelf { open: found.orders[0], others: found.orders[1..], damaged: found.damaged }
+    Shelf {
+      open: found.orders[0],
+      others: found.orders[1..],
+      damaged: found.damaged,
+      took_leftovers: found.took_leftovers,
+    }
   }
 }
 
-data Salvage { orders: List<Order> = [], damaged: List<Text> = [] }
+// Earlier versions gave up on a saved text that had any damage, and started afresh. This adds what
+// such texts hold, just once, so that what she then deletes or discards stays gone.
+pub fn with_leftovers(take shelf: Shelf, texts: [Text]) -> Shelf {
+  if shelf.took_leftovers { return shelf }
+  for text in texts {
+    // A text that they could read has been carried forward already.
+    if json.try_decode<Shelf>(text) is not none { continue }
+    found = salvage(text)
+    shelf.others += found.orders.filter(it => it != shelf.open and not shelf.others.has(it))
+    shelf.damaged += found.damaged.filter(it => not shelf.damaged.has(it))
+  }
+
+  Shelf { ..shelf, took_leftovers: true }
+}
+
+data Salvage { orders: List<Order> = [], damaged: List<Text> = [], took_leftovers: Bool = false }
 
 // A saved Shelf, with its orders still unread.
-data Frame { open: RawJson, others: List<RawJson> = [], turn: Int = 0, damaged: List<Text> = [] }
+data Frame {
+  open: RawJson,
+  others: List<RawJson> = [],
+  turn: Int = 0,
+  damaged: List<Text> = [],
+  took_leftovers: Bool = false,
+}
+
 Frame is Json
 
 fn salvage(text: Str) -> Salvage {
   // This is strict, or the orders under a damaged name such as "otherz" would be skipped and lost.
   frame = json.decode_strict<Frame>(text) catch _ { return cut_out_orders(text) }
-  var found = Salvage { damaged: frame.damaged }
+  var found = Salvage { damaged: frame.damaged, took_leftovers: frame.took_leftovers }
   for saved in [frame.open] + frame.others { found.take_in(saved.text()) }
   found
 }

@@ -75,6 +75,6 @@ test "what's kept of a text that isn't JSON is all but the orders that opened" {
   broken = json.encode(second).replace(`"points":`, `"points:`)
   text = json.encode(shelf_of(three())).replace(json.encode(second), broken)
   expect read(text) == shelf_of([first, third], damaged: [
-    `{"open":,"others":[` + broken + `,],"turn":0,"damaged":[]}`,
+    `{"open":,"others":[` + broken + `,],"turn":0,"damaged":[],"took_leftovers":false}`,
   ])
 }

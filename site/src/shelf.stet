@@ -3,8 +3,16 @@ import json { Json }
 import ./order { Order }
 
 // `turn` counts the times that a different order has been opened. The others have the latest first.
-// `damaged` has the saved texts that couldn't be read as orders.
-pub data Shelf { open: Order, others: List<Order> = [], turn: Int = 0, damaged: List<Text> = [] }
+// `damaged` has the saved texts that couldn't be read as orders. `took_leftovers` is set once the
+// texts that earlier versions gave up on have been taken in.
+pub data Shelf {
+  open: Order,
+  others: List<Order> = [],
+  turn: Int = 0,
+  damaged: List<Text> = [],
+  took_leftovers: Bool = false,
+}
+
 pub Shelf is Json
 
 // An order in which nothing has been entered isn't worth keeping.
