@@ -91,6 +91,7 @@ These hold for every order, whenever the calculation returns. They're about the 
 - That a lone chain is tightened, and an uncontrolled dimension gets a direct one, just when there's room, and that no proposal stops another dimension from passing. Where several chains join two points, only the tightest and a dimension straight between them are tried, so a tightening may be missed.
 - Finding the readable orders in a damaged save, and keeping the rest. That's tried with each byte of three saved orders lost or spoiled, and with the text cut off at each. Damage that leaves a valid order, such as a changed digit, can't be noticed.
 - Saving, Undo, files, two tabs at once, and closing the page in the middle of typing. test/crash.mjs kills the browser three seconds after a change, and finds it kept.
+- That the largest order goes through every screen, in test/largest.mjs.
 - That Urdu names turn no arrow or figure round, in test/urdu.mjs.
 - The printout of the example, as a draft and agreed. With the print styles at the paper's width, printing.tests reads back the stamp, the limits and the signatures, and tries long names. test/paper.mjs checks that the stamp, the limits and the results leave ink, and that the PDF has one page on A4 and on Letter.
 - Longer sheets, in test/long_sheet.mjs. Each page of the PDF has the order, its standing and a page number, and no row is cut or lost at a break.

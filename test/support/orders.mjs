@@ -24,13 +24,19 @@ export function evenOrder(names, microns) {
 }
 
 export async function openOrder(browser, order) {
+  await chooseFile(browser, order)
+  await browser.inPage(async () => {
+    while (document.querySelector("dialog.orders")) await new Promise(requestAnimationFrame)
+  })
+}
+
+export async function chooseFile(browser, order) {
   await browser.click("Orders")
-  await browser.inPage(async text => {
+  await browser.inPage(text => {
     const chosen = new DataTransfer()
     chosen.items.add(new File([text], "order.json"))
     const field = document.querySelector("input[type=file]")
     field.files = chosen.files
     field.dispatchEvent(new Event("change", { bubbles: true }))
-    while (document.querySelector("dialog.orders")) await new Promise(requestAnimationFrame)
   }, JSON.stringify(order))
 }
