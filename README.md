@@ -36,6 +36,7 @@ The brief left these open, and this is what was decided.
 - **Several chains between two points.** A part has to meet every workshop dimension, so each end of the range comes from the chain that's tightest for it. The sheet has every workshop dimension measured.
 - **Figures that can't be right.** If the workshop's dimensions contradict each other, nothing that they join passes. That keeps the sheet a draft, and so do figures that disagree with the order of the points: some one part has to meet them all with its points as they're listed. Two points may coincide.
 - **A concession** counts only once it's granted, and only if it covers the whole range. The dimension is then *conceded*, and is never said to pass. An uncontrolled one can't be conceded. The suggested request is the worst case taken outward to 0.001 in: a new limit for the buyer to answer, which widens nothing until then.
+- **The notice that a concession needs an answer again** stays until it has one, or the page is reloaded, or another order opens or another tab saves. It isn't printed.
 - **Changing a dimension** drops its tightening or its concession, and changing a concession's limits drops its answer.
 - **A proposal** is never finer than the workshop can hold, counting what its other dimensions leave of the range. It's in hundredths of a millimeter, or in microns if only those fit. It always leaves a part that can be made with its points in order, and room on every dimension, so there's none while the figures can't be right.
 - **Damaged text.** If no saved order can be read, the page opens on the example, or on an earlier version's copy. Undo neither drops the kept text nor takes back a discard, and the warning isn't printed. An order with an unknown field opens, and its text is kept too. Orders that an earlier version hid come back, once, with a warning for any that's damaged.

@@ -71,7 +71,8 @@ main { max-width: 96rem; margin-inline: auto; padding: 1.25rem 1.5rem 3rem }
 .panel h2 { margin: 0; font-size: 1.1rem }
 .panel:focus { outline: none }
 .problem { margin: 0; font-size: 0.9rem }
-.flaw { margin: 0 }
+.flaw, .reopened { margin: 0 }
+main > .reopened { margin-bottom: 1rem }
 .panel.board { padding: 0; overflow: hidden }
 .board .zoomable-buttons { inset: 0.3rem 0.3rem auto auto; flex-direction: column; gap: 2px }
 .board .zoomable-buttons button { width: 1.6rem; height: 1.6rem; min-width: 0; min-height: 0; padding: 0 }
@@ -118,5 +119,5 @@ main { max-width: 96rem; margin-inline: auto; padding: 1.25rem 1.5rem 3rem }
 @media print {
   html, body { background: #fff }
   main { padding: 0 }
-  .top-bar { display: none }
+  .top-bar, .reopened { display: none }
 }

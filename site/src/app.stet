@@ -8,6 +8,7 @@ import widgets/tooltips
 import ./compare_screen { CompareScreen }
 import ./damage_alert { DamageAlert }
 import ./desk
+import ./details_panel { ReopenedAlert }
 import ./drawings_screen { DrawingsScreen }
 import ./history_buttons { HistoryButtons }
 import ./orders_dialog { OrdersDialog }
@@ -50,6 +51,8 @@ view Page() {
     </header>
     <main>
       if not desk.damaged.is_empty() { <DamageAlert/> }
+      // The Drawings screen has this beside the names.
+      if screens.current != :drawings { <ReopenedAlert/> }
       <tabs.Panel id="screens" key={desk.session}>
         match screens.current {
           :drawings => <DrawingsScreen/>

@@ -5,7 +5,6 @@ import ./dimensions { Answer }
 import ./notation
 import ./order { Details }
 import ./saved_field { SavedField }
-import ./screens
 import ./wording
 
 pub view DetailsPanel() {
@@ -31,6 +30,7 @@ pub view DetailsPanel() {
       "Buyer"
       <SavedField text={details.buyer} on.save={change_details(it => it.buyer = value.trim())}/>
     </label>
+    <ReopenedAlert/>
     <label>
       "Workshop"
       <SavedField
@@ -71,19 +71,11 @@ live unanswered = desk.order.buyer
   .filter(it => it.concession?.answer == Answer.awaited)
   .map(it => it.number)
 
-// A field also saves as the inspector leaves for another tab, so this notice has no time limit. It
-// goes when it's dismissed, or no longer true.
-task announce_reopened {
-  restart on @unanswered
-
+// This stays until they're answered. A toast that stayed would cover the buttons that answer them.
+pub view ReopenedAlert() {
   if not @unanswered.is_empty() {
-    notice = wording.explain_reopened(@unanswered)
-    if await toasts.show_with_button(notice, "Go to Compare", kind: :warning, duration: 0s) {
-      screens.show(:compare)
-    }
+    <p class="alert warning reopened" role="alert">{wording.explain_reopened(@unanswered)}</p>
   }
-
-  @reopened = Reopened {}
 }
 
 fn set_finest(text: Str) {

@@ -1,4 +1,4 @@
-import test_tabs { BrowserTab, css, open_tab, wait }
+import test_tabs { BrowserTab, css, open_tab }
 import ./steps { verdicts }
 
 with test_tabs
@@ -52,15 +52,14 @@ test "another buyer has to answer again, and one Undo brings back the first with
   expect stamp(tab) == "Agreed"
   tab.click("Drawings")
   fill(tab, "Buyer", "Another buyer")
-  wait(1m)
   expect tab.is_visible(b4_notice)
   tab.click("Compare")
   expect_b4_awaited(tab)
+  expect tab.is_visible(b4_notice)
 
   tab.click("Undo")
   expect stamp(tab) == "Agreed"
   expect tab.texts(css(".parties dd"))[0] == "Lakeshore Surgical, Chicago"
-  wait(1s)
   expect not tab.is_visible(b4_notice)
 }
 
@@ -95,9 +94,24 @@ test "a corrected typo costs one click for each answer, and the notice counts th
   tab.click("Compare")
   tab.click("Granted")
   expect verdicts(tab)[1] == "Conceded" and tab.is_visible(b4_notice)
-  tab.click("Drawings")
-  tab.click("Go to Compare")
-  expect verdicts(tab)[3] == "Fails"
+  tab.click("Show B4")
+  tab.click("Granted")
+  expect verdicts(tab)[3] == "Conceded" and tab.count(css(".reopened")) == 0
+}
+
+test "the notice isn't printed, and doesn't follow the inspector to another order" {
+  tab = open_agreed()
+  fill(tab, "Order number", "")
+  tab.click("Sheet")
+  expect tab.texts(css(".reopened")) == [b4_notice]
+  tab.set_printing(true)
+  expect tab.texts(css(".reopened")).is_empty()
+  tab.set_printing(false)
+  for step in ["Orders", "Add the example", "Show B4", "Request a concession", "Save request"] {
+    tab.click(step)
+  }
+
+  expect tab.count(css(".reopened")) == 0
 }
 
 test "capitals, spacing and the other names leave the sheet agreed" {

@@ -65,7 +65,7 @@ view DirectControl(finding: Finding) {
     </div>
   } else if desk.order.is_full(:workshop) {
     <p class="note">
-      "No direct dimension can be added to the workshop's. {Refusal.drawing_full.explain()}"
+      "The workshop's drawing has no place for a direct dimension. {Refusal.drawing_full.explain()}"
     </p>
   } else if finding.verdict == :uncontrolled {
     <p class="note">
