@@ -8,7 +8,11 @@ pub fn read_shelf(text: Str, stand_in: Shelf) -> Shelf {
   json.decode_saved<Shelf>(text) catch _ {
     found = salvage(text)
     if found.orders.is_empty() {
-      return Shelf { ..stand_in, damaged: stand_in.damaged + found.damaged }
+      return Shelf {
+        ..stand_in,
+        damaged: stand_in.damaged + found.damaged,
+        took_leftovers: found.took_leftovers,
+      }
     }
 
     Shelf {
@@ -89,7 +93,7 @@ fn cut_out_orders(text: Str) -> Salvage {
     }
   }
 
-  Salvage { orders, damaged: [rest] }
+  Salvage { orders, damaged: [rest], took_leftovers: rest.contains(`"took_leftovers":true`) }
 }
 
 // Returns the order that the text begins with, and its size. An order ends with its last list.

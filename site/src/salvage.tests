@@ -78,3 +78,10 @@ test "what's kept of a text that isn't JSON is all but the orders that opened" {
     `{"open":,"others":[` + broken + `,],"turn":0,"damaged":[],"took_leftovers":false}`,
   ])
 }
+
+test "a damaged shelf remembers whether it has taken in the leftovers" {
+  took_leftovers = each(true, false)
+  saved = json.encode(Shelf { ..shelf_of(three()), took_leftovers })
+  text = each(saved.replace(`"to":2`, `"to":9`), saved.replace(`"others":`, `"others:`))
+  expect read(text).took_leftovers == took_leftovers
+}
