@@ -30,6 +30,15 @@ The owner has settled these.
 - **A half-entered form** isn't kept.
 - **One damaged order doesn't hide the rest.** Every saved order that can be read opens unchanged. What can't be read is kept, and a warning stays until she discards it, which she has to confirm. The warning offers the text as a file. Saved work is lost only when she deletes or discards it.
 - **The largest order** has 50 points, and 100 dimensions on each drawing. Adding more is refused with the limit, and so is opening a larger file. No direct dimension is proposed for a full drawing. A larger order that's already saved opens and can be worked on, but can't grow where it's over the limit.
+- **Moving a size** shifts a workshop dimension's size and both of its limits equally, and the drawn figures stay on record. Verdicts, room, tightening and proposals go by the moved limits. No size is ever further from the drawing than the order's "Furthest it can move a size", which starts at 0. A move beyond that, or to figures that a drawing couldn't have, is refused, and so is lowering the furthest below a move in force. Correcting a dimension, or restoring it as drawn, drops its move. A moved size is marked wherever it's shown, and every move is on the sheet with both figures.
+- **Keep.** No plan or proposal changes a workshop dimension that's marked Keep. The inspector still can.
+- **The plan** shows every change that it would make, and accepting it does exactly that, as one step for Undo. It never unsettles a dimension, changes a kept one, or grants or changes a concession. First it gives each uncontrolled dimension its direct one, lowest number first, unless an earlier one has joined its points. A buyer dimension's *target* is its drawn limits, or those of its granted or awaited concession if it doesn't pass now. Then, in order of importance:
+  1. Whatever is within its target stays so.
+  2. The rest are taken lowest number first, each if that's possible together with those already taken.
+  3. The narrowest tightened range is as wide as it can be, to within 0.02 mm, and then likewise among the others. So a move is preferred to a tightening.
+  4. No size is moved further than that needs.
+
+  Each dimension that's left out gets the suggested concession, as Awaited, and the plan names whatever it can neither settle nor request. One message lists all of the order's awaited requests. **Where several chains join two points, or the points' order limits the room, the plan may fall short on 2 to 4.**
 
 The brief left these open, and this is what was decided.
 
