@@ -56,6 +56,6 @@ pub fn bars(order: Order, stack: Stack) -> List<Bar> {
 }
 
 fn signed_nominal(order: Order, step: Step) -> Int {
-  nominal = dimension_of(order, step.link.number).drawn.nominal
+  nominal = dimension_of(order, step.link.number).nominal()
   if step.is_forward { nominal } else { -nominal }
 }

@@ -18,14 +18,17 @@ pub Span is Json
 pub fn Span.touches(self, point: PointId) -> Bool { @from == point or @to == point }
 
 // `is_added` marks a dimension that isn't on the workshop's drawing, and was added for this order.
+// `tightened` lies within the drawn limits, and `moved` then shifts it along with the size.
 pub data WorkshopDimension {
   key number: Int,
   span: Span,
   drawn: Callout,
   tightened: Limits? = none,
   is_added: Bool = false,
+  moved: Int = 0,
 }
   where drawn.is_in(:mm)
+    and can_move(drawn, moved)
     and (if tightened is some(limits) { is_tighter(limits, drawn) } else { true })
 
 pub WorkshopDimension is Json
@@ -37,16 +40,34 @@ pub fn is_tighter(limits: Limits, drawn: Callout) -> Bool {
     and limits.is_on(length.micron)
 }
 
-// The limits that the workshop has to work to.
-pub fn WorkshopDimension.limits(self) -> Limits {
-  claim @drawn.limits.low <= result.low and result.high <= @drawn.limits.high
-  claim result.low % 1000 == 0 and result.high % 1000 == 0
+// A move has to leave figures that a drawing could have.
+pub fn can_move(drawn: Callout, amount: Int) -> Bool {
+  claim result
+    == (amount % 1000 == 0
+      and 0 < drawn.nominal + amount <= length.longest
+      and 0 <= drawn.limits.low + amount
+      and drawn.limits.high + amount <= length.longest)
 
-  @tightened else @drawn.limits
+  amount % length.micron == 0
+    and -drawn.nominal < amount
+    and -drawn.limits.low <= amount <= length.longest - max(drawn.nominal, drawn.limits.high)
 }
 
+// The limits that the workshop has to work to.
+pub fn WorkshopDimension.limits(self) -> Limits {
+  claim @drawn.limits.low + @moved <= result.low and result.high <= @drawn.limits.high + @moved
+  claim result.low % 1000 == 0 and result.high % 1000 == 0
+
+  (@tightened else @drawn.limits).shifted(@moved)
+}
+
+// The size that the workshop has to aim for.
+pub fn WorkshopDimension.nominal(self) -> Int { @drawn.nominal + @moved }
+
+pub fn WorkshopDimension.is_as_drawn(self) -> Bool { @moved == 0 and @tightened is none }
+
 pub fn WorkshopDimension.callout(self) -> Callout {
-  Callout { nominal: @drawn.nominal, limits: @limits() }
+  Callout { nominal: @nominal(), limits: @limits() }
 }
 
 pub table Answer | label: Str {

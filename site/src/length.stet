@@ -66,6 +66,10 @@ pub fn Limits.lies_within(self, outer: Limits) -> Bool {
 
 pub fn Limits.is_on(self, grain: Grain) -> Bool { @low % grain == 0 and @high % grain == 0 }
 
+pub fn Limits.shifted(self, amount: Int) -> Limits {
+  Limits { low: @low + amount, high: @high + amount }
+}
+
 // The narrowest limits that hold both.
 pub fn Limits.joined(self, other: Limits) -> Limits {
   Limits { low: min(@low, other.low), high: max(@high, other.high) }

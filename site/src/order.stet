@@ -4,6 +4,8 @@ import unicode
 import ./chains { Link, PointId }
 import ./dimensions { Answer, BuyerDimension, Concession, Side, Span, WorkshopDimension }
 import ./length { Callout, Limits }
+import ./notation
+import ./wording
 
 pub data Point { key id: PointId, name: Text }
 pub Point is Json
@@ -46,6 +48,9 @@ pub type Refusal =
   | missing
   | not_tighter
   | not_wider
+  | too_far(furthest: Int)
+  | cannot_be_drawn
+  | moved_further(numbers: List<Int>)
   | points_full
   | drawing_full
 
@@ -56,6 +61,9 @@ pub fn Refusal.explain(self) -> Text {
     :missing => "That's no longer in this order."
     :not_tighter => "Tightened limits have to lie within the drawn ones."
     :not_wider => "A concession has to be wider than the buyer's limits, and to include them."
+    :too_far(furthest) => "That's further from the drawn size than {notation.mm(furthest)}, which is the furthest that the workshop can move one. That's set under Drawings."
+    :cannot_be_drawn => "That would move the limits below zero, or past 10 meters."
+    :moved_further(numbers) => "{wording.workshop_tags(numbers)} {if numbers.size == 1 { "is" } else { "are" }} already moved further than that."
     :points_full => "An order can't have more than {most_points} points."
     :drawing_full => "A drawing can't have more than {most_dimensions} dimensions."
   }
@@ -73,10 +81,14 @@ pub fn BadFile.explain(self) -> Text {
 // The finest variation, either way, that the workshop can hold. No proposal goes below it.
 pub type Finest = Int where 0 <= it <= length.longest and it % length.micron == 0
 
+// The furthest that the workshop can move a size from its drawing, either way.
+pub type Furthest = Int where 0 <= it <= length.longest and it % length.micron == 0
+
 // The points are in their order along the instrument, which gives each dimension its direction.
 pub type Order {
   pub readonly details: Details = Details {},
   pub finest: Finest = 2 * length.hundredth_mm,
+  pub readonly furthest: Furthest = 0,
   pub readonly points: List<Point>,
   pub readonly workshop: List<WorkshopDimension>,
   pub readonly buyer: List<BuyerDimension>,
@@ -99,9 +111,12 @@ pub type Order {
   claim every dimension in @workshop { has_ends(@points, dimension.span) }
   // allow(slow-guard): A drawing has tens of points and dimensions.
   claim every dimension in @buyer { has_ends(@points, dimension.span) }
-  // These three hold of every edit, including one that's added later. No tightening or concession
-  // is carried over to other figures, and nothing but the buyer's answer grants a concession.
-  claim every method { keeps_tightened_figures(old @workshop, @workshop) }
+  // No size is ever further from the drawing than the order allows.
+  // allow(slow-guard): A drawing has tens of points and dimensions.
+  claim every dimension in @workshop { -@furthest <= dimension.moved <= @furthest }
+  // These three hold of every edit, including one that's added later. No move, tightening or
+  // concession is carried over to other figures, and nothing but the buyer's answer grants one.
+  claim every method { keeps_adjusted_figures(old @workshop, @workshop) }
   claim every method { keeps_conceded_figures(old @buyer, @buyer) }
   claim every method except [record_answer] { grants_nothing_new(old @buyer, @buyer) }
   // No edit takes an order past a limit, or further past one.
@@ -224,13 +239,16 @@ pub fn Order.ends(self, span: Span) -> (PointId, PointId) {
   }
 }
 
-// What the workshop has to work to, with any tightening.
+// What the workshop has to work to, with any move and any tightening.
 pub fn Order.links(self) -> List<Link> {
   claim result.size == @workshop.size
   claim every at, dimension in @workshop {
     result[at].number == dimension.number
       and (result[at].left, result[at].right) == @ends(dimension.span)
-      and result[at].limits == (dimension.tightened else dimension.drawn.limits)
+      and result[at].limits.low
+        == (dimension.tightened else dimension.drawn.limits).low + dimension.moved
+      and result[at].limits.high
+        == (dimension.tightened else dimension.drawn.limits).high + dimension.moved
   }
 
   @workshop.map(dimension => {
@@ -320,7 +338,7 @@ pub fn Order.remove_point(edit self, id: PointId) {
       and @buyer == (old @buyer).filter(it => it.span.from != id and it.span.to != id)
   }
 
-  claim @details == old @details and @finest == old @finest
+  claim @details == old @details and @finest == old @finest and @furthest == old @furthest
 
   at = @place_of(id) else fail Refusal.missing
   @workshop.retain(it => not it.span.touches(id))
@@ -365,7 +383,8 @@ pub fn Order.add_dimension(edit self, side: Side, span: Span, drawn: Callout) ->
   number
 }
 
-// A tightening or a concession was made for the old figures, so it's dropped if they change.
+// A move, a tightening or a concession was made for the old figures, so it's dropped if they
+// change.
 pub fn Order.correct_dimension(edit self, side: Side, number: Int, span: Span, drawn: Callout) {
   require drawn.is_in(side.unit)
   claim succeeds == (has_ends(old @points, span) and (old self).has_dimension(side, number))
@@ -374,13 +393,12 @@ pub fn Order.correct_dimension(edit self, side: Side, number: Int, span: Span, d
   claim if fails { self == old self }
   claim every at, before in old @workshop {
     if succeeds and side == :workshop and before.number == number {
-      tightened = if before.span == span and before.drawn == drawn {
-        before.tightened
-      } else {
-        none
-      }
-
-      @workshop[at] == WorkshopDimension { ..before, span, drawn, tightened }
+      @workshop[at]
+        == if before.span == span and before.drawn == drawn {
+          before
+        } else {
+          WorkshopDimension { ..before, span, drawn, tightened: none, moved: 0 }
+        }
     }
   }
 
@@ -400,7 +418,7 @@ pub fn Order.correct_dimension(edit self, side: Side, number: Int, span: Span, d
   if side == :workshop {
     at = @find_workshop(number)
     if (@workshop[at].span, @workshop[at].drawn) == (span, drawn) { return }
-    @workshop[at] = WorkshopDimension { number, span, drawn, is_added: @workshop[at].is_added }
+    @workshop[at] = WorkshopDimension { ..@workshop[at], span, drawn, tightened: none, moved: 0 }
   } else {
     at = @find_buyer(number)
     if (@buyer[at].span, @buyer[at].drawn) == (span, drawn) { return }
@@ -412,7 +430,10 @@ pub fn Order.remove_dimension(edit self, side: Side, number: Int) {
   claim succeeds == (old self).has_dimension(side, number)
   claim @workshop == (old @workshop).filter(it => side != :workshop or it.number != number)
   claim @buyer == (old @buyer).filter(it => side != :buyer or it.number != number)
-  claim @points == old @points and @details == old @details and @finest == old @finest
+  claim @points == old @points
+    and @details == old @details
+    and @finest == old @finest
+    and @furthest == old @furthest
 
   match side {
     :workshop => _ = @workshop.remove(@find_workshop(number))
@@ -445,25 +466,82 @@ pub fn Order.add_control(edit self, span: Span, drawn: Callout) {
   @workshop[at].is_added = true
 }
 
-// Passing the drawn limits takes a tightening back.
+// The limits have to lie within the drawn ones, as they've been moved. Passing just those takes a
+// tightening back.
 pub fn Order.tighten(edit self, number: Int, limits: Limits) {
   claim succeeds == (old @workshop).any(
     it => it.number == number
-      and limits.lies_within(it.drawn.limits)
+      and it.drawn.limits.low + it.moved <= limits.low
+      and limits.high <= it.drawn.limits.high + it.moved
       and limits.is_on(length.micron)
   )
   claim @differs_only_in_workshop(old self, number)
   claim if fails { self == old self }
   claim every at, before in old @workshop {
     if succeeds and before.number == number {
-      tightened = if limits == before.drawn.limits { none } else { some(limits) }
-      @workshop[at] == WorkshopDimension { ..before, tightened }
+      now = @workshop[at]
+      now == WorkshopDimension { ..before, tightened: now.tightened }
+        and now.limits() == limits
+        and now.tightened != before.drawn.limits
     }
   }
 
   at = @find_workshop(number)
-  if not dimensions.is_tighter(limits, @workshop[at].drawn) { fail Refusal.not_tighter }
-  @workshop[at].tightened = if limits == @workshop[at].drawn.limits { none } else { limits }
+  drawn = @workshop[at].drawn
+  unmoved = limits.shifted(-@workshop[at].moved)
+  if not dimensions.is_tighter(unmoved, drawn) { fail Refusal.not_tighter }
+  @workshop[at].tightened = if unmoved == drawn.limits { none } else { unmoved }
+}
+
+// Puts a size this far from where it was drawn. Any tightening goes along with it.
+pub fn Order.move_size(edit self, number: Int, moved: Int) {
+  claim succeeds == (old @workshop).any(
+    it => it.number == number
+      and -@furthest <= moved <= @furthest
+      and dimensions.can_move(it.drawn, moved)
+  )
+  claim @differs_only_in_workshop(old self, number)
+  claim if fails { self == old self }
+  claim every at, before in old @workshop {
+    if succeeds and before.number == number {
+      (now, shift) = (@workshop[at], moved - before.moved)
+      now == WorkshopDimension { ..before, moved }
+        and now.callout().nominal == before.callout().nominal + shift
+        and now.limits().low == before.limits().low + shift
+        and now.limits().high == before.limits().high + shift
+    }
+  }
+
+  at = @find_workshop(number)
+  if not (-@furthest <= moved <= @furthest) { fail Refusal.too_far(@furthest) }
+  if not dimensions.can_move(@workshop[at].drawn, moved) { fail Refusal.cannot_be_drawn }
+  @workshop[at].moved = moved
+}
+
+// Drops a dimension's move and its tightening.
+pub fn Order.restore(edit self, number: Int) {
+  claim succeeds == (old self).has_dimension(:workshop, number)
+  claim @differs_only_in_workshop(old self, number)
+  claim every at, before in old @workshop {
+    if before.number == number {
+      @workshop[at] == WorkshopDimension { ..before, tightened: none, moved: 0 }
+    }
+  }
+
+  at = @find_workshop(number)
+  @workshop[at] = WorkshopDimension { ..@workshop[at], tightened: none, moved: 0 }
+}
+
+pub fn Order.set_furthest(edit self, furthest: Furthest) {
+  claim succeeds == (old @workshop).all(it => -furthest <= it.moved <= furthest)
+  claim self == if fails { old self } else { Order { ..old self, furthest } }
+  claim if fails Refusal.moved_further(numbers) {
+    numbers == @workshop.filter(it => it.moved.abs() > furthest).map(it => it.number)
+  }
+
+  beyond = @workshop.filter(it => it.moved.abs() > furthest).map(it => it.number)
+  if not beyond.is_empty() { fail Refusal.moved_further(beyond) }
+  @furthest = furthest
 }
 
 // A new request replaces any earlier one, along with its answer.
@@ -522,9 +600,9 @@ pub fn Order.withdraw_concession(edit self, number: Int) {
   @buyer[at].concession = none
 }
 
-spec fn keeps_tightened_figures(before: [WorkshopDimension], after: [WorkshopDimension]) -> Bool {
+spec fn keeps_adjusted_figures(before: [WorkshopDimension], after: [WorkshopDimension]) -> Bool {
   every now in after {
-    now.tightened is none or any was in before {
+    (now.tightened is none and now.moved == 0) or any was in before {
       was.number == now.number and was.span == now.span and was.drawn == now.drawn
     }
   }
@@ -568,7 +646,10 @@ spec fn Order.differs_only_in_buyer(self, before: Order, number: Int) -> Bool {
 }
 
 spec fn Order.has_frame_of(self, before: Order) -> Bool {
-  @points == before.points and @details == before.details and @finest == before.finest
+  @points == before.points
+    and @details == before.details
+    and @finest == before.finest
+    and @furthest == before.furthest
 }
 
 // One buyer dimension now has this concession. Its figures, and all else, are as they were.

@@ -1,5 +1,5 @@
 import ./notation
-import ./samples { limits, order_of, order_sized }
+import ./samples { limits, mm, order_of, order_sized }
 import ./sheet
 
 test "a point needs a name of its own" {
@@ -40,6 +40,74 @@ test "tightening can't loosen either side" {
   expect made.links()[0].limits == limits("9.95", "10.1")
   made.tighten(1, limits("9.9", "10.1"))
   expect made.workshop[0].tightened is none
+}
+
+test "a move shifts the size and both limits, as far as the order allows either way" {
+  var made = order_of(["AB 10 +.2/-.1"], [])
+  expect made.move_size(1, mm("0.001")) fails Refusal.too_far(0)
+  made.set_furthest(mm("0.25"))
+  expect made.move_size(1, mm(each("0.251", "-0.251"))) fails Refusal.too_far(250_000)
+  made.move_size(1, mm("-0.25"))
+  expect made.workshop[0].callout() == notation.read_callout("9.75", "+.2/-.1", :mm)
+  expect made.workshop[0].drawn == notation.read_callout("10", "+.2/-.1", :mm)
+}
+
+test "tightening goes by the moved limits, and goes along with the next move" {
+  var made = order_of(["AB 10 .1"], [])
+  made.set_furthest(mm("1"))
+  made.move_size(1, mm("0.5"))
+  expect made.tighten(1, limits("9.95", "10.05")) fails Refusal.not_tighter
+  made.tighten(1, limits("10.45", "10.6"))
+  made.move_size(1, mm("-1"))
+  expect made.links()[0].limits == limits("8.95", "9.1")
+}
+
+test "a size can't be moved to figures that a drawing couldn't have" {
+  var made = order_of(["AB 1 .1", "BC 1 +.3/+.2", "CD 9999 .5"], [])
+  made.set_furthest(mm("5"))
+  for (number, last, next) in [(1, "-0.9", "-0.901"), (2, "-0.999", "-1"), (3, "0.5", "0.501")] {
+    made.move_size(number, mm(last))
+    expect made.move_size(number, mm(next)) fails Refusal.cannot_be_drawn
+  }
+}
+
+test "the furthest can't go below a move in force, in an edit or in a file" {
+  var made = order_of(["AB 10 .1", "BC 10 .1", "CD 10 .1"], [])
+  made.set_furthest(mm("0.5"))
+  for number, moved in ["0.3", "0.2", "-0.25"] { made.move_size(number + 1, mm(moved)) }
+  expect made.set_furthest(mm("0.2")) fails Refusal.moved_further([1, 3])
+  made.set_furthest(mm("0.3"))
+
+  text = json.encode(made)
+  expect Order.from_file(text) == made
+  expect Order.from_file(
+    text.replace(`"furthest":300000`, `"furthest":299000`)
+  ) fails BadFile.not_an_order
+}
+
+test "an older file has no move, and allows none" {
+  opened = Order.from_file(
+    `{"points": [{"id": 1, "name": "A"}, {"id": 2, "name": "B"}], "buyer": [], "workshop": [{"number": 1, "span": {"from": 1, "to": 2}, "drawn": {"nominal": 9000, "limits": {"low": 7000, "high": 9000}}, "tightened": {"low": 8000, "high": 9000}}]}`
+  )
+  expect opened.furthest == 0 and opened.links()[0].limits == limits("0.008", "0.009")
+}
+
+test "correcting or restoring a dimension drops its move, and saving it unchanged doesn't" {
+  var made = order_of(["AB 10 .1"], [])
+  (span, drawn) = (made.workshop[0].span, made.workshop[0].drawn)
+  made.set_furthest(mm("1"))
+  made.move_size(1, mm("0.5"))
+  made.tighten(1, limits("10.45", "10.6"))
+  made.correct_dimension(:workshop, 1, span, drawn)
+  expect made.links()[0].limits == limits("10.45", "10.6")
+
+  if each(true, false) {
+    made.restore(1)
+  } else {
+    made.correct_dimension(:workshop, 1, Span { from: 1, to: 3 }, drawn)
+  }
+
+  expect made.workshop[0].callout() == drawn
 }
 
 test "a concession counts only while it's granted, and a new request needs a new answer" {
@@ -103,6 +171,8 @@ test "a saved order reads back, unless it has been made to break a rule" {
 test "whichever value in a file is changed, what opens could have been typed, and can be worked on" {
   var made = order_of(["AB 25.4 .5", "BC 10 .1"], ["BA 1 .01"])
   made.tighten(1, limits("25", "25.8"))
+  made.set_furthest(mm("0.5"))
+  made.move_size(1, mm("0.1"))
   made.request_concession(1, limits(".98", "1.02", :inches))
   text = json.encode(made)
   expect Order.from_file(text) == made

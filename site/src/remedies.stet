@@ -42,6 +42,7 @@ fn stacks_to_trim(order: Order, dimension: BuyerDimension) -> List<Stack> {
 spec fn is_trimmed(after: Order, before: Order) -> Bool {
   after.details == before.details
     and after.finest == before.finest
+    and after.furthest == before.furthest
     and after.points == before.points
     and after.buyer == before.buyer
     and after.workshop.size == before.workshop.size
@@ -108,14 +109,14 @@ fn trim_loosest(edit order: Order, steps: [Step], excess: Int, scale: Scale) -> 
   }
 
   order.tighten(loosest.number, trimmed) catch _ {
-    panic("a trimmed limit is within the drawn ones")
+    panic("a trimmed limit is within the ones that it had")
   }
 
   cut
 }
 
 fn stray(dimension: WorkshopDimension, is_upper: Bool) -> Int {
-  (nominal, limits) = (dimension.drawn.nominal, dimension.limits())
+  (nominal, limits) = (dimension.nominal(), dimension.limits())
   if is_upper { limits.high - nominal } else { nominal - limits.low }
 }
 

@@ -1,5 +1,5 @@
 import ./notation
-import ./samples { limits, order_of, order_sized }
+import ./samples { limits, mm, order_of, order_sized }
 
 fn tightened_limits(order: Order) -> List<Limits>? {
   tightened(order, order.buyer[0]).map(after => after.workshop.map(it => it.limits()))
@@ -15,6 +15,15 @@ test "the loosest link gives up its tolerance first, and a link outside the chai
 test "only the side that's out is tightened, which is the other side of a link that's subtracted" {
   order = order_of(["AB 38 .2", "AD 139.7 .05"], ["DB 4 .01"])
   expect tightened_limits(order) == some([limits("37.9", "38.2"), limits("139.65", "139.75")])
+}
+
+test "a tightening goes by the moved limits, and leaves the move as it is" {
+  var order = order_of(["AB 25 .3"], ["AB 1 .005"])
+  expect tightened_limits(order) is none
+  order.set_furthest(mm("0.4"))
+  order.move_size(1, mm("0.4"))
+  expect tightened(order, order.buyer[0])?.workshop[0].callout()
+    == notation.read_callout("25.4", ".12", :mm)
 }
 
 test "nothing is proposed that's finer than the workshop can hold" {

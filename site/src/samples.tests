@@ -20,6 +20,11 @@ fn add_line(edit made: Order, side: Side, line: Str) {
   made.add_dimension(side, span, notation.read_callout(distance, variation, side.unit))
 }
 
+// Reads millimeters, which may be negative.
+pub fn mm(text: Str) -> Int {
+  if text.strip_prefix("-") is some(rest) { -mm(rest) } else { notation.read_length(text, :mm) }
+}
+
 pub fn limits(low: Str, high: Str, unit: Unit = :mm) -> Limits {
   Limits { low: notation.read_distance(low, unit), high: notation.read_distance(high, unit) }
 }

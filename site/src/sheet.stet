@@ -42,10 +42,10 @@ pub fn sheet_for(order: Order) -> Sheet {
   // A draft always says why it's one.
   claim result.is_agreed == result.open_items.is_empty()
 
-  // Each tightened or added dimension has a line among the changes, as does each concession in
-  // force.
+  // Each moved, tightened or added dimension has a line among the changes, as does each concession
+  // in force.
   claim result.changes.size
-    == order.workshop.count(it => it.is_added or it.tightened is not none)
+    == order.workshop.count(it => it.is_added or it.moved != 0 or it.tightened is not none)
       + result.requirements.count(
         it => it.finding.verdict != :passes
           and it.finding.dimension.concession?.answer == Answer.granted
@@ -114,15 +114,18 @@ fn requirement_of(finding: Finding) -> Requirement {
 }
 
 fn workshop_change(dimension: WorkshopDimension) -> Text? {
-  claim (result is not none) == (dimension.is_added or dimension.tightened is not none)
+  claim (result is not none)
+    == (dimension.is_added or dimension.moved != 0 or dimension.tightened is not none)
 
   (tag, now) = (Side.workshop.tag(dimension.number), notation.written(dimension.callout(), :mm))
-  if dimension.is_added {
+  drawn = notation.written(dimension.drawn, :mm)
+  if dimension.is_added and dimension.moved == 0 {
     return "{tag} is added to the workshop's drawing, as {now} mm."
   }
 
-  if dimension.tightened is none { return none }
-  "{tag} is tightened from {notation.written(dimension.drawn, :mm)} to {now} mm."
+  how = try wording.adjustment(dimension)
+  added = if dimension.is_added { "added to the workshop's drawing, and " } else { "" }
+  "{tag} is {added}{how} from {drawn} to {now} mm."
 }
 
 fn concession(finding: Finding) -> Text? {

@@ -1,4 +1,4 @@
-import ./samples { limits, order_of }
+import ./samples { limits, mm, order_of }
 
 test "a concession that's no longer needed doesn't widen the sheet" {
   var order = order_of(["AB 25.4 .5"], ["AB 1 .01"])
@@ -86,4 +86,19 @@ test "a sheet with no buyer dimension is a draft" {
   sheet = sheet_for(order_of(["AB 25.4 .1"], []))
   expect not sheet.is_agreed
   expect sheet.open_items == ["None of the buyer's dimensions has been entered."]
+}
+
+test "every move is among the changes with both figures, even on a dimension that was added" {
+  var order = order_of(["AB 25 .1", "BC 10 .1"], ["AB 1 .01"])
+  order.add_control(dimensions.Span { from: 3, to: 4 }, notation.read_callout("5", ".1", :mm))
+  order.set_furthest(mm("0.4"))
+  expect not sheet_for(order).is_agreed
+  for number in 1..=3 { order.move_size(number, mm("0.4")) }
+  order.tighten(2, limits("10.4", "10.5"))
+  expect sheet_for(order).is_agreed
+    and sheet_for(order).changes == [
+      "W1 is moved from 25.00 ±0.10 to 25.40 ±0.10 mm.",
+      "W2 is moved and tightened from 10.00 ±0.10 to 10.40 +0.10/−0 mm.",
+      "W3 is added to the workshop's drawing, and moved from 5.00 ±0.10 to 5.40 ±0.10 mm.",
+    ]
 }

@@ -1,7 +1,7 @@
 // Puts the comparison into words. The screen and the printed sheet both take theirs from here.
 import ./chains { Step }
 import ./comparison { Comparison, Finding, Flaw, Stack }
-import ./dimensions { BuyerDimension, Concession, Side }
+import ./dimensions { BuyerDimension, Concession, Side, WorkshopDimension }
 import ./length { Callout, Limits, micron }
 import ./notation { mm }
 import ./order { Order, set_apart }
@@ -30,6 +30,16 @@ pub fn in_mm(limits: Limits) -> Text { notation.range(shown_limits(limits), :mm,
 // A buyer's dimension as it would be drawn with other limits.
 pub fn in_inches(dimension: BuyerDimension, limits: Limits) -> Text {
   "{notation.written(Callout { ..dimension.drawn, limits }, :inches)} in"
+}
+
+// What has been done to a workshop dimension since it was drawn.
+pub fn adjustment(dimension: WorkshopDimension) -> Str? {
+  match (dimension.moved != 0, dimension.tightened is not none) {
+    (true, true) => "moved and tightened"
+    (true, false) => "moved"
+    (false, true) => "tightened"
+    (false, false) => none
+  }
 }
 
 // Writes a chain as a sum, such as "W2 + W3 − W1".
@@ -106,7 +116,7 @@ pub fn explain_flaw(flaw: Flaw) -> Text {
   }
 }
 
-fn workshop_tags(numbers: [Int]) -> Text {
+pub fn workshop_tags(numbers: [Int]) -> Text {
   listed(numbers.sorted().map(number => Side.workshop.tag(number)))
 }
 
