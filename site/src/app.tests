@@ -49,8 +49,9 @@ test "every field that has no button of its own keeps what was typed when the pa
     tried += typed.size
   }
 
-  // They're six points, four details, the finest tolerance and the concession's reference.
-  expect tried == 12
+  // They're six points, four details, the finest tolerance, the furthest move and the concession's
+  // reference.
+  expect tried == 13
 }
 
 // Tabs through the screen, and returns the name and value of each field that isn't in a form.

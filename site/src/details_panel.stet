@@ -48,6 +48,16 @@ pub view DetailsPanel() {
       />
       <small>"Nothing finer than this is proposed or agreed."</small>
     </label>
+    <label>
+      "Furthest it can move a size, mm"
+      <SavedField
+        aria-label="Furthest it can move a size"
+        inputmode="decimal"
+        text={notation.figure(desk.order.furthest, :mm)}
+        on.save={set_furthest(value)}
+      />
+      <small>"No size is moved further than this from the workshop's drawing."</small>
+    </label>
   </section>
 }
 
@@ -79,10 +89,21 @@ pub view ReopenedAlert() {
 }
 
 fn set_finest(text: Str) {
-  finest = notation.read_length(text.trim().strip_prefix("±") else text, :mm) catch mistake {
-    toasts.show(mistake.explain(:mm), kind: :warning)
-    return
-  }
-
+  finest = read_either_way(text) else return
   desk.change(order => order.finest = finest)
+}
+
+fn set_furthest(text: Str) {
+  furthest = read_either_way(text) else return
+  desk.change(order => order.set_furthest(furthest)) catch refusal {
+    toasts.show(refusal.explain(), kind: :warning)
+  }
+}
+
+// If the text isn't a length, this says why.
+fn read_either_way(text: Str) -> Int? {
+  notation.read_length(text.trim().strip_prefix("±") else text, :mm) catch mistake {
+    toasts.show(mistake.explain(:mm), kind: :warning)
+    none
+  }
 }

@@ -23,7 +23,9 @@ fn lines_of(order: Order, side: Side) -> List<Line> {
       number: it.number,
       between: order.describe(it.span),
       size: notation.written(it.drawn, :mm),
-      remark: if it.tightened is not none {
+      remark: if it.moved != 0 {
+        "Moved to {notation.written(it.callout(), :mm)}"
+      } else if it.tightened is not none {
         "Tightened to {notation.variation(it.callout(), :mm)}"
       } else if it.is_added {
         "Added for this order"
@@ -107,15 +109,22 @@ view RowButtons(side: Side, number: Int, on.correct) {
   </div>
 }
 
-// Returns a dimension as it was entered, and the name of anything that a change to it would drop.
+// Returns a dimension as it was entered, and words for anything that a change to it would drop.
 fn as_entered(order: Order, side: Side, number: Int) -> (Entry, Str?)? {
   if side == :workshop {
     found = try order.workshop_dimension(number)
-    return (Entry.of(found.span, found.drawn, :mm), found.tightened.map(_ => "tightening"))
+    at_stake: Str? = match (found.moved != 0, found.tightened is not none) {
+      (true, true) => "move and its tightening are"
+      (true, false) => "move is"
+      (false, true) => "tightening is"
+      (false, false) => none
+    }
+
+    return (Entry.of(found.span, found.drawn, :mm), at_stake)
   }
 
   found = try order.buyer_dimension(number)
-  (Entry.of(found.span, found.drawn, :inches), found.concession.map(_ => "concession"))
+  (Entry.of(found.span, found.drawn, :inches), found.concession.map(_ => "concession is"))
 }
 
 view CorrectionDialog(side: Side, number: Int, on.close) {
@@ -130,7 +139,7 @@ view CorrectionDialog(side: Side, number: Int, on.close) {
     <div class="stack">
       <h2>"Edit {side.tag(number)}"</h2>
       if at_stake is some(what) {
-        <p class="alert warning">"If you change this dimension, its {what} is dropped."</p>
+        <p class="alert warning">"If you change this dimension, its {what} dropped."</p>
       }
       <DimensionForm
         key={number}

@@ -1,6 +1,6 @@
 // Shows why one buyer dimension has its verdict.
 import icons { Icon }
-import ./badges { Tag, VerdictBadge }
+import ./badges { MovedMark, Tag, VerdictBadge }
 import ./buildup { Term }
 import ./buildup_chart { BuildupChart }
 import ./comparison { Finding, Stack }
@@ -76,13 +76,14 @@ view TermRow(term: Term, on.tighten) {
         <button
           class="plain"
           aria-label="Tighten {Side.workshop.tag(dimension.number)}"
-          data-tip="Tighten by hand"
+          data-tip="Move or tighten by hand"
           on.click={on.tighten()}
         >
           <span>{notation.written(dimension.callout(), :mm)}</span>
           if dimension.tightened is not none {
             <del>{notation.variation(dimension.drawn, :mm)}</del>
           }
+          <MovedMark dimension={dimension}/>
           <Icon name={icons.pencil}/>
         </button>
       </div>

@@ -1,7 +1,7 @@
 // Works out where everything goes in the diagram, in pixels. The buyer's dimensions are above the
 // instrument and the workshop's are below it. No verdict depends on anything here.
 import ./chains { PointId }
-import ./dimensions { Side, Span }
+import ./dimensions { Side, Span, WorkshopDimension }
 import ./length { Callout }
 import ./notation
 import ./order { Order }
@@ -37,8 +37,7 @@ pub fn lay_out(order: Order) -> Layout {
   var stations = place_stations(order)
   width = max(stations.last()?.x else 0, margin + usual_length) + margin
   var buyer = order.buyer.map(it => arrow(:buyer, it.number, it.span, it.drawn, stations))
-  var workshop =
-    order.workshop.map(it => arrow(:workshop, it.number, it.span, it.callout(), stations))
+  var workshop = order.workshop.map(it => workshop_arrow(it, stations))
 
   buyer_lanes = pack(buyer.map(it => extent_of(it, width)))
   buyer_bottom = 34 + (buyer_lanes.max() else 0) * lane_height
@@ -91,7 +90,7 @@ fn nominal_gaps(order: Order) -> List<Int> {
 
 // How far beyond `start` each point that's joined to it lies, by either drawing's nominal sizes.
 fn places_from(order: Order, start: PointId) -> Map<PointId, Int> {
-  sizes = order.workshop.map(it => (order.ends(it.span), it.drawn.nominal))
+  sizes = order.workshop.map(it => (order.ends(it.span), it.nominal()))
     + order.buyer.map(it => (order.ends(it.span), it.drawn.nominal))
   var places = Map<PointId, Int>()
   places[start] = 0
@@ -117,6 +116,11 @@ fn arrow(side: Side, number: Int, span: Span, callout: Callout, stations: [Stati
     from_x: x_of(span.from, stations),
     to_x: x_of(span.to, stations),
   }
+}
+
+fn workshop_arrow(dimension: WorkshopDimension, stations: [Station]) -> Arrow {
+  plain = arrow(:workshop, dimension.number, dimension.span, dimension.callout(), stations)
+  if dimension.moved == 0 { plain } else { Arrow { ..plain, label: "{plain.label} moved" } }
 }
 
 fn x_of(id: PointId, stations: [Station]) -> Int {

@@ -1,5 +1,5 @@
 // Offers the ways to settle a dimension that doesn't pass.
-import ./badges { Tag }
+import ./badges { MovedMark, Tag }
 import ./comparison { Finding }
 import ./concession_card { ConcessionCard }
 import ./desk
@@ -34,7 +34,8 @@ view Tightening(dimension: BuyerDimension) {
         for changed in after.workshop if not desk.order.workshop.has(changed) {
           <li>
             <Tag side={:workshop} number={changed.number}/>
-            " {notation.variation(changed.callout(), :mm)}"
+            " {notation.variation(changed.callout(), :mm)} "
+            <MovedMark dimension={changed}/>
           </li>
         }
       </ul>

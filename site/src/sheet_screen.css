@@ -31,6 +31,7 @@ th { background: #eef1f5; color: inherit; font-size: 0.88em; font-weight: 600 }
 td small, .words { white-space: normal }
 .words { overflow-wrap: anywhere }
 .checks td { height: 2.3em }
+.checks :global(.moved) { display: block; color: inherit; text-transform: uppercase }
 .reading { width: 8.5% }
 .limit { font-weight: 700; text-align: end }
 .result { color: var(--tone); font-weight: 700 }

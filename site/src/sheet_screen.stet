@@ -1,5 +1,6 @@
 // The inspection sheet, which looks on the screen as it will on paper.
 import icons { Icon }
+import ./badges { MovedMark }
 import ./desk
 import ./diagram { Diagram }
 import ./dimensions { Side, WorkshopDimension }
@@ -86,7 +87,7 @@ view Checks(checks: [WorkshopDimension]) {
           <tr>
             <td>{Side.workshop.tag(check.number)}</td>
             <td class="words">{desk.order.describe(check.span)}</td>
-            <td>{notation.written(check.callout(), :mm)}</td>
+            <td>{notation.written(check.callout(), :mm)}<MovedMark dimension={check}/></td>
             <td class="limit">{notation.microns(check.limits().low)}</td>
             <td class="limit">{notation.microns(check.limits().high)}</td>
             for piece in 1..=pieces_sampled { <td class="reading"></td> }

@@ -17,3 +17,11 @@ pub fn enter(tab: BrowserTab, side: Str, from: Str, to: Str, distance: Str, vari
 
   tab.click("Add {side} dimension")
 }
+
+// Ends on the Compare screen.
+pub fn set_furthest(tab: BrowserTab, text: Str) {
+  tab.click("Drawings")
+  tab.type("Furthest it can move a size", text)
+  tab.press("enter")
+  tab.click("Compare")
+}

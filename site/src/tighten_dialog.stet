@@ -1,6 +1,7 @@
-// Lets the inspector tighten one workshop dimension by hand, and see the effect as she types.
+// Lets the inspector move or tighten one workshop dimension by hand, and see the effect as she
+// types.
 import widgets/dialog
-import ./badges { FlawAlert, Tag, VerdictBadge }
+import ./badges { FlawAlert, MovedMark, Tag, VerdictBadge }
 import ./comparison { Finding }
 import ./desk
 import ./dimensions { Side, WorkshopDimension }
@@ -9,8 +10,17 @@ import ./order { Order }
 import ./variation_field { Reading, VariationField }
 import ./wording
 
+fn try_move(take order: Order, dimension: WorkshopDimension, text: Str) -> Reading<Order> {
+  size = notation.read_distance(text, :mm) catch mistake { return :invalid(mistake.explain(:mm)) }
+  order.move_size(dimension.number, size - dimension.drawn.nominal) catch refusal {
+    return :invalid(refusal.explain())
+  }
+
+  :valid(order)
+}
+
 fn try_tightening(take order: Order, dimension: WorkshopDimension, text: Str) -> Reading<Order> {
-  limits = match variation_field.read_limits(dimension.drawn.nominal, text, :mm) {
+  limits = match variation_field.read_limits(dimension.nominal(), text, :mm) {
     :valid(read) => read
     :invalid(problem) => return :invalid(problem)
   }
@@ -28,8 +38,13 @@ fn affected(after: Order, before: [Finding], number: Int) -> List<Finding> {
 
 pub view TightenDialog(dimension: WorkshopDimension, on.close) {
   var text = notation.variation(dimension.callout(), :mm)
-  live trial = try_tightening(desk.order, dimension, @text)
-  live title = "Tighten {Side.workshop.tag(dimension.number)}"
+  var size = notation.figure(dimension.nominal(), :mm)
+  live move = try_move(desk.order, dimension, @size)
+  live moved_order = if @move is :valid(after) { after } else { desk.order }
+  live moved = @moved_order.workshop_dimension(dimension.number) else dimension
+  live tightening = try_tightening(@moved_order, @moved, @text)
+  live trial = if @move is :valid(_) { @tightening } else { @move }
+  live title = "Move or tighten {Side.workshop.tag(dimension.number)}"
 
   fn save() {
     if @trial is :valid(after) {
@@ -39,7 +54,7 @@ pub view TightenDialog(dimension: WorkshopDimension, on.close) {
   }
 
   fn restore() {
-    desk.change(order => order.tighten(dimension.number, dimension.drawn.limits))
+    desk.change(order => order.restore(dimension.number))
     on.close()
   }
 
@@ -51,11 +66,25 @@ pub view TightenDialog(dimension: WorkshopDimension, on.close) {
           "{desk.order.describe(dimension.span)}, drawn as {notation.written(dimension.drawn, :mm)} mm"
         </p>
       </hgroup>
+      <label>
+        <span>"Size, mm " <MovedMark dimension={@moved}/></span>
+        <input
+          autocomplete="off"
+          aria-label="Size"
+          aria-invalid={@move is :invalid(_)}
+          value={edit @size}
+        />
+        if @move.problem() is some(message) {
+          <small class="danger" role="alert">{message}</small>
+        } else {
+          <small>"The workshop can move a size by up to {notation.mm(desk.order.furthest)}."</small>
+        }
+      </label>
       <VariationField
         text={edit @text}
-        nominal={dimension.drawn.nominal}
+        nominal={@moved.nominal()}
         unit={:mm}
-        problem={@trial.problem()}
+        problem={@tightening.problem()}
       />
       if @trial is :valid(after) {
         <ul class="effects" aria-label="Effect on the buyer's dimensions">
@@ -73,7 +102,7 @@ pub view TightenDialog(dimension: WorkshopDimension, on.close) {
         <FlawAlert flaw={comparison.find_flaw(after)}/>
       }
       <footer>
-        if dimension.tightened is not none {
+        if not dimension.is_as_drawn() {
           <button type="button" class="ghost" on.click={restore()}>"Restore as drawn"</button>
         }
         <button type="button" on.click={on.close()}>"Cancel"</button>

@@ -1,5 +1,5 @@
-import test_tabs { css, open_tab, role }
-import ./steps { enter, verdicts, worst_case }
+import test_tabs { BrowserTab, css, open_tab, role }
+import ./steps { enter, set_furthest, verdicts, worst_case }
 
 with test_tabs
 
@@ -75,4 +75,74 @@ test "a tightening that leaves too little room warns, can be saved, and holds up
 
   for step in ["Show B2", "Tighten W1", "Restore as drawn", "Show B5"] { tab.click(step) }
   expect tab.is_visible("Add to the workshop") and tab.count(css(".flaw")) == 0
+}
+
+fn type_size_of_w4(tab: BrowserTab, size: Str) {
+  tab.click("Show B4")
+  tab.click("Tighten W4")
+  tab.type("Size", size)
+}
+
+fn open_with_w4_moved() -> BrowserTab {
+  tab = open_tab("/")
+  set_furthest(tab, "0.25")
+  type_size_of_w4(tab, "31.75")
+  tab.click("Save")
+  tab
+}
+
+test "a size moves no further than the order allows, and its effect shows before it's saved" {
+  tab = open_tab("/")
+  type_size_of_w4(tab, "31.75")
+  expect tab.is_disabled("Save") and tab.has_text(css("dialog .danger"), "than 0.00 mm")
+  tab.click("Cancel")
+
+  set_furthest(tab, "0.25")
+  type_size_of_w4(tab, "31.749")
+  expect tab.is_disabled("Save") and tab.has_text(css("dialog .danger"), "than 0.25 mm")
+  tab.type("Size", "31.75")
+  expect tab.texts(css(".effects li > span:not(.verdict)"))[2..]
+    == ["101.300 to 102.200 mm", "31.550 to 31.950 mm"]
+  expect tab.texts(css(".effects .verdict")) == ["Passes", "Fails", "Fails", "Passes"]
+  expect worst_case(tab) == ["31.800", "32.200"]
+  tab.click("Save")
+  expect worst_case(tab) == ["31.550", "31.950"]
+}
+
+test "a moved size is marked on every screen, and the sheet gives both figures" {
+  tab = open_with_w4_moved()
+  expect tab.texts(css(".term span, .term .moved")) == ["31.75 ±0.20", "Moved from 32.00"]
+  expect tab.texts(css(".workshop-line.selected .label")) == ["+ W4 31.75 ±0.20 moved"]
+  tab.click("Show B3")
+  expect tab.texts(css(".proposal .moved")) == ["Moved from 32.00"]
+
+  tab.click("Sheet")
+  expect tab.texts(css(".checks tr:nth-child(4) .moved")) == ["Moved from 32.00"]
+  expect tab.count(css(".checks .moved")) == 1
+  expect tab.texts(css(".checks .limit"))[6..] == ["31.550", "31.950"]
+  expect tab.texts(css(".changes li")) == ["W4 is moved from 32.00 ±0.20 to 31.75 ±0.20 mm."]
+
+  tab.click("Drawings")
+  expect tab.texts(css(".drawing[data-side=workshop] .figures > *"))[3..]
+    == ["32.00 ±0.20", "Moved to 31.75 ±0.20"]
+  tab.click("Edit W4")
+  expect tab.is_visible("If you change this dimension, its move is dropped.")
+}
+
+test "a moved size is tightened within its moved limits, holds up the furthest, and can be restored" {
+  tab = open_with_w4_moved()
+  tab.click("Tighten W4")
+  tab.type("Variation", "0.21")
+  expect tab.is_disabled("Save")
+  tab.type("Variation", "0.1")
+  tab.click("Save")
+  expect worst_case(tab) == ["31.650", "31.850"]
+
+  set_furthest(tab, "0.2")
+  expect tab.is_visible("W4 is already moved further than that.")
+  tab.click("Drawings")
+  expect tab.value("Furthest it can move a size") == "0.25"
+
+  for step in ["Compare", "Show B4", "Tighten W4", "Restore as drawn"] { tab.click(step) }
+  expect tab.texts(css(".term span, .term .moved")) == ["32.00 ±0.20"]
 }
