@@ -18,7 +18,8 @@ pub Span is Json
 pub fn Span.touches(self, point: PointId) -> Bool { @from == point or @to == point }
 
 // `is_added` marks a dimension that isn't on the workshop's drawing, and was added for this order.
-// `tightened` lies within the drawn limits, and `moved` then shifts it along with the size.
+// `tightened` lies within the drawn limits, and `moved` then shifts it along with the size. No plan
+// or proposal changes a dimension that `is_kept`.
 pub data WorkshopDimension {
   key number: Int,
   span: Span,
@@ -26,6 +27,7 @@ pub data WorkshopDimension {
   tightened: Limits? = none,
   is_added: Bool = false,
   moved: Int = 0,
+  is_kept: Bool = false,
 }
   where drawn.is_in(:mm)
     and can_move(drawn, moved)

@@ -6,12 +6,13 @@ import widgets/dialog
 import ./badges { Tag }
 import ./desk
 import ./dimension_form { DimensionForm }
-import ./dimensions { Side, Span }
+import ./dimensions { Side, Span, WorkshopDimension }
 import ./entry { Entry }
 import ./length { Callout }
 import ./notation
 import ./order { Order }
 import ./remove_button { RemoveButton }
+import ./tighten_dialog { TightenDialog }
 
 // `remark` says what has been done about the dimension since it was drawn.
 data Line { number: Int, between: Text, size: Text, remark: Text }
@@ -44,6 +45,7 @@ fn lines_of(order: Order, side: Side) -> List<Line> {
 
 pub view DrawingPanel(side: Side, title: Str) {
   var correcting: Int? = none
+  var tightening: Int? = none
   live lines = lines_of(desk.order, side)
 
   <section class="panel stack drawing" data-side={side} aria-label={title} tabindex="-1">
@@ -51,7 +53,13 @@ pub view DrawingPanel(side: Side, title: Str) {
     if @lines.is_empty() {
       <p class="note">"Add each of the {side.owner}'s dimensions, just as it's drawn."</p>
     } else {
-      <DimensionTable side={side} lines={@lines} label={title} on.correct={@correcting = value}/>
+      <DimensionTable
+        side={side}
+        lines={@lines}
+        label={title}
+        on.correct={@correcting = value}
+        on.tighten={@tightening = value}
+      />
     }
     <DimensionForm
       key={side}
@@ -62,17 +70,20 @@ pub view DrawingPanel(side: Side, title: Str) {
     >
       <button aria-label="Add {side.owner} dimension"><Icon name={icons.plus}/>"Add"</button>
     </DimensionForm>
+    if @tightening is some(number) and desk.order.workshop_dimension(number) is some(found) {
+      <TightenDialog key={number} dimension={found} on.close={@tightening = none}/>
+    }
     if @correcting is some(number) {
       <CorrectionDialog side={side} number={number} on.close={@correcting = none}/>
     }
   </section>
 }
 
-view DimensionTable(side: Side, lines: List<Line>, label: Str, on.correct: Int) {
+view DimensionTable(side: Side, lines: List<Line>, label: Str, on.correct: Int, on.tighten: Int) {
   live columns = [
     data_table.column("between", "Dimension", sortable: false, cell_class: "wrap"),
     data_table.column("size", "Size, {side.unit.symbol}", sortable: false, cell_class: "wrap"),
-    data_table.actions_column("Actions", width: 76),
+    data_table.actions_column("Actions", width: if side == :workshop { 136 } else { 76 }),
   ]
   live table = data_table.table(lines, line => "{line.number}", @columns, is_paged: false)
 
@@ -86,14 +97,22 @@ view DimensionTable(side: Side, lines: List<Line>, label: Str, on.correct: Int) 
           <span>{line.size}</span>
           if not line.remark.is_empty() { <small>{line.remark}</small> }
         </div>
-        else => <RowButtons side={side} number={line.number} on.correct={on.correct(line.number)}/>
+        else => <RowButtons
+          side={side}
+          number={line.number}
+          on.correct={on.correct(line.number)}
+          on.tighten={on.tighten(line.number)}
+        />
       }
     }
   </data_table.Table>
 }
 
-view RowButtons(side: Side, number: Int, on.correct) {
+view RowButtons(side: Side, number: Int, on.correct, on.tighten) {
   <div class="row-buttons">
+    if side == :workshop and desk.order.workshop_dimension(number) is some(dimension) {
+      <WorkshopButtons dimension={dimension} on.tighten={on.tighten()}/>
+    }
     <button
       class="ghost icon small"
       aria-label="Edit {side.tag(number)}"
@@ -107,6 +126,29 @@ view RowButtons(side: Side, number: Int, on.correct) {
       on.remove={desk.change(order => order.remove_dimension(side, number))}
     />
   </div>
+}
+
+// These reach every workshop dimension, even one that's in no buyer dimension's chain.
+view WorkshopButtons(dimension: WorkshopDimension, on.tighten) {
+  tag = Side.workshop.tag(dimension.number)
+
+  <button
+    class="ghost icon small"
+    aria-label="Keep {tag}"
+    aria-pressed={dimension.is_kept}
+    data-tip="Keep, so that no plan or proposal changes it"
+    on.click={desk.change(order => order.set_kept(dimension.number, not dimension.is_kept))}
+  >
+    if dimension.is_kept { <Icon name={icons.lock}/> } else { <Icon name={icons.lock_open}/> }
+  </button>
+  <button
+    class="ghost icon small"
+    aria-label="Tighten {tag}"
+    data-tip="Move or tighten by hand"
+    on.click={on.tighten()}
+  >
+    <Icon name={icons.move_horizontal}/>
+  </button>
 }
 
 // Returns a dimension as it was entered, and words for anything that a change to it would drop.

@@ -98,3 +98,11 @@ test "a removed point doesn't stay chosen, even if a new one gets its id" {
   tab.press("enter")
   expect tab.value(css("#buyer-from")) == ""
 }
+
+test "a workshop dimension that's in no chain can be tightened from its drawing" {
+  tab = open_drawings()
+  for step in ["Remove B2", "Tighten W1"] { tab.click(step) }
+  tab.type(css("dialog input[aria-label=Variation]"), "0.1")
+  tab.click("Save")
+  expect sizes(tab, "workshop")[..2] == ["24.00 ±0.20", "Tightened to ±0.10"]
+}

@@ -15,5 +15,5 @@
 .explanation { text-wrap: balance }
 .term button { display: flex; flex-wrap: wrap; align-items: center; gap: 0 0.4rem; padding: 0.1rem 0.25rem; border-radius: 4px }
 .term button:hover { background: var(--muted) }
-.term del { color: var(--muted-foreground); font-size: 0.85em }
+.term :is(del, .kept) { color: var(--muted-foreground); font-size: 0.85em }
 .term :global(svg) { width: 0.8rem; height: 0.8rem; color: var(--muted-foreground) }

@@ -84,6 +84,7 @@ view TermRow(term: Term, on.tighten) {
             <del>{notation.variation(dimension.drawn, :mm)}</del>
           }
           <MovedMark dimension={dimension}/>
+          if dimension.is_kept { <small class="kept">"Kept"</small> }
           <Icon name={icons.pencil}/>
         </button>
       </div>

@@ -532,6 +532,17 @@ pub fn Order.restore(edit self, number: Int) {
   @workshop[at] = WorkshopDimension { ..@workshop[at], tightened: none, moved: 0 }
 }
 
+pub fn Order.set_kept(edit self, number: Int, is_kept: Bool) {
+  claim succeeds == (old self).has_dimension(:workshop, number)
+  claim @differs_only_in_workshop(old self, number)
+  claim every at, before in old @workshop {
+    if before.number == number { @workshop[at] == WorkshopDimension { ..before, is_kept } }
+  }
+
+  at = @find_workshop(number)
+  @workshop[at].is_kept = is_kept
+}
+
 pub fn Order.set_furthest(edit self, furthest: Furthest) {
   claim succeeds == (old @workshop).all(it => -furthest <= it.moved <= furthest)
   claim self == if fails { old self } else { Order { ..old self, furthest } }

@@ -110,6 +110,17 @@ test "correcting or restoring a dimension drops its move, and saving it unchange
   expect made.workshop[0].callout() == drawn
 }
 
+test "a kept dimension can still be changed by hand, and stays kept" {
+  var made = order_of(["AB 10 .1"], [])
+  made.set_kept(1, true)
+  made.set_furthest(mm("1"))
+  made.move_size(1, mm("0.5"))
+  made.tighten(1, limits("10.45", "10.6"))
+  made.restore(1)
+  made.correct_dimension(:workshop, 1, Span { from: 1, to: 3 }, made.workshop[0].drawn)
+  expect made.workshop[0].is_kept
+}
+
 test "a concession counts only while it's granted, and a new request needs a new answer" {
   var made = order_of([], ["AB 1 .01"])
   (drawn, wider) = (limits(".99", "1.01", :inches), limits(".98", "1.01", :inches))

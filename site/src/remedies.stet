@@ -37,8 +37,8 @@ fn stacks_to_trim(order: Order, dimension: BuyerDimension) -> List<Stack> {
   }
 }
 
-// Nothing has changed but the tightening of some workshop dimensions. Each of those is within the
-// limits that it had, and no finer than the workshop can hold.
+// Nothing has changed but the tightening of some workshop dimensions. None of those is kept, and
+// each is within the limits that it had, and no finer than the workshop can hold.
 spec fn is_trimmed(after: Order, before: Order) -> Bool {
   after.details == before.details
     and after.finest == before.finest
@@ -50,6 +50,7 @@ spec fn is_trimmed(after: Order, before: Order) -> Bool {
       now = after.workshop[at]
       now == was
         or (now == WorkshopDimension { ..was, tightened: now.tightened }
+          and not was.is_kept
           and was.limits().low <= now.limits().low
           and now.limits().high <= was.limits().high
           and now.limits().high - now.limits().low >= 2 * before.finest)
@@ -96,7 +97,7 @@ fn trim_loosest(edit order: Order, steps: [Step], excess: Int, scale: Scale) -> 
   links = steps.filter_map(
     step => order.workshop_dimension(step.link.number).map(it => (it, step.is_forward))
   )
-  roomy = links.filter(((dimension, _)) => dimension.limits().width() > least_width)
+  roomy = links.filter(((it, _)) => not it.is_kept and it.limits().width() > least_width)
   (loosest, is_forward) = try roomy.max_by(((dimension, is_upper)) => stray(dimension, is_upper))
 
   limits = loosest.limits()

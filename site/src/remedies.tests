@@ -26,6 +26,14 @@ test "a tightening goes by the moved limits, and leaves the move as it is" {
     == notation.read_callout("25.4", ".12", :mm)
 }
 
+test "a kept link gives up nothing, however loose it is" {
+  var order = order_of(["AB 38.1 .1", "AD 139.7 .2"], ["DB 4 .01"])
+  order.set_kept(2, true)
+  expect tightened_limits(order) == some([limits("38.05", "38.15"), limits("139.5", "139.9")])
+  order.set_kept(1, true)
+  expect tightened_limits(order) is none
+}
+
 test "nothing is proposed that's finer than the workshop can hold" {
   var order = order_of(["AB 12.7 .2", "BC 12.7 .2"], ["AC 1 .004"])
   order.finest = 50 * length.micron

@@ -42,6 +42,7 @@ view Tightening(dimension: BuyerDimension) {
     } else {
       <p class="note">
         "No tightening was found that fits, if the workshop can't hold finer than ±{notation.mm(desk.order.finest)}. Check both drawings, and the order of the points."
+        if desk.order.workshop.any(it => it.is_kept) { " Kept dimensions were left alone." }
       </p>
     }
   </div>

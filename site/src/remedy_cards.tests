@@ -56,3 +56,25 @@ test "a second tab sees a change, and can't undo over it" {
   expect verdicts(second) == ["Passes", "Passes", "Passes", "Fails", "Passes"]
   expect second.is_disabled("Undo") and not first.is_disabled("Undo")
 }
+
+test "a kept dimension is left alone, and the mark outlasts a reload and a trip through a file" {
+  tab = open_tab("/")
+  tab.click("Tighten W4")
+  tab.click("Keep")
+  tab.click("Save")
+  expect tab.texts(css(".proposal .tag")) == ["W1", "W2", "W3"]
+  tab.reload()
+  expect tab.texts(css(".term:has(.kept) .tag")) == ["W4"]
+  tab.click("Orders")
+  tab.click("Download")
+
+  other = open_tab("/", browser: "the buyer's")
+  other.add_file("kept.json", "application/json", tab.downloads()[0].body)
+  other.click("Orders")
+  other.type(css("input[type=file]"), "kept.json")
+  other.click("Drawings")
+  expect other.attribute("Keep W4", "aria-pressed") == "true"
+  other.click("Keep W4")
+  other.click("Compare")
+  expect other.texts(css(".proposal .tag")) == ["W1", "W2", "W3", "W4"]
+}

@@ -39,6 +39,7 @@ fn affected(after: Order, before: [Finding], number: Int) -> List<Finding> {
 pub view TightenDialog(dimension: WorkshopDimension, on.close) {
   var text = notation.variation(dimension.callout(), :mm)
   var size = notation.figure(dimension.nominal(), :mm)
+  var is_kept = dimension.is_kept
   live move = try_move(desk.order, dimension, @size)
   live moved_order = if @move is :valid(after) { after } else { desk.order }
   live moved = @moved_order.workshop_dimension(dimension.number) else dimension
@@ -47,14 +48,18 @@ pub view TightenDialog(dimension: WorkshopDimension, on.close) {
   live title = "Move or tighten {Side.workshop.tag(dimension.number)}"
 
   fn save() {
-    if @trial is :valid(after) {
-      desk.adopt(after)
-      on.close()
-    }
+    if @trial is :valid(after) { finish(after) }
   }
 
   fn restore() {
-    desk.change(order => order.restore(dimension.number))
+    var after = copy desk.order
+    after.restore(dimension.number)
+    finish(after)
+  }
+
+  fn finish(take after: Order) {
+    after.set_kept(dimension.number, @is_kept)
+    desk.adopt(after)
     on.close()
   }
 
@@ -86,6 +91,10 @@ pub view TightenDialog(dimension: WorkshopDimension, on.close) {
         unit={:mm}
         problem={@tightening.problem()}
       />
+      <label>
+        <input type="checkbox" aria-label="Keep" checked={edit @is_kept}/>
+        "Keep, so that no plan or proposal changes it"
+      </label>
       if @trial is :valid(after) {
         <ul class="effects" aria-label="Effect on the buyer's dimensions">
           for finding in affected(after, desk.compared.findings, dimension.number)
