@@ -5,12 +5,35 @@ import ./length { Limits, Unit }
 import ./notation
 import ./order { Order, Point }
 
-// The points are A, B, C, D and E, whose ids are 1 to 5. Each line reads like "AC 40 +0.2/-0.1".
-pub fn order_of(workshop: [Str], buyer: [Str]) -> Order {
+// The points are A, B, C and so on, whose ids count from 1. Each line reads like "AC 40 +0.2/-0.1".
+pub fn order_of(workshop: [Str], buyer: [Str], points: Size = 5) -> Order {
   var made = Order()
-  for name in ["A", "B", "C", "D", "E"] { made.add_point(name) }
+  for at in 0..points { made.add_point("ABCDEFGHI"[at..at + 1]) }
   for line in workshop { add_line(edit made, :workshop, line) }
   for line in buyer { add_line(edit made, :buyer, line) }
+  made
+}
+
+// The Crile forceps, on which six of the buyer's seven dimensions fail.
+pub fn crile() -> Order {
+  var made = order_of(
+    [
+      "AB 36 .2", "AC 41 .2", "CD 5.5 .1", "CE 11 .1", "DF 80 .3", "FG 6 .2", "GI 27.5 .2",
+      "HI 13.75 .2",
+    ],
+    [
+      "IA 6-1/4 1/32", "IB 4-7/8 1/32", "ID 4.47 .015", "IE 4-1/4 .020", "IF 1-5/16 1/64",
+      "IH .5 .010", "CE .433 .005",
+    ],
+    points: 9,
+  )
+  for at, name in [
+    "Tip", "Serration end", "Box front", "Pivot", "Box rear", "Ratchet", "Ring start",
+    "Ring center", "Ring end",
+  ] {
+    made.rename_point(at + 1, name)
+  }
+
   made
 }
 

@@ -1,0 +1,162 @@
+// Chooses the plan's moves and tightenings, by one rule at a time. slots.stet explains the method.
+// It's exact where just one chain joins any two points, and their order leaves them room.
+import ./bounds { Bound, Leeway }
+import ./chains { Link, Step }
+import ./comparison { Stack }
+import ./dimensions { Span }
+import ./easing
+import ./length { Grain, Limits, hundredth_mm, micron }
+import ./leveling { raise_evenly }
+import ./order { Order }
+import ./slots { Frame, Slot }
+
+// The limits that a buyer dimension should lie within, and whether it does now.
+pub data Goal { span: Span, limits: Limits, is_met: Bool }
+
+// A goal, with the chains that are to meet it. Their links are numbered by their slots.
+data Demand { target: Bound, stack: Stack }
+
+// `grains` has the scale that each bound is rounded inward to, if they've been chosen.
+data Problem { frame: Frame, demands: List<Demand> = [], grains: List<Grain> = [] }
+
+// A range may end up this much narrower than it could be, for the sake of round figures.
+const allowance = 2 * hundredth_mm
+
+// Returns the order with the workshop's limits fitted to as many of the goals as it can, or none if
+// it found no way to hold those that are met.
+pub fn fitted(order: Order, frame: Frame, goals: [Goal]) -> Order? {
+  var problem = Problem { frame }
+  if not problem.take_on(order, goals) { return none }
+
+  // The exact widths set the standard. Some are then given up, to get figures in hundredths.
+  anywhere = List.filled(frame.slots.size, Int(order.furthest))
+  exact = problem.widened(problem.narrowest(), anywhere, micron)
+  least = List.filled_by(exact.size, at => least_width(frame.slots[at], exact[at]))
+  problem.prefer_hundredths(least, anywhere)
+  widths = problem.widened(least, anywhere, hundredth_mm)
+
+  placed = problem.placed(widths, problem.least_moves(widths, anywhere))
+  easing.eased(order, frame, placed, problem.demands.map(it => it.target))
+}
+
+// Holds the goals that are met, and then takes each of the rest if it can. The narrowest windows
+// give each its best chance. Returns false if one that's met can't be held.
+fn Problem.take_on(edit self, order: Order, goals: [Goal]) -> Bool {
+  cores = @frame.slots.map(it => it.core)
+  links = List.filled_by(cores.size, at => {
+    Link {
+      number: at,
+      left: @frame.slots[at].left,
+      right: @frame.slots[at].right,
+      limits: cores[at],
+    }
+  })
+
+  var leeway = @leeway(@narrowest(), List.filled(cores.size, Int(order.furthest)))
+  for goal in goals.sorted_by(it => not it.is_met) {
+    (left, right) = slots.places_of(order, order.ends(goal.span))
+    found = comparison.worst_case(links, left, right) catch _ { panic("a part meets every core") }
+    demand = Demand { target: Bound.of(left, right, goal.limits), stack: found else continue }
+    if leeway.add(demand.bound(cores).rounded_in(micron)) {
+      @demands.push(demand)
+    } else if goal.is_met {
+      return false
+    }
+  }
+
+  true
+}
+
+fn Problem.narrowest(self) -> List<Int> { @frame.slots.map(it => it.core.width()) }
+
+// Shares the room evenly among the dimensions in the demands' chains. The rest stay at their cores,
+// where they're least in the way, until they're eased.
+fn Problem.widened(self, widths: [Int], furthest: [Int], grain: Grain) -> List<Int> {
+  tops = List.filled_by(widths.size, at => {
+    if @is_needed(at) { @frame.slots[at].home.width() } else { widths[at] }
+  })
+
+  var shifts = List.filled(@frame.points, 0)
+  raise_evenly(widths, tops, grain, tried => bounds.nudge(edit shifts, @bounds(tried, furthest)))
+}
+
+fn Problem.is_needed(self, at: Size) -> Bool { @demands.any(it => it.stack.uses(at)) }
+
+// A dimension that needn't be tightened isn't tightened for the sake of round figures.
+fn least_width(slot: Slot, exact: Int) -> Int {
+  if exact == slot.home.width() { return exact }
+  max(length.round_up(exact - allowance, hundredth_mm), slot.core.width())
+}
+
+// Rounds each bound inward to hundredths, unless these widths would then no longer fit.
+fn Problem.prefer_hundredths(edit self, widths: [Int], furthest: [Int]) {
+  var leeway = @leeway(widths, furthest), grains = List<Grain>()
+  for bound in @bounds(widths, furthest) {
+    grains.push(if leeway.add(bound.rounded_in(hundredth_mm)) { hundredth_mm } else { micron })
+  }
+
+  @grains = grains
+}
+
+// Returns how far each size may move. The longest move is as short as it can be, and then likewise
+// among the others.
+fn Problem.least_moves(self, widths: [Int], furthest: [Int]) -> List<Int> {
+  var shifts = List.filled(@frame.points, 0)
+  negated(raise_evenly(negated(furthest), List.filled(furthest.size, 0), hundredth_mm, tried => {
+    bounds.nudge(edit shifts, @bounds(widths, negated(tried)))
+  }))
+}
+
+fn negated(amounts: [Int]) -> List<Int> { amounts.map(it => -it) }
+
+// Shifts each window as little as it can. Those that no demand needs take what's left.
+fn Problem.placed(self, widths: [Int], furthest: [Int]) -> List<easing.Placing> {
+  var leeway = @leeway(widths, furthest)
+  var placed = List.filled_by(widths.size, at => {
+    slot = @frame.slots[at]
+    easing.Placing { window: slot.window(widths[at]), core: slot.core, is_needed: @is_needed(at) }
+  })
+
+  for at in List.filled_by(widths.size, at => at).sorted_by(at => not placed[at].is_needed) {
+    shift = slots.pin(edit leeway, @frame.slots[at].left, @frame.slots[at].right, 0)
+    placed[at].window = placed[at].window.shifted(shift)
+    placed[at].core = placed[at].core.shifted(shift)
+  }
+
+  placed
+}
+
+fn Problem.leeway(self, widths: [Int], furthest: [Int]) -> Leeway {
+  Leeway.of(@frame.points, @bounds(widths, furthest)) else panic("these widths and moves fit")
+}
+
+// What the shifts have to meet, if the windows are this wide and each may move this far.
+fn Problem.bounds(self, widths: [Int], furthest: [Int]) -> List<Bound> {
+  windows = List.filled_by(widths.size, at => @frame.slots[at].window(widths[at]))
+  var all = copy @frame.gaps
+  for at, slot in @frame.slots {
+    outermost = slot.outermost(furthest[at])
+    (least, most) = (outermost.low - windows[at].low, outermost.high - windows[at].high)
+    all.push(Bound { left: slot.left, right: slot.right, least, most })
+  }
+
+  for demand in @demands { all.push(demand.bound(windows)) }
+  List.filled_by(all.size, at => all[at].rounded_in(@grains.get(at) else micron))
+}
+
+// The shifts between its two points that keep the worst case within the target.
+fn Demand.bound(self, windows: [Limits]) -> Bound {
+  Bound {
+    ..@target,
+    least: @target.least + reach(@stack.back, windows),
+    most: @target.most - reach(@stack.out, windows),
+  }
+}
+
+fn reach(steps: [Step], windows: [Limits]) -> Int {
+  steps.sum(it => if it.is_forward {
+    windows[it.link.number].high
+  } else {
+    -windows[it.link.number].low
+  })
+}
