@@ -3,7 +3,6 @@
 import ./bounds { Bound, Leeway }
 import ./chains { Link, Step }
 import ./comparison { Stack }
-import ./dimensions { Span }
 import ./easing
 import ./length { Grain, Limits, hundredth_mm, micron }
 import ./leveling { raise_evenly }
@@ -11,7 +10,7 @@ import ./order { Order }
 import ./slots { Frame, Slot }
 
 // The limits that a buyer dimension should lie within, and whether it does now.
-pub data Goal { span: Span, limits: Limits, is_met: Bool }
+pub data Goal { target: Bound, is_met: Bool }
 
 // A goal, with the chains that are to meet it. Their links are numbered by their slots.
 data Demand { target: Bound, stack: Stack }
@@ -20,7 +19,7 @@ data Demand { target: Bound, stack: Stack }
 data Problem { frame: Frame, demands: List<Demand> = [], grains: List<Grain> = [] }
 
 // A range may end up this much narrower than it could be, for the sake of round figures.
-const allowance = 2 * hundredth_mm
+pub const allowance = 2 * hundredth_mm
 
 // Returns the order with the workshop's limits fitted to as many of the goals as it can, or none if
 // it found no way to hold those that are met.
@@ -35,8 +34,8 @@ pub fn fitted(order: Order, frame: Frame, goals: [Goal]) -> Order? {
   problem.prefer_hundredths(least, anywhere)
   widths = problem.widened(least, anywhere, hundredth_mm)
 
-  placed = problem.placed(widths, problem.least_moves(widths, anywhere))
-  easing.eased(order, frame, placed, problem.demands.map(it => it.target))
+  after = problem.applied(order, widths, least, problem.least_moves(widths, anywhere))
+  easing.eased(after, problem.demands.map(it => it.target))
 }
 
 // Holds the goals that are met, and then takes each of the rest if it can. The narrowest windows
@@ -54,9 +53,11 @@ fn Problem.take_on(edit self, order: Order, goals: [Goal]) -> Bool {
 
   var leeway = @leeway(@narrowest(), List.filled(cores.size, Int(order.furthest)))
   for goal in goals.sorted_by(it => not it.is_met) {
-    (left, right) = slots.places_of(order, order.ends(goal.span))
-    found = comparison.worst_case(links, left, right) catch _ { panic("a part meets every core") }
-    demand = Demand { target: Bound.of(left, right, goal.limits), stack: found else continue }
+    found = comparison.worst_case(links, goal.target.left, goal.target.right) catch _ {
+      panic("a part meets every core")
+    }
+
+    demand = Demand { target: goal.target, stack: found else continue }
     if leeway.add(demand.bound(cores).rounded_in(micron)) {
       @demands.push(demand)
     } else if goal.is_met {
@@ -109,21 +110,29 @@ fn Problem.least_moves(self, widths: [Int], furthest: [Int]) -> List<Int> {
 
 fn negated(amounts: [Int]) -> List<Int> { amounts.map(it => -it) }
 
-// Shifts each window as little as it can. Those that no demand needs take what's left.
-fn Problem.placed(self, widths: [Int], furthest: [Int]) -> List<easing.Placing> {
+// Shifts each window as little as it can. Those that no demand needs take what's left, and are then
+// opened up.
+fn Problem.applied(self, take order: Order, widths: [Int], least: [Int], furthest: [Int]) -> Order {
   var leeway = @leeway(widths, furthest)
-  var placed = List.filled_by(widths.size, at => {
+  for at in List.filled_by(widths.size, at => at).sorted_by(at => not @is_needed(at)) {
     slot = @frame.slots[at]
-    easing.Placing { window: slot.window(widths[at]), core: slot.core, is_needed: @is_needed(at) }
-  })
-
-  for at in List.filled_by(widths.size, at => at).sorted_by(at => not placed[at].is_needed) {
-    shift = slots.pin(edit leeway, @frame.slots[at].left, @frame.slots[at].right, 0)
-    placed[at].window = placed[at].window.shifted(shift)
-    placed[at].core = placed[at].core.shifted(shift)
+    shift = slots.pin(edit leeway, slot.left, slot.right, 0)
+    if slot.is_fixed { continue }
+    (core, window) = (slot.core.shifted(shift), slot.window(widths[at]).shifted(shift))
+    allowed = if @is_needed(at) { tidied(window, core, least[at], slot) } else { slot.outermost() }
+    size = core.low + order.finest
+    (moved, limits) = slot.loosest(allowed, Limits { low: size, high: size }, order.finest)
+    slots.adjust(edit order, at, moved, limits)
   }
 
-  placed
+  order
+}
+
+// One dimension that needs microns can push the next in its chain off the hundredths.
+fn tidied(window: Limits, core: Limits, least: Int, slot: Slot) -> Limits {
+  rounded = window.rounded_in(hundredth_mm) else return window
+  is_spared = window.width() < slot.home.width() and rounded.width() >= least
+  if is_spared and core.lies_within(rounded) { rounded } else { window }
 }
 
 fn Problem.leeway(self, widths: [Int], furthest: [Int]) -> Leeway {

@@ -1,5 +1,5 @@
 // Compares the plan with a slow model, which tries every way to set a small drawing's limits.
-import ./dimensions { Answer }
+import ./dimensions { Answer, Span }
 import ./length { Callout }
 import ./plan
 import ./samples { order_of }

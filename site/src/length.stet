@@ -75,6 +75,11 @@ pub fn Limits.joined(self, other: Limits) -> Limits {
   Limits { low: min(@low, other.low), high: max(@high, other.high) }
 }
 
+// The lengths that lie within both. There have to be some.
+pub fn Limits.shared(self, other: Limits) -> Limits {
+  Limits { low: max(@low, other.low), high: min(@high, other.high) }
+}
+
 // Rounds a pair of limits toward each other. Returns none if no mark of the scale lies within them.
 pub fn Limits.rounded_in(self, grain: Grain) -> Limits? {
   // Rounding never widens a limit, and takes less than one mark from each end.

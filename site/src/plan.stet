@@ -1,7 +1,10 @@
 // Plans the whole order at once: direct dimensions first, then moves and tightenings, and then a
 // request for whatever is left out.
+import ./bounds { Bound }
+import ./chains
 import ./comparison { Finding }
 import ./dimensions { Answer }
+import ./easing
 import ./fitting { Goal }
 import ./length { Limits }
 import ./order { Order }
@@ -27,26 +30,82 @@ pub fn plan_for(order: Order) -> Order? {
 
 // Returns the order with the direct dimensions that it lacks, and its limits fitted to its targets.
 fn refitted(order: Order) -> Order {
+  targets = order.buyer.map(it => target(comparison.judge(order, it)))
   controlled = with_controls(order)
-  goals = order.buyer.map(dimension => {
-    limits = target(comparison.judge(order, dimension))
-    is_met = lies_within(comparison.judge(controlled, dimension), limits)
-    Goal { span: dimension.span, limits, is_met }
+  was_met = met(controlled, targets)
+  goals = List.filled_by(targets.size, at => {
+    (left, right) = slots.places_of(order, order.buyer[at].span)
+    Goal { target: Bound.of(left, right, targets[at]), is_met: was_met[at] }
   })
 
-  frame = Frame.of(controlled) else return controlled
-  after = fitting.fitted(controlled, frame, goals) else return controlled
-  if is_sound(after, goals) { after } else { controlled }
-}
+  // With lone chains, a fit from the drawing is the best that there is. Any other fit could differ
+  // in each round, so it's only taken if it's clearly better.
+  for is_from_drawing in [true, false] {
+    frame = if is_from_drawing {
+      Frame.as_drawn(controlled) else continue
+    } else {
+      Frame.as_it_stands(controlled)
+    }
 
-// The workshop has room, and every goal that was met still is.
-fn is_sound(order: Order, goals: [Goal]) -> Bool {
-  compared = comparison.compare(order)
-  for at, goal in goals {
-    if goal.is_met and not lies_within(compared.findings[at], goal.limits) { return false }
+    after = fitting.fitted(controlled, frame, goals) else continue
+    if after == controlled { return after }
+    now_met = met(after, targets)
+    if not is_sound(after, now_met, was_met) { continue }
+    if now_met != was_met
+        or narrowest_tightened(after) > narrowest_tightened(controlled) + fitting.allowance
+        or (is_from_drawing and has_lone_chains(after) and eases(after, controlled)) {
+      return after
+    }
+
+    break
   }
 
-  compared.flaw is none
+  easing.eased(controlled, goals.filter(it => it.is_met).map(it => it.target))
+}
+
+// Says whether each buyer dimension is within its target.
+fn met(order: Order, targets: [Limits]) -> List<Bool> {
+  List.filled_by(
+    targets.size,
+    at => lies_within(comparison.judge(order, order.buyer[at]), targets[at]),
+  )
+}
+
+fn is_sound(order: Order, now_met: [Bool], was_met: [Bool]) -> Bool {
+  for at, is_met in now_met {
+    if was_met[at] and not is_met { return false }
+  }
+
+  comparison.find_flaw(order) is none
+}
+
+fn narrowest_tightened(order: Order) -> Int {
+  order.workshop.filter(it => not it.is_kept).filter_map(it => it.tightened?.width()).min()
+    else length.longest
+}
+
+// No two points are joined by more than one chain.
+fn has_lone_chains(order: Order) -> Bool {
+  links = order.links()
+  for at, link in links {
+    if (chains.tightest(links[..at], link.left, link.right) catch _ { return false }) is not none {
+      return false
+    }
+  }
+
+  true
+}
+
+// Some range is wider, or some size is nearer to its drawing.
+fn eases(after: Order, before: Order) -> Bool {
+  for at, was in before.workshop {
+    now = after.workshop[at]
+    if now.limits().width() > was.limits().width() or now.moved.abs() < was.moved.abs() {
+      return true
+    }
+  }
+
+  false
 }
 
 // The limits that the plan aims to bring a buyer dimension within.

@@ -5,67 +5,92 @@
 // chosen, every rule is a bound on the shift between two points. And since the part stays well
 // inside each window, with its points in order, the workshop keeps its room.
 import ./bounds { Bound, Leeway }
-import ./chains { PointId }
-import ./dimensions { WorkshopDimension }
+import ./dimensions { Span, WorkshopDimension }
 import ./length { Limits, hundredth_mm, micron }
 import ./order { Order }
 
 // One workshop dimension, between the points at these places in the list. `home` is its limits as
-// drawn, `moves` is how far those may move, and `core` is its narrowest window.
-pub data Slot { left: Size, right: Size, home: Limits, moves: Limits, core: Limits }
+// drawn, `moves` is how far those may move, and `core` is its narrowest window. One that `is_fixed`
+// has just one window, which is the limits that it has now.
+pub data Slot {
+  left: Size,
+  right: Size,
+  home: Limits,
+  moves: Limits,
+  core: Limits,
+  is_fixed: Bool = false,
+}
 
 // `gaps` bound the shifts that keep the points in their order.
 pub data Frame { points: Size, slots: List<Slot>, gaps: List<Bound> }
 
+// Takes the sample part from the drawing, so that earlier moves and tightenings make no difference.
 // Returns none if no part is well inside all of the limits that the workshop could be given.
-pub fn Frame.of(order: Order) -> Frame? {
-  points = order.points.size
+pub fn Frame.as_drawn(order: Order) -> Frame? {
+  slots = order.workshop.map(it => slot_for(order, it))
+  needed = slots.map(it => it.bound(it.outermost(), margin: order.finest))
+  var leeway = try Leeway.of(order.points.size, gaps_in(order) + needed)
+  for slot in slots.sorted_by(it => it.home.width()) {
+    leeway.add(slot.bound(slot.home, margin: order.finest))
+  }
+
+  centered(order, slots, slots.map(it => it.home), leeway)
+}
+
+// Takes the sample part from the limits in force, so that what's met now can always be held. A
+// dimension is fixed if that part can't be well inside it.
+pub fn Frame.as_it_stands(order: Order) -> Frame {
   var slots = order.workshop.map(it => slot_for(order, it))
-  gaps = List.filled_by(max(points - 1, 0), at => Bound {
+  present = order.workshop.map(it => it.limits())
+  needed = List.filled_by(slots.size, at => slots[at].bound(present[at]))
+  var leeway =
+    Leeway.of(order.points.size, gaps_in(order) + needed) else panic("a part can be made")
+  for at, limits in present {
+    if not leeway.add(slots[at].bound(limits, margin: order.finest)) { slots[at].fix(limits) }
+  }
+
+  centered(order, slots, present, leeway)
+}
+
+// Chooses the part that's nearest to the middle of these limits. A loose dimension has the most to
+// spare, so it's the last to be centered.
+fn centered(order: Order, take slots: List<Slot>, limits: [Limits], take leeway: Leeway) -> Frame {
+  for at in List.filled_by(slots.size, at => at).sorted_by(at => limits[at].width()) {
+    edit slot = slots[at]
+    size = pin(edit leeway, slot.left, slot.right, (limits[at].low + limits[at].high) / 2)
+    if not slot.is_fixed {
+      slot.core = Limits { low: size - order.finest, high: size + order.finest }
+    }
+  }
+
+  var gaps = List<Bound>()
+  for gap in gaps_in(order) {
+    size = pin(edit leeway, gap.left, gap.right, 0)
+    gaps.push(Bound { ..gap, least: gap.least - size, most: gap.most - size })
+  }
+
+  Frame { points: order.points.size, slots, gaps }
+}
+
+pub fn gaps_in(order: Order) -> List<Bound> {
+  List.filled_by(max(order.points.size - 1, 0), at => Bound {
     left: at,
     right: at + 1,
     least: 0,
     most: length.longest,
   })
-
-  var leeway =
-    try Leeway.of(points, gaps + slots.map(it => it.inside(it.outermost(), order.finest)))
-
-  // A loose dimension has the most to spare, so it's the last to be centered.
-  turns = List.filled_by(slots.size, at => at).sorted_by(at => slots[at].home.width())
-  for at in turns { leeway.add(slots[at].inside(slots[at].home, order.finest)) }
-  for at in turns {
-    edit slot = slots[at]
-    size = pin(edit leeway, slot.left, slot.right, (slot.home.low + slot.home.high) / 2)
-    if not order.workshop[at].is_kept {
-      slot.core = Limits { low: size - order.finest, high: size + order.finest }
-    }
-  }
-
-  var shifts = List<Bound>()
-  for gap in gaps {
-    size = pin(edit leeway, gap.left, gap.right, 0)
-    shifts.push(Bound { ..gap, least: gap.least - size, most: gap.most - size })
-  }
-
-  Frame { points, slots, gaps: shifts }
 }
 
-// A kept dimension has one window, which is the limits that it has now.
-fn slot_for(order: Order, dimension: WorkshopDimension) -> Slot {
-  (left, right) = places_of(order, order.ends(dimension.span))
-  if dimension.is_kept {
-    home = dimension.limits()
-    return Slot { left, right, home, moves: Limits { low: 0, high: 0 }, core: home }
-  }
+pub fn slot_for(order: Order, dimension: WorkshopDimension) -> Slot {
+  (left, right) = places_of(order, dimension.span)
+  home = dimension.drawn.limits
+  var slot = Slot { left, right, home, moves: moves_for(order, dimension), core: home }
+  if dimension.is_kept { slot.fix(dimension.limits()) }
+  slot
+}
 
-  Slot {
-    left,
-    right,
-    home: dimension.drawn.limits,
-    moves: moves_for(order, dimension),
-    core: dimension.drawn.limits,
-  }
+fn Slot.fix(edit self, limits: Limits) {
+  (@home, @core, @moves, @is_fixed) = (limits, limits, Limits { low: 0, high: 0 }, true)
 }
 
 // The moves that the order allows, and that leave figures that a drawing could have.
@@ -77,7 +102,8 @@ fn moves_for(order: Order, dimension: WorkshopDimension) -> Limits {
   }
 }
 
-pub fn places_of(order: Order, ends: (PointId, PointId)) -> (Size, Size) {
+pub fn places_of(order: Order, span: Span) -> (Size, Size) {
+  ends = order.ends(span)
   (
     order.place_of(ends.0) else panic("a dimension begins at a point"),
     order.place_of(ends.1) else panic("a dimension ends at a point"),
@@ -92,7 +118,7 @@ pub fn pin(edit leeway: Leeway, left: Size, right: Size, wanted: Int) -> Int {
 }
 
 // The result is in hundredths of a millimeter if any are in the range, and otherwise in microns.
-pub fn nearest(range: Limits, wanted: Int) -> Int {
+fn nearest(range: Limits, wanted: Int) -> Int {
   if range.rounded_in(hundredth_mm) is some(marks) {
     return length.round_down(wanted, hundredth_mm).clamp(marks.low, marks.high)
   }
@@ -100,7 +126,7 @@ pub fn nearest(range: Limits, wanted: Int) -> Int {
   length.round_down(wanted, micron).clamp(range.low, range.high)
 }
 
-fn Slot.inside(self, limits: Limits, margin: Int) -> Bound {
+pub fn Slot.bound(self, limits: Limits, margin: Int = 0) -> Bound {
   Bound { left: @left, right: @right, least: limits.low + margin, most: limits.high - margin }
 }
 
@@ -121,4 +147,27 @@ pub fn Slot.window(self, width: Int) -> Limits {
   moved = min(max(0, @core.high - @home.high), @core.low - @home.low)
   low = (@core.low + half - below).clamp(@home.low + moved, @home.high + moved - width)
   Limits { low, high: low + width }
+}
+
+// Returns the widest limits within those allowed, and the least move that gets them. One of the
+// `sizes` has to lie inside them by the margin.
+pub fn Slot.loosest(self, allowed: Limits, sizes: Limits, margin: Int) -> (Int, Limits) {
+  (to_low, to_high) = (allowed.low - @home.low, allowed.high - @home.high)
+  if allowed.width() <= @home.width() {
+    return (nearest(@moves.shared(Limits { low: to_high, high: to_low }), 0), allowed)
+  }
+
+  holding = Limits { low: sizes.low + margin - @home.high, high: sizes.high - margin - @home.low }
+  moved = nearest(holding.shared(Limits { low: to_low, high: to_high }), 0)
+  (moved, @home.shifted(moved))
+}
+
+pub fn adjust(edit order: Order, at: Size, moved: Int, limits: Limits) {
+  number = order.workshop[at].number
+  {
+    order.move_size(number, moved)
+    order.tighten(number, limits)
+  } catch _ {
+    panic("a window lies within the drawn limits, as they may be moved")
+  }
 }

@@ -1,7 +1,7 @@
 import ./samples { limits, mm, order_of }
 
 fn slots_of(order: Order) -> List<Slot> {
-  Frame.of(order)?.slots else panic("the workshop has room to spare")
+  Frame.as_drawn(order)?.slots else panic("the workshop has room to spare")
 }
 
 test "windows grow from the middle of the drawn limits, and fill them" {
