@@ -89,7 +89,7 @@ main > .reopened { margin-bottom: 1rem }
 .verdict { display: inline-flex; align-items: center; gap: 0.3rem; padding: 0.15rem 0.6rem 0.15rem 0.45rem; border-radius: 1rem }
 .verdict svg { width: 0.95rem; height: 0.95rem }
 
-.moved { color: var(--doubtful); font-size: 0.82em; font-weight: 700; white-space: nowrap }
+.moved, .figures .moved { color: var(--doubtful); font-size: 0.82em; font-weight: 700; white-space: nowrap }
 
 .note { color: var(--muted-foreground); font-size: 0.87rem }
 

@@ -8,6 +8,7 @@ import ./example
 import ./finding_panel { FindingPanel }
 import ./findings_table { FindingsTable }
 import ./order { Order }
+import ./plan_dialog { NoPlan, PlanDialog }
 import ./screens
 import ./wording
 
@@ -65,6 +66,8 @@ fn start_own_order() {
 }
 
 view Summary() {
+  var shows_plan = false
+
   <header class="summary">
     <h2 aria-live="polite">{wording.headline(desk.compared)}</h2>
     <ul class="tally">
@@ -73,9 +76,20 @@ view Summary() {
         if count > 0 { <li data-verdict={verdict}>"{verdict.label}: {count}"</li> }
       }
     </ul>
-    if desk.compared.is_agreed() {
-      <button class="primary small" on.click={screens.show(:sheet)}>"Go to the sheet"</button>
-    }
+    <div class="row">
+      if desk.compared.flaw is none {
+        <button
+          class="small"
+          class.primary={not desk.compared.is_agreed()}
+          on.click={@shows_plan = true}
+        >
+          "Plan the whole order"
+        </button>
+      }
+      if desk.compared.is_agreed() {
+        <button class="primary small" on.click={screens.show(:sheet)}>"Go to the sheet"</button>
+      }
+    </div>
   </header>
   if desk.order == example.forceps() {
     <p class="invitation">
@@ -85,4 +99,6 @@ view Summary() {
     </p>
   }
   <FlawAlert flaw={desk.compared.flaw}/>
+  if desk.compared.flaw is not none { <NoPlan/> }
+  if @shows_plan { <PlanDialog on.close={@shows_plan = false}/> }
 }

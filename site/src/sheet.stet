@@ -151,19 +151,6 @@ fn open_items(compared: comparison.Comparison) -> List<Text> {
   }
 
   if compared.flaw is some(flaw) { items.push(wording.explain_flaw(flaw)) }
-  for finding in compared.unsettled() {
-    items.push(
-      "{Side.buyer.tag(finding.dimension.number)}: {wording.explain(finding)}{unanswered(finding)}"
-    )
-  }
-
+  for finding in compared.unsettled() { items.push(wording.open_item(finding)) }
   items
-}
-
-fn unanswered(finding: Finding) -> Str {
-  match finding.dimension.concession?.answer else return "" {
-    :awaited => " A concession has been requested."
-    :refused => " A concession was refused."
-    :granted => " The concession doesn't cover that."
-  }
 }

@@ -1,5 +1,7 @@
 // Steps and questions that the page tests share.
-import test_tabs { BrowserTab, css }
+import json
+import test_tabs { BrowserTab, css, open_tab }
+import ./order { Order }
 
 pub fn verdicts(tab: BrowserTab) -> List<Text> { tab.texts(css(".findings .verdict")) }
 
@@ -24,4 +26,13 @@ pub fn set_furthest(tab: BrowserTab, text: Str) {
   tab.type("Furthest it can move a size", text)
   tab.press("enter")
   tab.click("Compare")
+}
+
+// Opens a page on this order, by way of a file.
+pub fn open_order(order: Order) -> BrowserTab {
+  tab = open_tab("/")
+  tab.add_file("order.json", "application/json", json.encode(order))
+  tab.click("Orders")
+  tab.type(css("input[type=file]"), "order.json")
+  tab
 }

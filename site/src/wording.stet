@@ -90,6 +90,19 @@ pub fn explain(finding: Finding) -> Text {
   }
 }
 
+// Says why a dimension isn't settled, and where its concession stands.
+pub fn open_item(finding: Finding) -> Text {
+  "{Side.buyer.tag(finding.dimension.number)}: {explain(finding)}{unanswered(finding)}"
+}
+
+fn unanswered(finding: Finding) -> Str {
+  match finding.dimension.concession?.answer else return "" {
+    :awaited => " A concession has been requested."
+    :refused => " A concession was refused."
+    :granted => " The concession doesn't cover that."
+  }
+}
+
 // An overrun is rounded up and a margin is rounded down, so that neither flatters the workshop.
 fn overrun(finding: Finding) -> Text {
   (under, over) = finding.excess() else panic("a dimension that's outside its limits has a range")
