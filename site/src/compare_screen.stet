@@ -2,6 +2,7 @@
 import extra/zoomable { Zoomable }
 import ./badges { FlawAlert }
 import ./comparison { Verdict }
+import ./concession_card { AwaitedRequests }
 import ./desk
 import ./diagram { Diagram }
 import ./example
@@ -100,5 +101,6 @@ view Summary() {
   }
   <FlawAlert flaw={desk.compared.flaw}/>
   if desk.compared.flaw is not none { <NoPlan/> }
+  <AwaitedRequests/>
   if @shows_plan { <PlanDialog on.close={@shows_plan = false}/> }
 }

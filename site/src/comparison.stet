@@ -229,6 +229,10 @@ pub fn Comparison.unsettled(self) -> List<Finding> {
   @findings.filter(it => not it.verdict.is_settled)
 }
 
+pub fn Comparison.awaited(self) -> List<Finding> {
+  @findings.filter(it => it.dimension.concession is some(asked) and asked.answer == :awaited)
+}
+
 pub fn Comparison.is_agreed(self) -> Bool {
   @flaw is none and not @findings.is_empty() and @findings.all(it => it.verdict.is_settled)
 }

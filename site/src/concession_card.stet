@@ -75,7 +75,7 @@ view Request(finding: Finding, asked: Concession, on.change) {
     <div class="links">
       <button
         class="ghost small"
-        on.click={copy_request(wording.request_letter(desk.order, finding, asked))}
+        on.click={copy_request(wording.request_letter(desk.order, [finding]))}
       >
         <Icon name={icons.clipboard_copy}/>"Copy the request"
       </button>
@@ -87,6 +87,22 @@ view Request(finding: Finding, asked: Concession, on.change) {
         "Withdraw"
       </button>
     </div>
+  </div>
+}
+
+// Offers one message that has all of the order's awaited requests.
+pub view AwaitedRequests() {
+  awaited = desk.compared.awaited()
+
+  if awaited.is_empty() { return }
+
+  <div class="awaited">
+    <span>
+      "Awaiting the buyer's answer: {wording.listed(awaited.map(it => Side.buyer.tag(it.dimension.number)))}."
+    </span>
+    <button class="small" on.click={copy_request(wording.request_letter(desk.order, awaited))}>
+      <Icon name={icons.clipboard_copy}/>"Copy all requests"
+    </button>
   </div>
 }
 

@@ -1,5 +1,5 @@
 import test_tabs { BrowserTab, css, open_tab }
-import ./samples { limits, mm, order_of }
+import ./samples { crile, limits, mm, order_of }
 import ./steps { open_order, verdicts }
 
 with test_tabs
@@ -86,4 +86,27 @@ test "a plan isn't left open over another tab's change" {
   first.click("Plan the whole order")
   second.click("Tighten")
   expect not first.is_visible("Accept the plan") and verdicts(first)[1] == "Passes"
+}
+
+test "one message lists every awaited request, and the sheet is a draft until they're granted" {
+  tab = open_order(crile())
+  expect not tab.is_visible("Copy all requests")
+  for step in ["Plan the whole order", "Accept the plan", "Copy all requests"] { tab.click(step) }
+  expect tab.is_visible("Awaiting the buyer's answer: B3 and B6.")
+  letter = tab.copied() else panic("it was copied")
+  [subject, b3, b6] = letter.split_text("\n\n").list() else panic("there are two requests")
+  expect subject == "Concession requests: Untitled order"
+  expect b3.starts_with("Dimension B3, Ring end → Pivot\nYour drawing: 4.470 ±0.015 in")
+  expect b6.lines() == [
+    "Dimension B6, Ring end → Ring center",
+    "Your drawing: 0.500 ±0.010 in (0.490 to 0.510 in)",
+    "Our worst case: 0.5334 to 0.5493 in (13.550 to 13.950 mm)",
+    "We ask you to accept: 0.500 +0.050/−0.010 in (0.490 to 0.550 in)",
+  ]
+
+  for step in ["Show B3", "Granted", "Copy all requests"] { tab.click(step) }
+  expect tab.copied() == "Concession request: Untitled order\n{b6}"
+  expect not tab.is_visible("Go to the sheet")
+  for step in ["Show B6", "Granted"] { tab.click(step) }
+  expect tab.is_visible("Go to the sheet") and not tab.is_visible("Copy all requests")
 }

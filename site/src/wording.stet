@@ -138,12 +138,19 @@ pub fn explain_reopened(numbers: [Int]) -> Text {
   "{tags} {if numbers.size == 1 { "needs" } else { "need" }} an answer again, since a concession belongs to one buyer and one order."
 }
 
-// A message to the buyer. The worst case is rounded outward, so that it's never understated.
-pub fn request_letter(order: Order, finding: Finding, asked: Concession) -> Text {
-  dimension = finding.dimension
+// A message to the buyer, with a paragraph for each of these that has a concession.
+pub fn request_letter(order: Order, findings: [Finding]) -> Text {
+  requests = findings.filter_map(it => request(order, it, try it.dimension.concession))
   reference = if order.details.reference.is_blank() { "" } else { " ({order.details.reference})" }
+  subject = "{set_apart(order.title())}{reference}"
+  if requests is [only] { return "Concession request: {subject}\n{only}" }
+  "Concession requests: {subject}\n\n{requests.join("\n\n")}"
+}
+
+// The worst case is rounded outward, so that it's never understated.
+fn request(order: Order, finding: Finding, asked: Concession) -> Text {
+  dimension = finding.dimension
   var lines: List<Text> = [
-    "Concession request: {set_apart(order.title())}{reference}",
     "Dimension {Side.buyer.tag(dimension.number)}, {order.describe(dimension.span)}",
     "Your drawing: {spelled_out(dimension, dimension.drawn.limits)}",
   ]
