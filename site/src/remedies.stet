@@ -144,6 +144,9 @@ pub fn direct_control(order: Order, dimension: BuyerDimension) -> Callout? {
 
   for scale in scales {
     control = converted(dimension.drawn, scale) else continue
+
+    // Trying it would show this too, but the plan may ask a hundred times.
+    if control.limits.width() < 2 * order.finest { continue }
     after = try with_control(order, dimension.span, control)
     if is_cured(after, dimension) { return control }
   }
