@@ -3,16 +3,21 @@
 import ./bounds { Bound, Leeway }
 import ./length { Limits, hundredth_mm }
 import ./order { Order }
-import ./slots { Slot }
+import ./slots { Slot, is_refitted }
 
 // What some of the workshop's dimensions allow. `worst` has their worst cases, and `inner` has the
 // parts that are well inside them with their points in order. One such part is proof of room.
 data Others { worst: Leeway, inner: Leeway }
 
 // The targets have to be met already, and they stay so.
-pub fn eased(take order: Order, targets: [Bound]) -> Order {
-  all = order.workshop.map(it => slots.slot_for(order, it))
+pub fn eased(before: Order, targets: [Bound]) -> Order {
+  claim is_refitted(result, before) and result.buyer == before.buyer
+
+  all = before.workshop.map(it => slots.slot_for(before, it))
+  var order = before
   loop {
+    invariant is_refitted(order, before) and order.buyer == before.buyer
+
     limits = order.workshop.map(it => it.limits())
     everyone = List.filled_by(all.size, at => at)
     if others_of(order, all, everyone) is none { return order }
@@ -47,6 +52,8 @@ fn Others.including(take self, order: Order, all: [Slot], chosen: [Int]) -> Othe
 
 // Each dimension has to be judged against all of the others. Halving the list shares that work.
 fn ease_each(edit order: Order, all: [Slot], turns: [Int], rest: Others, targets: [Bound]) {
+  claim is_refitted(order, old order) and order.buyer == old order.buyer
+
   match turns {
     [] => {}
     [at] => ease(edit order, at, all[at], rest, targets)
@@ -61,6 +68,8 @@ fn ease_each(edit order: Order, all: [Slot], turns: [Int], rest: Others, targets
 }
 
 fn ease(edit order: Order, at: Size, slot: Slot, others: Others, targets: [Bound]) {
+  claim is_refitted(order, old order) and order.buyer == old order.buyer
+
   (window, was_moved) = (order.workshop[at].limits(), order.workshop[at].moved)
   outermost = slot.outermost(length.round_down(order.furthest, hundredth_mm)).joined(window)
   allowed = outermost.shared(spare(slot, window, others.worst, targets))

@@ -7,7 +7,7 @@ import ./easing
 import ./length { Grain, Limits, hundredth_mm, micron }
 import ./leveling { raise_evenly }
 import ./order { Order }
-import ./slots { Frame, Slot }
+import ./slots { Frame, Slot, is_refitted }
 
 // The limits that a buyer dimension should lie within, and whether it does now.
 pub data Goal { target: Bound, is_met: Bool }
@@ -24,6 +24,8 @@ pub const allowance = 2 * hundredth_mm
 // Returns the order with the workshop's limits fitted to as many of the goals as it can, or none if
 // it found no way to hold those that are met.
 pub fn fitted(order: Order, frame: Frame, goals: [Goal]) -> Order? {
+  claim if result is some(after) { is_refitted(after, order) and after.buyer == order.buyer }
+
   var problem = Problem { frame }
   if not problem.take_on(order, goals) { return none }
 
@@ -112,9 +114,13 @@ fn negated(amounts: [Int]) -> List<Int> { amounts.map(it => -it) }
 
 // Shifts each window as little as it can. Those that no demand needs take what's left, and are then
 // opened up.
-fn Problem.applied(self, take order: Order, widths: [Int], least: [Int], furthest: [Int]) -> Order {
-  var leeway = @leeway(widths, furthest)
+fn Problem.applied(self, before: Order, widths: [Int], least: [Int], furthest: [Int]) -> Order {
+  claim is_refitted(result, before) and result.buyer == before.buyer
+
+  var order = before, leeway = @leeway(widths, furthest)
   for at in List.filled_by(widths.size, at => at).sorted_by(at => not @is_needed(at)) {
+    invariant is_refitted(order, before) and order.buyer == before.buyer
+
     slot = @frame.slots[at]
     shift = slots.pin(edit leeway, slot.left, slot.right, 0)
     if slot.is_fixed { continue }

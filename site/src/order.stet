@@ -656,7 +656,7 @@ spec fn Order.differs_only_in_buyer(self, before: Order, number: Int) -> Bool {
     and (every at, was in before.buyer { was.number == number or @buyer[at] == was })
 }
 
-spec fn Order.has_frame_of(self, before: Order) -> Bool {
+pub spec fn Order.has_frame_of(self, before: Order) -> Bool {
   @points == before.points
     and @details == before.details
     and @finest == before.finest

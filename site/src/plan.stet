@@ -2,35 +2,119 @@
 // request for whatever is left out.
 import ./bounds { Bound }
 import ./chains
-import ./comparison { Finding }
-import ./dimensions { Answer }
+import ./comparison { Finding, judge }
+import ./dimensions { BuyerDimension }
 import ./easing
 import ./fitting { Goal }
 import ./length { Limits }
 import ./order { Order }
 import ./remedies
-import ./slots { Frame }
+import ./sequence { is_workable }
+import ./slots { Frame, is_refitted }
 
 // Returns the order as the plan would leave it, or none while the workshop's figures can't be
 // right.
 pub fn plan_for(order: Order) -> Order? {
+  claim (result is none) == not is_workable(order)
+
+  // It leaves the workshop room, and changes nothing but what it's meant to. So no kept dimension
+  // or existing concession changes, and no concession is granted.
+  claim if result is some(after) {
+    is_workable(after) and is_refitted(after, order) and only_requests(after.buyer, order.buyer)
+  }
+
+  // Whatever is within its target stays so.
+  claim if result is some(after) {
+    every at, was in order.buyer {
+      aim = target(judge(order, was))
+      if lies_within(judge(order, was), aim) { lies_within(judge(after, after.buyer[at]), aim) }
+    }
+  }
+
+  // No dimension is unsettled.
+  claim if result is some(after) {
+    every at, was in order.buyer {
+      is_no_worse(judge(after, after.buyer[at]), judge(order, was))
+    }
+  }
+
   if comparison.find_flaw(order) is not none { return none }
 
   // The plan's own requests are targets for the next plan, so this goes on until that one would
   // change nothing. The targets only ever narrow, and the second round is nearly always the last.
-  var planned = copy order
+  var planned = with_requests(refitted(order), order)
   loop {
+    invariant is_refitted(planned, order) and only_requests(planned.buyer, order.buyer)
+
     next = refitted(planned)
-    if next == planned and planned != order { return planned }
-    requested = with_requests(next, order)
-    if requested == planned { return planned }
-    planned = requested
+    if next == planned { break }
+    planned = with_requests(next, order)
+  }
+
+  if not is_sound(planned, order, targets_of(order)) { panic("a plan does no harm") }
+  prove every at, dimension in order.buyer {
+    if judge(order, dimension) returns was and judge(planned, planned.buyer[at]) returns now {
+      is_no_worse(now, was)
+    }
+  } by {
+    target_keeps_it_settled(planned, order, at)
+  }
+
+  planned
+}
+
+// What passed still passes, and what the buyer had conceded is still settled.
+spec fn is_no_worse(now: Finding, was: Finding) -> Bool {
+  (was.verdict != :passes or now.verdict == :passes)
+    and (was.verdict != :conceded or now.verdict is :passes | :conceded)
+}
+
+proof fn target_keeps_it_settled(after: Order, before: Order, at: Size) {
+  require only_requests(after.buyer, before.buyer) and at < before.buyer.size
+  claim if judge(before, before.buyer[at]) returns was
+      and judge(after, after.buyer[at]) returns now {
+    is_no_worse(now, was) or (lies_within(was, target(was)) and not lies_within(now, target(was)))
   }
 }
 
+// Some dimensions that had no concession now await one, and the rest are as they were.
+spec fn only_requests(after: [BuyerDimension], before: [BuyerDimension]) -> Bool {
+  after.size == before.size and every at, was in before {
+    after[at] == was
+      or (was.concession is none
+        and after[at].concession is some(asked)
+        and asked.answer == :awaited
+        and after[at] == BuyerDimension { ..was, concession: asked })
+  }
+}
+
+// The workshop has room, and whatever was within its target still is.
+fn is_sound(after: Order, before: Order, targets: [Limits]) -> Bool {
+  claim if result {
+    is_workable(after) and every at, aim in targets {
+      if lies_within(judge(before, before.buyer[at]), aim) {
+        lies_within(judge(after, after.buyer[at]), aim)
+      }
+    }
+  }
+
+  for at, aim in targets {
+    if lies_within(judge(before, before.buyer[at]), aim)
+        and not lies_within(judge(after, after.buyer[at]), aim) {
+      return false
+    }
+  }
+
+  comparison.find_flaw(after) is none
+}
+
+fn targets_of(order: Order) -> List<Limits> { order.buyer.map(it => target(judge(order, it))) }
+
 // Returns the order with the direct dimensions that it lacks, and its limits fitted to its targets.
 fn refitted(order: Order) -> Order {
-  targets = order.buyer.map(it => target(comparison.judge(order, it)))
+  claim is_refitted(result, order) and result.buyer == order.buyer
+
+  targets = targets_of(order)
   controlled = with_controls(order)
   was_met = met(controlled, targets)
   goals = List.filled_by(targets.size, at => {
@@ -49,9 +133,8 @@ fn refitted(order: Order) -> Order {
 
     after = fitting.fitted(controlled, frame, goals) else continue
     if after == controlled { return after }
-    now_met = met(after, targets)
-    if not is_sound(after, now_met, was_met) { continue }
-    if now_met != was_met
+    if not is_sound(after, controlled, targets) { continue }
+    if met(after, targets) != was_met
         or narrowest_tightened(after) > narrowest_tightened(controlled) + fitting.allowance
         or (is_from_drawing and has_lone_chains(after) and eases(after, controlled)) {
       return after
@@ -65,18 +148,7 @@ fn refitted(order: Order) -> Order {
 
 // Says whether each buyer dimension is within its target.
 fn met(order: Order, targets: [Limits]) -> List<Bool> {
-  List.filled_by(
-    targets.size,
-    at => lies_within(comparison.judge(order, order.buyer[at]), targets[at]),
-  )
-}
-
-fn is_sound(order: Order, now_met: [Bool], was_met: [Bool]) -> Bool {
-  for at, is_met in now_met {
-    if was_met[at] and not is_met { return false }
-  }
-
-  comparison.find_flaw(order) is none
+  List.filled_by(targets.size, at => lies_within(judge(order, order.buyer[at]), targets[at]))
 }
 
 fn narrowest_tightened(order: Order) -> Int {
@@ -131,9 +203,13 @@ pub fn left_open(findings: [Finding]) -> List<Finding> {
 }
 
 fn with_controls(order: Order) -> Order {
+  claim is_refitted(result, order) and result.buyer == order.buyer
+
   var after = order
   for dimension in order.buyer {
-    if comparison.judge(after, dimension).verdict != :uncontrolled { continue }
+    invariant is_refitted(after, order) and after.buyer == order.buyer
+
+    if judge(after, dimension).verdict != :uncontrolled { continue }
     control = remedies.direct_control(after, dimension) else continue
     after.add_control(dimension.span, control) catch _ { panic("the proposal has been tried") }
   }
@@ -143,9 +219,14 @@ fn with_controls(order: Order) -> Order {
 
 // Each dimension that had no concession before the plan gets the suggested one, if it needs it.
 fn with_requests(take after: Order, before: Order) -> Order {
+  proved require is_refitted(after, before) and only_requests(after.buyer, before.buyer)
+  claim is_refitted(result, before) and only_requests(result.buyer, before.buyer)
+
   for dimension in before.buyer {
+    invariant is_refitted(after, before) and only_requests(after.buyer, before.buyer)
+
     if dimension.concession is not none { continue }
-    match remedies.least_concession(comparison.judge(after, dimension)) {
+    match remedies.least_concession(judge(after, dimension)) {
       some(limits) => after.request_concession(dimension.number, limits)
       none => after.withdraw_concession(dimension.number)
     } catch _ {

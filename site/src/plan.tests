@@ -1,4 +1,4 @@
-import ./dimensions { Concession }
+import ./dimensions { Answer, Concession }
 import ./example
 import ./notation
 import ./samples { crile, limits, mm, order_of, order_sized }

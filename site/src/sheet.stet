@@ -34,6 +34,9 @@ pub fn sheet_for(order: Order) -> Sheet {
       })
       and is_workable(order))
 
+  // The limits that are measured are the ones that the verdicts go by, moves and all.
+  claim every at, check in result.checks { check.limits() == order.links()[at].limits }
+
   // The workshop never signs for limits that are finer than it can hold.
   claim if result.is_agreed {
     every check in result.checks { check.limits().high - check.limits().low >= 2 * order.finest }

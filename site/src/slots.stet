@@ -162,7 +162,25 @@ pub fn Slot.loosest(self, allowed: Limits, sizes: Limits, margin: Int) -> (Int, 
   (moved, @home.shifted(moved))
 }
 
+// The workshop's drawing is as it was, but for added dimensions, and the moves and tightenings of
+// those that aren't kept. So are the order's points, details and settings.
+pub spec fn is_refitted(after: Order, before: Order) -> Bool {
+  after.has_frame_of(before)
+    and after.workshop.size >= before.workshop.size
+    and (every at in before.workshop.size..after.workshop.size { after.workshop[at].is_added })
+    and every at, was in before.workshop {
+      now = after.workshop[at]
+      now == was
+        or (not was.is_kept
+          and now == WorkshopDimension { ..was, tightened: now.tightened, moved: now.moved })
+    }
+}
+
+// Every move and tightening in a plan is made here.
 pub fn adjust(edit order: Order, at: Size, moved: Int, limits: Limits) {
+  claim is_refitted(order, old order) and order.buyer == old order.buyer
+
+  if order.workshop[at].is_kept { return }
   number = order.workshop[at].number
   {
     order.move_size(number, moved)
