@@ -178,3 +178,46 @@ test "limits that were set by hand stay, if the plan's would be no wider" {
   order.tighten(1, limits("25.146", "25.654"))
   expect planned(order) == order
 }
+
+type Pick = Int where 0 <= it <= 7
+data Odd { from: Pick, to: Pick, nominal: Pick, low: Pick, width: Pick, is_kept: Bool }
+
+// These are at or near the ends of what can be entered. They're in microns, or in the buyer's
+// grain.
+const odd_sizes = [0, 1, 25, 40, 50, 1000, 9_999_960, 10_000_000]
+
+fn odd_callout(odd: Odd, grain: Int) -> Callout? {
+  (nominal, low) = (odd_sizes[odd.nominal] * grain, odd_sizes[odd.low] * grain)
+  high = low + odd_sizes[odd.width] * grain
+  if nominal == 0 or high > length.longest or odd.from % 4 == odd.to % 4 { return none }
+  Callout { nominal, limits: Limits { low, high } }
+}
+
+test "nor do the oddest figures upset it" (
+  workshop: [Odd; 6],
+  buyer: [Odd; 4],
+  finest: Pick,
+  furthest: Pick,
+) {
+  set_time_limit(120s)
+  var order = order_of([], [], points: 4)
+  order.finest = odd_sizes[finest % 4] * micron
+  order.set_furthest(odd_sizes[furthest] * micron)
+  for odd in workshop {
+    drawn = odd_callout(odd, micron) else continue
+    var next = copy order
+    number =
+      next.add_dimension(:workshop, Span { from: odd.from % 4 + 1, to: odd.to % 4 + 1 }, drawn)
+    next.set_kept(number, odd.is_kept and odd.from > 3)
+    if comparison.find_flaw(next) is none { order = next }
+  }
+
+  for odd in buyer {
+    drawn = odd_callout(odd, 127 * (1 + odd.from % 2 * 6)) else continue
+    order.add_dimension(:buyer, Span { from: odd.from % 4 + 1, to: odd.to % 4 + 1 }, drawn)
+  }
+
+  check(order)
+}
+
+test "an order with nothing in it has nothing to change" { expect planned(Order()) == Order() }
