@@ -19,12 +19,17 @@ data Demand { target: Bound, stack: Stack }
 data Problem { frame: Frame, demands: List<Demand> = [], grains: List<Grain> = [] }
 
 // A range may end up this much narrower than it could be, for the sake of round figures.
-pub const allowance = 2 * hundredth_mm
+const allowance = 2 * hundredth_mm
+
+// `best` has the ranges that microns would have allowed, in the form that `ranges` gives.
+pub data Fit { after: Order, best: List<Int> }
 
 // Returns the order with the workshop's limits fitted to as many of the goals as it can, or none if
 // it found no way to hold those that are met.
-pub fn fitted(order: Order, frame: Frame, goals: [Goal]) -> Order? {
-  claim if result is some(after) { is_refitted(after, order) and after.buyer == order.buyer }
+pub fn fitted(order: Order, frame: Frame, goals: [Goal]) -> Fit? {
+  claim if result is some(fit) {
+    is_refitted(fit.after, order) and fit.after.buyer == order.buyer
+  }
 
   var problem = Problem { frame }
   if not problem.take_on(order, goals) { return none }
@@ -37,7 +42,42 @@ pub fn fitted(order: Order, frame: Frame, goals: [Goal]) -> Order? {
   widths = problem.widened(least, anywhere, hundredth_mm)
 
   after = problem.applied(order, widths, least, problem.least_moves(widths, anywhere))
-  easing.eased(after, problem.demands.map(it => it.target))
+  best = List.filled_by(exact.size, at => {
+    if problem.is_needed(at) and exact[at] < frame.slots[at].home.width() {
+      exact[at]
+    } else {
+      length.longest
+    }
+  })
+
+  Fit { after: easing.eased(after, problem.demands.map(it => it.target)), best: best.sorted() }
+}
+
+// The tightened ranges, from the narrowest up. Any other dimension counts as very wide.
+fn ranges(order: Order) -> List<Int> {
+  order.workshop
+    .map(it => if it.tightened is some(limits) and not it.is_kept {
+      limits.width()
+    } else {
+      length.longest
+    })
+    .sorted()
+}
+
+fn sorted_moves(order: Order) -> List<Int> { order.workshop.map(it => it.moved.abs()).sorted() }
+
+pub fn Fit.widens_narrowest(self, before: Order) -> Bool {
+  ranges(@after).first() is some(now) and now > ranges(before)[0] + allowance
+}
+
+// The order has a range that's narrower, or a move that's longer, than rounding could account for.
+pub fn Fit.improves_on(self, before: Order) -> Bool {
+  (widths, moves, least_moves) = (ranges(before), sorted_moves(before), sorted_moves(@after))
+  for at, best in @best {
+    if widths[at] < best - allowance or moves[at] > least_moves[at] + allowance { return true }
+  }
+
+  false
 }
 
 // Holds the goals that are met, and then takes each of the rest if it can. The narrowest windows

@@ -186,3 +186,41 @@ test "the plan is as good as the best of every way to set the limits" (sample: S
   set_time_limit(120s)
   check(sample)
 }
+
+test "rounding adds little to a move, where three links have no room to spare" {
+  check(Sample {
+    places: [1, 0, 0, 1],
+    links: [
+      Drawn { parent: 0, offset: 0, extra: 1, earlier: 0, keeps: 0 },
+      Drawn { parent: 0, offset: 1, extra: 1, earlier: 0, keeps: 0 },
+      Drawn { parent: 2, offset: 0, extra: 2, earlier: 0, keeps: 0 },
+    ],
+    buyer: [
+      Wanted { from: 0, to: 3, offset: 0, width: 2, answer: none },
+      Wanted { from: 3, to: 2, offset: 1, width: 1, answer: some(:awaited) },
+      Wanted { from: 0, to: 0, offset: 0, width: 0, answer: none },
+      Wanted { from: 1, to: 2, offset: 1, width: 0, answer: some(:awaited) },
+    ],
+    furthest: 2,
+    is_fine: false,
+  })
+}
+
+test "the plan's own request doesn't make it move a size further" {
+  check(Sample {
+    places: [0, 2, 1, 0],
+    links: [
+      Drawn { parent: 0, offset: 0, extra: 2, earlier: 0, keeps: 0 },
+      Drawn { parent: 0, offset: -1, extra: 1, earlier: 0, keeps: 0 },
+      Drawn { parent: 2, offset: 1, extra: 1, earlier: 0, keeps: 0 },
+    ],
+    buyer: [
+      Wanted { from: 0, to: 1, offset: 1, width: 1, answer: some(:granted) },
+      Wanted { from: 2, to: 3, offset: 0, width: 0, answer: none },
+      Wanted { from: 2, to: 1, offset: 0, width: 1, answer: none },
+      Wanted { from: 1, to: 3, offset: 1, width: 1, answer: none },
+    ],
+    furthest: 2,
+    is_fine: false,
+  })
+}

@@ -122,8 +122,9 @@ fn refitted(order: Order) -> Order {
     Goal { target: Bound.of(left, right, targets[at]), is_met: was_met[at] }
   })
 
-  // With lone chains, a fit from the drawing is the best that there is. Any other fit could differ
-  // in each round, so it's only taken if it's clearly better.
+  // Limits aren't shuffled for nothing, so a fit has to be better than what's there. With lone
+  // chains, one from the drawing is the best that there is. Any other could differ in each round,
+  // so it has to meet another goal, or widen the narrowest range.
   for is_from_drawing in [true, false] {
     frame = if is_from_drawing {
       Frame.as_drawn(controlled) else continue
@@ -131,13 +132,13 @@ fn refitted(order: Order) -> Order {
       Frame.as_it_stands(controlled)
     }
 
-    after = fitting.fitted(controlled, frame, goals) else continue
-    if after == controlled { return after }
-    if not is_sound(after, controlled, targets) { continue }
-    if met(after, targets) != was_met
-        or narrowest_tightened(after) > narrowest_tightened(controlled) + fitting.allowance
-        or (is_from_drawing and has_lone_chains(after) and eases(after, controlled)) {
-      return after
+    fit = fitting.fitted(controlled, frame, goals) else continue
+    if fit.after == controlled { return controlled }
+    if not is_sound(fit.after, controlled, targets) { continue }
+    if met(fit.after, targets) != was_met
+        or fit.widens_narrowest(controlled)
+        or (is_from_drawing and has_lone_chains(controlled) and fit.improves_on(controlled)) {
+      return fit.after
     }
 
     break
@@ -151,11 +152,6 @@ fn met(order: Order, targets: [Limits]) -> List<Bool> {
   List.filled_by(targets.size, at => lies_within(judge(order, order.buyer[at]), targets[at]))
 }
 
-fn narrowest_tightened(order: Order) -> Int {
-  order.workshop.filter(it => not it.is_kept).filter_map(it => it.tightened?.width()).min()
-    else length.longest
-}
-
 // No two points are joined by more than one chain.
 fn has_lone_chains(order: Order) -> Bool {
   links = order.links()
@@ -166,18 +162,6 @@ fn has_lone_chains(order: Order) -> Bool {
   }
 
   true
-}
-
-// Some range is wider, or some size is nearer to its drawing.
-fn eases(after: Order, before: Order) -> Bool {
-  for at, was in before.workshop {
-    now = after.workshop[at]
-    if now.limits().width() > was.limits().width() or now.moved.abs() < was.moved.abs() {
-      return true
-    }
-  }
-
-  false
 }
 
 // The limits that the plan aims to bring a buyer dimension within.

@@ -175,3 +175,21 @@ test "each chain shares its own room, and a move is preferred to a tightening" {
   expect after.workshop.map(it => it.moved) == [0, 0, 0, 0, mm("-0.2"), 0]
   expect figures(after)[4..] == ["31.80 ±0.20", "10.00 ±0.20"]
 }
+
+test "the limits are in hundredths, even if the finest variation isn't" {
+  // The buyer allows 25.374 to 25.438 mm.
+  var order = order_of(["AB 25.4 .2"], ["AB 1 +.0015/-.001"])
+  order.finest = mm("0.025")
+  expect planned(order).workshop[0].limits() == limits("25.38", "25.43")
+}
+
+test "a long move by hand is shared out, though the plan's round figures are a little narrower" {
+  // The buyer allows up to 51.054 mm, and W1 has been moved the whole 0.35 mm that's needed.
+  var order = with_furthest(
+    order_of(["AB 25.6 .1", "BC 25.6 .1", "DE 25.4 .5"], ["AC 2 .01", "DE 1 .01"]),
+    "0.5",
+  )
+  order.move_size(1, mm("-0.35"))
+  order.tighten(3, limits("25.146", "25.654"))
+  expect planned(order).workshop.map(it => it.moved).sorted() == [mm("-0.18"), mm("-0.17"), 0]
+}

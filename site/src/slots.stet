@@ -57,7 +57,8 @@ pub fn Frame.as_it_stands(order: Order) -> Frame {
 fn centered(order: Order, take slots: List<Slot>, limits: [Limits], take leeway: Leeway) -> Frame {
   for at in List.filled_by(slots.size, at => at).sorted_by(at => limits[at].width()) {
     edit slot = slots[at]
-    size = pin(edit leeway, slot.left, slot.right, (limits[at].low + limits[at].high) / 2)
+    middle = (limits[at].low + limits[at].high) / 2
+    size = pin(edit leeway, slot.left, slot.right, middle, past_mark: order.finest)
     if not slot.is_fixed {
       slot.core = Limits { low: size - order.finest, high: size + order.finest }
     }
@@ -110,9 +111,10 @@ pub fn places_of(order: Order, span: Span) -> (Size, Size) {
   )
 }
 
-// Fixes the distance between two points as near as it can be to the one that's wanted.
-pub fn pin(edit leeway: Leeway, left: Size, right: Size, wanted: Int) -> Int {
-  size = nearest(leeway.range(left, right), wanted)
+// Fixes the distance between two points as near as it can be to the one that's wanted. It's this
+// far past a round figure, so that a core can begin on one.
+pub fn pin(edit leeway: Leeway, left: Size, right: Size, wanted: Int, past_mark: Int = 0) -> Int {
+  size = nearest(leeway.range(left, right).shifted(-past_mark), wanted - past_mark) + past_mark
   leeway.add(Bound { left, right, least: size, most: size })
   size
 }
@@ -141,11 +143,10 @@ pub fn Slot.outermost(self, furthest: Int = length.longest) -> Limits {
 // Each window holds the narrower ones. They grow by a hundredth above and then a hundredth below,
 // until they fill the drawn limits, which are moved if the core lies outside them.
 pub fn Slot.window(self, width: Int) -> Limits {
-  (half, pair) = (@core.width() / 2, 2 * hundredth_mm)
-  below =
-    (width / pair * hundredth_mm + max(width % pair - hundredth_mm, 0)).clamp(half, width - half)
+  (extra, pair) = (width - length.round_down(@core.width(), hundredth_mm), 2 * hundredth_mm)
+  below = extra / pair * hundredth_mm + max(extra % pair - hundredth_mm, 0)
   moved = min(max(0, @core.high - @home.high), @core.low - @home.low)
-  low = (@core.low + half - below).clamp(@home.low + moved, @home.high + moved - width)
+  low = (@core.low - below).clamp(@home.low + moved, @home.high + moved - width)
   Limits { low, high: low + width }
 }
 
