@@ -1,5 +1,7 @@
 // Looks at the sheet with its print styles, in a window that's the size of the paper.
 import test_tabs { BrowserTab, css, open_tab }
+import ./samples { crile, mm }
+import ./steps { open_order }
 
 with test_tabs
 
@@ -82,4 +84,19 @@ test "a long word pushes nothing off the paper" {
   expect printed(tab, ".limit").size == 20 and printed(tab, ".result").size == 5
   expect printed(tab, ".changes li").size == 3
   expect not tab.overflows_horizontally(css("html"))
+}
+
+test "a planned sheet prints each move beside its limits, and among the changes" {
+  var order = crile()
+  order.set_furthest(mm("0.636"))
+  tab = open_order(order)
+  for step in ["Plan the whole order", "Accept the plan"] { tab.click(step) }
+  print_sheet(tab)
+  expect printed(tab, ".stamp") == ["Agreed"] and not tab.overflows_horizontally(css("html"))
+  expect printed(tab, ".checks tr:last-child :is(.moved, .limit)").map(it => it.lower_ascii())
+    == ["moved from 13.75", "12.914", "12.954"]
+
+  moves = printed(tab, ".changes li").filter(it => it.contains("moved"))
+  expect moves.last() == "W8 is moved and tightened from 13.75 ±0.20 to 13.114 −0.16/−0.20 mm."
+  expect moves.map(it => "{it[..2]}") == printed(tab, ".checks tr:has(.moved) td:first-child")
 }
