@@ -5,7 +5,7 @@ A workshop makes forceps to its own millimeter drawing. The buyer's drawing is i
 It opens on an example, runs in the browser with no server, and keeps its orders there. It's written in Stet, whose pages are experimental.
 
 1. **Drawings.** List the named points in order along the instrument. Enter each drawing's dimensions between them, as they're written: `38`, `.250` or `5 1/2`, with a variation such as `0.1` or `+0.2/-0.1`.
-2. **Compare.** Pick a buyer dimension to see its chain, and the link at which the range outgrows the limits. Tighten the chain, add a direct dimension, or request a concession and record the answer.
+2. **Compare.** Pick a buyer dimension to see its chain, and the link at which the range outgrows the limits. Tighten the chain, move a size, add a direct dimension, or request a concession and record the answer. Or **Plan the whole order**, which does all of that at once.
 3. **Sheet.** Print the inspection sheet. It's stamped as a draft, with nowhere to sign, until every dimension is settled. Each page names the order, and says whether it's agreed.
 
 Changes are saved as they're made, and can be undone until the page is reloaded, or another tab saves. **Orders** starts another order, and downloads or opens one as a file.
@@ -46,8 +46,13 @@ The brief left these open, and this is what was decided.
 - **Figures that can't be right.** If the workshop's dimensions contradict each other, nothing that they join passes. That keeps the sheet a draft, and so do figures that disagree with the order of the points: some one part has to meet them all with its points as they're listed. Two points may coincide.
 - **A concession** counts only once it's granted, and only if it covers the whole range. The dimension is then *conceded*, and is never said to pass. An uncontrolled one can't be conceded. The suggested request is the worst case taken outward to 0.001 in: a new limit for the buyer to answer, which widens nothing until then.
 - **The notice that a concession needs an answer again** stays until it has one, or the page is reloaded, or another order opens or another tab saves. It isn't printed.
-- **Changing a dimension** drops its tightening or its concession, and changing a concession's limits drops its answer.
+- **Changing a dimension** drops its move and its tightening, or its concession, and changing a concession's limits drops its answer. A Keep mark stays.
+- **A tightening goes along with a move,** and has to lie within the drawn limits as they're moved. Those have to stay between 0 and 10 m, with a size above 0.
 - **A proposal** is never finer than the workshop can hold, counting what its other dimensions leave of the range. It's in hundredths of a millimeter, or in microns if only those fit. It always leaves a part that can be made with its points in order, and room on every dimension, so there's none while the figures can't be right.
+- **The plan's figures** are in hundredths of a millimeter too, and in microns where those don't fit, or would take a tightening that a move can spare. A move is rounded up for that, and a chain's rounding can add a few hundredths to it.
+- **The plan shares moves evenly,** so the longest is as short as it can be, even if more sizes move. Limits that are already within 0.02 mm of its own are only eased, and not shuffled.
+- **The plan's direct dimensions** are the ones that would be proposed, and what they bring within its target counts under its first rule.
+- **With several chains,** the plan keeps one part well inside every dimension, so it may request a concession or move a size that it could have spared. If it would settle nothing more, it only shares the room afresh to widen the narrowest range, and otherwise just eases what it can.
 - **Damaged text.** If no saved order can be read, the page opens on the example, or on an earlier version's copy. Undo neither drops the kept text nor takes back a discard, and the warning isn't printed. An order with an unknown field opens, and its text is kept too. Orders that an earlier version hid come back, once, with a warning for any that's damaged.
 - **Precision.** Millimeters have up to three decimal places, and inches go by 0.000005, which takes in five places and sixty-fourths. A figure that can't be kept exactly is refused, and so is one over 10 m.
 - **"Agreed"** rests on what the inspector has recorded. The signatures go on the paper.
@@ -67,31 +72,39 @@ These hold for every order, whenever the calculation returns. They're about the 
 
 - It's agreed exactly when the buyer has a dimension, each one passes or is conceded, some part meets the workshop's dimensions with its points in their listed order, each at most 10 m from the next, and every workshop dimension has room. That means two such parts on which it differs by at least twice the finest. A draft always has an open item, and an agreed sheet has none.
 - A lack of room is reported only if a part can be made, and blames exactly the dimensions that lack it. No limits that are measured on an agreed sheet are finer than the workshop can hold.
-- A part that meets the workshop's limits on an agreed sheet is within all of the buyer's rounded limits there.
+- A part that meets the workshop's limits on an agreed sheet, as they're moved and tightened, is within all of the buyer's rounded limits there.
 - Those limits are never wider than were agreed, and are less than 0.001 mm inside the ones in force. Comparing a row's worst case with them tells whether it's settled, just as the exact ones would.
-- It lists as many changes as there are tightened or added dimensions and concessions in force.
+- It lists as many changes as there are moved, tightened or added dimensions and concessions in force.
 
 **Edits** (order.stet, shelf.stet, app.stet)
 
-- Correcting a dimension's points or figures drops its tightening or concession, and saving it unchanged doesn't.
-- Adding, renaming or moving a point changes no dimension's figures, tightening or concession. Removing one takes just the dimensions that end there.
-- Adding, correcting, removing or tightening a dimension, and requesting, answering or withdrawing a concession, change only that dimension, and only in that way. A refused edit changes nothing.
-- No edit carries a tightening or a concession over to other figures, and none but recording an answer grants a concession. A new request always awaits its answer. Undo and opening a file replace the whole order, and aren't edits.
+- Correcting a dimension's points or figures drops its move, tightening or concession, and saving it unchanged doesn't.
+- Adding, renaming or moving a point changes no dimension's figures, move, tightening or concession. Removing one takes just the dimensions that end there.
+- Adding, correcting, removing, moving, tightening, restoring or keeping a dimension, and requesting, answering or withdrawing a concession, change only that dimension, and only in that way. A refused edit changes nothing.
+- No edit carries a move, a tightening or a concession over to other figures, and none but recording an answer grants a concession. A new request always awaits its answer. Undo and opening a file replace the whole order, and aren't edits.
 - No edit leaves a concession granted once Buyer or Order number has become another name, or blank. Editing the order's details then changes just the answers, and otherwise no dimension. Which two names count as the same is only tested.
-- The limits that the workshop works to are always within those that it drew.
+- No size is ever further from the drawing than the order allows. A move shifts the size and both limits equally, and is refused just when it's beyond the furthest, or leaves figures that a drawing couldn't have. Lowering the furthest is refused just when a move is beyond it, and names exactly those dimensions.
+- The limits that the workshop works to are always within those that it drew, shifted by the move.
 - Every dimension lies between two of the order's points, whatever is edited.
 - No edit takes an order past 50 points or 100 dimensions on a drawing, or further past them. Adding is never refused for size below those limits.
 - Starting, opening or deleting an order loses no other, unless it's blank, and no damaged text. Discarding takes only the texts that it's given, and the page does it only after a yes.
 
 **Proposals** (remedies.stet)
 
-- A proposed tightening only narrows workshop limits, and changes nothing else. A direct dimension lies within the buyer's limits. Neither has limits finer than the workshop can hold. A full drawing gets no direct dimension.
+- A proposed tightening only narrows workshop limits that aren't kept, and changes nothing else. A direct dimension lies within the buyer's limits. Neither has limits finer than the workshop can hold. A full drawing gets no direct dimension.
 - A suggested concession covers the worst case by less than 0.001 in, and leaves a side that's already met as it was drawn. There's one for every range that's out, unless it goes below zero or within 0.001 in of 10 m.
+
+**The plan** (plan.stet, slots.stet)
+
+- There's none exactly when no part can be made, or a workshop dimension lacks room.
+- It changes no kept dimension, no drawn figure, no point and no setting. Any dimension that it adds is marked as added.
+- It changes no concession that exists, and each new one is Awaited.
 
 ## What's checked on every call
 
+- A plan is tried on a copy of the order. It's offered only if the workshop still has room, and whatever was within its target still is. The proof shows that none is offered without that check, and that what passed then still passes, and what was conceded is still settled.
 - A tightening or a direct dimension is tried on a copy of the order. It's offered only if the buyer's dimension then passes, some part can still be made with its points in order, and every workshop dimension still has room. The proof shows that neither is offered without that check.
-- A saved order or a file is checked as it's read: its dimensions lie between its points, a tightening within the drawn limits, and a concession around them. A file also has to be within the largest size, its points need names of their own, and its ids and numbers have to be from 1 to a billion.
+- A saved order or a file is checked as it's read: its dimensions lie between its points, a tightening within the drawn limits, a concession around them, and a move within the furthest. A file also has to be within the largest size, its points need names of their own, and its ids and numbers have to be from 1 to a billion.
 
 ## What's only tested
 
@@ -99,6 +112,9 @@ These hold for every order, whenever the calculation returns. They're about the 
 - The wording, which edit each control makes, and all that the screens and the sheet draw. Page tests compare the tables, the sum, the chart and the sheet with answers that were worked out by hand.
 - That the search ends, that some part really reaches the worst case, and which contradiction or disorder is named, with the points or dimensions that it blames. These and the rooms are compared with trying every possible part of small drawings, and the search with another method on twelve points. The part that reaches a worst case may have its points out of order.
 - That a lone chain is tightened, and an uncontrolled dimension gets a direct one, just when there's room, and that no proposal stops another dimension from passing. Where several chains join two points, only the tightest and a dimension straight between them are tried, so a tightening may be missed.
+- The plan's targets and its rules 2 to 4. They're compared with trying every way to set the limits of three dimensions, and on larger drawings no range may have 0.02 mm to gain, nor a move that much to lose. Tangled and extreme drawings are only tried for harm.
+- Which direct dimensions and requests a plan makes, what it names as left open, that it ends, that planning again finds nothing, and that accepting it does what was shown. test/largest_plan.mjs holds seven orders of up to the largest size to five seconds. They take 0.2 to 1.4 s.
+- That a moved size is marked wherever it's shown, and that its line on the sheet has both figures.
 - Finding the readable orders in a damaged save, and keeping the rest. That's tried with each byte of three saved orders lost or spoiled, and with the text cut off at each. Damage that leaves a valid order, such as a changed digit, can't be noticed.
 - Saving, Undo, files, two tabs at once, and closing the page in the middle of typing. test/crash.mjs kills the browser three seconds after a change, and finds it kept.
 - That the largest order goes through every screen, in test/largest.mjs.
@@ -110,7 +126,7 @@ Printing was tried in Chromium only, and never on a printer. Another browser may
 
 ## The code
 
-It's all in site/src. The rules have no vars or views: length, notation, chains, dimensions, order, sequence, comparison, remedies, sheet, shelf and salvage, with wording, entry, buildup and layout to prepare what's shown. desk.stet has the saved state, and the rest are views.
+It's all in site/src. The rules have no vars or views: length, notation, chains, dimensions, order, sequence, comparison, remedies, plan, sheet, shelf and salvage, with wording, entry, buildup and layout to prepare what's shown. The plan's search is in slots, fitting and easing, on top of bounds and leveling, and slots.stet explains its method. desk.stet has the saved state, and the rest are views.
 
 It uses Stet's look, data_table, sortable, zoomable, undo, uploads, icons, dialog, tabs, toasts, tooltips and shortcuts. It leaves out these parts:
 
