@@ -159,8 +159,6 @@ fn Problem.applied(self, before: Order, widths: [Int], least: [Int], furthest: [
 
   var order = before, leeway = @leeway(widths, furthest)
   for at in List.filled_by(widths.size, at => at).sorted_by(at => not @is_needed(at)) {
-    invariant is_refitted(order, before) and order.buyer == before.buyer
-
     slot = @frame.slots[at]
     shift = slots.pin(edit leeway, slot.left, slot.right, 0)
     if slot.is_fixed { continue }

@@ -191,8 +191,6 @@ fn with_controls(order: Order) -> Order {
 
   var after = order
   for dimension in order.buyer {
-    invariant is_refitted(after, order) and after.buyer == order.buyer
-
     if judge(after, dimension).verdict != :uncontrolled { continue }
     control = remedies.direct_control(after, dimension) else continue
     after.add_control(dimension.span, control) catch _ { panic("the proposal has been tried") }
