@@ -5,7 +5,7 @@ A workshop makes forceps to its own millimeter drawing. The buyer's drawing is i
 It opens on an example, runs in the browser with no server, and keeps its orders there. It's written in Stet, whose pages are experimental.
 
 1. **Drawings.** List the named points in order along the instrument. Enter each drawing's dimensions between them, as they're written: `38`, `.250` or `5 1/2`, with a variation such as `0.1` or `+0.2/-0.1`.
-2. **Compare.** Pick a buyer dimension to see its chain, and the link at which the range outgrows the limits. Tighten the chain, move a size, add a direct dimension, or request a concession and record the answer. Or **Plan the whole order**, which does all of that at once.
+2. **Compare.** Pick a buyer dimension to see its chain, and the link at which the range outgrows the limits. Tighten the chain, move a size, add a direct dimension, or request a concession and record the answer. **Plan the whole order** proposes the changes and the requests for every dimension at once.
 3. **Sheet.** Print the inspection sheet. It's stamped as a draft, with nowhere to sign, until every dimension is settled. Each page names the order, and says whether it's agreed.
 
 Changes are saved as they're made, and can be undone until the page is reloaded, or another tab saves. **Orders** starts another order, and downloads or opens one as a file.
