@@ -13,7 +13,7 @@
 .sum .over { color: var(--bad) }
 .term { display: flex; align-items: center; gap: 0.45rem }
 .explanation { text-wrap: balance }
-.term button { display: flex; flex-wrap: wrap; align-items: center; gap: 0 0.4rem; padding: 0.1rem 0.25rem; border-radius: 4px }
+.term button { flex: 0 1 auto; min-width: 0; display: flex; flex-wrap: wrap; justify-content: start; align-items: center; gap: 0 0.4rem; padding: 0.1rem 0.25rem; border-radius: 4px }
 .term button:hover { background: var(--muted) }
 .term :is(del, .kept) { color: var(--muted-foreground); font-size: 0.85em }
 .term :global(svg) { width: 0.8rem; height: 0.8rem; color: var(--muted-foreground) }

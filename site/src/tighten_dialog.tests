@@ -146,3 +146,14 @@ test "a moved size is tightened within its moved limits, holds up the furthest, 
   for step in ["Compare", "Show B4", "Tighten W4", "Restore as drawn"] { tab.click(step) }
   expect tab.texts(css(".term span, .term .moved")) == ["32.00 ±0.20"]
 }
+
+test "the marks on a moved, tightened and kept size stay clear of the figures beside them" {
+  tab = open_with_w4_moved()
+  tab.click("Tighten W4")
+  tab.type("Variation", "-0.045/-0.105")
+  for step in ["Keep", "Save"] { tab.click(step) }
+  tab.resize(each(1280, 360), 800)
+  (marks, figure) =
+    (tab.bounding_box(css(".term button")), tab.bounding_boxes(css(".sum tbody td"))[0])
+  expect marks.x + marks.width <= figure.x + 1.0
+}
