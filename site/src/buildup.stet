@@ -38,6 +38,23 @@ pub data Bar { label: Text, range: Limits }
 // Each bar is the range if the links so far may vary, and the rest are at their nominal sizes. So
 // the last is the worst case. Two chains share no such story, and get just that last bar.
 pub fn bars(order: Order, stack: Stack) -> List<Bar> {
+  // No bar shows a length outside the worst case.
+  claim every bar in result {
+    stack.range.low <= bar.range.low and bar.range.high <= stack.range.high
+  }
+
+  // Each lies within the next, and the last is the worst case.
+  claim every at in 1..result.size { result[at - 1].range.lies_within(result[at].range) }
+  claim if result.last() is some(last) { last.range == stack.range }
+
+  // There's one for each link, which is as wide as the ranges of the links so far, added up.
+  claim result.size == if stack.is_one_chain() { stack.out.size } else { 1 }
+  claim if stack.is_one_chain() {
+    every at, bar in result {
+      bar.range.high - bar.range.low == spread(stack.out[..at + 1])
+    }
+  }
+
   if not stack.is_one_chain() { return [Bar { label: "Range", range: stack.range }] }
 
   nominal = stack.out.sum(step => signed_nominal(order, step))
@@ -53,6 +70,10 @@ pub fn bars(order: Order, stack: Stack) -> List<Bar> {
   }
 
   found
+}
+
+spec fn spread(steps: [Step]) -> Int {
+  steps.sum(step => step.link.limits.high - step.link.limits.low)
 }
 
 fn signed_nominal(order: Order, step: Step) -> Int {

@@ -7,7 +7,12 @@ import ./sequence { has_room, is_made_to, is_workable }
 
 // The worst case between two points. The chain `out` gives the longest that the distance can be,
 // and the chain `back`, which runs the other way, gives the shortest.
-pub data Stack { out: List<Step>, back: List<Step>, range: Limits }
+pub type Stack {
+  pub readonly out: List<Step>,
+  pub readonly back: List<Step>,
+  pub readonly range: Limits,
+}
+  claim @range.high == travel(@out) and @range.low == -travel(@back)
 
 // The chain that gives the shortest distance, turned to run the same way as `out`.
 pub fn Stack.shortest(self) -> List<Step> { @back.reversed().map(step => step.reversed()) }
