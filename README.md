@@ -5,7 +5,7 @@ A workshop makes forceps to its own millimeter drawing. The buyer's drawing is i
 It opens on an example, runs in the browser with no server, and keeps its orders there. It's written in Stet, whose pages are experimental.
 
 1. **Drawings.** List the named points in order along the instrument. Enter each drawing's dimensions between them, as they're written: `38`, `.250` or `5 1/2`, with a variation such as `0.1` or `+0.2/-0.1`.
-2. **Compare.** Pick a buyer dimension to see its chain, and the link at which the range outgrows the limits. Tighten the chain, move a size, add a direct dimension, or request a concession and record the answer. **Plan the whole order** proposes the changes and the requests for every dimension at once.
+2. **Compare.** Pick a buyer dimension to see its chain, and the link at which the range outgrows the limits. Each bar of its chart is the range that a part can have when the links so far vary, and each later link is held as near to its size as its limits allow. Tighten the chain, move a size, add a direct dimension, or request a concession and record the answer. **Plan the whole order** proposes the changes and the requests for every dimension at once.
 3. **Sheet.** Print the inspection sheet. It's stamped as a draft, with nowhere to sign, until every dimension is settled. Each page names the order, and says whether it's agreed.
 
 Changes are saved as they're made, and can be undone until the page is reloaded, or another tab saves. **Orders** starts another order, and downloads or opens one as a file.
@@ -39,10 +39,11 @@ The owner has settled these.
   4. No size is moved further than that needs.
 
   Each dimension that's left out gets the suggested concession, as Awaited, and the plan names whatever it can neither settle nor request. One message lists all of the order's awaited requests. **Where several chains join two points, or the points' order limits the room, the plan may fall short on 2 to 4.**
+- **The chart** has a bar for each link, in the chain's order, as wide as the ranges of the links so far, added up. Each lies within the next, and the last is the worst case. So a dimension that passes has no red, and one that fails has red only on a side where it fails.
 
 The brief left these open, and this is what was decided.
 
-- **Several chains between two points.** A part has to meet every workshop dimension, so each end of the range comes from the chain that's tightest for it. The sheet has every workshop dimension measured.
+- **Several chains between two points.** A part has to meet every workshop dimension, so each end of the range comes from the chain that's tightest for it. If those are two different chains, the chart has just one bar, for the worst case. The sheet has every workshop dimension measured.
 - **Figures that can't be right.** If the workshop's dimensions contradict each other, nothing that they join passes. That keeps the sheet a draft, and so do figures that disagree with the order of the points: some one part has to meet them all with its points as they're listed. Two points may coincide.
 - **A concession** counts only once it's granted, and only if it covers the whole range. The dimension is then *conceded*, and is never said to pass. An uncontrolled one can't be conceded. The suggested request is the worst case taken outward to 0.001 in: a new limit for the buyer to answer, which widens nothing until then.
 - **The notice that a concession needs an answer again** stays until it has one, or the page is reloaded, or another order opens or another tab saves. It isn't printed.
@@ -67,6 +68,11 @@ These hold for every order, whenever the calculation returns. They're about the 
 - A dimension that has a range passes exactly when that range is within the limits. Otherwise it's conceded exactly when granted limits hold the range. Each end of the range is the sum of a real chain, and no chain gives a narrower one.
 - A dimension is uncontrolled exactly when no chain joins its points. It's called contradictory only if no part can meet the workshop's dimensions.
 - A number of inches becomes exactly 25.4 times as many millimeters.
+
+**The chart** (buildup.stet)
+
+- No bar has a length outside the worst case. Each lies within the next, and the last is the worst case.
+- Where one chain gives both ends of the range, there's a bar for each link, as wide as the ranges of the links so far, added up.
 
 **The sheet** (sheet.stet, sequence.stet)
 

@@ -35,8 +35,8 @@ fn dimension_of(order: Order, number: Int) -> WorkshopDimension {
 
 pub data Bar { label: Text, range: Limits }
 
-// Each bar is the range if the links so far may vary, and the rest are at their nominal sizes. So
-// the last is the worst case. Two chains share no such story, and get just that last bar.
+// Each bar is the range if the links so far may vary, and the rest are held still. Two chains share
+// no such story, and get just one bar, which is the worst case.
 pub fn bars(order: Order, stack: Stack) -> List<Bar> {
   // No bar shows a length outside the worst case.
   claim every bar in result {
@@ -57,11 +57,19 @@ pub fn bars(order: Order, stack: Stack) -> List<Bar> {
 
   if not stack.is_one_chain() { return [Bar { label: "Range", range: stack.range }] }
 
-  nominal = stack.out.sum(step => signed_nominal(order, step))
-  var low = nominal, high = nominal, found = List<Bar>()
-  for step in stack.out {
-    low += -step.reversed().most() - signed_nominal(order, step)
-    high += step.most() - signed_nominal(order, step)
+  proof chains.turned_round(stack.out, stack.back)
+  start = stack.out.sum(step => held_at(order, step))
+  var low = start, high = start, found = List<Bar>()
+  for at, step in stack.out {
+    spec still = stack.out[at..].sum(it => held_at(order, it))
+
+    invariant low == chains.least_travel(stack.out[..at]) + still
+    invariant high == chains.travel(stack.out[..at]) + still
+    invariant if found.last() is some(last) { last.range.low == low and last.range.high == high }
+    invariant every bar in found { low <= bar.range.low and bar.range.high <= high }
+
+    low += -step.reversed().most() - held_at(order, step)
+    high += step.most() - held_at(order, step)
     sign = if step.is_forward { "+" } else { "−" }
     found.push(Bar {
       label: "{sign} {Side.workshop.tag(step.link.number)}",
@@ -76,7 +84,10 @@ spec fn spread(steps: [Step]) -> Int {
   steps.sum(step => step.link.limits.high - step.link.limits.low)
 }
 
-fn signed_nominal(order: Order, step: Step) -> Int {
-  nominal = dimension_of(order, step.link.number).nominal()
-  if step.is_forward { nominal } else { -nominal }
+// What a link adds while it's held still, as near to its size as its limits allow. The size itself
+// may lie outside them, where no part has it.
+fn held_at(order: Order, step: Step) -> Int {
+  limits = step.link.limits
+  size = dimension_of(order, step.link.number).nominal().clamp(limits.low, limits.high)
+  if step.is_forward { size } else { -size }
 }

@@ -12,6 +12,16 @@ test "each bar adds one link's variation, and a subtracted link's is turned roun
   ]
 }
 
+test "a later link is held at its size, or at its nearer limit if the size lies outside them" {
+  order = order_of(["AB 10 .1", "BC 20 +.3/-.1", "CE 30 -.1/-.2", "DE 5 +.2/+.15"], ["AD 2 .015"])
+  expect bars(order, stack_of(order)) == [
+    Bar { label: "+ W1", range: limits("54.65", "54.85") },
+    Bar { label: "+ W2", range: limits("54.55", "55.15") },
+    Bar { label: "+ W3", range: limits("54.45", "55.15") },
+    Bar { label: "− W4", range: limits("54.4", "55.15") },
+  ]
+}
+
 test "with two chains, each column of terms adds up to its own limit" {
   order = order_of(["AB 10 .1", "BC 15.2 .1", "AC 25.6 .3"], ["AC 1 .005"])
   expect terms(order, stack_of(order)).map(it => (it.dimension.number, it.shortest, it.longest))

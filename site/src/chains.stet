@@ -33,6 +33,11 @@ pub spec fn travel(steps: [Step]) -> Int {
   steps.sum(step => if step.is_forward { step.link.limits.high } else { -step.link.limits.low })
 }
 
+// The least that they can carry.
+pub spec fn least_travel(steps: [Step]) -> Int {
+  steps.sum(step => if step.is_forward { step.link.limits.low } else { -step.link.limits.high })
+}
+
 pub fn reach(steps: [Step]) -> Int {
   claim result == travel(steps)
 
@@ -211,6 +216,15 @@ pub proof fn travel_is_whole(links: [Link], steps: [Step]) {
   }
 
   if steps.size > 0 { travel_is_whole(links, steps[..steps.size - 1]) }
+}
+
+// The farthest that a chain can carry is the least that it can when it's followed the other way.
+pub proof fn turned_round(out: [Step], back: [Step]) {
+  require out.size == back.size
+  require every at, step in out { step == back[back.size - 1 - at].reversed() }
+  claim travel(back) == -least_travel(out)
+
+  if out.size > 0 { turned_round(out[..out.size - 1], back[1..]) }
 }
 
 // A finished instrument, as the place of each point along it.
