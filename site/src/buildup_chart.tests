@@ -146,3 +146,31 @@ test "the example's bars grow evenly, and the last two are red at both ends" {
     ("+ W4", limits("115.2", "116.8"), [limits("115.2", "115.443"), limits("116.459", "116.8")]),
   ]
 }
+
+test "an overrun that's too small to see is drawn wider, but not past the end of its bar" {
+  tab = open_order(order_of(["AB 25.4 .255"], ["BA 1 .01"]))
+  [bar] = read_chart(tab, ".99", "1.01") else panic("there's one link")
+  expect bar.whole == limits("25.145", "25.655")
+
+  // Each overrun is 0.001 mm, and two pixels are 0.0035 mm.
+  expect bar.red == [limits("25.145", "25.148"), limits("25.652", "25.655")]
+}
+
+test "a bar that's too thin to see is drawn wider, but not past the end of the next" {
+  tab = open_order(order_of(["AB 25.4 .02", "BC 35 +0/-.1", "CD 25.4 .2"], ["DA 3 .1"]))
+  chart = read_chart(tab, "2.9", "3.1")
+
+  // Two pixels are 0.084 mm.
+  expect chart.map(it => it.whole)
+    == [limits("85.736", "85.82"), limits("85.68", "85.82"), limits("85.48", "86.02")]
+  for bar in chart { expect bar.red == [bar.whole] }
+}
+
+test "a worst case that's too thin to see stays inside the band if it passes" {
+  tab = open_order(order_of(["AB 27.92 .02"], ["BA 1 +.1/-.4"]))
+  expect verdicts(tab) == ["Passes"]
+
+  // Two pixels are 0.086 mm.
+  expect read_chart(tab, ".6", "1.1")
+    == [Seen { label: "+ W1", whole: limits("27.854", "27.94"), red: [] }]
+}
