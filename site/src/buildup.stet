@@ -33,11 +33,11 @@ fn dimension_of(order: Order, number: Int) -> WorkshopDimension {
   order.workshop_dimension(number) else panic("a chain is made of the workshop's dimensions")
 }
 
-pub data Bar { label: Text, range: Limits }
+data Bar { label: Text, range: Limits }
 
 // Each bar is the range if the links so far may vary, and the rest are held still. Two chains share
 // no such story, and get just one bar, which is the worst case.
-pub fn bars(order: Order, stack: Stack) -> List<Bar> {
+fn bars(order: Order, stack: Stack) -> List<Bar> {
   // No bar shows a length outside the worst case.
   claim every bar in result {
     stack.range.low <= bar.range.low and bar.range.high <= stack.range.high
@@ -90,4 +90,78 @@ fn held_at(order: Order, step: Step) -> Int {
   limits = step.link.limits
   size = dimension_of(order, step.link.number).nominal().clamp(limits.low, limits.high)
   if step.is_forward { size } else { -size }
+}
+
+// A bar as it's drawn. `too_short` and `too_long` are its red pieces.
+pub data Row { label: Text, whole: Limits, too_short: Limits?, too_long: Limits? }
+
+// Whatever is narrower than `least` would be too thin to see, and is drawn that wide.
+pub fn rows(order: Order, stack: Stack, allowed: Limits, least: Size) -> List<Row> {
+  spec exact = bars(order, stack)
+  claim result.size == exact.size
+  claim every at, row in result { row.shows(exact[at], allowed, least) }
+
+  // Each still lies within the next, and none leaves a worst case that can be seen.
+  claim every at in 1..result.size { result[at - 1].whole.lies_within(result[at].whole) }
+  claim if stack.range.high - stack.range.low >= least {
+    every row in result { row.whole.lies_within(stack.range) }
+  }
+
+  // However thin it is, a worst case that passes stays inside a band that can be seen.
+  claim if stack.range.lies_within(allowed) and allowed.high - allowed.low >= least {
+    every row in result { row.whole.lies_within(allowed) }
+  }
+
+  // There's red only on a side where the worst case is out, so there's none if it passes.
+  claim every row in result {
+    (row.too_short is none or stack.range.low < allowed.low)
+      and (row.too_long is none or stack.range.high > allowed.high)
+  }
+
+  bars(order, stack).map(bar => row_for(bar, allowed, least))
+}
+
+// The row is the bar, and is red just where that's out. A red piece stays within the row.
+spec fn Row.shows(self, bar: Bar, allowed: Limits, least: Int) -> Bool {
+  (low, high) = (bar.range.low, bar.range.high)
+  @label == bar.label
+    and is_drawn_as(low, high, @whole, least)
+    and (@too_short is not none) == (low < allowed.low)
+    and (@too_long is not none) == (high > allowed.high)
+    and (if @too_short is some(red) {
+      is_drawn_as(low, min(high, allowed.low), red, least) and red.lies_within(@whole)
+    } else {
+      true
+    })
+    and (if @too_long is some(red) {
+      is_drawn_as(max(low, allowed.high), high, red, least) and red.lies_within(@whole)
+    } else {
+      true
+    })
+}
+
+spec fn is_drawn_as(low: Int, high: Int, drawn: Limits, least: Int) -> Bool {
+  drawn.low <= low and high <= drawn.high and drawn.high - drawn.low == max(high - low, least)
+}
+
+fn row_for(bar: Bar, allowed: Limits, least: Size) -> Row {
+  (low, high) = (bar.range.low, bar.range.high)
+  Row {
+    label: bar.label,
+    whole: widened(bar.range, least),
+    too_short: if low < allowed.low {
+      widened(Limits { low, high: min(high, allowed.low) }, least)
+    } else {
+      none
+    },
+    too_long: if high > allowed.high {
+      widened(Limits { low: max(low, allowed.high), high }, least)
+    } else {
+      none
+    },
+  }
+}
+
+pub fn widened(range: Limits, least: Size) -> Limits {
+  Limits { low: range.low, high: max(range.high, range.low + least) }
 }

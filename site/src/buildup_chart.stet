@@ -1,8 +1,10 @@
 // A chart of the worst case growing with each link, against the band that the buyer allows.
-import ./buildup { Bar }
+import ./buildup { Row }
+import ./comparison { Stack }
 import ./dimensions { BuyerDimension }
 import ./length { Limits }
 import ./notation
+import ./order { Order }
 import ./wording
 
 const width = 400.0
@@ -11,24 +13,30 @@ const plot_right = 386.0
 const top = 26
 const row_height = 21
 
-// An overrun that's too small to see is still drawn this wide.
+// Whatever is too thin to see is still drawn this wide.
 const least_width = 2.0
 
 fn x_of(amount: Int, scale: Limits) -> F64 {
   plot_left + (plot_right - plot_left) * F64(amount - scale.low) / F64(scale.width())
 }
 
-fn scale_for(bars: [Bar], dimension: BuyerDimension) -> Limits {
-  var all = dimension.concession?.limits else dimension.drawn.limits
-  for bar in bars { all = all.joined(bar.range) }
+// The length that `least_width` stands for.
+fn least_length(scale: Limits) -> Size {
+  (F64(scale.width()) * least_width / (plot_right - plot_left)).ceil().to_int()
+    else panic("a scale has a finite width")
+}
+
+fn scale_for(stack: Stack, dimension: BuyerDimension) -> Limits {
+  all = stack.range.joined(dimension.concession?.limits else dimension.drawn.limits)
   padding = all.width() / 20 + length.micron
   Limits { low: all.low - padding, high: all.high + padding }
 }
 
-pub view BuildupChart(bars: [Bar], dimension: BuyerDimension) {
-  scale = scale_for(bars, dimension)
+pub view BuildupChart(order: Order, stack: Stack, dimension: BuyerDimension) {
+  scale = scale_for(stack, dimension)
   allowed = dimension.drawn.limits
-  bottom = top + bars.size * row_height + 3
+  rows = buildup.rows(order, stack, allowed, least_length(scale))
+  bottom = top + rows.size * row_height + 3
   middle = x_of((allowed.low + allowed.high) / 2, scale)
 
   <svg
@@ -45,42 +53,22 @@ pub view BuildupChart(bars: [Bar], dimension: BuyerDimension) {
     <text class="legend" x={middle.clamp(plot_left + 40.0, plot_right - 40.0)} y={top - 12}>
       "Buyer allows"
     </text>
-    for at, bar in bars key at {
-      <BarRow
-        bar={bar}
-        allowed={allowed}
-        scale={scale}
-        y={top + at * row_height}
-        is_last={at + 1 == bars.size}
-      />
+    for at, row in rows key at {
+      <BarRow row={row} scale={scale} y={top + at * row_height} is_last={at + 1 == rows.size}/>
     }
     <LimitLabels allowed={allowed} scale={scale} y={bottom + 15}/>
   </svg>
 }
 
-view BarRow(bar: Bar, allowed: Limits, scale: Limits, y: Int, is_last: Bool) {
-  (low, high) = (bar.range.low, bar.range.high)
-
+view BarRow(row: Row, scale: Limits, y: Int, is_last: Bool) {
   <g class="bar" class.last={is_last}>
-    <text x="0" y={y + 12}>{bar.label}</text>
-    <Span class="whole" range={bar.range} scale={scale} y={y} height={14}/>
-    if low < allowed.low {
-      <Span
-        class="beyond"
-        range={Limits { low, high: min(high, allowed.low) }}
-        scale={scale}
-        y={y}
-        height={14}
-      />
+    <text x="0" y={y + 12}>{row.label}</text>
+    <Span class="whole" range={row.whole} scale={scale} y={y} height={14}/>
+    if row.too_short is some(red) {
+      <Span class="beyond" range={red} scale={scale} y={y} height={14}/>
     }
-    if high > allowed.high {
-      <Span
-        class="beyond"
-        range={Limits { low: max(low, allowed.high), high }}
-        scale={scale}
-        y={y}
-        height={14}
-      />
+    if row.too_long is some(red) {
+      <Span class="beyond" range={red} scale={scale} y={y} height={14}/>
     }
   </g>
 }

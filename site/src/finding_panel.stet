@@ -24,7 +24,7 @@ pub view FindingPanel(finding: Finding) {
     </header>
     <p class="explanation">{wording.explain(finding)}</p>
     if finding.stack is some(stack) {
-      <BuildupChart bars={buildup.bars(desk.order, stack)} dimension={dimension}/>
+      <BuildupChart order={desk.order} stack={stack} dimension={dimension}/>
       <Sum finding={finding} stack={stack} on.tighten={@tightening = value}/>
       if not stack.is_one_chain() {
         <p class="note">
