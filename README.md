@@ -46,6 +46,7 @@ The brief left these open, and this is what was decided.
 - **Several chains between two points.** A part has to meet every workshop dimension, so each end of the range comes from the chain that's tightest for it. If those are two different chains, the chart has just one bar, for the worst case. The sheet has every workshop dimension measured.
 - **Figures that can't be right.** If the workshop's dimensions contradict each other, nothing that they join passes. That keeps the sheet a draft, and so do figures that disagree with the order of the points: some one part has to meet them all with its points as they're listed. Two points may coincide.
 - **A concession** counts only once it's granted, and only if it covers the whole range. The dimension is then *conceded*, and is never said to pass. An uncontrolled one can't be conceded. The suggested request is the worst case taken outward to 0.001 in: a new limit for the buyer to answer, which widens nothing until then.
+- **Whatever is too thin to see in the chart** is drawn two pixels wide: an overrun inside its bar, and a bar inside the next. Only a worst case that's itself thinner than that is drawn beyond its ends, and it stays inside "Buyer allows" if it passes.
 - **The notice that a concession needs an answer again** stays until it has one, or the page is reloaded, or another order opens or another tab saves. It isn't printed.
 - **Changing a dimension** drops its move and its tightening, or its concession, and changing a concession's limits drops its answer. A Keep mark stays.
 - **A tightening goes along with a move,** and has to lie within the drawn limits as they're moved. Those have to stay between 0 and 10 m, with a size above 0.
@@ -60,7 +61,7 @@ The brief left these open, and this is what was decided.
 
 ## What's proved
 
-These hold for every order, whenever the calculation returns. They're about the figures once they've been read, and stop before anything is written out or drawn.
+These hold for every order, whenever the calculation returns. They're about the figures once they've been read, and stop before anything is written out or turned into pixels.
 
 **Verdicts** (comparison.stet, chains.stet, length.stet)
 
@@ -73,6 +74,8 @@ These hold for every order, whenever the calculation returns. They're about the 
 
 - No bar has a length outside the worst case. Each lies within the next, and the last is the worst case.
 - Where one chain gives both ends of the range, there's a bar for each link, as wide as the ranges of the links so far, added up.
+- A bar is marked as too short or too long exactly where it's beyond the limits that the chart is given, and only on a side where the worst case is.
+- Widening what's too thin to see keeps each mark inside its bar, each bar inside the next, and all of them inside a worst case that's wide enough to see. Giving the chart the buyer's limits, and drawing it, are only tested.
 
 **The sheet** (sheet.stet, sequence.stet)
 

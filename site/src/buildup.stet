@@ -118,7 +118,25 @@ pub fn rows(order: Order, stack: Stack, allowed: Limits, least: Size) -> List<Ro
       and (row.too_long is none or stack.range.high > allowed.high)
   }
 
-  bars(order, stack).map(bar => row_for(bar, allowed, least))
+  // Each bar is widened inside the one after it, so the last goes first.
+  var outer = stack.range.joined(allowed), found = List<Row>()
+  for bar in reverse bars(order, stack) {
+    invariant every at, row in found {
+      row.shows(exact[exact.size - found.size + at], allowed, least)
+    }
+
+    invariant every at in 1..found.size { found[at - 1].whole.lies_within(found[at].whole) }
+    invariant outer == (found.first()?.whole else stack.range.joined(allowed))
+    invariant every row in found { row.whole.lies_within(found[found.size - 1].whole) }
+    invariant if found.last() is some(last) {
+      last.whole == widened(stack.range, least, stack.range.joined(allowed))
+    }
+
+    outer = widened(bar.range, least, outer)
+    found.insert(0, row_for(bar, outer, allowed, least))
+  }
+
+  found
 }
 
 // The row is the bar, and is red just where that's out. A red piece stays within the row.
@@ -144,24 +162,27 @@ spec fn is_drawn_as(low: Int, high: Int, drawn: Limits, least: Int) -> Bool {
   drawn.low <= low and high <= drawn.high and drawn.high - drawn.low == max(high - low, least)
 }
 
-fn row_for(bar: Bar, allowed: Limits, least: Size) -> Row {
+fn row_for(bar: Bar, whole: Limits, allowed: Limits, least: Size) -> Row {
   (low, high) = (bar.range.low, bar.range.high)
   Row {
     label: bar.label,
-    whole: widened(bar.range, least),
+    whole,
     too_short: if low < allowed.low {
-      widened(Limits { low, high: min(high, allowed.low) }, least)
+      widened(Limits { low, high: min(high, allowed.low) }, least, whole)
     } else {
       none
     },
     too_long: if high > allowed.high {
-      widened(Limits { low: max(low, allowed.high), high }, least)
+      widened(Limits { low: max(low, allowed.high), high }, least, whole)
     } else {
       none
     },
   }
 }
 
-pub fn widened(range: Limits, least: Size) -> Limits {
-  Limits { low: range.low, high: max(range.high, range.low + least) }
+// A thin range grows toward the long end of `outer`, and the other way once it gets there.
+fn widened(range: Limits, least: Size, outer: Limits) -> Limits {
+  if range.width() >= least { return range }
+  low = min(range.low, outer.high - least)
+  Limits { low, high: low + least }
 }
