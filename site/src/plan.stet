@@ -52,10 +52,8 @@ pub fn plan_for(order: Order) -> Order? {
   }
 
   if not is_sound(planned, order, targets_of(order)) { panic("a plan does no harm") }
-  prove every at, dimension in order.buyer {
-    if judge(order, dimension) returns was and judge(planned, planned.buyer[at]) returns now {
-      is_no_worse(now, was)
-    }
+  prove every at, was in order.buyer {
+    is_no_worse(judge(planned, planned.buyer[at]), judge(order, was))
   } by {
     target_keeps_it_settled(planned, order, at)
   }
