@@ -127,7 +127,6 @@ pub fn rows(order: Order, stack: Stack, allowed: Limits, least: Size) -> List<Ro
 
     invariant every at in 1..found.size { found[at - 1].whole.lies_within(found[at].whole) }
     invariant outer == (found.first()?.whole else stack.range.joined(allowed))
-    invariant every row in found { row.whole.lies_within(found[found.size - 1].whole) }
     invariant if found.last() is some(last) {
       last.whole == widened(stack.range, least, stack.range.joined(allowed))
     }

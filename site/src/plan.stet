@@ -44,6 +44,7 @@ pub fn plan_for(order: Order) -> Order? {
   // change nothing. The targets only ever narrow, and the second round is nearly always the last.
   var planned = with_requests(refitted(order), order)
   loop {
+    // However many rounds it takes, they add up to no more than one plan may change.
     invariant is_refitted(planned, order) and only_requests(planned.buyer, order.buyer)
 
     next = refitted(planned)

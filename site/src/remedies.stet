@@ -75,6 +75,7 @@ fn trim_chain(order: Order, stack: Stack, wanted: Limits, scale: Scale) -> Order
   var after = order
   var over = stack.range.high - wanted.high, under = wanted.low - stack.range.low
   while over > 0 or under > 0 {
+    // The cuts so far have only narrowed limits that aren't kept.
     invariant is_trimmed(after, order)
 
     if over >= under {
