@@ -6,7 +6,7 @@ It opens on an example, runs in the browser with no server, and keeps its orders
 
 1. **Drawings.** List the named points in order along the instrument. Enter each drawing's dimensions between them, as they're written: `38`, `.250` or `5 1/2`, with a variation such as `0.1` or `+0.2/-0.1`.
 2. **Compare.** Pick a buyer dimension to see its chain, and the link at which the range outgrows the limits. Each bar of its chart is the range that a part can have when the links so far vary, and each later link is held as near to its size as its limits allow. Tighten the chain, move a size, add a direct dimension, or request a concession and record the answer. **Plan the whole order** proposes the changes and the requests for every dimension at once.
-3. **Sheet.** Print the inspection sheet. It's stamped as a draft, with nowhere to sign, until every dimension is settled. Each page names the order, and says whether it's agreed.
+3. **Sheet.** Print the inspection sheet. It's stamped as a draft, with nowhere to sign, until every dimension is settled. Each page names the order, and says whether it's agreed. Its **Aim for** column tells the bench what to work to: the middle of each dimension's limits, and how far a piece may be from that either way. So 27.50 −0.14/−0.20 has the aim 27.33 ±0.03. Least and Most still decide whether a piece is good.
 
 Changes are saved as they're made, and can be undone until the page is reloaded, or another tab saves. **Orders** starts another order, and downloads or opens one as a file.
 
@@ -39,14 +39,16 @@ The owner has settled these.
   4. No size is moved further than that needs.
 
   Each dimension that's left out gets the suggested concession, as Awaited, and the plan names whatever it can neither settle nor request. One message lists all of the order's awaited requests. **Where several chains join two points, or the points' order limits the room, the plan may fall short on 2 to 4.**
-- **The chart** has a bar for each link, in the chain's order, as wide as the ranges of the links so far, added up. Each lies within the next, and the last is the worst case. So a dimension that passes has no red, and one that fails has red only on a side where it fails.
+- **The chart** has a bar for each link, in the chain's order, as wide as the ranges of the links so far, added up. Each lies within the next, and the last is the worst case. Outside "Buyer allows", what a granted concession covers has the conceded color, and all the rest is red. So a dimension that passes or is conceded has no red, and one that fails has some, only on a side where it fails.
+- **The aim** goes by the limits in force, however they came about, and is in hundredths of a millimeter. It's on drafts and agreed sheets alike. It isn't a move, isn't listed among the changes, and changes nothing in the order.
 
 The brief left these open, and this is what was decided.
 
 - **Several chains between two points.** A part has to meet every workshop dimension, so each end of the range comes from the chain that's tightest for it. If those are two different chains, the chart has just one bar, for the worst case. The sheet has every workshop dimension measured.
 - **Figures that can't be right.** If the workshop's dimensions contradict each other, nothing that they join passes. That keeps the sheet a draft, and so do figures that disagree with the order of the points: some one part has to meet them all with its points as they're listed. Two points may coincide.
 - **A concession** counts only once it's granted, and only if it covers the whole range. The dimension is then *conceded*, and is never said to pass. An uncontrolled one can't be conceded. The suggested request is the worst case taken outward to 0.001 in: a new limit for the buyer to answer, which widens nothing until then.
-- **Whatever is too thin to see in the chart** is drawn two pixels wide: an overrun inside its bar, and a bar inside the next. Only a worst case that's itself thinner than that is drawn beyond its ends, and if it passes it stays inside "Buyer allows", unless that is as thin.
+- **An aim never reaches past Least or Most,** since rounding never widens a limit. Its size is the hundredth that's nearest to the middle, or the longer of two, and its variation is rounded down to fit. So 31.800 to 31.950 has the aim 31.88 ±0.07. That can be finer than "Finest it can hold", and can be ±0.00 if the limits are less than 0.03 mm apart. Only where no hundredth lies within the limits is the aim in microns, as 12.915 ±0.003 is for 12.912 to 12.918.
+- **Whatever is too thin to see in the chart** is drawn two pixels wide: an overrun inside its bar, and a bar inside the next. An overrun's red and conceded parts get two each, and if the bar has no room for both, red goes on top. Only a worst case that's itself thinner than that is drawn beyond its ends, and if it passes it stays inside "Buyer allows", unless that is as thin.
 - **The notice that a concession needs an answer again** stays until it has one, or the page is reloaded, or another order opens or another tab saves. It isn't printed.
 - **Changing a dimension** drops its move and its tightening, or its concession, and changing a concession's limits drops its answer. A Keep mark stays.
 - **A tightening goes along with a move,** and has to lie within the drawn limits as they're moved. Those have to stay between 0 and 10 m, with a size above 0.
