@@ -1,0 +1,45 @@
+// What the bench aims for: the middle of a dimension's limits, and one variation either way.
+import ./dimensions { WorkshopDimension }
+import ./length { Grain, Limits, hundredth_mm, micron }
+import ./notation
+
+pub data Aim { size: Int, either_way: Int }
+
+// It's in hundredths, which the calipers read. If no hundredth lies within the limits, aiming for
+// one would make scrap, so then it's in microns.
+pub fn aim_for(dimension: WorkshopDimension) -> Aim {
+  spec low = dimension.limits().low
+  spec high = dimension.limits().high
+
+  // Whoever keeps to the aim never makes scrap.
+  claim result.either_way >= 0
+    and low <= result.size - result.either_way
+    and result.size + result.either_way <= high
+
+  // It's in hundredths wherever one lies within the limits.
+  claim every hundredths: Int {
+    if low <= hundredths * 10_000 <= high { result.is_middle_of(low, high, 10_000) }
+  }
+
+  claim result.is_middle_of(low, high, 10_000) or result.is_middle_of(low, high, 1000)
+
+  coarse = centered(dimension.limits(), hundredth_mm)
+  if dimension.limits().has(coarse.size) { coarse } else { centered(dimension.limits(), micron) }
+}
+
+// No mark is nearer to the middle than the size, and a mark more of variation would pass a limit.
+spec fn Aim.is_middle_of(self, low: Int, high: Int, mark: Int) -> Bool {
+  @size % mark == 0
+    and -mark < 2 * @size - (low + high) <= mark
+    and @either_way % mark == 0
+    and (@size - @either_way - mark < low or @size + @either_way + mark > high)
+}
+
+fn centered(limits: Limits, grain: Grain) -> Aim {
+  size = length.round_down((limits.low + limits.high + grain) / 2, grain)
+  Aim { size, either_way: length.round_down(min(size - limits.low, limits.high - size), grain) }
+}
+
+pub fn Aim.written(self) -> Text {
+  "{notation.figure(@size, :mm)} ±{notation.figure(@either_way, :mm)}"
+}
