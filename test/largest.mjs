@@ -33,6 +33,13 @@ await withSite(async start => {
   await browser.click("Tighten", "Drawings", "Sheet")
   assert.deepEqual(await texts(".stamp"), ["Agreed"])
   assert.equal((await texts(".sheet tbody tr")).length, 200)
+  const aims = await texts(".sheet .aim")
+  assert.equal(aims.length, 100)
+  assert.deepEqual(aims.slice(0, 48), Array(48).fill("12.70 ±0.01"))
+
+  // The last link is left a spare hundredth.
+  const last = await texts(".checks tr:nth-child(49) :is(.aim, .limit)")
+  assert.deepEqual(last, ["12.71 ±0.01", "12.690", "12.720"])
 
   // This is about as many points as fit in a file that's small enough to be read.
   const points = names(35_000).map((name, at) => ({ id: at + 1, name }))

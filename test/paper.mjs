@@ -1,6 +1,6 @@
 #!/usr/bin/env node
-// Checks what the page tests can't see of a printout: that the stamp, the limits and the results
-// leave ink on the paper, even from a dark screen, and that the example's PDF has one page.
+// Checks what the page tests can't see of a printout: that the stamp, the aims, the limits and the
+// results leave ink on the paper, even from a dark screen, and that the example's PDF has one page.
 import assert from "node:assert/strict"
 import { withSite } from "./support/browser.mjs"
 
@@ -23,12 +23,13 @@ async function legible(selector, png) {
   }).map(element => element.textContent)
 }
 
-async function checkPrintout({ send, inPage }, stamp, limits) {
+async function checkPrintout({ send, inPage }, stamp, aims, limits) {
   const features = [{ name: "prefers-color-scheme", value: "dark" }]
   await send("Emulation.setEmulatedMedia", { media: "print", features })
   await inPage(() => Promise.allSettled(document.getAnimations().map(it => it.finished)))
   const { data } = await send("Page.captureScreenshot")
   assert.deepEqual(await inPage(legible, ".stamp", data), [stamp])
+  assert.equal((await inPage(legible, ".sheet .aim", data)).length, aims)
   assert.equal((await inPage(legible, ".sheet .limit", data)).length, limits)
   assert.equal((await inPage(legible, ".sheet .result", data)).length, 5)
 
@@ -46,11 +47,11 @@ await withSite(async start => {
   await browser.send("Emulation.setDeviceMetricsOverride", paper)
 
   await browser.click("Sheet")
-  await checkPrintout(browser, "Draft, not agreed", 18)
+  await checkPrintout(browser, "Draft, not agreed", 4, 18)
 
   await browser.click(
     "Compare", "Show B4", "Tighten", "Show B5", "Add to the workshop",
     "Show B2", "Request a concession", "Save request", "Granted", "Go to the sheet",
   )
-  await checkPrintout(browser, "Agreed", 20)
+  await checkPrintout(browser, "Agreed", 5, 20)
 })

@@ -1,6 +1,6 @@
 import test_tabs { BrowserTab, css, open_tab }
 import ./samples { crile, limits, mm, order_of }
-import ./steps { open_order, verdicts, worst_case }
+import ./steps { open_order, tighten, verdicts, worst_case }
 
 with test_tabs
 
@@ -49,13 +49,6 @@ fn expect_buildup(chart: [Seen], widths: [Str], worst: Limits) {
 }
 
 fn has_red(chart: [Seen]) -> Bool { chart.any(it => not it.red.is_empty()) }
-
-fn tighten(tab: BrowserTab, tag: Str, variation: Str, size: Str? = none) {
-  tab.click("Tighten {tag}")
-  if size is some(text) { tab.type("Size", text) }
-  tab.type("Variation", variation)
-  tab.click("Save")
-}
 
 fn planned_crile(furthest: Str) -> BrowserTab {
   var order = crile()

@@ -63,7 +63,7 @@ pub fn WorkshopDimension.limits(self) -> Limits {
   (@tightened else @drawn.limits).shifted(@moved)
 }
 
-// The size that the workshop has to aim for.
+// The size as it's drawn and moved, which may lie outside the limits.
 pub fn WorkshopDimension.nominal(self) -> Int { @drawn.nominal + @moved }
 
 pub fn WorkshopDimension.is_as_drawn(self) -> Bool { @moved == 0 and @tightened is none }

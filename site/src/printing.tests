@@ -1,7 +1,7 @@
 // Looks at the sheet with its print styles, in a window that's the size of the paper.
 import test_tabs { BrowserTab, css, open_tab }
-import ./samples { crile, mm }
-import ./steps { open_order }
+import ./samples { crile, mm, order_of }
+import ./steps { open_order, tighten }
 
 with test_tabs
 
@@ -29,6 +29,13 @@ fn printed(tab: BrowserTab, selector: Str) -> List<Text> {
   tab.texts(css(selector))
 }
 
+// Each of the five boxes in a row is at least 15 by 6.5 mm.
+fn expect_room_to_write(tab: BrowserTab, rows: Int) {
+  boxes = tab.bounding_boxes(css(".checks td.reading"))
+  expect boxes.size == 5 * rows
+  for box in boxes { expect box.width >= 57.0 and box.height >= 25.0 }
+}
+
 fn settle_example(tab: BrowserTab, reference: Str) {
   for step in ["Show B4", "Tighten", "Show B5", "Add to the workshop", "Show B2"] {
     tab.click(step)
@@ -45,6 +52,7 @@ test "a draft prints with its stamp, its open items and every limit, and nowhere
   print_sheet(tab)
   expect printed(tab, ".stamp") == ["Draft, not agreed"]
   expect printed(tab, ".open-items li").map(item => "{item[..2]}") == ["B2", "B4", "B5"]
+  expect printed(tab, ".aim") == ["24.00 ±0.20", "38.00 ±0.15", "70.00 ±0.25", "32.00 ±0.20"]
   expect printed(tab, ".checks .limit")
     == ["23.800", "24.200", "37.850", "38.150", "69.750", "70.250", "31.800", "32.200"]
   expect printed(tab, ".requirements .limit") == [
@@ -68,6 +76,7 @@ test "an agreed sheet prints on one page, with all that it had on the screen" {
   expect printed(tab, ".stamp") == ["Agreed"]
   expect printed(tab, cells) == on_screen
   expect printed(tab, ".limit").size == 20 and printed(tab, ".changes li").size == 3
+  expect_room_to_write(tab, 5)
   expect printed(tab, ".signatures b") == ["Inspector", "For the workshop", "For the buyer"]
   sheet = tab.bounding_box(css(".sheet"))
   expect sheet.y + sheet.height <= F64(paper_height) and not tab.overflows_horizontally(css("html"))
@@ -82,7 +91,8 @@ test "a long word pushes nothing off the paper" {
   tab.press("enter")
   print_sheet(tab)
   expect printed(tab, ".limit").size == 20 and printed(tab, ".result").size == 5
-  expect printed(tab, ".changes li").size == 3
+  expect printed(tab, ".changes li").size == 3 and printed(tab, ".aim").size == 5
+  expect_room_to_write(tab, 5)
   expect not tab.overflows_horizontally(css("html"))
 }
 
@@ -95,8 +105,24 @@ test "a planned sheet prints each move beside its limits, and among the changes"
   expect printed(tab, ".stamp") == ["Agreed"] and not tab.overflows_horizontally(css("html"))
   expect printed(tab, ".checks tr:last-child :is(.moved, .limit)").map(it => it.lower_ascii())
     == ["moved from 13.75", "12.914", "12.954"]
+  expect printed(tab, ".aim").last() == "12.93 ±0.01"
+  expect_room_to_write(tab, 8)
 
   moves = printed(tab, ".changes li").filter(it => it.contains("moved"))
   expect moves.last() == "W8 is moved and tightened from 13.75 ±0.20 to 13.114 −0.16/−0.20 mm."
   expect moves.map(it => "{it[..2]}") == printed(tab, ".checks tr:has(.moved) td:first-child")
+}
+
+test "an aim that's away from its size is printed, and isn't a move or a change" {
+  tab = open_order(order_of(["AB 27.5 .2"], ["BA 1.076 .002"], points: 2))
+  tighten(tab, "W1", "-0.14/-0.2")
+  tab.click("Sheet")
+  expect tab.texts(css(".aim")) == ["27.33 ±0.03"]
+
+  print_sheet(tab)
+  expect printed(tab, ".stamp") == ["Agreed"] and tab.count(css(".moved")) == 0
+  expect printed(tab, ".checks td")[2..6]
+    == ["27.50 −0.14/−0.20", "27.33 ±0.03", "27.300", "27.360"]
+  expect printed(tab, ".changes li")
+    == ["W1 is tightened from 27.50 ±0.20 to 27.50 −0.14/−0.20 mm."]
 }

@@ -33,6 +33,7 @@ td small, .words { white-space: normal }
 .checks td { height: 2.3em }
 .checks :global(.moved) { display: block; color: inherit; text-transform: uppercase }
 .reading { width: 8.5% }
+.aim { font-weight: 700 }
 .limit { font-weight: 700; text-align: end }
 .result { color: var(--tone); font-weight: 700 }
 
@@ -53,6 +54,9 @@ td small, .words { white-space: normal }
   /* This lets a usual order fit on one page, on the buyer's Letter paper as well as on A4. */
   .sheet > * + *, .sheet > section, .sheet > :global(svg) { margin-top: 0.8em }
   .sheet > :global(svg) { width: 84%; margin-inline: auto }
+  /* The aim takes its width from the points' names, which can wrap once without a taller row. */
+  .checks :is(th, td) { padding-inline: 0.35em }
+  .checks .words { padding-block: 0; line-height: 1.1 }
   .signatures { break-before: avoid }
   /* A browser repeats a table's foot on each page, and leaves room for it. */
   .sheet { display: table; table-layout: fixed; width: 100% }

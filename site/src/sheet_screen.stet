@@ -1,5 +1,6 @@
 // The inspection sheet, which looks on the screen as it will on paper.
 import icons { Icon }
+import ./aim { aim_for }
 import ./badges { MovedMark }
 import ./desk
 import ./diagram { Diagram }
@@ -78,7 +79,8 @@ view Checks(checks: [WorkshopDimension]) {
     <table>
       <thead>
         <tr>
-          <th>"No."</th><th>"Between"</th><th>"Size, mm"</th><th>"Least"</th><th>"Most"</th>
+          <th>"No."</th><th>"Between"</th><th>"Size, mm"</th><th>"Aim for"</th>
+          <th>"Least"</th><th>"Most"</th>
           for piece in 1..=pieces_sampled { <th class="reading">"Piece {piece}"</th> }
         </tr>
       </thead>
@@ -88,6 +90,7 @@ view Checks(checks: [WorkshopDimension]) {
             <td>{Side.workshop.tag(check.number)}</td>
             <td class="words">{desk.order.describe(check.span)}</td>
             <td>{notation.written(check.callout(), :mm)}<MovedMark dimension={check}/></td>
+            <td class="aim">{aim_for(check).written()}</td>
             <td class="limit">{notation.microns(check.limits().low)}</td>
             <td class="limit">{notation.microns(check.limits().high)}</td>
             for piece in 1..=pieces_sampled { <td class="reading"></td> }

@@ -1,4 +1,6 @@
-import test_tabs { css, open_tab }
+import test_tabs { BrowserTab, css, open_tab }
+import ./samples { crile, order_of }
+import ./steps { open_order, set_furthest, tighten }
 
 with test_tabs
 
@@ -65,4 +67,63 @@ test "an order that's settled in all three ways makes an agreed sheet" {
   tab.click("Sheet")
   expect tab.texts(css(".stamp")) == ["Draft, not agreed"]
   expect tab.has_text(css(".open-items"), "The concession doesn't cover that.")
+}
+
+fn aims(tab: BrowserTab) -> List<Text> { tab.texts(css(".checks .aim")) }
+
+// A row's size, aim, Least and Most.
+fn figures(tab: BrowserTab, row: Int) -> List<Text> {
+  tab.texts(css(".checks tr:nth-child({row}) td"))[2..6]
+}
+
+test "a draft has an aim after each size, and so has a dimension that's added" {
+  tab = open_tab("/")
+  tab.click("Sheet")
+  expect tab.texts(css(".stamp")) == ["Draft, not agreed"]
+  expect tab.texts(css(".checks th")) == [
+    "No.", "Between", "Size, mm", "Aim for", "Least", "Most", "Piece 1", "Piece 2", "Piece 3",
+    "Piece 4", "Piece 5",
+  ]
+  expect aims(tab) == ["24.00 ±0.20", "38.00 ±0.15", "70.00 ±0.25", "32.00 ±0.20"]
+  expect tab.is_disabled("Undo")
+
+  for step in ["Compare", "Show B5", "Add to the workshop", "Sheet"] { tab.click(step) }
+  expect aims(tab)[4..] == ["12.70 ±0.38"]
+}
+
+test "the aim follows a tightening, and its Undo" {
+  tab = open_tab("/")
+  tighten(tab, "W4", "+0/-0.2")
+  tab.click("Sheet")
+  expect figures(tab, 4) == ["32.00 +0/−0.20", "31.90 ±0.10", "31.800", "32.000"]
+  tab.click("Undo")
+  expect aims(tab)[3] == "32.00 ±0.20"
+}
+
+test "limits that are drawn unevenly have an aim, which is no change" {
+  tab = open_order(order_of(["AB 12.7 +.3/-.1"], ["BA .5 .02"], points: 2))
+  tab.click("Sheet")
+  expect tab.texts(css(".stamp")) == ["Agreed"] and tab.count(css(".changes")) == 0
+  expect aims(tab) == ["12.80 ±0.20"]
+}
+
+test "the aim follows a move, and a tightening on top of it" {
+  tab = open_tab("/")
+  set_furthest(tab, "0.5")
+  tighten(tab, "W4", "0.2", size: "31.8")
+  tab.click("Sheet")
+  expect aims(tab)[3] == "31.80 ±0.20"
+
+  tab.click("Compare")
+  tighten(tab, "W4", "+0.1/-0.2")
+  tab.click("Sheet")
+  expect figures(tab, 4)[1..] == ["31.75 ±0.15", "31.600", "31.900"]
+  expect tab.texts(css(".checks tr:nth-child(4) td:nth-child(3) .moved")) == ["Moved from 32.00"]
+}
+
+test "the aims follow a plan, and stay within limits whose middle isn't a hundredth" {
+  tab = open_order(crile())
+  for step in ["Plan the whole order", "Accept the plan", "Sheet"] { tab.click(step) }
+  expect figures(tab, 7) == ["27.50 −0.14/−0.20", "27.33 ±0.03", "27.300", "27.360"]
+  expect figures(tab, 2) == ["41.00 −0.13/−0.20", "40.84 ±0.03", "40.800", "40.870"]
 }

@@ -20,6 +20,13 @@ pub fn enter(tab: BrowserTab, side: Str, from: Str, to: Str, distance: Str, vari
   tab.click("Add {side} dimension")
 }
 
+pub fn tighten(tab: BrowserTab, tag: Str, variation: Str, size: Str? = none) {
+  tab.click("Tighten {tag}")
+  if size is some(text) { tab.type("Size", text) }
+  tab.type("Variation", variation)
+  tab.click("Save")
+}
+
 // Ends on the Compare screen.
 pub fn set_furthest(tab: BrowserTab, text: Str) {
   tab.click("Drawings")
