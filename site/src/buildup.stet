@@ -1,7 +1,7 @@
 // Sets out how a chain's worst case builds up, link by link, as a sum and as the bars of a chart.
 import ./chains { Step }
 import ./comparison { Stack }
-import ./dimensions { Side, WorkshopDimension }
+import ./dimensions { BuyerDimension, Side, WorkshopDimension }
 import ./length { Limits }
 import ./order { Order }
 
@@ -92,14 +92,24 @@ fn held_at(order: Order, step: Step) -> Int {
   if step.is_forward { size } else { -size }
 }
 
-// A bar as it's drawn. `too_short` and `too_long` are its red pieces.
-pub data Row { label: Text, whole: Limits, too_short: Limits?, too_long: Limits? }
+// A bar as it's drawn. `too_short` and `too_long` are its red pieces. The conceded pieces are
+// outside the buyer's drawing too, but a granted concession covers them.
+pub data Row {
+  label: Text,
+  whole: Limits,
+  too_short: Limits?,
+  too_long: Limits?,
+  conceded_short: Limits? = none,
+  conceded_long: Limits? = none,
+}
 
 // Whatever is narrower than `least` would be too thin to see, and is drawn that wide.
-pub fn rows(order: Order, stack: Stack, allowed: Limits, least: Size) -> List<Row> {
+pub fn rows(order: Order, stack: Stack, dimension: BuyerDimension, least: Size) -> List<Row> {
   spec exact = bars(order, stack)
+  spec allowed = dimension.drawn.limits
+  spec agreed = dimension.agreed_limits()
   claim result.size == exact.size
-  claim every at, row in result { row.shows(exact[at], allowed, least) }
+  claim every at, row in result { row.shows(exact[at], allowed, agreed, least) }
 
   // Each still lies within the next, and none leaves a worst case that can be seen.
   claim every at in 1..result.size { result[at - 1].whole.lies_within(result[at].whole) }
@@ -112,17 +122,24 @@ pub fn rows(order: Order, stack: Stack, allowed: Limits, least: Size) -> List<Ro
     every row in result { row.whole.lies_within(allowed) }
   }
 
-  // There's red only on a side where the worst case is out, so there's none if it passes.
+  // There's red only on a side where the worst case is beyond what the buyer has agreed to.
   claim every row in result {
-    (row.too_short is none or stack.range.low < allowed.low)
-      and (row.too_long is none or stack.range.high > allowed.high)
+    (row.too_short is none or stack.range.low < agreed.low)
+      and (row.too_long is none or stack.range.high > agreed.high)
+  }
+
+  // No length of a bar looks conceded unless the buyer has agreed to it.
+  claim every at, row in result {
+    every amount: Int {
+      if exact[at].range.has(amount) and row.looks_conceded(amount) { agreed.has(amount) }
+    }
   }
 
   // Each bar is widened inside the one after it, so the last goes first.
-  var outer = stack.range.joined(allowed), found = List<Row>()
+  var outer = stack.range.joined(dimension.drawn.limits), found = List<Row>()
   for bar in reverse bars(order, stack) {
     invariant every at, row in found {
-      row.shows(exact[exact.size - found.size + at], allowed, least)
+      row.shows(exact[exact.size - found.size + at], allowed, agreed, least)
     }
 
     invariant every at in 1..found.size { found[at - 1].whole.lies_within(found[at].whole) }
@@ -132,51 +149,100 @@ pub fn rows(order: Order, stack: Stack, allowed: Limits, least: Size) -> List<Ro
     }
 
     outer = widened(bar.range, least, outer)
-    found.insert(0, row_for(bar, outer, allowed, least))
+    found.insert(0, row_for(bar, outer, dimension, least))
   }
 
   found
 }
 
-// The row is the bar, and is red just where that's out. A red piece stays within the row.
-spec fn Row.shows(self, bar: Bar, allowed: Limits, least: Int) -> Bool {
+// A dimension that fails has red in its chart, and one that passes or is conceded has none.
+pub proof fn is_red_just_if_it_fails(order: Order, dimension: BuyerDimension, least: Size) {
+  claim if comparison.judge(order, dimension) returns finding and finding.stack is some(stack) {
+    if rows(order, stack, dimension, least) returns chart {
+      (any row in chart { row.too_short is not none or row.too_long is not none })
+        == (finding.verdict == :outside)
+    }
+  }
+}
+
+// The row is the bar. It's red just where that's beyond the agreed limits, and conceded just where
+// it's between those and the drawn ones. Each piece stays within the row.
+spec fn Row.shows(self, bar: Bar, allowed: Limits, agreed: Limits, least: Int) -> Bool {
   (low, high) = (bar.range.low, bar.range.high)
   @label == bar.label
     and is_drawn_as(low, high, @whole, least)
-    and (@too_short is not none) == (low < allowed.low)
-    and (@too_long is not none) == (high > allowed.high)
+    and (@too_short is not none) == (low < agreed.low)
+    and (@too_long is not none) == (high > agreed.high)
     and (if @too_short is some(red) {
-      is_drawn_as(low, min(high, allowed.low), red, least) and red.lies_within(@whole)
+      is_drawn_as(low, min(high, agreed.low), red, least) and red.lies_within(@whole)
     } else {
       true
     })
     and (if @too_long is some(red) {
-      is_drawn_as(max(low, allowed.high), high, red, least) and red.lies_within(@whole)
+      is_drawn_as(max(low, agreed.high), high, red, least) and red.lies_within(@whole)
     } else {
       true
     })
+    and (if max(low, agreed.low) < allowed.low and agreed.low <= high {
+      @concedes(max(low, agreed.low), min(high, allowed.low), @conceded_short, least)
+    } else {
+      @conceded_short is none
+    })
+    and (if min(high, agreed.high) > allowed.high and low <= agreed.high {
+      @concedes(max(low, allowed.high), min(high, agreed.high), @conceded_long, least)
+    } else {
+      @conceded_long is none
+    })
+}
+
+// A conceded piece has only as much of the row as the red leaves.
+spec fn Row.concedes(self, low: Int, high: Int, piece: Limits?, least: Int) -> Bool {
+  (from, to) = (@too_short?.high else @whole.low, @too_long?.low else @whole.high)
+  drawn = piece else return to <= from
+  from < to
+    and from <= drawn.low
+    and drawn.high <= to
+    and is_drawn_as(min(max(low, from), to), min(max(high, from), to), drawn, min(least, to - from))
+}
+
+spec fn Row.looks_conceded(self, amount: Int) -> Bool {
+  (@conceded_short is some(short) and short.has(amount))
+    or (@conceded_long is some(long) and long.has(amount))
 }
 
 spec fn is_drawn_as(low: Int, high: Int, drawn: Limits, least: Int) -> Bool {
   drawn.low <= low and high <= drawn.high and drawn.high - drawn.low == max(high - low, least)
 }
 
-fn row_for(bar: Bar, whole: Limits, allowed: Limits, least: Size) -> Row {
-  (low, high) = (bar.range.low, bar.range.high)
-  Row {
-    label: bar.label,
-    whole,
-    too_short: if low < allowed.low {
-      widened(Limits { low, high: min(high, allowed.low) }, least, whole)
-    } else {
-      none
-    },
-    too_long: if high > allowed.high {
-      widened(Limits { low: max(low, allowed.high), high }, least, whole)
-    } else {
-      none
-    },
+fn row_for(bar: Bar, whole: Limits, dimension: BuyerDimension, least: Size) -> Row {
+  (allowed, agreed) = (dimension.drawn.limits, dimension.agreed_limits())
+  too_short = part_below(bar.range, agreed).map(part => widened(part, least, whole))
+  too_long = part_above(bar.range, agreed).map(part => widened(part, least, whole))
+  var row = Row { label: bar.label, whole, too_short, too_long }
+
+  // Red is never hidden, so the conceded pieces have only the room that it leaves.
+  (from, to) = (too_short?.high else whole.low, too_long?.low else whole.high)
+  if from < to and bar.range.low <= agreed.high and agreed.low <= bar.range.high {
+    (covered, room) = (bar.range.shared(agreed), Limits { low: from, high: to })
+    row.conceded_short = part_below(covered, allowed).map(part => fitted(part, least, room))
+    row.conceded_long = part_above(covered, allowed).map(part => fitted(part, least, room))
   }
+
+  row
+}
+
+fn part_below(range: Limits, limits: Limits) -> Limits? {
+  if range.low < limits.low { Limits { ..range, high: min(range.high, limits.low) } } else { none }
+}
+
+fn part_above(range: Limits, limits: Limits) -> Limits? {
+  if range.high > limits.high { Limits { ..range, low: max(range.low, limits.high) } } else { none }
+}
+
+// Cuts a range down to `room`, and widens it as far as that allows.
+fn fitted(range: Limits, least: Size, room: Limits) -> Limits {
+  (low, high) = (range.low.clamp(room.low, room.high), range.high.clamp(room.low, room.high))
+  widened(Limits { low, high }, min(least, room.width()), room)
 }
 
 // A thin range grows toward the long end of `outer`, and the other way once it gets there.

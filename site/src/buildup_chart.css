@@ -9,4 +9,4 @@
 .bar.last { --strength: 100% }
 .whole { fill: color-mix(in srgb, var(--workshop) var(--strength), var(--paper)) }
 .beyond { fill: color-mix(in srgb, var(--bad) var(--strength), var(--paper)) }
-.is-conceded .beyond { fill: color-mix(in srgb, var(--conceded) var(--strength), var(--paper)) }
+.conceded { fill: color-mix(in srgb, var(--conceded) var(--strength), var(--paper)) }

@@ -35,13 +35,12 @@ fn scale_for(stack: Stack, dimension: BuyerDimension) -> Limits {
 pub view BuildupChart(order: Order, stack: Stack, dimension: BuyerDimension) {
   scale = scale_for(stack, dimension)
   allowed = dimension.drawn.limits
-  rows = buildup.rows(order, stack, allowed, least_length(scale))
+  rows = buildup.rows(order, stack, dimension, least_length(scale))
   bottom = top + rows.size * row_height + 3
   middle = x_of((allowed.low + allowed.high) / 2, scale)
 
   <svg
     class="buildup"
-    class.is-conceded={dimension.agreed_limits() != allowed}
     viewBox="0 0 {width} {bottom + 20}"
     role="img"
     aria-label="The worst case, growing with each link of the chain, against the buyer's limits"
@@ -70,6 +69,12 @@ view BarRow(row: Row, scale: Limits, y: Int, is_last: Bool) {
     if row.too_long is some(red) {
       <Span class="beyond" range={red} scale={scale} y={y} height={14}/>
     }
+    if row.conceded_short is some(piece) {
+      <Span class="conceded" range={piece} scale={scale} y={y} height={14} least={0.0}/>
+    }
+    if row.conceded_long is some(piece) {
+      <Span class="conceded" range={piece} scale={scale} y={y} height={14} least={0.0}/>
+    }
   </g>
 }
 
@@ -88,7 +93,8 @@ view LimitLabels(allowed: Limits, scale: Limits, y: Int) {
   }
 }
 
-view Span(range: Limits, scale: Limits, y: Int, height: Int, ...rect) {
+// A conceded piece has no `least`, since stretching it could hide some red or pass its bar's end.
+view Span(range: Limits, scale: Limits, y: Int, height: Int, least: F64 = least_width, ...rect) {
   x = x_of(range.low, scale)
-  <rect x={x} y={y} width={max(x_of(range.high, scale) - x, least_width)} height={height} .../>
+  <rect x={x} y={y} width={max(x_of(range.high, scale) - x, least)} height={height} .../>
 }

@@ -4,8 +4,8 @@ import ./steps { open_order, tighten, verdicts, worst_case }
 
 with test_tabs
 
-// A bar as it's read off the page, with its red pieces from left to right.
-data Seen { label: Text, whole: Limits, red: List<Limits> }
+// A bar as it's read off the page, with its red and its conceded pieces from left to right.
+data Seen { label: Text, whole: Limits, red: List<Limits>, conceded: List<Limits> = [] }
 
 // Measures each bar to the nearest micron, against the band, whose limits are given in inches.
 fn read_chart(tab: BrowserTab, low: Str, high: Str) -> List<Seen> {
@@ -13,14 +13,21 @@ fn read_chart(tab: BrowserTab, low: Str, high: Str) -> List<Seen> {
   var seen = List<Seen>()
   for at, label in tab.texts(css(".bar text")) {
     bar = ".bar:nth-of-type({at + 1})"
-    red = List.filled_by(tab.count(css("{bar} .beyond")), piece => {
-      measure(tab, "{bar} .beyond:nth-of-type({piece + 2})", allowed)
+    seen.push(Seen {
+      label,
+      whole: measure(tab, "{bar} .whole", allowed),
+      red: pieces(tab, bar, ".beyond", allowed),
+      conceded: pieces(tab, bar, ".conceded", allowed),
     })
-
-    seen.push(Seen { label, whole: measure(tab, "{bar} .whole", allowed), red })
   }
 
   seen
+}
+
+fn pieces(tab: BrowserTab, bar: Str, kind: Str, allowed: Limits) -> List<Limits> {
+  List.filled_by(tab.count(css("{bar} {kind}")), at => {
+    measure(tab, "{bar} :nth-child({at + 1} of {kind})", allowed)
+  })
 }
 
 fn measure(tab: BrowserTab, selector: Str, allowed: Limits) -> Limits {
@@ -166,4 +173,78 @@ test "a worst case that's too thin to see stays inside the band if it passes" {
   // Two pixels are 0.086 mm.
   expect read_chart(tab, ".6", "1.1")
     == [Seen { label: "+ W1", whole: limits("27.854", "27.94"), red: [] }]
+}
+
+// The worst case is 50.4 to 51.2 mm, and the buyer allows 50.673 to 50.927.
+fn open_pair() -> BrowserTab {
+  open_order(order_of(["AB 25.4 .2", "BC 25.4 .2"], ["CA 2 .005"], points: 3))
+}
+
+fn ask(tab: BrowserTab, variation: Str, answer: Str) {
+  tab.click("Request a concession")
+  tab.type("Variation", variation)
+  tab.click("Save request")
+  tab.click(answer)
+}
+
+test "what a granted concession doesn't cover is red" {
+  tab = open_pair()
+  ask(tab, ".010", "Granted")
+  expect verdicts(tab) == ["Fails"]
+  [first, last] = read_chart(tab, "1.995", "2.005") else panic("there are two links")
+  expect last.red == [limits("50.4", "50.546"), limits("51.054", "51.2")]
+  expect last.conceded == [limits("50.546", "50.673"), limits("50.927", "51.054")]
+  expect first.red.is_empty()
+  expect first.conceded == [limits("50.6", "50.673"), limits("50.927", "51")]
+}
+
+test "a dimension that's conceded has no red" {
+  tab = open_pair()
+  ask(tab, ".016", "Granted")
+  chart = read_chart(tab, "1.995", "2.005")
+  expect verdicts(tab) == ["Conceded"] and not has_red(chart)
+  expect chart[1].conceded == [limits("50.4", "50.673"), limits("50.927", "51.2")]
+}
+
+test "a concession that's awaited or refused covers nothing" {
+  tab = open_pair()
+  ask(tab, each(".010", ".016"), each("Awaited", "Refused"))
+  expect read_chart(tab, "1.995", "2.005").map(it => (it.red, it.conceded)) == [
+    ([limits("50.6", "50.673"), limits("50.927", "51")], []),
+    ([limits("50.4", "50.673"), limits("50.927", "51.2")], []),
+  ]
+}
+
+test "a concession for one side leaves the other red" {
+  tab = open_pair()
+  ask(tab, "+.016/-.005", "Granted")
+  last = read_chart(tab, "1.995", "2.005")[1]
+  expect last.red == [limits("50.4", "50.673")] and last.conceded == [limits("50.927", "51.2")]
+}
+
+test "a bar that lies wholly beyond a granted concession is all red" {
+  tab = open_order(order_of(["AB 26 .1"], ["BA 1 .005"]))
+  ask(tab, ".01", "Granted")
+  [bar] = read_chart(tab, ".995", "1.005") else panic("there's one link")
+  expect bar.red == [limits("25.9", "26.1")] and bar.conceded.is_empty()
+}
+
+test "a red or a conceded piece that's too thin to see is drawn wider, and neither hides the other" {
+  tab = open_pair()
+  ask(tab, "+.00501/-.01574", "Granted")
+  last = read_chart(tab, "1.995", "2.005")[1]
+
+  // The granted limits are 50.4002 to 50.9273 mm, and two pixels are 0.0054 mm.
+  expect last.red == [limits("50.4", "50.405"), limits("50.927", "51.2")]
+  expect last.conceded == [limits("50.405", "50.673"), limits("50.922", "50.927")]
+}
+
+test "in a bar that has no room for both, the red keeps its two pixels" {
+  tab = open_order(order_of(["AB 28.2 .05"], ["BA 1 +.1/-.4"]))
+  ask(tab, "+.11/-.4", "Granted")
+  [bar] = read_chart(tab, ".6", "1.1") else panic("there's one link")
+
+  // The granted limits end at 28.194 mm, and two pixels are 0.088 mm.
+  expect bar.whole == limits("28.15", "28.25")
+  expect bar.red == [limits("28.162", "28.25")] and bar.conceded == [limits("28.15", "28.162")]
 }
