@@ -128,6 +128,15 @@ pub fn rows(order: Order, stack: Stack, dimension: BuyerDimension, least: Size) 
       and (row.too_long is none or stack.range.high > agreed.high)
   }
 
+  // The last row is the worst case, so it's red on each such side.
+  claim if result.last() is some(last) {
+    (last.too_short is not none) == (stack.range.low < agreed.low)
+      and (last.too_long is not none) == (stack.range.high > agreed.high)
+  }
+
+  // Only a chain with no links has no rows.
+  claim result.is_empty() == (stack.is_one_chain() and stack.out.is_empty())
+
   // No length of a bar looks conceded unless the buyer has agreed to it.
   claim every at, row in result {
     every amount: Int {
