@@ -30,6 +30,7 @@ th, td { height: auto; padding: 0.3em 0.5em; border: 1px solid #8b96a3; font-siz
 th { background: #eef1f5; color: inherit; font-size: 0.88em; font-weight: 600 }
 td small, .words { white-space: normal }
 .words { overflow-wrap: anywhere }
+.checks :is(th, td) { padding-inline: 0.35em }
 .checks td { height: 2.3em }
 .checks :global(.moved) { display: block; color: inherit; text-transform: uppercase }
 .reading { width: 8.5% }
@@ -41,11 +42,14 @@ td small, .words { white-space: normal }
 .signatures > div { padding-top: 0.25em; border-top: 1px solid }
 .running-foot { display: none }
 
+@media screen {
+  .checks, .requirements { overflow-x: auto }
+  .words { min-width: 9em }
+}
+
 @media screen and (max-width: 52rem) {
   .sheet { padding: 1.25rem 1rem }
   .parties { grid-template-columns: 1fr 1fr }
-  .checks, .requirements { overflow-x: auto }
-  .words { min-width: 9em }
 }
 
 @media print {
@@ -55,7 +59,6 @@ td small, .words { white-space: normal }
   .sheet > * + *, .sheet > section, .sheet > :global(svg) { margin-top: 0.8em }
   .sheet > :global(svg) { width: 84%; margin-inline: auto }
   /* The aim takes its width from the points' names, which can wrap once without a taller row. */
-  .checks :is(th, td) { padding-inline: 0.35em }
   .checks .words { padding-block: 0; line-height: 1.1 }
   .signatures { break-before: avoid }
   /* A browser repeats a table's foot on each page, and leaves room for it. */

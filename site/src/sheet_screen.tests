@@ -127,3 +127,13 @@ test "the aims follow a plan, and stay within limits whose middle isn't a hundre
   expect figures(tab, 7) == ["27.50 −0.14/−0.20", "27.33 ±0.03", "27.300", "27.360"]
   expect figures(tab, 2) == ["41.00 −0.13/−0.20", "40.84 ±0.03", "40.800", "40.870"]
 }
+
+test "the aims leave the points' names readable, and push nothing out of the window" {
+  tab = open_order(crile())
+  for step in ["Plan the whole order", "Accept the plan", "Sheet"] { tab.click(step) }
+  for width in [1280, 840, 390] {
+    tab.resize(width, 800)
+    expect tab.bounding_box(css(".checks tr:first-child .words")).width >= 120.0
+    expect not tab.overflows_horizontally(css("html"))
+  }
+}
