@@ -40,15 +40,15 @@ The owner has settled these.
 
   Each dimension that's left out gets the suggested concession, as Awaited, and the plan names whatever it can neither settle nor request. One message lists all of the order's awaited requests. **Where several chains join two points, or the points' order limits the room, the plan may fall short on 2 to 4.**
 - **The chart** has a bar for each link, in the chain's order, as wide as the ranges of the links so far, added up. Each lies within the next, and the last is the worst case. Outside "Buyer allows", what a granted concession covers has the conceded color, and all the rest is red. So a dimension that passes or is conceded has no red, and one that fails has some, only on a side where it fails.
-- **The aim** goes by the limits in force, however they came about, and is in hundredths of a millimeter. It's on drafts and agreed sheets alike. It isn't a move, isn't listed among the changes, and changes nothing in the order.
+- **The aim** goes by the limits in force, however they came about, and is in hundredths of a millimeter, with the one exception below. It's on drafts and agreed sheets alike. It isn't a move, isn't listed among the changes, and changes nothing in the order.
 
 The brief left these open, and this is what was decided.
 
 - **Several chains between two points.** A part has to meet every workshop dimension, so each end of the range comes from the chain that's tightest for it. If those are two different chains, the chart has just one bar, for the worst case. The sheet has every workshop dimension measured.
 - **Figures that can't be right.** If the workshop's dimensions contradict each other, nothing that they join passes. That keeps the sheet a draft, and so do figures that disagree with the order of the points: some one part has to meet them all with its points as they're listed. Two points may coincide.
 - **A concession** counts only once it's granted, and only if it covers the whole range. The dimension is then *conceded*, and is never said to pass. An uncontrolled one can't be conceded. The suggested request is the worst case taken outward to 0.001 in: a new limit for the buyer to answer, which widens nothing until then.
-- **An aim never reaches past Least or Most,** since rounding never widens a limit. Its size is the hundredth that's nearest to the middle, or the longer of two, and its variation is rounded down to fit. So 31.800 to 31.950 has the aim 31.88 ±0.07. That can be finer than "Finest it can hold", and can be ±0.00 if the limits are less than 0.03 mm apart. Only where no hundredth lies within the limits is the aim in microns, as 12.915 ±0.003 is for 12.912 to 12.918.
-- **Whatever is too thin to see in the chart** is drawn two pixels wide: an overrun inside its bar, and a bar inside the next. An overrun's red and conceded parts get two each, and if the bar has no room for both, red goes on top. Only a worst case that's itself thinner than that is drawn beyond its ends, and if it passes it stays inside "Buyer allows", unless that is as thin.
+- **An aim never reaches past Least or Most,** since rounding never widens a limit. Its size is the hundredth that's nearest to the middle, or the longer of two, and its variation is rounded down to fit. So 31.800 to 31.950 has the aim 31.88 ±0.07. That can be finer than "Finest it can hold", and can be ±0.00 if the limits are less than 0.03 mm apart. Only where no hundredth lies within the limits is the aim in microns, as 12.915 ±0.003 is for 12.912 to 12.918. Each aim goes by its own row alone, so where several chains join two points, their aims needn't add up.
+- **Whatever is too thin to see in the chart** is drawn two pixels wide: an overrun inside its bar, and a bar inside the next. An overrun's red and conceded parts get two each, and if the bar has no room for both, the conceded part has only what the red leaves. Only a worst case that's itself thinner than that is drawn beyond its ends, and if it passes it stays inside "Buyer allows", unless that is as thin.
 - **The notice that a concession needs an answer again** stays until it has one, or the page is reloaded, or another order opens or another tab saves. It isn't printed.
 - **Changing a dimension** drops its move and its tightening, or its concession, and changing a concession's limits drops its answer. A Keep mark stays.
 - **A tightening goes along with a move,** and has to lie within the drawn limits as they're moved. Those have to stay between 0 and 10 m, with a size above 0.
@@ -76,8 +76,14 @@ These hold for every order, whenever the calculation returns. They're about the 
 
 - No bar has a length outside the worst case. Each lies within the next, and the last is the worst case.
 - Where one chain gives both ends of the range, there's a bar for each link, as wide as the ranges of the links so far, added up.
-- A bar is marked as too short or too long exactly where it's beyond the limits that the chart is given, and only on a side where the worst case is.
-- Widening what's too thin to see keeps each mark inside its bar, each bar inside the next, and all of them inside a worst case that's wide enough to see. Giving the chart the buyer's limits, and drawing it, are only tested.
+- A dimension that fails has a red mark, and one that passes or is conceded has none.
+- Apart from widening what's too thin to see, a bar is marked red exactly where it's beyond the limits that the buyer has drawn or granted, and conceded exactly where it's between the two. Even with it, a conceded mark never hides a red one, or lies on a part of its bar that wasn't granted.
+- Widening what's too thin to see keeps each mark inside its bar, each bar inside the next, and all of them inside a worst case that's wide enough to see. Drawing the marks in their colors is only tested.
+
+**The aim** (aim.stet)
+
+- An aim, with its variation either way, lies within the dimension's limits, as they're moved and tightened.
+- Its size is the hundredth that's nearest to their middle, and its variation is as many hundredths as fit. If no hundredth lies within the limits, the same holds in microns. Writing it in the right row is only tested.
 
 **The sheet** (sheet.stet, sequence.stet)
 
@@ -120,7 +126,7 @@ These hold for every order, whenever the calculation returns. They're about the 
 ## What's only tested
 
 - Reading what's typed and writing figures out, against examples and plain arithmetic, and the rules for a point's name.
-- The wording, which edit each control makes, and all that the screens and the sheet draw. Page tests compare the tables, the sum, the chart and the sheet with answers that were worked out by hand. They measure the chart's bars after tightenings, moves and plans.
+- The wording, which edit each control makes, and all that the screens and the sheet draw. Page tests compare the tables, the sum, the chart and the sheet with answers that were worked out by hand. They measure the chart's bars after tightenings, moves, plans and concessions, and test/chart_colors.mjs checks their colors.
 - That the search ends, that some part really reaches the worst case, and which contradiction or disorder is named, with the points or dimensions that it blames. These and the rooms are compared with trying every possible part of small drawings, and the search with another method on twelve points. The part that reaches a worst case may have its points out of order.
 - That a lone chain is tightened, and an uncontrolled dimension gets a direct one, just when there's room, and that no proposal stops another dimension from passing. Where several chains join two points, only the tightest and a dimension straight between them are tried, so a tightening may be missed.
 - The plan's targets and its rules 2 to 4. They're compared with trying every way to set the limits of three dimensions, and on larger drawings no range may have 0.02 mm to gain, nor a move that much to lose. Tangled and extreme drawings are only tried for harm.
@@ -130,14 +136,14 @@ These hold for every order, whenever the calculation returns. They're about the 
 - Saving, Undo, files, two tabs at once, and closing the page in the middle of typing. test/crash.mjs kills the browser three seconds after a change, and finds it kept.
 - That the largest order goes through every screen, in test/largest.mjs.
 - That Urdu names turn no arrow or figure round, in test/urdu.mjs.
-- The printout of the example, as a draft and agreed. With the print styles at the paper's width, printing.tests reads back the stamp, the limits and the signatures, and tries long names. test/paper.mjs checks that the stamp, the limits and the results leave ink, and that the PDF has one page on A4 and on Letter.
+- The printout of the example, as a draft and agreed. With the print styles at the paper's width, printing.tests reads back the stamp, the aims, the limits and the signatures, measures the boxes to write in, and tries long names. test/paper.mjs checks that the stamp, the aims, the limits and the results leave ink, and that the PDF has one page on A4 and on Letter. That's with up to three changes listed. After the plan, the example lists five, and takes a second page on Letter.
 - Longer sheets, in test/long_sheet.mjs. Each page of the PDF has the order, its standing and a page number, and no row is cut or lost at a break.
 
 Printing was tried in Chromium only, and never on a printer. Another browser may leave out the page numbers, or print the foot on the last page only. The forceps in the diagram are a sketch, which follows points with names such as Tip, Pivot and Ratchet.
 
 ## The code
 
-It's all in site/src. The rules have no vars or views: length, notation, chains, dimensions, order, sequence, comparison, remedies, plan, sheet, shelf and salvage, with wording, entry, buildup and layout to prepare what's shown. The plan's search is in slots, fitting and easing, on top of bounds and leveling, and slots.stet explains its method. desk.stet has the saved state, and the rest are views.
+It's all in site/src. The rules have no vars or views: length, notation, chains, dimensions, order, sequence, comparison, remedies, plan, sheet, aim, shelf and salvage, with wording, entry, buildup and layout to prepare what's shown. The plan's search is in slots, fitting and easing, on top of bounds and leveling, and slots.stet explains its method. desk.stet has the saved state, and the rest are views.
 
 It uses Stet's look, data_table, sortable, zoomable, undo, uploads, icons, dialog, tabs, toasts, tooltips and shortcuts. It leaves out these parts:
 
