@@ -136,7 +136,7 @@ These hold for every order, whenever the calculation returns. They're about the 
 - Saving, Undo, files, two tabs at once, and closing the page in the middle of typing. test/crash.mjs kills the browser three seconds after a change, and finds it kept.
 - That the largest order goes through every screen, in test/largest.mjs.
 - That Urdu names turn no arrow or figure round, in test/urdu.mjs.
-- The printout of the example, as a draft and agreed. With the print styles at the paper's width, printing.tests reads back the stamp, the aims, the limits and the signatures, measures the boxes to write in, and tries long names. test/paper.mjs checks that the stamp, the aims, the limits and the results leave ink, and that the PDF has one page on A4 and on Letter. That's with up to three changes listed. After the plan, the example lists five, and takes a second page on Letter.
+- The printout of the example, as a draft, and agreed by hand or by the plan. With the print styles at the paper's width, printing.tests reads back the stamp, the aims, the limits and the signatures, measures the boxes to write in, and tries long names. test/paper.mjs checks that the stamp, the aims, the limits and the results leave ink, and that the PDF has one page on A4 and on Letter.
 - Longer sheets, in test/long_sheet.mjs. Each page of the PDF has the order, its standing and a page number, and no row is cut or lost at a break.
 
 Printing was tried in Chromium only, and never on a printer. Another browser may leave out the page numbers, or print the foot on the last page only. The forceps in the diagram are a sketch, which follows points with names such as Tip, Pivot and Ratchet.

@@ -49,8 +49,12 @@ await withSite(async start => {
   await browser.click("Sheet")
   await checkPrintout(browser, "Draft, not agreed", 4, 18)
 
+  // The plan lists five changes, which makes a longer sheet than settling it by hand does.
+  await browser.click("Compare", "Plan the whole order", "Accept the plan", "Sheet")
+  await checkPrintout(browser, "Agreed", 5, 20)
+
   await browser.click(
-    "Compare", "Show B4", "Tighten", "Show B5", "Add to the workshop",
+    "Undo", "Compare", "Show B4", "Tighten", "Show B5", "Add to the workshop",
     "Show B2", "Request a concession", "Save request", "Granted", "Go to the sheet",
   )
   await checkPrintout(browser, "Agreed", 5, 20)

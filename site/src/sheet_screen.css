@@ -57,7 +57,10 @@ td small, .words { white-space: normal }
   .sheet { max-width: none; padding: 2px; font-size: 8.5pt; box-shadow: none }
   /* This lets a usual order fit on one page, on the buyer's Letter paper as well as on A4. */
   .sheet > * + *, .sheet > section, .sheet > :global(svg) { margin-top: 0.8em }
-  .sheet > :global(svg) { width: 84%; margin-inline: auto }
+  .sheet > :global(svg) { width: min(84%, 156mm); margin-inline: auto }
+  .requirements td { padding-block: 0.1em }
+  li { line-height: 1.25 }
+  table + small { margin-top: 0.2em; line-height: 1.25 }
   /* The aim takes its width from the points' names, which can wrap once without a taller row. */
   .checks .words { padding-block: 0; line-height: 1.1 }
   .signatures { break-before: avoid }
