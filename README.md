@@ -63,12 +63,12 @@ The brief left these open, and this is what was decided.
 
 ## What's proved
 
-These hold for every order, whenever the calculation returns. They're about the figures once they've been read, and stop before anything is written out or turned into pixels.
+These hold for every order, whenever the calculation returns. They're about the figures once they've been read. Reading what's typed, and all that's written or drawn on the screen and on paper, are only tested.
 
 **Verdicts** (comparison.stet, chains.stet, length.stet)
 
 - If a dimension passes, every part that meets the workshop's dimensions is within the buyer's drawn limits. If it's conceded, every such part is within limits that were granted.
-- A dimension that has a range passes exactly when that range is within the limits. Otherwise it's conceded exactly when granted limits hold the range. Each end of the range is the sum of a real chain, and no chain gives a narrower one.
+- A dimension that has a worst case passes exactly when that's within the buyer's drawn limits. Otherwise it's conceded exactly when granted limits cover it. Each end of the worst case is the sum of a real chain, and no chain gives a narrower one.
 - A dimension is uncontrolled exactly when no chain joins its points. It's called contradictory only if no part can meet the workshop's dimensions.
 - A number of inches becomes exactly 25.4 times as many millimeters.
 
@@ -77,29 +77,33 @@ These hold for every order, whenever the calculation returns. They're about the 
 - No bar has a length outside the worst case. Each lies within the next, and the last is the worst case.
 - Where one chain gives both ends of the range, there's a bar for each link, as wide as the ranges of the links so far, added up.
 - A dimension that fails has a red mark, and one that passes or is conceded has none.
-- Apart from widening what's too thin to see, a bar is marked red exactly where it's beyond the limits that the buyer has drawn or granted, and conceded exactly where it's between the two. Even with it, a conceded mark never hides a red one, or lies on a part of its bar that wasn't granted.
-- Widening what's too thin to see keeps each mark inside its bar, each bar inside the next, and all of them inside a worst case that's wide enough to see. Drawing the marks in their colors is only tested.
+- A bar is marked red where it's outside both the buyer's drawn limits and any granted ones. It's marked conceded where only the granted ones cover it. That's exact, except where something is too thin to see, and is widened.
+- Widening keeps each mark inside its bar, each bar inside the next, and all of them inside a worst case that's wide enough to see. A conceded mark never hides a red one, or lies on a part of its bar that wasn't granted.
 
 **The aim** (aim.stet)
 
-- An aim, with its variation either way, lies within the dimension's limits, as they're moved and tightened.
-- Its size is the hundredth that's nearest to their middle, and its variation is as many hundredths as fit. If no hundredth lies within the limits, the same holds in microns. Writing it in the right row is only tested.
+- An aim, with its variation either way, lies within its own row's Least and Most. That says nothing of the other rows: where several chains join two points, an aim can be a size that no good piece has.
+- Its size is the hundredth that's nearest to their middle, and its variation is as many hundredths as fit. If no hundredth lies within the limits, the same holds in microns.
 
 **The sheet** (sheet.stet, sequence.stet)
 
-- It's agreed exactly when the buyer has a dimension, each one passes or is conceded, some part meets the workshop's dimensions with its points in their listed order, each at most 10 m from the next, and every workshop dimension has room. That means two such parts on which it differs by at least twice the finest. A draft always has an open item, and an agreed sheet has none.
-- A lack of room is reported only if a part can be made, and blames exactly the dimensions that lack it. No limits that are measured on an agreed sheet are finer than the workshop can hold.
+- It's agreed exactly when all three of these hold:
+  - The buyer has at least one dimension, and each passes or is conceded.
+  - A part can be made: one that meets the workshop's dimensions, with its points in their listed order, each at most 10 m from the next.
+  - Every workshop dimension has room: among such parts, it can vary by at least twice "Finest it can hold".
+- A draft always has an open item, and an agreed sheet has none.
+- A lack of room is reported only if a part can be made, and blames exactly the dimensions that lack it. On an agreed sheet, no workshop dimension's Least and Most are finer than the workshop can hold, though its aim can be.
 - A part that meets the workshop's limits on an agreed sheet, as they're moved and tightened, is within all of the buyer's rounded limits there.
-- Those limits are never wider than were agreed, and are less than 0.001 mm inside the ones in force. Comparing a row's worst case with them tells whether it's settled, just as the exact ones would.
-- It lists as many changes as there are moved, tightened or added dimensions and concessions in force.
+- The buyer's rounded limits are never wider than the buyer drew or granted, and rounding takes less than 0.001 mm from each end. A row's worst case is within them exactly when it passes or is conceded.
+- It has a line among the changes for each moved, tightened or added dimension, and for each granted concession whose dimension doesn't pass. Only the number of lines is proved.
 
 **Edits** (order.stet, shelf.stet, app.stet)
 
 - Correcting a dimension's points or figures drops its move, tightening or concession, and saving it unchanged doesn't.
-- Adding, renaming or moving a point changes no dimension's figures, move, tightening or concession. Removing one takes just the dimensions that end there.
+- Adding, renaming or moving a point changes no dimension's figures, move, tightening or concession, though moving one can change verdicts. Removing one takes just the dimensions that end there.
 - Adding, correcting, removing, moving, tightening, restoring or keeping a dimension, and requesting, answering or withdrawing a concession, change only that dimension, and only in that way. A refused edit changes nothing.
 - No edit carries a move, a tightening or a concession over to other figures, and none but recording an answer grants a concession. A new request always awaits its answer. Undo and opening a file replace the whole order, and aren't edits.
-- No edit leaves a concession granted once Buyer or Order number has become another name, or blank. Editing the order's details then changes just the answers, and otherwise no dimension. Which two names count as the same is only tested.
+- No edit leaves a concession granted once Buyer or Order number has become another name, or blank. Such an edit puts the answers back to Awaited, and changes nothing else in any dimension. Telling whether a name has changed or been cleared is only tested.
 - No size is ever further from the drawing than the order allows. A move shifts the size and both limits equally, and is refused just when it's beyond the furthest, or leaves figures that a drawing couldn't have. Lowering the furthest is refused just when a move is beyond it, and names exactly those dimensions.
 - The limits that the workshop works to are always within those that it drew, shifted by the move.
 - Every dimension lies between two of the order's points, whatever is edited.
@@ -109,11 +113,11 @@ These hold for every order, whenever the calculation returns. They're about the 
 **Proposals** (remedies.stet)
 
 - A proposed tightening only narrows workshop limits that aren't kept, and changes nothing else. A direct dimension lies within the buyer's limits. Neither has limits finer than the workshop can hold. A full drawing gets no direct dimension.
-- A suggested concession covers the worst case by less than 0.001 in, and leaves a side that's already met as it was drawn. There's one for every range that's out, unless it goes below zero or within 0.001 in of 10 m.
+- A suggested concession covers the worst case. It asks for less than 0.001 in more than is needed, and only on a side that's out. There's one for every worst case that's out, unless that goes below zero or within 0.001 in of 10 m.
 
 **The plan** (plan.stet, slots.stet)
 
-- There's none exactly when no part can be made, or a workshop dimension lacks room.
+- There's a plan exactly when a part can be made, and every workshop dimension has room. That it settles anything is only tested.
 - It changes no kept dimension, no drawn figure, no point and no setting. Any dimension that it adds is marked as added.
 - It changes no concession that exists, and each new one is Awaited.
 
