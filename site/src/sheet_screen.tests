@@ -137,3 +137,41 @@ test "the aims leave the points' names readable, and push nothing out of the win
     expect not tab.overflows_horizontally(css("html"))
   }
 }
+
+test "the aims along a chain add up to the aim of its overall length" {
+  var order = crile()
+  for number in 2..=7 { order.remove_dimension(:buyer, number) }
+  tab = open_order(order)
+  for step in ["Add to the workshop", "Sheet"] { tab.click(step) }
+  expect tab.texts(css(".stamp")) == ["Agreed"]
+  expect aims(tab) == [
+    "36.00 ±0.20", "40.89 ±0.09", "5.49 ±0.09", "11.00 ±0.10", "79.79 ±0.09", "5.89 ±0.09",
+    "27.39 ±0.09", "13.75 ±0.20", "159.45 ±0.09",
+  ]
+  expect figures(tab, 5) == ["80.00 ±0.30", "79.79 ±0.09", "79.700", "80.300"]
+  expect figures(tab, 9) == ["158.75 ±0.79", "159.45 ±0.09", "157.960", "159.540"]
+  expect tab.texts(css(".changes li"))
+    == ["W9 is added to the workshop's drawing, as 158.75 ±0.79 mm."]
+}
+
+test "the aims go back to their middles once only one chain is left" {
+  tab = open_order(order_of(["AB 12.6 .1", "BC 12.6 .1", "AC 25.81 .5"], ["CA 1 .02"], points: 3))
+  tab.click("Sheet")
+  expect tab.texts(css(".stamp")) == ["Agreed"]
+  expect aims(tab) == ["12.67 ±0.03", "12.67 ±0.03", "25.34 ±0.03"]
+  for step in ["Drawings", "Remove W3", "Sheet"] { tab.click(step) }
+  expect aims(tab) == ["12.60 ±0.10", "12.60 ±0.10"]
+}
+
+test "the aims stay at their middles if those add up, or if nothing can" {
+  tab = open_order(order_of(["AB 12.7 .1", "BC 12.7 .1", "AC 25.4 .15"], ["CA 1 .02"], points: 3))
+  tab.click("Sheet")
+  expect aims(tab) == ["12.70 ±0.10", "12.70 ±0.10", "25.40 ±0.15"]
+
+  for step in ["Drawings", "Edit W3"] { tab.click(step) }
+  tab.type(css("#edited-distance"), "26")
+  for step in ["Save", "Sheet"] { tab.click(step) }
+  expect tab.texts(css(".stamp")) == ["Draft, not agreed"]
+  expect tab.has_text(css(".open-items"), "No part can meet W1, W2 and W3 at once")
+  expect aims(tab) == ["12.70 ±0.10", "12.70 ±0.10", "26.00 ±0.15"]
+}
