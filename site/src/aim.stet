@@ -1,13 +1,47 @@
 // What the bench aims for: the middle of a dimension's limits, and one variation either way.
+import ./chains { Link, Part, distance, meets }
 import ./dimensions { WorkshopDimension }
 import ./length { Grain, Limits, hundredth_mm, micron }
 import ./notation
+import ./order { Order }
 
 pub data Aim { size: Int, either_way: Int }
 
+// Returns an aim for each of the workshop's dimensions.
+pub fn aims_for(order: Order) -> List<Aim> {
+  spec can_be_made = any part: Part { meets(part, order.links()) }
+  claim result.size == order.workshop.size
+
+  // Unless the dimensions contradict each other, some piece is at every aim's size at once.
+  claim if can_be_made { add_up(result, order.links()) }
+
+  // No aim reaches past its Least or Most, and its variation is the most that doesn't.
+  claim every at, dimension in order.workshop { result[at].fills(dimension.limits()) }
+
+  // They stay at their middles if those add up, or if nothing can.
+  claim if not can_be_made or add_up(order.workshop.map(aim_for), order.links()) {
+    result == order.workshop.map(aim_for)
+  }
+
+  order.workshop.map(aim_for)
+}
+
+spec fn add_up(aims: [Aim], links: [Link]) -> Bool {
+  any piece: Part {
+    every at, link in links { distance(piece, link.left, link.right) == aims[at].size }
+  }
+}
+
+// The variation is in hundredths if the size is, and otherwise in microns.
+spec fn Aim.fills(self, limits: Limits) -> Bool {
+  mark = if @size % 10_000 == 0 { 10_000 } else { 1000 }
+  spare = min(@size - limits.low, limits.high - @size)
+  @size % mark == 0 and @either_way % mark == 0 and 0 <= @either_way <= spare < @either_way + mark
+}
+
 // It's in hundredths, which the calipers read. If no hundredth lies within the limits, aiming for
 // one would make scrap, so then it's in microns.
-pub fn aim_for(dimension: WorkshopDimension) -> Aim {
+fn aim_for(dimension: WorkshopDimension) -> Aim {
   spec low = dimension.limits().low
   spec high = dimension.limits().high
 

@@ -1,6 +1,6 @@
 import ./dimensions { Span }
 import ./length { Callout }
-import ./samples { mm }
+import ./samples { mm, order_of }
 
 fn drawn_between(low: Int, high: Int) -> WorkshopDimension {
   drawn = Callout { nominal: mm("30"), limits: Limits { low, high } }
@@ -35,4 +35,70 @@ test "the shortest and longest limits have an aim" {
   expect aim_between("0", "0.004") == "0.00 ±0.00"
   expect aim_between("0", "10000") == "5000.00 ±5000.00"
   expect aim_between("9999.999", "10000") == "10000.00 ±0.00"
+}
+
+type Letter = Int where 0 <= it <= 4
+type Marks = Int where 0 <= it <= 7
+type Trim = Int where 0 <= it <= 4
+
+// These limits begin `offset` hundredths from the size, and `trim` microns are cut from each end.
+data Drawn { offset: Marks, extra: Marks, trim: Trim }
+data Crossing { from: Letter, to: Letter, drawn: Drawn }
+
+fn add_drawn(edit order: Order, from: Int, to: Int, drawn: Drawn) {
+  nominal = (to - from).abs() * mm("10")
+  low = nominal + (drawn.offset - 6) * hundredth_mm
+  high = low + (drawn.extra + 2) * hundredth_mm
+  limits = Limits { low: low + drawn.trim * micron, high: high - drawn.trim % 3 * micron }
+  order.add_dimension(:workshop, Span { from: from + 1, to: to + 1 }, Callout { nominal, limits })
+}
+
+// Tries every piece in hundredths, for a drawing whose first four dimensions run from each point to
+// the next. Returns the variations of the best one, narrowest first.
+fn best_variations(links: [Link]) -> List<Int>? {
+  var pieces: List<List<Int>> = [[0]]
+  for link in links[..4] {
+    var longer = List<List<Int>>()
+    for piece in pieces {
+      for marks in link.limits.low / 10_000..=link.limits.high / 10_000 {
+        longer.push(piece + [piece[piece.size - 1] + marks * 10_000])
+      }
+    }
+
+    pieces = longer
+  }
+
+  spares = pieces.map(
+    piece => links
+      .map(link => {
+        size = piece[link.right - 1] - piece[link.left - 1]
+        min(size - link.limits.low, link.limits.high - size).floor_div(10_000) * 10_000
+      })
+      .sorted()
+  )
+  spares.filter(it => it[0] >= 0).max()
+}
+
+test "no piece in hundredths has wider variations, and a lone chain keeps its middle" (
+  chain: [Drawn; 4],
+  crossings: [Crossing; 3],
+) {
+  var order = order_of([], [])
+  for at, drawn in chain { add_drawn(edit order, at, at + 1, drawn) }
+  for it in crossings {
+    if it.from != it.to { add_drawn(edit order, it.from, it.to, it.drawn) }
+  }
+
+  (aims, links) = (aims_for(order), order.links())
+  for at in 0..4 {
+    is_crossed = links[4..].any(it => it.left <= at + 1 < it.right)
+    if not is_crossed { expect aims[at] == aim_for(order.workshop[at]) }
+  }
+
+  best = best_variations(links) else return
+  expect aims.map(it => it.either_way).sorted() == best
+  expect aims.all(it => it.size % hundredth_mm == 0)
+  for at, link in links {
+    expect aims[at].size == aims[link.left - 1..link.right - 1].sum(it => it.size)
+  }
 }

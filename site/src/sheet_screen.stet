@@ -1,6 +1,6 @@
 // The inspection sheet, which looks on the screen as it will on paper.
 import icons { Icon }
-import ./aim { aim_for }
+import ./aim { Aim }
 import ./badges { MovedMark }
 import ./desk
 import ./diagram { Diagram }
@@ -14,6 +14,7 @@ const pieces_sampled = 5
 
 pub view SheetScreen() {
   live sheet = sheet.sheet_for(desk.order)
+  live aims = aim.aims_for(desk.order)
 
   <div class="print-bar">
     <p>
@@ -32,7 +33,7 @@ pub view SheetScreen() {
     <Heading is_agreed={@sheet.is_agreed}/>
     <Items class="open-items" title="Open items" items={@sheet.open_items}/>
     if desk.order.points.size >= 2 { <Diagram/> }
-    <Checks checks={@sheet.checks}/>
+    <Checks checks={@sheet.checks} aims={@aims}/>
     <Requirements requirements={@sheet.requirements}/>
     <Items class="changes" title="Changes to the drawings" items={@sheet.changes}/>
     if @sheet.is_agreed { <Signatures/> }
@@ -73,7 +74,7 @@ view Items(title: Str, items: [Text], ...section) {
   </section>
 }
 
-view Checks(checks: [WorkshopDimension]) {
+view Checks(checks: [WorkshopDimension], aims: [Aim]) {
   <section class="checks">
     <h3>"Measure on each piece, in mm"</h3>
     <table>
@@ -85,12 +86,12 @@ view Checks(checks: [WorkshopDimension]) {
         </tr>
       </thead>
       <tbody>
-        for check in checks {
+        for at, check in checks {
           <tr>
             <td>{Side.workshop.tag(check.number)}</td>
             <td class="words">{desk.order.describe(check.span)}</td>
             <td>{notation.written(check.callout(), :mm)}<MovedMark dimension={check}/></td>
-            <td class="aim">{aim_for(check).written()}</td>
+            <td class="aim">{aims[at].written()}</td>
             <td class="limit">{notation.microns(check.limits().low)}</td>
             <td class="limit">{notation.microns(check.limits().high)}</td>
             for piece in 1..=pieces_sampled { <td class="reading"></td> }
