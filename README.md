@@ -6,7 +6,7 @@ It opens on an example, runs in the browser with no server, and keeps its orders
 
 1. **Drawings.** List the named points in order along the instrument. Enter each drawing's dimensions between them, as they're written: `38`, `.250` or `5 1/2`, with a variation such as `0.1` or `+0.2/-0.1`.
 2. **Compare.** Pick a buyer dimension to see its chain, and the link at which the range outgrows the limits. Each bar of its chart is the range that a part can have when the links so far vary, and each later link is held as near to its size as its limits allow. Tighten the chain, move a size, add a direct dimension, or request a concession and record the answer. **Plan the whole order** proposes the changes and the requests for every dimension at once.
-3. **Sheet.** Print the inspection sheet. It's stamped as a draft, with nowhere to sign, until every dimension is settled. Each page names the order, and says whether it's agreed. Its **Aim for** column tells the bench what to work to: the middle of each dimension's limits, and how far a piece may be from that either way. So 27.50 −0.14/−0.20 has the aim 27.33 ±0.03. Least and Most still decide whether a piece is good.
+3. **Sheet.** Print the inspection sheet. It's stamped as a draft, with nowhere to sign, until every dimension is settled. Each page names the order, and says whether it's agreed. Its **Aim for** column tells the bench what to work to: the middle of each dimension's limits, and how far a piece may be from that either way. So 27.50 −0.14/−0.20 has the aim 27.33 ±0.03. Where several chains join two points, the aims leave their middles if they have to, so that they add up. Least and Most still decide whether a piece is good.
 
 Changes are saved as they're made, and can be undone until the page is reloaded, or another tab saves. **Orders** starts another order, and downloads or opens one as a file.
 
@@ -40,14 +40,16 @@ The owner has settled these.
 
   Each dimension that's left out gets the suggested concession, as Awaited, and the plan names whatever it can neither settle nor request. One message lists all of the order's awaited requests. **Where several chains join two points, or the points' order limits the room, the plan may fall short on 2 to 4.**
 - **The chart** has a bar for each link, in the chain's order, as wide as the ranges of the links so far, added up. Each lies within the next, and the last is the worst case. Outside "Buyer allows", what a granted concession covers has the conceded color, and all the rest is red. So a dimension that passes or is conceded has no red, and one that fails has some, only on a side where it fails.
-- **The aim** goes by the limits in force, however they came about, and is in hundredths of a millimeter, with the one exception below. It's on drafts and agreed sheets alike. It isn't a move, isn't listed among the changes, and changes nothing in the order.
+- **The aim** goes by the limits in force, however they came about, and is in hundredths of a millimeter, with the exceptions below. It's on drafts and agreed sheets alike. It isn't a move, isn't listed among the changes, and changes nothing in the order.
+- **The aims add up.** Unless the workshop's dimensions contradict each other, some piece is at every aim's size at once. Where several chains join two points, an aim may leave its middle for that, and its variation is still the most that fits within its own Least and Most. Among these aims, the narrowest variation is as wide as it can be, and then likewise among the others, to within 0.02 mm. They're in microns only where hundredths can't add up. A dimension that's the only chain between its points keeps its middle. So do all of them if those add up, or if the dimensions contradict each other.
 
 The brief left these open, and this is what was decided.
 
 - **Several chains between two points.** A part has to meet every workshop dimension, so each end of the range comes from the chain that's tightest for it. If those are two different chains, the chart has just one bar, for the worst case. The sheet has every workshop dimension measured.
 - **Figures that can't be right.** If the workshop's dimensions contradict each other, nothing that they join passes. That keeps the sheet a draft, and so do figures that disagree with the order of the points: some one part has to meet them all with its points as they're listed. Two points may coincide.
 - **A concession** counts only once it's granted, and only if it covers the whole range. The dimension is then *conceded*, and is never said to pass. An uncontrolled one can't be conceded. The suggested request is the worst case taken outward to 0.001 in: a new limit for the buyer to answer, which widens nothing until then.
-- **An aim never reaches past Least or Most,** since rounding never widens a limit. Its size is the hundredth that's nearest to the middle, or the longer of two, and its variation is rounded down to fit. So 31.800 to 31.950 has the aim 31.88 ±0.07. That can be finer than "Finest it can hold", and can be ±0.00 if the limits are less than 0.03 mm apart. Only where no hundredth lies within the limits is the aim in microns, as 12.915 ±0.003 is for 12.912 to 12.918. Each aim goes by its own row alone, so where several chains join two points, their aims needn't add up.
+- **An aim never reaches past Least or Most,** since rounding never widens a limit. At its middle, its size is the nearest hundredth, or the longer of two, and its variation is rounded down to fit. So 31.800 to 31.950 has the aim 31.88 ±0.07. That can be finer than "Finest it can hold", and can be ±0.00 if the limits are less than 0.03 mm apart. A middle is in microns only where no hundredth lies within the limits, as 12.915 ±0.003 is for 12.912 to 12.918. A variation is in microns just when its size is.
+- **Aims that have to add up** are settled a group at a time, where two dimensions are in one group if some loop runs through both. A group whose middles add up keeps them. If its hundredths can't add up, each aim still takes one, lowest number first, so long as no size strays more than 0.01 mm from the best in microns. The aims go by the limits alone, and not by the points' order, which nothing on the sheet checks.
 - **Whatever is too thin to see in the chart** is drawn two pixels wide: an overrun inside its bar, and a bar inside the next. An overrun's red and conceded parts get two each, and if the bar has no room for both, the conceded part has only what the red leaves. Only a worst case that's itself thinner than that is drawn beyond its ends, and if it passes it stays inside "Buyer allows", unless that is as thin.
 - **The notice that a concession needs an answer again** stays until it has one, or the page is reloaded, or another order opens or another tab saves. It isn't printed.
 - **Changing a dimension** drops its move and its tightening, or its concession, and changing a concession's limits drops its answer. A Keep mark stays.
@@ -82,8 +84,9 @@ These hold for every order, whenever the calculation returns. They're about the 
 
 **The aim** (aim.stet)
 
-- An aim, with its variation either way, lies within its own row's Least and Most. That says nothing of the other rows: where several chains join two points, an aim can be a size that no good piece has.
-- Its size is the hundredth that's nearest to their middle, and its variation is as many hundredths as fit. If no hundredth lies within the limits, the same holds in microns.
+- If the workshop's dimensions contradict each other, or their middles add up, every aim is at its middle.
+- A middle is the nearest hundredth, and lies within its own row's Least and Most, with as many hundredths of variation as fit. If no hundredth lies within the limits, the same holds in microns.
+- An aim that leaves its middle has the most variation that fits too. That its size is within its limits, and that the aims add up, are checked on every call.
 
 **The sheet** (sheet.stet, sequence.stet)
 
@@ -123,6 +126,7 @@ These hold for every order, whenever the calculation returns. They're about the 
 
 ## What's checked on every call
 
+- Aims that leave their middles are tried: each size has to be within its Least and Most, and some piece has to be at all of them at once. The proof shows that no sheet gets aims without that check, unless the dimensions contradict each other.
 - A plan is tried on a copy of the order. It's offered only if the workshop still has room, and whatever was within its target still is. The proof shows that none is offered without that check, and that what passed then still passes, and what was conceded is still settled.
 - A tightening or a direct dimension is tried on a copy of the order. It's offered only if the buyer's dimension then passes, some part can still be made with its points in order, and every workshop dimension still has room. The proof shows that neither is offered without that check.
 - A saved order or a file is checked as it's read: its dimensions lie between its points, a tightening within the drawn limits, a concession around them, and a move within the furthest. A file also has to be within the largest size, its points need names of their own, and its ids and numbers have to be from 1 to a billion.
@@ -135,6 +139,7 @@ These hold for every order, whenever the calculation returns. They're about the 
 - That a lone chain is tightened, and an uncontrolled dimension gets a direct one, just when there's room, and that no proposal stops another dimension from passing. Where several chains join two points, only the tightest and a dimension straight between them are tried, so a tightening may be missed.
 - The plan's targets and its rules 2 to 4. They're compared with trying every way to set the limits of three dimensions, and on larger drawings no range may have 0.02 mm to gain, nor a move that much to lose. Tangled and extreme drawings are only tried for harm.
 - Which direct dimensions and requests a plan makes, what it names as left open, that it ends, that planning again finds nothing, and that accepting it does what was shown. test/largest_plan.mjs holds seven orders of up to the largest size to five seconds. They take 0.2 to 1.4 s.
+- That aims which add up are always found, that a lone chain keeps its middle meanwhile, that the narrowest are as wide as they can be, and which are in microns. They're compared with trying every piece in hundredths on five points, and on eight no size may have a micron to gain. test/largest_aims.mjs adds up the aims of three tangled orders of the largest size.
 - That a moved size is marked wherever it's shown, and that its line on the sheet has both figures.
 - Finding the readable orders in a damaged save, and keeping the rest. That's tried with each byte of three saved orders lost or spoiled, and with the text cut off at each. Damage that leaves a valid order, such as a changed digit, can't be noticed.
 - Saving, Undo, files, two tabs at once, and closing the page in the middle of typing. test/crash.mjs kills the browser three seconds after a change, and finds it kept.
@@ -147,7 +152,7 @@ Printing was tried in Chromium only, and never on a printer. Another browser may
 
 ## The code
 
-It's all in site/src. The rules have no vars or views: length, notation, chains, dimensions, order, sequence, comparison, remedies, plan, sheet, aim, shelf and salvage, with wording, entry, buildup and layout to prepare what's shown. The plan's search is in slots, fitting and easing, on top of bounds and leveling, and slots.stet explains its method. desk.stet has the saved state, and the rest are views.
+It's all in site/src. The rules have no vars or views: length, notation, chains, dimensions, order, sequence, comparison, remedies, plan, sheet, aim, shelf and salvage, with wording, entry, buildup and layout to prepare what's shown. The plan's search is in slots, fitting and easing, on top of bounds and leveling, and slots.stet explains its method. The search for aims that add up is in balancing. desk.stet has the saved state, and the rest are views.
 
 It uses Stet's look, data_table, sortable, zoomable, undo, uploads, icons, dialog, tabs, toasts, tooltips and shortcuts. It leaves out these parts:
 

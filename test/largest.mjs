@@ -37,9 +37,9 @@ await withSite(async start => {
   assert.equal(aims.length, 100)
   assert.deepEqual(aims.slice(0, 48), Array(48).fill("12.70 ±0.01"))
 
-  // The last link is left a spare hundredth.
+  // The last link is left a spare hundredth. Of its two middles, 12.70 adds up with those that cross it.
   const last = await texts(".checks tr:nth-child(49) :is(.aim, .limit)")
-  assert.deepEqual(last, ["12.71 ±0.01", "12.690", "12.720"])
+  assert.deepEqual(last, ["12.70 ±0.01", "12.690", "12.720"])
 
   // This is about as many points as fit in a file that's small enough to be read.
   const points = names(35_000).map((name, at) => ({ id: at + 1, name }))

@@ -1,9 +1,13 @@
-// What the bench aims for: the middle of a dimension's limits, and one variation either way.
+// What the bench aims for: a size, and one variation either way. The size is the middle of a
+// dimension's limits, unless it has to leave that so that several chains add up.
+import ./balancing
+import ./bounds { Bound }
 import ./chains { Link, Part, distance, meets }
 import ./dimensions { WorkshopDimension }
 import ./length { Grain, Limits, hundredth_mm, micron }
 import ./notation
 import ./order { Order }
+import ./slots
 
 pub data Aim { size: Int, either_way: Int }
 
@@ -23,7 +27,42 @@ pub fn aims_for(order: Order) -> List<Aim> {
     result == order.workshop.map(aim_for)
   }
 
-  order.workshop.map(aim_for)
+  (links, middles) = (order.links(), order.workshop.map(aim_for))
+  if chains.find_part(links) is none or do_add_up(middles, links) { return middles }
+
+  var aims = middles
+  for group in balancing.groups_of(links) catch _ { panic("a part can be made") } {
+    if do_add_up(group.map(at => middles[at]), group.map(at => links[at])) { continue }
+    limits = group.map(at => {
+      (left, right) = slots.places_of(order, order.workshop[at].span)
+      Bound.of(left, right, links[at].limits)
+    })
+
+    for nth, size in balancing.sizes_for(order.points.size, limits) {
+      aims[group[nth]] = aim_at(size, order.workshop[group[nth]].limits())
+    }
+  }
+
+  if not do_add_up(aims, links) { panic("balanced aims add up") }
+  aims
+}
+
+fn do_add_up(aims: [Aim], links: [Link]) -> Bool {
+  require aims.size == links.size
+  claim result == add_up(aims, links)
+
+  exact = List.filled_by(links.size, at => {
+    Link { ..links[at], limits: Limits { low: aims[at].size, high: aims[at].size } }
+  })
+
+  chains.find_part(exact) is not none
+}
+
+fn aim_at(size: Int, limits: Limits) -> Aim {
+  claim result.fills(limits)
+
+  if not limits.has(size) or size % micron != 0 { panic("a balanced size is within its limits") }
+  around(size, limits, if size % hundredth_mm == 0 { hundredth_mm } else { micron })
 }
 
 spec fn add_up(aims: [Aim], links: [Link]) -> Bool {
@@ -39,8 +78,8 @@ spec fn Aim.fills(self, limits: Limits) -> Bool {
   @size % mark == 0 and @either_way % mark == 0 and 0 <= @either_way <= spare < @either_way + mark
 }
 
-// It's in hundredths, which the calipers read. If no hundredth lies within the limits, aiming for
-// one would make scrap, so then it's in microns.
+// The middle of a dimension's limits. It's in hundredths, which the calipers read. If no hundredth
+// lies within the limits, aiming for one would make scrap, so then it's in microns.
 fn aim_for(dimension: WorkshopDimension) -> Aim {
   spec low = dimension.limits().low
   spec high = dimension.limits().high
@@ -70,7 +109,10 @@ spec fn Aim.is_middle_of(self, low: Int, high: Int, mark: Int) -> Bool {
 }
 
 fn centered(limits: Limits, grain: Grain) -> Aim {
-  size = length.round_down((limits.low + limits.high + grain) / 2, grain)
+  around(length.round_down((limits.low + limits.high + grain) / 2, grain), limits, grain)
+}
+
+fn around(size: Int, limits: Limits, grain: Grain) -> Aim {
   Aim { size, either_way: length.round_down(min(size - limits.low, limits.high - size), grain) }
 }
 

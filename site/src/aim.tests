@@ -37,6 +37,60 @@ test "the shortest and longest limits have an aim" {
   expect aim_between("9999.999", "10000") == "10000.00 ±0.00"
 }
 
+fn aims_of(workshop: [Str]) -> List<Text> {
+  aims_for(order_of(workshop, [], points: 9)).map(it => it.written())
+}
+
+test "two dimensions between the same points share one size" {
+  expect aims_of(["AB 19 .1", "BA 19.2 .2"]) == ["19.05 ±0.05", "19.05 ±0.05"]
+}
+
+test "what the narrowest can't use goes to the others" {
+  expect aims_of(["AB 19 .1", "BC 29.17 .01", "AC 48.05 .1"])
+    == ["18.94 ±0.04", "29.17 ±0.01", "48.11 ±0.04"]
+}
+
+test "a hundredth that only some can have goes where a wider dimension gains by it" {
+  // The first eight share 0.12 mm, so each gets ±0.01 and four get ±0.02. W9 wants its own
+  // four links long, so it's widest if the other four get those.
+  chain: List<Str> = [
+    "AB 10 .1", "BC 10 .1", "CD 10 .1", "DE 10 .1", "EF 10 .1", "FG 10 .1", "GH 10 .1",
+  ]
+  expect aims_of(chain + ["AH 71.08 .5", "AE 40.8 .5"])[8] == "40.36 ±0.06"
+  expect aims_of(chain + ["AH 71.08 .5", "DH 40.8 .5"])[8] == "40.36 ±0.06"
+}
+
+test "a contradiction anywhere leaves every aim at its middle" {
+  expect aims_of(["AB 19 .1", "AB 19.2 .2", "CD 10 .1", "CD 11 .1"])
+    == ["19.00 ±0.10", "19.20 ±0.20", "10.00 ±0.10", "11.00 ±0.10"]
+}
+
+fn in_microns(workshop: [Str]) -> List<Int> {
+  aims = aims_for(order_of(workshop, [], points: 9))
+  List.filled_by(aims.size, at => at + 1).filter(it => aims[it - 1].size % hundredth_mm != 0)
+}
+
+test "aims are in microns only where hundredths can't add up" {
+  // Each of the first three has a hundredth within its limits, but 10.00 and 10.00 aren't 20.01.
+  narrow: List<Str> = ["AB 10.004 .004", "BC 10.004 .004", "AC 20.01 .004"]
+  loose: List<Str> = ["CD 12.6 .1", "DE 12.6 .1", "CE 25.81 .5"]
+  expect in_microns(narrow + loose) == [2, 3]
+  expect aims_of(narrow + loose)[3..] == ["12.67 ±0.03", "12.67 ±0.03", "25.34 ±0.03"]
+
+  // No hundredth is within W1, so one other in its loop has to make up for it.
+  chain: List<Str> = [
+    "AB 12.915 .003", "BC 10 .1", "CD 10 .1", "DE 10 .1", "EF 10 .1", "FG 10 .1", "GH 10 .1",
+  ]
+  expect in_microns(chain + ["AH 73.57 .5"]) == [1, 8]
+  expect in_microns(chain + ["AH 73.57 .5", "BE 30.7 .5"]) == [1, 8]
+  expect aims_of(chain + ["AH 73.57 .5"])[0] == "12.915 ±0.003"
+}
+
+test "a loop's middles stay if they add up, even in microns, whatever another loop needs" {
+  expect aims_of(["AB 12.915 .003", "BC 12.915 .003", "AC 25.825 .105", "CD 19 .1", "CD 19.2 .2"])
+    == ["12.915 ±0.003", "12.915 ±0.003", "25.83 ±0.10", "19.05 ±0.05", "19.05 ±0.05"]
+}
+
 type Letter = Int where 0 <= it <= 4
 type Marks = Int where 0 <= it <= 7
 type Trim = Int where 0 <= it <= 4

@@ -291,6 +291,40 @@ pub fn sample_part(links: [Link], start: PointId) -> Part fails Contradiction {
   part
 }
 
+// Returns a part that meets every dimension, or none if they contradict each other.
+pub fn find_part(links: [Link]) -> Part? {
+  claim if result is some(part) { meets(part, links) } else { every part: Part { not meets(part, links) } }
+
+  var part = Part()
+  for at, link in links {
+    invariant every done in links[..at] { part.has(done.left) }
+    invariant every other in links {
+      if part.has(other.left) or part.has(other.right) {
+        part.has(other.left)
+          and part.has(other.right)
+          and other.limits.low <= distance(part, other.left, other.right) <= other.limits.high
+      }
+    }
+
+    if part.has(link.left) { continue }
+    joined = sample_part(links, link.left) catch found {
+      prove every other: Part { not meets(other, links) } by { no_part_meets(other, links, found) }
+      return none
+    }
+
+    part = with_places(part, joined)
+  }
+
+  part
+}
+
+fn with_places(take part: Part, more: Part) -> Part {
+  claim every id: PointId { result.get(id) == if more.has(id) { more.get(id) } else { (old part).get(id) } }
+
+  for point, place in more { part[point] = place }
+  part
+}
+
 // No part that's made to the drawing gets past a chain's reach, so that really is a worst case.
 pub proof fn no_part_exceeds(
   part: Part,
