@@ -293,7 +293,11 @@ pub fn sample_part(links: [Link], start: PointId) -> Part fails Contradiction {
 
 // Returns a part that meets every dimension, or none if they contradict each other.
 pub fn find_part(links: [Link]) -> Part? {
-  claim if result is some(part) { meets(part, links) } else { every part: Part { not meets(part, links) } }
+  claim if result is some(part) {
+    meets(part, links)
+  } else {
+    every part: Part { not meets(part, links) }
+  }
 
   var part = Part()
   for at, link in links {
@@ -319,7 +323,9 @@ pub fn find_part(links: [Link]) -> Part? {
 }
 
 fn with_places(take part: Part, more: Part) -> Part {
-  claim every id: PointId { result.get(id) == if more.has(id) { more.get(id) } else { (old part).get(id) } }
+  claim every id: PointId {
+    result.get(id) == if more.has(id) { more.get(id) } else { (old part).get(id) }
+  }
 
   for point, place in more { part[point] = place }
   part

@@ -1,6 +1,6 @@
 // Compares each of the buyer's dimensions with the worst case of the workshop's chain behind it.
 import ./chains { Contradiction, Link, Part, PointId, Step, distance, is_chain, meets, travel }
-import ./dimensions { BuyerDimension }
+import ./dimensions { BuyerDimension, Concession }
 import ./length { Limits }
 import ./order { Order, Point }
 import ./sequence { has_room, is_made_to, is_workable }
@@ -249,5 +249,21 @@ pub proof fn agreed_order_is_safe(order: Order, part: Part, at: Size) {
     dimension = order.buyer[at]
     (left, right) = order.ends(dimension.span)
     if meets(part, order.links()) { lies_in(part, left, right, dimension.agreed_limits()) }
+  }
+}
+
+// The buyer is asked about a request just when it awaits its answer, and a yes would settle its
+// dimension. One that passes doesn't need settling, and is never conceded.
+pub proof fn asks_what_a_yes_settles(order: Order, at: Size) {
+  require at < order.buyer.size
+  claim if compare(order) returns compared {
+    dimension = order.buyer[at]
+    is_asked = compared.awaited().has(compared.findings[at])
+    if dimension.concession is some(asked) and asked.answer == :awaited {
+      granted = BuyerDimension { ..dimension, concession: Concession { ..asked, answer: :granted } }
+      if judge(order, granted) returns after { is_asked == (after.verdict == :conceded) }
+    } else {
+      not is_asked
+    }
   }
 }
