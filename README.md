@@ -38,7 +38,8 @@ The owner has settled these.
   3. The narrowest tightened range is as wide as it can be, to within 0.02 mm, and then likewise among the others. So a move is preferred to a tightening.
   4. No size is moved further than that needs.
 
-  Each dimension that's left out gets the suggested concession, as Awaited, and the plan names whatever it can neither settle nor request. One message lists all of the order's awaited requests. **Where several chains join two points, or the points' order limits the room, the plan may fall short on 2 to 4.**
+  Each dimension that's left out gets the suggested concession, as Awaited, and the plan names whatever it can neither settle nor request. **Where several chains join two points, or the points' order limits the room, the plan may fall short on 2 to 4.**
+- **One message** and the "Awaiting" line have just the awaited requests that a yes would settle. If there are none, there's nothing to copy. A warning there names any that's left out while its dimension is still unsettled. The request itself stays, and its own card still copies it.
 - **The chart** has a bar for each link, in the chain's order, as wide as the ranges of the links so far, added up. Each lies within the next, and the last is the worst case. Outside "Buyer allows", what a granted concession covers has the conceded color, and all the rest is red. So a dimension that passes or is conceded has no red, and one that fails has some, only on a side where it fails.
 - **The aim** goes by the limits in force, however they came about, and is in hundredths of a millimeter, with the exceptions below. It's on drafts and agreed sheets alike. It isn't a move, isn't listed among the changes, and changes nothing in the order.
 - **The aims add up.** Unless the workshop's dimensions contradict each other, some piece is at every aim's size at once. Where several chains join two points, an aim may leave its middle for that, and its variation is still the most that fits within its own Least and Most. Among these aims, the narrowest variation is as wide as it can be, and then likewise among the others, to within 0.02 mm. They're in microns only where hundredths can't add up. A dimension that's the only chain between its points keeps its middle. So do all of them if those add up, or if the dimensions contradict each other.
@@ -72,6 +73,7 @@ These hold for every order, whenever the calculation returns. They're about the 
 - If a dimension passes, every part that meets the workshop's dimensions is within the buyer's drawn limits. If it's conceded, every such part is within limits that were granted.
 - A dimension that has a worst case passes exactly when that's within the buyer's drawn limits. Otherwise it's conceded exactly when granted limits cover it. Each end of the worst case is the sum of a real chain, and no chain gives a narrower one.
 - A dimension is uncontrolled exactly when no chain joins its points. It's called contradictory only if no part can meet the workshop's dimensions.
+- A request is chosen for the message exactly when it's awaited, and granting it would make its dimension conceded. Every other awaited request whose dimension is unsettled is chosen for the warning, and no more.
 - A number of inches becomes exactly 25.4 times as many millimeters.
 
 **The chart** (buildup.stet)

@@ -1,6 +1,6 @@
 // Compares each of the buyer's dimensions with the worst case of the workshop's chain behind it.
 import ./chains { Contradiction, Link, Part, PointId, Step, distance, is_chain, meets, travel }
-import ./dimensions { BuyerDimension, Concession }
+import ./dimensions { Answer, BuyerDimension, Concession }
 import ./length { Limits }
 import ./order { Order, Point }
 import ./sequence { has_room, is_made_to, is_workable }
@@ -165,6 +165,10 @@ pub fn Finding.excess(self) -> (Int, Int)? {
   (@dimension.drawn.limits.low - range.low, range.high - @dimension.drawn.limits.high)
 }
 
+pub fn Finding.is_covered_by(self, limits: Limits) -> Bool {
+  @stack is some(stack) and stack.range.lies_within(limits)
+}
+
 // Something in the workshop's figures that has to be put right before any verdict can be trusted.
 // `misfits` numbers the dimensions that disagree with the order of the points, when no two
 // neighbors are to blame. `cramped` has those that leave the workshop too little room.
@@ -234,8 +238,28 @@ pub fn Comparison.unsettled(self) -> List<Finding> {
   @findings.filter(it => not it.verdict.is_settled)
 }
 
-pub fn Comparison.awaited(self) -> List<Finding> {
-  @findings.filter(it => it.dimension.concession is some(asked) and asked.answer == :awaited)
+// The awaited requests that a yes would settle.
+pub fn Comparison.to_ask(self) -> List<Finding> { @findings.filter(it => it.is_worth_asking()) }
+
+// The other awaited requests whose dimensions are still unsettled.
+pub fn Comparison.left_out(self) -> List<Finding> {
+  // No dimension waits for an answer that the inspector neither asks for nor is warned about.
+  claim every it in @findings {
+    result.has(it)
+      == (it.dimension.concession?.answer == Answer.awaited
+        and it.verdict is :outside | :uncontrolled | :contradictory
+        and not @to_ask().has(it))
+  }
+
+  @findings.filter(it => it.is_waiting() and not it.is_worth_asking())
+}
+
+fn Finding.is_waiting(self) -> Bool {
+  not @verdict.is_settled and @dimension.concession?.answer == Answer.awaited
+}
+
+fn Finding.is_worth_asking(self) -> Bool {
+  @is_waiting() and @dimension.concession is some(asked) and @is_covered_by(asked.limits)
 }
 
 pub fn Comparison.is_agreed(self) -> Bool {
@@ -258,7 +282,7 @@ pub proof fn asks_what_a_yes_settles(order: Order, at: Size) {
   require at < order.buyer.size
   claim if compare(order) returns compared {
     dimension = order.buyer[at]
-    is_asked = compared.awaited().has(compared.findings[at])
+    is_asked = compared.to_ask().has(compared.findings[at])
     if dimension.concession is some(asked) and asked.answer == :awaited {
       granted = BuyerDimension { ..dimension, concession: Concession { ..asked, answer: :granted } }
       if judge(order, granted) returns after { is_asked == (after.verdict == :conceded) }

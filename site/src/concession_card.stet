@@ -48,7 +48,7 @@ view Request(finding: Finding, asked: Concession, on.change) {
     <h3>"Concession for {wording.in_inches(finding.dimension, asked.limits)}"</h3>
     if finding.verdict == :passes {
       <p class="note">"This is no longer needed, since the dimension passes as it was drawn."</p>
-    } else if not covers(asked.limits, finding) {
+    } else if not finding.is_covered_by(asked.limits) {
       <p class="alert warning">
         "These limits don't cover the worst case, so they can't settle it."
       </p>
@@ -90,20 +90,21 @@ view Request(finding: Finding, asked: Concession, on.change) {
   </div>
 }
 
-// Offers one message that has all of the order's awaited requests.
+// Offers one message that has all of the awaited requests that a yes would settle.
 pub view AwaitedRequests() {
-  awaited = desk.compared.awaited()
+  (awaited, left_out) = (desk.compared.to_ask(), desk.compared.left_out())
 
-  if awaited.is_empty() { return }
-
-  <div class="awaited">
-    <span>
-      "Awaiting the buyer's answer: {wording.listed(awaited.map(it => Side.buyer.tag(it.dimension.number)))}."
-    </span>
-    <button class="small" on.click={copy_request(wording.request_letter(desk.order, awaited))}>
-      <Icon name={icons.clipboard_copy}/>"Copy all requests"
-    </button>
-  </div>
+  if not awaited.is_empty() {
+    <div class="awaited">
+      <span>"Awaiting the buyer's answer: {wording.buyer_tags(awaited)}."</span>
+      <button class="small" on.click={copy_request(wording.request_letter(desk.order, awaited))}>
+        <Icon name={icons.clipboard_copy}/>"Copy all requests"
+      </button>
+    </div>
+  }
+  if not left_out.is_empty() {
+    <p class="alert warning left-out" role="alert">{wording.explain_left_out(left_out)}</p>
+  }
 }
 
 action copy_request(letter: Text) {
@@ -114,10 +115,6 @@ action copy_request(letter: Text) {
   } else {
     toasts.show("This browser wouldn't copy it.", kind: :error)
   }
-}
-
-fn covers(limits: Limits, finding: Finding) -> Bool {
-  finding.stack is some(stack) and stack.range.lies_within(limits)
 }
 
 fn read_request(drawn: Callout, text: Str) -> Reading<Limits> {
@@ -159,7 +156,7 @@ view RequestDialog(finding: Finding, first: Limits, on.close) {
         problem={@read.problem()}
       />
       if @read is :valid(limits) {
-        is_enough = covers(limits, finding)
+        is_enough = finding.is_covered_by(limits)
         <p class="alert cover" class.warning={not is_enough}>
           "That's {wording.in_mm(limits)} mm, which {if is_enough { "covers" } else { "doesn't cover" }} the worst case. It counts once the buyer has granted it."
         </p>

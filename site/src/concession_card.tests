@@ -134,3 +134,13 @@ test "a request that a yes wouldn't settle is left out of the message, with a wa
   expect awaiting(tab) == (["Awaiting the buyer's answer: B2."], ["B2"])
   expect warnings(tab).is_empty()
 }
+
+test "a request is left out once its dimension has no worst case, and a refused one isn't warned of" {
+  tab = request_b2_and_b4()
+  for step in ["Drawings", "Remove W4", "Compare"] { tab.click(step) }
+  expect not tab.is_visible("Copy all requests")
+  expect warnings(tab)
+    == ["The requests for B2 and B4 are left out, since a yes wouldn't settle them."]
+  for step in ["Show B2", "Refused"] { tab.click(step) }
+  expect warnings(tab) == ["The request for B4 is left out, since a yes wouldn't settle it."]
+}

@@ -133,6 +133,16 @@ pub fn workshop_tags(numbers: [Int]) -> Text {
   listed(numbers.sorted().map(number => Side.workshop.tag(number)))
 }
 
+pub fn buyer_tags(findings: [Finding]) -> Text {
+  listed(findings.map(it => Side.buyer.tag(it.dimension.number)))
+}
+
+pub fn explain_left_out(findings: [Finding]) -> Text {
+  (requests, are, them) =
+    if findings.size == 1 { ("request", "is", "it") } else { ("requests", "are", "them") }
+  "The {requests} for {buyer_tags(findings)} {are} left out, since a yes wouldn't settle {them}."
+}
+
 pub fn explain_reopened(numbers: [Int]) -> Text {
   tags = listed(numbers.map(number => Side.buyer.tag(number)))
   "{tags} {if numbers.size == 1 { "needs" } else { "need" }} an answer again, since a concession belongs to one buyer and one order."
