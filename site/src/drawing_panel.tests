@@ -1,5 +1,6 @@
 import test_tabs { BrowserTab, css, open_tab }
-import ./steps { enter, verdicts, worst_case }
+import ./samples { order_of }
+import ./steps { enter, open_order, verdicts, worst_case }
 
 with test_tabs
 
@@ -105,4 +106,41 @@ test "a workshop dimension that's in no chain can be tightened from its drawing"
   tab.type(css("dialog input[aria-label=Variation]"), "0.1")
   tab.click("Save")
   expect sizes(tab, "workshop")[..2] == ["24.00 ±0.20", "Tightened to ±0.10"]
+}
+
+fn changes(tab: BrowserTab) -> List<Text> {
+  tab.click("Sheet")
+  tab.texts(css(".changes li"))
+}
+
+fn toggle_mark(tab: BrowserTab, tag: Str) {
+  for step in ["Drawings", "Mark {tag} as added"] { tab.click(step) }
+}
+
+test "a dimension that's entered by hand is among the changes while it's marked as added" {
+  tab = open_order(order_of([], ["BA .5 .0005"], points: 2))
+  advice = tab.texts(css(".finding .note")).join(" ")
+  tab.click("Drawings")
+  enter(tab, "workshop", "A", "B", "12.7", "0.02")
+  for step in ["Compare", "Request a concession", "Save request", "Granted"] { tab.click(step) }
+  conceded = "B1 is accepted by concession at 0.500 ±0.001 in."
+  added = "W1 is added to the workshop's drawing, as 12.70 ±0.02 mm."
+  expect changes(tab) == [conceded] and tab.texts(css(".stamp")) == ["Agreed"]
+
+  toggle_mark(tab, "W1")
+  expect sizes(tab, "workshop") == ["12.70 ±0.02", "Added for this order"]
+  expect changes(tab) == [added, conceded] and tab.texts(css(".stamp")) == ["Agreed"]
+  expect advice.contains("go to Drawings, and mark it as added for this order")
+  tab.reload()
+  expect changes(tab) == [added, conceded]
+
+  for step in ["Orders", "Download"] { tab.click(step) }
+  tab.add_file("again.json", "application/json", tab.downloads()[0].body)
+  tab.type(css("input[type=file]"), "again.json")
+  expect changes(tab) == [added, conceded]
+
+  toggle_mark(tab, "W1")
+  expect changes(tab) == [conceded]
+  tab.click("Undo")
+  expect changes(tab) == [added, conceded]
 }
