@@ -1,5 +1,5 @@
 import test_tabs { BrowserTab, css, open_tab }
-import ./samples { order_of }
+import ./samples { limits, mm, order_of }
 import ./steps { enter, open_order, verdicts, worst_case }
 
 with test_tabs
@@ -143,4 +143,35 @@ test "a dimension that's entered by hand is among the changes while it's marked 
   expect changes(tab) == [conceded]
   tab.click("Undo")
   expect changes(tab) == [added, conceded]
+}
+
+test "any workshop dimension takes the mark and loses it, and only its own line changes" {
+  // W1 is as it was drawn, W2 is tightened, W3 is moved, W4 is kept and W5 was proposed.
+  var order = order_of(["AB 10 .1", "BC 10 .1", "CD 10 .1", "DE 10 .1"], ["AB .394 .01"], points: 6)
+  order.set_furthest(mm("1"))
+  order.tighten(2, limits("9.95", "10.05"))
+  order.move_size(3, mm("0.5"))
+  order.set_kept(4, true)
+  order.add_control(Span { from: 5, to: 6 }, order.workshop[0].drawn)
+  tab = open_order(order)
+  before = changes(tab)
+  rest = tab.texts(css(".stamp, .sheet td"))
+
+  for (tag, line) in [
+    ("W1", "W1 is added to the workshop's drawing, as 10.00 ±0.10 mm."),
+    ("W2", "W2 is added to the workshop's drawing, as 10.00 ±0.05 mm."),
+    ("W3", "W3 is added to the workshop's drawing, and moved from 10.00 ±0.10 to 10.50 ±0.10 mm."),
+    ("W4", "W4 is added to the workshop's drawing, as 10.00 ±0.10 mm."),
+    ("W5", ""),
+  ] {
+    toggle_mark(tab, tag)
+    expect tab.attribute("Mark {tag} as added", "aria-pressed") == "{tag != "W5"}"
+    after = changes(tab)
+    expect after.filter(it => it.starts_with(tag)).join("") == line
+    expect after.filter(it => not it.starts_with(tag))
+      == before.filter(it => not it.starts_with(tag))
+    expect tab.texts(css(".stamp, .sheet td")) == rest
+    toggle_mark(tab, tag)
+    expect changes(tab) == before
+  }
 }
