@@ -32,6 +32,7 @@ The owner has settled these.
 - **The largest order** has 50 points, and 100 dimensions on each drawing. Adding more is refused with the limit, and so is opening a larger file. No direct dimension is proposed for a full drawing. A larger order that's already saved opens and can be worked on, but can't grow where it's over the limit.
 - **Moving a size** shifts a workshop dimension's size and both of its limits equally, and the drawn figures stay on record. Verdicts, room, tightening and proposals go by the moved limits. No size is ever further from the drawing than the order's "Furthest it can move a size", which starts at 0. A move beyond that, or to figures that a drawing couldn't have, is refused, and so is lowering the furthest below a move in force. Correcting a dimension, or restoring it as drawn, drops its move. A moved size is marked wherever it's shown, and every move is on the sheet with both figures.
 - **Keep.** No plan or proposal changes a workshop dimension that's marked Keep. The inspector still can.
+- **Added for this order.** The inspector can mark any workshop dimension as added, under Drawings, and take the mark off. It's then treated like a proposed one, and is listed under "Changes to the drawings". One that she enters starts unmarked.
 - **The plan** shows every change that it would make, and accepting it does exactly that, as one step for Undo. It never unsettles a dimension, changes a kept one, or grants or changes a concession. First it gives each uncontrolled dimension its direct one, lowest number first, unless an earlier one has joined its points. A buyer dimension's *target* is its drawn limits, or those of its granted or awaited concession if it doesn't pass now. Then, in order of importance:
   1. Whatever is within its target stays so.
   2. The rest are taken lowest number first, each if that's possible together with those already taken.
@@ -53,7 +54,7 @@ The brief left these open, and this is what was decided.
 - **Aims that have to add up** are settled a group at a time, where two dimensions are in one group if some loop runs through both. A group whose middles add up keeps them. If its hundredths can't add up, each aim still takes one, lowest number first, so long as no size strays more than 0.01 mm from the best in microns. The aims go by the limits alone, and not by the points' order, which nothing on the sheet checks.
 - **Whatever is too thin to see in the chart** is drawn two pixels wide: an overrun inside its bar, and a bar inside the next. An overrun's red and conceded parts get two each, and if the bar has no room for both, the conceded part has only what the red leaves. Only a worst case that's itself thinner than that is drawn beyond its ends, and if it passes it stays inside "Buyer allows", unless that is as thin.
 - **The notice that a concession needs an answer again** stays until it has one, or the page is reloaded, or another order opens or another tab saves. It isn't printed.
-- **Changing a dimension** drops its move and its tightening, or its concession, and changing a concession's limits drops its answer. A Keep mark stays.
+- **Changing a dimension** drops its move and its tightening, or its concession, and changing a concession's limits drops its answer. A Keep mark stays, and so does a mark that it's added.
 - **A tightening goes along with a move,** and has to lie within the drawn limits as they're moved. Those have to stay between 0 and 10 m, with a size above 0.
 - **A proposal** is never finer than the workshop can hold, counting what its other dimensions leave of the range. It's in hundredths of a millimeter, or in microns if only those fit. It always leaves a part that can be made with its points in order, and room on every dimension, so there's none while the figures can't be right.
 - **The plan's figures** are in hundredths of a millimeter too, and in microns where those don't fit, or would take a tightening that a move can spare. A move is rounded up for that, and a chain's rounding can add a few hundredths to it.
@@ -106,7 +107,7 @@ These hold for every order, whenever the calculation returns. They're about the 
 
 - Correcting a dimension's points or figures drops its move, tightening or concession, and saving it unchanged doesn't.
 - Adding, renaming or moving a point changes no dimension's figures, move, tightening or concession, though moving one can change verdicts. Removing one takes just the dimensions that end there.
-- Adding, correcting, removing, moving, tightening, restoring or keeping a dimension, and requesting, answering or withdrawing a concession, change only that dimension, and only in that way. A refused edit changes nothing.
+- Adding, correcting, removing, moving, tightening, restoring, keeping or marking a dimension, and requesting, answering or withdrawing a concession, change only that dimension, and only in that way. A refused edit changes nothing.
 - No edit carries a move, a tightening or a concession over to other figures, and none but recording an answer grants a concession. A new request always awaits its answer. Undo and opening a file replace the whole order, and aren't edits.
 - No edit leaves a concession granted once Buyer or Order number has become another name, or blank. Such an edit puts the answers back to Awaited, and changes nothing else in any dimension. Telling whether a name has changed or been cleared is only tested.
 - No size is ever further from the drawing than the order allows. A move shifts the size and both limits equally, and is refused just when it's beyond the furthest, or leaves figures that a drawing couldn't have. Lowering the furthest is refused just when a move is beyond it, and names exactly those dimensions.

@@ -83,7 +83,7 @@ view DimensionTable(side: Side, lines: List<Line>, label: Str, on.correct: Int, 
   live columns = [
     data_table.column("between", "Dimension", sortable: false, cell_class: "wrap"),
     data_table.column("size", "Size, {side.unit.symbol}", sortable: false, cell_class: "wrap"),
-    data_table.actions_column("Actions", width: if side == :workshop { 136 } else { 76 }),
+    data_table.actions_column("Actions", width: if side == :workshop { 166 } else { 76 }),
   ]
   live table = data_table.table(lines, line => "{line.number}", @columns, is_paged: false)
 
@@ -132,6 +132,15 @@ view RowButtons(side: Side, number: Int, on.correct, on.tighten) {
 view WorkshopButtons(dimension: WorkshopDimension, on.tighten) {
   tag = Side.workshop.tag(dimension.number)
 
+  <button
+    class="ghost icon small"
+    aria-label="Mark {tag} as added"
+    aria-pressed={dimension.is_added}
+    data-tip="Mark as added for this order, so that the sheet tells the workshop"
+    on.click={desk.change(order => order.set_added(dimension.number, not dimension.is_added))}
+  >
+    <Icon name={icons.file_plus}/>
+  </button>
   <button
     class="ghost icon small"
     aria-label="Keep {tag}"

@@ -543,6 +543,18 @@ pub fn Order.set_kept(edit self, number: Int, is_kept: Bool) {
   @workshop[at].is_kept = is_kept
 }
 
+// Says whether a dimension was added for this order, and so isn't on the workshop's own drawing.
+pub fn Order.set_added(edit self, number: Int, is_added: Bool) {
+  claim succeeds == (old self).has_dimension(:workshop, number)
+  claim @differs_only_in_workshop(old self, number)
+  claim every at, before in old @workshop {
+    if before.number == number { @workshop[at] == WorkshopDimension { ..before, is_added } }
+  }
+
+  at = @find_workshop(number)
+  @workshop[at].is_added = is_added
+}
+
 pub fn Order.set_furthest(edit self, furthest: Furthest) {
   claim succeeds == (old @workshop).all(it => -furthest <= it.moved <= furthest)
   claim self == if fails { old self } else { Order { ..old self, furthest } }

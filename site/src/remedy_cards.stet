@@ -71,7 +71,7 @@ view DirectControl(finding: Finding) {
     </p>
   } else if finding.verdict == :uncontrolled {
     <p class="note">
-      "The buyer's limits are finer than the workshop can hold, or don't fit its other dimensions and the order of the points. To add a dimension yourself, go to Drawings."
+      "The buyer's limits are finer than the workshop can hold, or don't fit its other dimensions and the order of the points. To add a dimension yourself, go to Drawings, and mark it as added for this order, so that the sheet tells the workshop."
     </p>
   }
 }
