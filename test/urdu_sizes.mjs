@@ -2,6 +2,7 @@
 // Within an Urdu name, a run of figures and Latin letters has to stay together, from left to right.
 import assert from "node:assert/strict"
 import { withSite } from "./support/browser.mjs"
+import { evenOrder, openOrder } from "./support/orders.mjs"
 
 // For each element that shows this run, says whether it's drawn in one piece and as it was typed.
 function sightings(selector, run) {
@@ -30,9 +31,16 @@ function sightings(selector, run) {
 // Whatever is copied then shows as plain text, as it would in a message.
 function showCopies() {
   navigator.clipboard.writeText = async text => {
-    document.querySelector("pre")?.remove()
-    document.body.append(Object.assign(document.createElement("pre"), { textContent: text }))
+    document.querySelector("#copy")?.remove()
+    document.body.append(Object.assign(document.createElement("pre"), { id: "copy", textContent: text }))
   }
+}
+
+// A list's choices have no boxes to measure, so their text is shown again.
+function showChoices() {
+  const text = [...document.querySelectorAll("option")].map(it => it.textContent).join("\n")
+  document.querySelector("#choices")?.remove()
+  document.body.append(Object.assign(document.createElement("pre"), { id: "choices", textContent: text }))
 }
 
 function instrumentField(typed) {
@@ -45,18 +53,14 @@ function instrumentField(typed) {
   return field.value
 }
 
-await withSite(async start => {
-  const browser = await start()
-  await browser.send("Emulation.setDeviceMetricsOverride", { width: 1400, height: 900, deviceScaleFactor: 1, mobile: false })
+async function checkExample(browser) {
   await browser.click("Request a concession", "Save request")
-  await browser.inPage(showCopies)
-
   for (const size of ["5½ in", "5 1/2 in"]) {
     const name = `کیلی فورسپس ${size}`
     await browser.click("Drawings")
     await browser.inPage(instrumentField, name)
     for (const [steps, media, selector] of [
-      [["Compare", "Copy the request"], "screen", "pre"],
+      [["Compare", "Copy the request"], "screen", "#copy"],
       [[], "screen", ".top-bar h1"],
       [["Sheet"], "screen", ".sheet h2"],
       [[], "print", ".running-foot small"],
@@ -70,5 +74,66 @@ await withSite(async start => {
 
     await browser.click("Close", "Drawings")
     assert.equal(await browser.inPage(instrumentField), name)
+  }
+}
+
+// Gives every name a run of its own, and looks for each one in all that's on every screen.
+async function checkEveryName(browser, nameWith, runs) {
+  const [instrument, reference, buyer, workshop, note, ...points] = runs.map(nameWith)
+  const order = { ...evenOrder(points, 400), details: { instrument, reference, buyer, workshop } }
+  order.buyer[0].concession = { limits: { low: 24_384_000, high: 26_416_000 }, reference: note }
+
+  const torn = new Set(), seen = new Set()
+  async function look(...steps) {
+    for (const step of steps) {
+      await browser.click(step)
+      await browser.inPage(showChoices)
+      for (const media of step === "Sheet" ? ["print", "screen"] : ["screen"]) {
+        await browser.send("Emulation.setEmulatedMedia", { media })
+        for (const run of runs) {
+          for (const { text, isWhole } of await browser.inPage(sightings, "body *", run)) {
+            seen.add(run)
+            if (!isWhole) torn.add(text)
+          }
+        }
+      }
+    }
+  }
+
+  await openOrder(browser, order)
+  await look(
+    "Tighten W1", "Cancel", "Plan the whole order", "Close", "Change limits", "Cancel", "Copy all requests",
+    "Granted", "Sheet", "Drawings", `Remove ${points[1]}`, "Orders", "Delete this order", "Cancel", "Close",
+  )
+
+  // The warning of a disorder names two points.
+  order.workshop[1].span.from = 1
+  order.workshop[1].drawn = { nominal: 5_000_000, limits: { low: 4_900_000, high: 5_100_000 } }
+  await openOrder(browser, order)
+  await look("Sheet")
+  assert.match(await browser.inPage(() => document.querySelector(".open-items").textContent), /is listed before/)
+
+  assert.deepEqual([...torn], [])
+  assert.equal(seen.size, runs.length)
+}
+
+await withSite(async start => {
+  const browser = await start()
+  await browser.send("Emulation.setDeviceMetricsOverride", { width: 1400, height: 900, deviceScaleFactor: 1, mobile: false })
+  await browser.click("Compare")
+  await browser.inPage(showCopies)
+  await checkExample(browser)
+
+  // These are short enough for the diagram to have them whole. Two have Urdu and Arabic figures.
+  const runs = ["6¼ in", "7 3/8", "1042-7", "±0.75", "#3 (B)", "۵ ۱/۲", "٦ ٣/٤", "⅝″ × 9"]
+  for (const nameWith of [
+    run => `نوک ${run}`,
+    run => `نوک ${run} جوڑ`,
+    run => `${run} نوک`,
+    run => `A نوک، ${run}`,
+    run => `نوک (${run})`,
+  ]) {
+    await checkEveryName(browser, nameWith, runs)
+    runs.push(...runs.splice(0, 3))
   }
 })
