@@ -42,6 +42,7 @@ The owner has settled these.
   Each dimension that's left out gets the suggested concession, as Awaited, and the plan names whatever it can neither settle nor request. **Where several chains join two points, or the points' order limits the room, the plan may fall short on 2 to 4.**
 - **One message** and the "Awaiting" line have just the awaited requests that a yes would settle. If there are none, there's nothing to copy. A warning there names any that's left out while its dimension is still unsettled. The request itself stays, and its own card still copies it.
 - **The chart** has a bar for each link, in the chain's order, as wide as the ranges of the links so far, added up. Each lies within the next, and the last is the worst case. Outside "Buyer allows", what a granted concession covers has the conceded color, and all the rest is red. So a dimension that passes or is conceded has no red, and one that fails has some, only on a side where it fails.
+- **Names.** Within any name, a run of figures and Latin letters, with its spaces and signs, stays together and reads from left to right as it was typed. That's wherever the name is shown, printed or copied, outside its own field. The saved name doesn't change.
 - **The aim** goes by the limits in force, however they came about, and is in hundredths of a millimeter, with the exceptions below. It's on drafts and agreed sheets alike. It isn't a move, isn't listed among the changes, and changes nothing in the order.
 - **The aims add up.** Unless the workshop's dimensions contradict each other, some piece is at every aim's size at once. Where several chains join two points, an aim may leave its middle for that, and its variation is still the most that fits within its own Least and Most. Among these aims, the narrowest variation is as wide as it can be, and then likewise among the others, to within 0.02 mm. They're in microns only where hundredths can't add up. A dimension that's the only chain between its points keeps its middle. So do all of them if those add up, or if the dimensions contradict each other.
 
@@ -53,6 +54,7 @@ The brief left these open, and this is what was decided.
 - **An aim never reaches past Least or Most,** since rounding never widens a limit. At its middle, its size is the nearest hundredth, or the longer of two, and its variation is rounded down to fit. So 31.800 to 31.950 has the aim 31.88 ±0.07. That can be finer than "Finest it can hold", and can be ±0.00 if the limits are less than 0.03 mm apart. A middle is in microns only where no hundredth lies within the limits, as 12.915 ±0.003 is for 12.912 to 12.918. A variation is in microns just when its size is.
 - **Aims that have to add up** are settled a group at a time, where two dimensions are in one group if some loop runs through both. A group whose middles add up keeps them. If its hundredths can't add up, each aim still takes one, lowest number first, so long as no size strays more than 0.01 mm from the best in microns. The aims go by the limits alone, and not by the points' order, which nothing on the sheet checks.
 - **Whatever is too thin to see in the chart** is drawn two pixels wide: an overrun inside its bar, and a bar inside the next. An overrun's red and conceded parts get two each, and if the bar has no room for both, the conceded part has only what the red leaves. Only a worst case that's itself thinner than that is drawn beyond its ends, and if it passes it stays inside "Buyer allows", unless that is as thin.
+- **A name that begins in Urdu** is read from its right, so a size that's typed after the words is on their left. A sign that touches only Urdu, or a bracket around some, goes with the Urdu. In the tables, whose columns are narrow, no line ends after a figure in such a run. A copied request keeps all this by Unicode's invisible marks of direction. A downloaded file's name has none.
 - **The notice that a concession needs an answer again** stays until it has one, or the page is reloaded, or another order opens or another tab saves. It isn't printed.
 - **Changing a dimension** drops its move and its tightening, or its concession, and changing a concession's limits drops its answer. A Keep mark stays, and so does a mark that it's added.
 - **A tightening goes along with a move,** and has to lie within the drawn limits as they're moved. Those have to stay between 0 and 10 m, with a size above 0.
@@ -147,7 +149,7 @@ These hold for every order, whenever the calculation returns. They're about the 
 - Finding the readable orders in a damaged save, and keeping the rest. That's tried with each byte of three saved orders lost or spoiled, and with the text cut off at each. Damage that leaves a valid order, such as a changed digit, can't be noticed.
 - Saving, Undo, files, two tabs at once, and closing the page in the middle of typing. test/crash.mjs kills the browser three seconds after a change, and finds it kept.
 - That the largest order goes through every screen, in test/largest.mjs.
-- That Urdu names turn no arrow or figure round, in test/urdu.mjs.
+- That Urdu names turn no arrow or figure round, in test/urdu.mjs, and that a run within any name stays whole on every screen, in print and when it's copied, in test/urdu_sizes.mjs.
 - The printout of the example, as a draft, and agreed by hand or by the plan. With the print styles at the paper's width, printing.tests reads back the stamp, the aims, the limits and the signatures, measures the boxes to write in, and tries long names. test/paper.mjs checks that the stamp, the aims, the limits and the results leave ink, and that the PDF has one page on A4 and on Letter.
 - Longer sheets, in test/long_sheet.mjs. Each page of the PDF has the order, its standing and a page number, and no row is cut or lost at a break.
 
@@ -155,7 +157,7 @@ Printing was tried in Chromium only, and never on a printer. Another browser may
 
 ## The code
 
-It's all in site/src. The rules have no vars or views: length, notation, chains, dimensions, order, sequence, comparison, remedies, plan, sheet, aim, shelf and salvage, with wording, entry, buildup and layout to prepare what's shown. The plan's search is in slots, fitting and easing, on top of bounds and leveling, and slots.stet explains its method. The search for aims that add up is in balancing. desk.stet has the saved state, and the rest are views.
+It's all in site/src. The rules have no vars or views: length, notation, chains, dimensions, order, sequence, comparison, remedies, plan, sheet, aim, shelf and salvage, with wording, names, entry, buildup and layout to prepare what's shown. The plan's search is in slots, fitting and easing, on top of bounds and leveling, and slots.stet explains its method. The search for aims that add up is in balancing. desk.stet has the saved state, and the rest are views.
 
 It uses Stet's look, data_table, sortable, zoomable, undo, uploads, icons, dialog, tabs, toasts, tooltips and shortcuts. It leaves out these parts:
 

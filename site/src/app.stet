@@ -11,6 +11,7 @@ import ./desk
 import ./details_panel { ReopenedAlert }
 import ./drawings_screen { DrawingsScreen }
 import ./history_buttons { HistoryButtons }
+import ./names { set_apart }
 import ./orders_dialog { OrdersDialog }
 import ./screens { Screen }
 import ./sheet_screen { SheetScreen }
@@ -29,7 +30,7 @@ view Page() {
         <Icon name={icons.ruler_dimension_line}/>
         <hgroup>
           <p>"Buyer and Workshop Tolerances"</p>
-          <h1>{desk.order.title()}</h1>
+          <h1>{set_apart(desk.order.title())}</h1>
         </hgroup>
       </div>
       <tabs.Tabs

@@ -2,6 +2,7 @@
 import ./comparison { Finding }
 import ./desk
 import ./layout { Arrow, Layout, Station }
+import ./names { set_apart }
 import ./sketch { Sketch }
 
 // What a workshop dimension does in the selected chain.
@@ -46,7 +47,7 @@ pub view Diagram(selected: Finding? = none, on.select: Int) {
     <Sketch stations={@plan.stations} axis_y={@plan.axis_y}/>
     for station in @plan.stations { <Extension station={station} plan={@plan}/> }
     for station in @plan.stations {
-      <text class="name" x={station.x} y={station.name_y}>{station.name}</text>
+      <text class="name" x={station.x} y={station.name_y}>{set_apart(station.name)}</text>
     }
     // A click here is a shortcut. The table beside the diagram makes the same choice by keyboard.
     for arrow in @plan.buyer {

@@ -4,6 +4,7 @@ import ./desk
 import ./dimensions { Side, Span }
 import ./entry { Entry, Field }
 import ./length { Callout }
+import ./names { set_apart }
 import ./notation
 import ./order { Refusal }
 import ./wording
@@ -113,6 +114,6 @@ view PointSelect(edit point: PointId?, ...select) {
 
   <select value={edit @point} ...>
     <option value="">"Choose…"</option>
-    for choice in desk.order.points { <option value={choice.id}>{choice.name}</option> }
+    for choice in desk.order.points { <option value={choice.id}>{set_apart(choice.name)}</option> }
   </select>
 }

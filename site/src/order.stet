@@ -4,6 +4,7 @@ import unicode
 import ./chains { Link, PointId }
 import ./dimensions { Answer, BuyerDimension, Concession, Side, Span, WorkshopDimension }
 import ./length { Callout, Limits }
+import ./names { set_apart }
 import ./notation
 import ./wording
 
@@ -213,18 +214,7 @@ pub fn Order.name_of(self, id: PointId) -> Str {
 }
 
 pub fn Order.describe(self, span: Span) -> Text {
-  "{set_apart(@name_of(span.from))} → {set_apart(@name_of(span.to))}"
-}
-
-const first_right_to_left: Char = '\u{590}'
-
-// A name in Urdu would turn round the arrow or the figures after it, but for a left-to-right mark.
-pub fn set_apart(name: Str) -> Text {
-  for letter in name.chars {
-    if letter >= first_right_to_left { return "{name}\u{200E}" }
-  }
-
-  name
+  [span.from, span.to].map(id => set_apart(@name_of(id), is_narrow: true)).join(" → ")
 }
 
 // Returns a span's points in their order along the instrument.

@@ -7,6 +7,7 @@ import widgets/dialog
 import ./comparison
 import ./desk
 import ./example
+import ./names { set_apart }
 import ./order { BadFile, Order }
 import ./screens
 import ./wording
@@ -48,7 +49,7 @@ pub view OrdersDialog(on.close) {
 
     asked_about = copy desk.order
     is_sure = await dialog.confirm(
-      "Delete “{asked_about.title()}”?",
+      "Delete “{set_apart(asked_about.title())}”?",
       accept: "Delete",
       is_destructive: true,
     )
@@ -110,9 +111,9 @@ view Description(order: Order, is_open: Bool) {
   live status = wording.headline(comparison.compare(order))
 
   <div class="description">
-    <b>{order.title()}</b>
+    <b>{set_apart(order.title())}</b>
     if is_open { " " <span class="badge primary">"Open now"</span> }
-    if not order.details.reference.is_empty() { <small>{order.details.reference}</small> }
+    if not order.details.reference.is_empty() { <small>{set_apart(order.details.reference)}</small> }
     <small>{@status}</small>
   </div>
 }

@@ -2,6 +2,7 @@
 import extra/sortable { Sortable }
 import widgets/toasts
 import ./desk
+import ./names { set_apart }
 import ./order { Point }
 import ./remove_button { RemoveButton }
 import ./saved_field { SavedField }
@@ -64,7 +65,7 @@ view PointRow(point: Point) {
     count = desk.order.dimensions_at(point.id)
     if count > 0 {
       lost = count.with_noun("dimension", "dimensions")
-      toasts.show("Removed “{point.name}” and its {lost}. Undo brings them back.")
+      toasts.show("Removed “{set_apart(point.name)}” and its {lost}. Undo brings them back.")
     }
 
     desk.change(order => order.remove_point(point.id))

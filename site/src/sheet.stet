@@ -3,6 +3,7 @@ import ./chains { Part, meets }
 import ./comparison { Finding, lies_in }
 import ./dimensions { Answer, Side, WorkshopDimension }
 import ./length { Limits, micron }
+import ./names { set_apart }
 import ./notation
 import ./order { Order }
 import ./sequence { is_workable }
@@ -138,7 +139,7 @@ fn concession(finding: Finding) -> Text? {
   dimension = finding.dimension
   asked = try dimension.concession
   if finding.verdict == :passes or asked.answer != :granted { return none }
-  reference = if asked.reference.is_empty() { "" } else { " ({asked.reference})" }
+  reference = if asked.reference.is_empty() { "" } else { " ({set_apart(asked.reference)})" }
   tag = Side.buyer.tag(dimension.number)
   terms = "{wording.in_inches(dimension, asked.limits)}{reference}"
   if finding.verdict == :conceded { return "{tag} is accepted by concession at {terms}." }

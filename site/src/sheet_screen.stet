@@ -5,8 +5,8 @@ import ./badges { MovedMark }
 import ./desk
 import ./diagram { Diagram }
 import ./dimensions { Side, WorkshopDimension }
+import ./names { set_apart }
 import ./notation
-import ./order { set_apart }
 import ./sheet { Requirement }
 import ./wording
 
@@ -51,14 +51,14 @@ view Heading(is_agreed: Bool) {
   <header>
     <hgroup>
       <p>"Inspection sheet"</p>
-      <h2>{desk.order.title()}</h2>
+      <h2>{set_apart(desk.order.title())}</h2>
     </hgroup>
     <strong class="stamp" class.agreed={is_agreed}>{standing(is_agreed)}</strong>
   </header>
   <dl class="parties">
-    <div><dt>"Buyer"</dt><dd>{details.buyer}</dd></div>
-    <div><dt>"Workshop"</dt><dd>{details.workshop}</dd></div>
-    <div><dt>"Order number"</dt><dd>{details.reference}</dd></div>
+    <div><dt>"Buyer"</dt><dd>{set_apart(details.buyer)}</dd></div>
+    <div><dt>"Workshop"</dt><dd>{set_apart(details.workshop)}</dd></div>
+    <div><dt>"Order number"</dt><dd>{set_apart(details.reference)}</dd></div>
     <div><dt>"Lot"</dt><dd></dd></div>
   </dl>
 }
@@ -158,7 +158,7 @@ view RunningFoot(is_agreed: Bool) {
     <small>
       <b>{standing(is_agreed)}</b>
       " · {set_apart(desk.order.title())}"
-      if not reference.is_empty() { " · Order {reference}" }
+      if not reference.is_empty() { " · Order {set_apart(reference)}" }
     </small>
   </div>
 }

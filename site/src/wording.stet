@@ -3,8 +3,9 @@ import ./chains { Step }
 import ./comparison { Comparison, Finding, Flaw, Stack }
 import ./dimensions { BuyerDimension, Concession, Side, WorkshopDimension }
 import ./length { Callout, Limits, micron }
+import ./names { set_apart }
 import ./notation { mm }
-import ./order { Order, set_apart }
+import ./order { Order }
 
 // A buyer's limits as they're shown in millimeters. They're rounded inward, or left exact if
 // they're too close together for that.
@@ -125,7 +126,7 @@ pub fn explain_flaw(flaw: Flaw) -> Text {
     }
     :misfits(numbers) => "No part can meet {workshop_tags(numbers)} with its points in the order that they're listed. Check their figures, and the order of the points."
     :cramped(links) => "The workshop has less room than it needs on {workshop_tags(links.map(link => link.number))}. Check the figures, or lower “Finest it can hold” if the workshop really can work so finely."
-    :out_of_order(first, second) => "“{first.name}” is listed before “{second.name}”, but the workshop's dimensions put it after. Check their figures, and the order of the points."
+    :out_of_order(first, second) => "“{set_apart(first.name)}” is listed before “{set_apart(second.name)}”, but the workshop's dimensions put it after. Check their figures, and the order of the points."
   }
 }
 
@@ -151,7 +152,7 @@ pub fn explain_reopened(numbers: [Int]) -> Text {
 // A message to the buyer, with a paragraph for each of these that has a concession.
 pub fn request_letter(order: Order, findings: [Finding]) -> Text {
   requests = findings.filter_map(it => request(order, it, try it.dimension.concession))
-  reference = if order.details.reference.is_blank() { "" } else { " ({order.details.reference})" }
+  reference = if order.details.reference.is_blank() { "" } else { " ({set_apart(order.details.reference)})" }
   subject = "{set_apart(order.title())}{reference}"
   if requests is [only] { return "Concession request: {subject}\n{only}" }
   "Concession requests: {subject}\n\n{requests.join("\n\n")}"
