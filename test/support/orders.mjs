@@ -1,7 +1,7 @@
 // Makes orders for the scripts, and opens them as the inspector would open a file.
 const halfInch = 12_700_000
 
-const callout = (nominal, variation) =>
+export const callout = (nominal, variation) =>
   ({ nominal, limits: { low: nominal - variation, high: nominal + variation } })
 
 // The points are half an inch apart. The workshop measures from each to the next, within so many

@@ -2,7 +2,13 @@
 import { inflateSync } from "node:zlib"
 
 // Returns each page's text in the order that it was drawn, with no spaces.
-export function pagesOf(base64) {
+export const pagesOf = base64 => lettersOf(base64).map(textOf)
+
+export const textOf = letters => letters.map(it => it.letter).join("")
+
+// Returns each page's letters in that order, each with its size and the height of its line above
+// the bottom of the paper, in points. Those two are only right for text that's level.
+export function lettersOf(base64) {
   const pdf = atob(base64)
   const objects = new Map([...pdf.matchAll(/^(\d+) 0 obj\n(.*?)\nendobj$/gms)].map(it => [it[1], it[2]]))
 
@@ -14,12 +20,21 @@ export function pagesOf(base64) {
   return [...objects.values()].filter(it => /^<<\/Type \/Page\b/.test(it)).map(page => {
     const fonts = new Map([...page.matchAll(/\/(F\d+) (\d+) 0 R/g)]
       .map(([, name, id]) => [name, decoderFor(stream(objects.get(id), "ToUnicode"))]))
-    let text = "", decode
-    for (const [, font, glyphs] of stream(page, "Contents").matchAll(/\/(F\d+) [\d.]+ Tf|<(\w+)> Tj/g)) {
-      if (font) decode = fonts.get(font)
-      else text += decode(glyphs)
+    const letters = [], saved = []
+    let frame = { scale: 1, y: 0 }, decode, size, y
+    for (const line of stream(page, "Contents").split("\n")) {
+      const words = line.split(" "), operator = words.at(-1)
+      if (operator === "q") saved.push(frame)
+      if (operator === "Q") frame = saved.pop()
+      if (operator === "cm") frame = { scale: frame.scale * words[3], y: frame.y + frame.scale * words[5] }
+      if (operator === "Tf") [decode, size] = [fonts.get(words[0].slice(1)), Math.abs(frame.scale * words[1])]
+      if (operator === "Tm") y = frame.y + frame.scale * words[5]
+      if (operator === "Tj") {
+        for (const letter of decode(words.at(-2).slice(1, -1)).replace(/\s/g, "")) letters.push({ letter, size, y })
+      }
     }
-    return text.replace(/\s/g, "")
+
+    return letters
   })
 }
 

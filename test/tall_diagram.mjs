@@ -1,0 +1,70 @@
+#!/usr/bin/env node
+// Prints sheets whose diagrams are taller or wider than the paper, and measures the PDF's letters.
+import assert from "node:assert/strict"
+import { withSite } from "./support/browser.mjs"
+import { callout, openOrder } from "./support/orders.mjs"
+import { lettersOf, textOf } from "./support/pdf.mjs"
+
+const papers = {
+  "A4": { paperWidth: 8.27, paperHeight: 11.69 },
+  "Letter": { paperWidth: 8.5, paperHeight: 11 },
+}
+
+// These are in points. The example's labels are a little over the least size.
+const margin = 34, leastSize = 6
+
+const count = (size, make) => Array.from({ length: size }, (_, at) => make(at + 1))
+const squeezed = text => text.replace(/\s/g, "")
+
+// `workshop` and `buyer` give each dimension's two points, and `place` says where a point lies.
+function orderOf(names, workshop, buyer, place = id => id * 6_350_000) {
+  const dimensions = (spans, variation) => spans.map(([from, to], at) => (
+    { number: at + 1, span: { from, to }, drawn: callout(Math.abs(place(to) - place(from)), variation) }
+  ))
+
+  return {
+    details: { instrument: "Test", reference: "PO 1" },
+    points: names.map((name, at) => ({ id: at + 1, name })),
+    workshop: dimensions(workshop, 50_000),
+    buyer: dimensions(buyer, 508_000),
+  }
+}
+
+// The workshop measures from the first points to each later one, and the buyer from the last.
+function fanned(points, dimensions) {
+  const spans = count(points, from => count(points - from, step => [from, from + step])).flat().slice(0, dimensions)
+  return orderOf(count(points, id => `P${id}`), spans, spans.map(span => span.map(id => points + 1 - id)))
+}
+
+async function checkPrintout(browser, name, order) {
+  await openOrder(browser, order)
+  await browser.click("Sheet")
+  const texts = async selector => (await browser.inPage(
+    wanted => [...document.querySelectorAll(wanted)].map(it => it.textContent), selector)).map(squeezed)
+  const [[foot], [stamp], labels] = await Promise.all([".running-foot", ".stamp", ".sheet .label"].map(texts))
+  assert.equal(labels.length, order.workshop.length + order.buyer.length, name)
+
+  for (const [paperName, paper] of Object.entries(papers)) {
+    const pages = lettersOf((await browser.send("Page.printToPDF", paper)).data)
+    const where = `${name}, on ${paperName}`
+    for (const [at, page] of pages.entries()) {
+      const first = page[textOf(page).lastIndexOf(`${stamp}·`)]
+      assert(first, `${where}: page ${at + 1} has no foot`)
+      const lowest = textOf(page.filter(it => it.y < first.y + 1.25 * first.size))
+      assert.equal(lowest, `Page${at + 1}of${pages.length}${foot}`, `${where}: page ${at + 1}'s foot isn't clear`)
+    }
+
+    const pageTexts = pages.map(textOf)
+    for (const label of labels) {
+      const found = pageTexts.flatMap((text, at) => text.includes(label) ? [pages[at][text.indexOf(label)]] : [])
+      assert.equal(found.length, 1, `${where}: ${label} isn't on just one page`)
+      assert(found[0].y + found[0].size < paper.paperHeight * 72 - margin, `${where}: ${label} is cut`)
+      assert(found[0].size >= leastSize, `${where}: ${label} is only ${found[0].size.toFixed(1)} pt`)
+    }
+  }
+}
+
+await withSite(async start => {
+  const browser = await start()
+  await checkPrintout(browser, "16 points", fanned(16, 29))
+})
