@@ -8,6 +8,7 @@ import { lettersOf, textOf } from "./support/pdf.mjs"
 const papers = {
   "A4": { paperWidth: 8.27, paperHeight: 11.69 },
   "Letter": { paperWidth: 8.5, paperHeight: 11 },
+  "Letter, on its side": { paperWidth: 11, paperHeight: 8.5 },
 }
 
 // These are in points. The example's labels are a little over the least size.
@@ -64,7 +65,23 @@ async function checkPrintout(browser, name, order) {
   }
 }
 
+const chain = count(49, from => [from, from + 1])
+const overall = count(100, at => [at % 2 + 1, 50 - at % 3])
+
+const orders = {
+  "16 points": fanned(16, 29),
+  "wide, but not tall": orderOf(count(50, id => `P${id}`), chain, [[50, 1]]),
+  "the largest": fanned(50, 100),
+  "the largest, with long names, one long gap and a line for each dimension": {
+    ...orderOf(count(50, id => `Station ${id} on the shank`), overall, overall, id => id * 127_000 + (id > 25) * 254_000_000),
+    details: { instrument: "Forceps with a very long name, ".repeat(12), reference: "PO 1" },
+  },
+}
+
+// These grow by less than a page at a time, so the breaks fall in many places.
+for (let size = 8; size <= 44; size += 6) orders[`${size} dimensions`] = fanned(12, size)
+
 await withSite(async start => {
   const browser = await start()
-  await checkPrintout(browser, "16 points", fanned(16, 29))
+  for (const [name, order] of Object.entries(orders)) await checkPrintout(browser, name, order)
 })
