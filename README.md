@@ -42,6 +42,7 @@ The owner has settled these.
   Each dimension that's left out gets the suggested concession, as Awaited, and the plan names whatever it can neither settle nor request. **Where several chains join two points, or the points' order limits the room, the plan may fall short on 2 to 4.**
 - **One message** and the "Awaiting" line have just the awaited requests that a yes would settle. If there are none, there's nothing to copy. A warning there names any that's left out while its dimension is still unsettled. The request itself stays, and its own card still copies it.
 - **The chart** has a bar for each link, in the chain's order, as wide as the ranges of the links so far, added up. Each lies within the next, and the last is the worst case. Outside "Buyer allows", what a granted concession covers has the conceded color, and all the rest is red. So a dimension that passes or is conceded has no red, and one that fails has some, only on a side where it fails.
+- **On paper,** nothing prints over the foot, and no label is cut by a page break or is too small to read, up to the largest order.
 - **Names.** Within any name, a run of figures and Latin letters, with its spaces and signs, stays together and reads from left to right as it was typed. That's wherever the name is shown, printed or copied, outside its own field. The saved name doesn't change.
 - **The aim** goes by the limits in force, however they came about, and is in hundredths of a millimeter, with the exceptions below. It's on drafts and agreed sheets alike. It isn't a move, isn't listed among the changes, and changes nothing in the order.
 - **The aims add up.** Unless the workshop's dimensions contradict each other, some piece is at every aim's size at once. Where several chains join two points, an aim may leave its middle for that, and its variation is still the most that fits within its own Least and Most. Among these aims, the narrowest variation is as wide as it can be, and then likewise among the others, to within 0.02 mm. They're in microns only where hundredths can't add up. A dimension that's the only chain between its points keeps its middle. So do all of them if those add up, or if the dimensions contradict each other.
@@ -54,6 +55,7 @@ The brief left these open, and this is what was decided.
 - **An aim never reaches past Least or Most,** since rounding never widens a limit. At its middle, its size is the nearest hundredth, or the longer of two, and its variation is rounded down to fit. So 31.800 to 31.950 has the aim 31.88 ±0.07. That can be finer than "Finest it can hold", and can be ±0.00 if the limits are less than 0.03 mm apart. A middle is in microns only where no hundredth lies within the limits, as 12.915 ±0.003 is for 12.912 to 12.918. A variation is in microns just when its size is.
 - **Aims that have to add up** are settled a group at a time, where two dimensions are in one group if some loop runs through both. A group whose middles add up keeps them. If its hundredths can't add up, each aim still takes one, lowest number first, so long as no size strays more than 0.01 mm from the best in microns. The aims go by the limits alone, and not by the points' order, which nothing on the sheet checks.
 - **Whatever is too thin to see in the chart** is drawn two pixels wide: an overrun inside its bar, and a bar inside the next. An overrun's red and conceded parts get two each, and if the bar has no room for both, the conceded part has only what the red leaves. Only a worst case that's itself thinner than that is drawn beyond its ends, and if it passes it stays inside "Buyer allows", unless that is as thin.
+- **The sheet's diagram** has its labels as large as the example's, about 6 pt, however many points there are, so those are closed up to fit the width. If it's too tall for a page, its dimensions are shared among several diagrams, in order of their numbers. Each has the whole instrument and every point's name.
 - **A name that begins in Urdu** is read from its right, so a size that's typed after the words is on their left. A sign that touches only Urdu, or a bracket around some, goes with the Urdu. In the tables, whose columns are narrow, no line ends after a figure in such a run. A copied request keeps all this by Unicode's invisible marks of direction. A downloaded file's name has none.
 - **The notice that a concession needs an answer again** stays until it has one, or the page is reloaded, or another order opens or another tab saves. It isn't printed.
 - **Changing a dimension** drops its move and its tightening, or its concession, and changing a concession's limits drops its answer. A Keep mark stays, and so does a mark that it's added.
@@ -152,6 +154,7 @@ These hold for every order, whenever the calculation returns. They're about the 
 - That Urdu names turn no arrow or figure round, in test/urdu.mjs, and that a run within any name stays whole on every screen, in print and when it's copied, in test/urdu_sizes.mjs.
 - The printout of the example, as a draft, and agreed by hand or by the plan. With the print styles at the paper's width, printing.tests reads back the stamp, the aims, the limits and the signatures, measures the boxes to write in, and tries long names. test/paper.mjs checks that the stamp, the aims, the limits and the results leave ink, and that the PDF has one page on A4 and on Letter.
 - Longer sheets, in test/long_sheet.mjs. Each page of the PDF has the order, its standing and a page number, and no row is cut or lost at a break.
+- Tall and wide diagrams up to the largest, in test/tall_diagram.mjs, on A4 and on Letter. No other letter of the PDF reaches a page's foot, and each dimension's label is whole on one page, at 6 pt or more.
 
 Printing was tried in Chromium only, and never on a printer. Another browser may leave out the page numbers, or print the foot on the last page only. The forceps in the diagram are a sketch, which follows points with names such as Tip, Pivot and Ratchet.
 

@@ -67,13 +67,15 @@ async function checkPrintout(browser, name, order) {
 
 const chain = count(49, from => [from, from + 1])
 const overall = count(100, at => [at % 2 + 1, 50 - at % 3])
+const longNames = count(50, id => `Station ${id} on the shank`)
 
 const orders = {
   "16 points": fanned(16, 29),
   "wide, but not tall": orderOf(count(50, id => `P${id}`), chain, [[50, 1]]),
+  "one long gap": orderOf(longNames, chain, overall, id => id * 127_000 + (id > 25) * 254_000_000),
   "the largest": fanned(50, 100),
-  "the largest, with long names, one long gap and a line for each dimension": {
-    ...orderOf(count(50, id => `Station ${id} on the shank`), overall, overall, id => id * 127_000 + (id > 25) * 254_000_000),
+  "the largest, with long names and a line for each dimension": {
+    ...orderOf(longNames, overall, overall),
     details: { instrument: "Forceps with a very long name, ".repeat(12), reference: "PO 1" },
   },
 }

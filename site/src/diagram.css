@@ -1,6 +1,7 @@
 .diagram { display: block; width: 100%; font-size: 13px }
 
 .caption { fill: var(--tone); font-size: 11px; font-weight: 700; letter-spacing: 0.08em }
+.part { fill: var(--ink); text-anchor: end }
 .name, .label { text-anchor: middle; paint-order: stroke; stroke: var(--paper); stroke-width: 5px; stroke-linejoin: round }
 .name { fill: var(--ink); font-weight: 600 }
 .label { fill: var(--tone); font-family: var(--font-figures); font-size: 12.5px }

@@ -22,10 +22,26 @@ fn role_of(number: Int, selected: Finding?) -> Role {
 pub view Diagram(selected: Finding? = none, on.select: Int) {
   live plan = layout.lay_out(desk.order)
 
+  <Figure plan={@plan} selected={selected} on.select={on.select(value)}/>
+}
+
+// Each part has the whole instrument and its points, since it may be on a page of its own.
+pub view PaperDiagram() {
+  live parts = layout.lay_out_for_paper(desk.order)
+
+  for at, part in @parts key at {
+    <Figure
+      plan={part}
+      title={if @parts.size > 1 { "Diagram {at + 1} of {@parts.size}" } else { "" }}
+    />
+  }
+}
+
+view Figure(plan: Layout, title: Str = "", selected: Finding? = none, on.select: Int) {
   <svg
     class="diagram"
     class.has-selection={selected is not none}
-    viewBox="0 0 {@plan.width} {@plan.height}"
+    viewBox="0 0 {plan.width} {plan.height}"
     role="img"
     aria-label="The instrument, with the buyer's dimensions above it and the workshop's below"
   >
@@ -40,17 +56,18 @@ pub view Diagram(selected: Finding? = none, on.select: Int) {
     <text
       class="caption"
       data-side="workshop"
-      transform="translate(16 {@plan.height - 10}) rotate(-90)"
+      transform="translate(16 {plan.height - 10}) rotate(-90)"
     >
       "WORKSHOP · mm"
     </text>
-    <Sketch stations={@plan.stations} axis_y={@plan.axis_y}/>
-    for station in @plan.stations { <Extension station={station} plan={@plan}/> }
-    for station in @plan.stations {
+    if not title.is_empty() { <text class="part" x={plan.width} y="12">{title}</text> }
+    <Sketch stations={plan.stations} axis_y={plan.axis_y}/>
+    for station in plan.stations { <Extension station={station} plan={plan}/> }
+    for station in plan.stations {
       <text class="name" x={station.x} y={station.name_y}>{set_apart(station.name)}</text>
     }
     // A click here is a shortcut. The table beside the diagram makes the same choice by keyboard.
-    for arrow in @plan.buyer {
+    for arrow in plan.buyer {
       <g
         role="presentation"
         class="buyer-line"
@@ -58,10 +75,10 @@ pub view Diagram(selected: Finding? = none, on.select: Int) {
         data-verdict={desk.compared.finding(arrow.number)?.verdict}
         on.click={on.select(arrow.number)}
       >
-        <DimensionLine arrow={arrow} width={@plan.width}/>
+        <DimensionLine arrow={arrow} width={plan.width}/>
       </g>
     }
-    for arrow in @plan.workshop {
+    for arrow in plan.workshop {
       role = role_of(arrow.number, selected)
       <g
         class="workshop-line"
@@ -69,7 +86,7 @@ pub view Diagram(selected: Finding? = none, on.select: Int) {
         data-side="workshop"
         data-role={role}
       >
-        <DimensionLine arrow={arrow} width={@plan.width} sign={role.sign}/>
+        <DimensionLine arrow={arrow} width={plan.width} sign={role.sign}/>
       </g>
     }
   </svg>

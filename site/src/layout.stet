@@ -1,7 +1,7 @@
 // Works out where everything goes in the diagram, in pixels. The buyer's dimensions are above the
 // instrument and the workshop's are below it. No verdict depends on anything here.
 import ./chains { PointId }
-import ./dimensions { Side, Span, WorkshopDimension }
+import ./dimensions { BuyerDimension, Side, Span, WorkshopDimension }
 import ./length { Callout }
 import ./notation
 import ./order { Order }
@@ -14,6 +14,9 @@ const lane_height = 25
 const name_height = 17
 const character_width = 8
 const longest_name = 16
+
+// At the size that it's printed, this leaves room for the foot, even with the paper on its side.
+const tallest_on_paper = 1000
 
 // How far the sketch of the instrument reaches above and below its axis.
 pub const half_instrument = 64
@@ -34,10 +37,41 @@ pub data Layout {
 }
 
 pub fn lay_out(order: Order) -> Layout {
-  var stations = place_stations(order)
+  arranged(place_stations(order), order.buyer, order.workshop)
+}
+
+// Paper can't zoom or scroll. So the points close up to the usual width, which keeps the labels at
+// their usual size, and the dimensions are shared among as many diagrams as it takes to fit a page.
+pub fn lay_out_for_paper(order: Order) -> List<Layout> {
+  spread = place_stations(order)
+  full_length = max((spread.last()?.x else 0) - margin, usual_length)
+  stations =
+    spread.map(it => Station { ..it, x: margin + (it.x - margin) * usual_length / full_length })
+
+  var count = 1
+  loop {
+    parts = List.filled_by(count, at => {
+      arranged(stations, share(order.buyer, at, count), share(order.workshop, at, count))
+    })
+
+    is_finest = count >= max(order.buyer.size, order.workshop.size)
+    if is_finest or parts.all(it => it.height <= tallest_on_paper) { return parts }
+    count += 1
+  }
+}
+
+fn share<T>(items: [T], at: Int, count: Int) -> [T] {
+  items[(items.size * at).ceil_div(count)..(items.size * (at + 1)).ceil_div(count)]
+}
+
+fn arranged(
+  take stations: List<Station>,
+  wanted: [BuyerDimension],
+  held: [WorkshopDimension],
+) -> Layout {
   width = max(stations.last()?.x else 0, margin + usual_length) + margin
-  var buyer = order.buyer.map(it => arrow(:buyer, it.number, it.span, it.drawn, stations))
-  var workshop = order.workshop.map(it => workshop_arrow(it, stations))
+  var buyer = wanted.map(it => arrow(:buyer, it.number, it.span, it.drawn, stations))
+  var workshop = held.map(it => workshop_arrow(it, stations))
 
   buyer_lanes = pack(buyer.map(it => extent_of(it, width)))
   buyer_bottom = 34 + (buyer_lanes.max() else 0) * lane_height

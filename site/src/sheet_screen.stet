@@ -3,7 +3,7 @@ import icons { Icon }
 import ./aim { Aim }
 import ./badges { MovedMark }
 import ./desk
-import ./diagram { Diagram }
+import ./diagram { PaperDiagram }
 import ./dimensions { Side, WorkshopDimension }
 import ./names { set_apart }
 import ./notation
@@ -32,7 +32,7 @@ pub view SheetScreen() {
   <article class="sheet light">
     <Heading is_agreed={@sheet.is_agreed}/>
     <Items class="open-items" title="Open items" items={@sheet.open_items}/>
-    if desk.order.points.size >= 2 { <Diagram/> }
+    if desk.order.points.size >= 2 { <PaperDiagram/> }
     <Checks checks={@sheet.checks} aims={@aims}/>
     <Requirements requirements={@sheet.requirements}/>
     <Items class="changes" title="Changes to the drawings" items={@sheet.changes}/>
