@@ -8,7 +8,7 @@ It opens on an example, runs in the browser with no server, and keeps its orders
 2. **Compare.** Pick a buyer dimension to see its chain, and the link at which the range outgrows the limits. Each bar of its chart is the range that a part can have when the links so far vary, and each later link is held as near to its size as its limits allow. Tighten the chain, move a size, add a direct dimension, or request a concession and record the answer. **Plan the whole order** proposes the changes and the requests for every dimension at once.
 3. **Sheet.** Print the inspection sheet. It's stamped as a draft, with nowhere to sign, until every dimension is settled. Each page names the order, and says whether it's agreed. Its **Aim for** column tells the bench what to work to: the middle of each dimension's limits, and how far a piece may be from that either way. So 27.50 −0.14/−0.20 has the aim 27.33 ±0.03. Where several chains join two points, the aims leave their middles if they have to, so that they add up. Least and Most still decide whether a piece is good.
 
-Changes are saved as they're made, and can be undone until the page is reloaded, or another tab saves. **Orders** starts another order, and downloads or opens one as a file.
+Changes are saved as they're made, and the last 200 can be undone until the page is reloaded, or another tab saves. **Orders** starts another order, and downloads or opens one as a file.
 
     stet run --watch                  # serves it at http://127.0.0.1:8080
     stet prove --thorough             # proves the claims
@@ -57,7 +57,7 @@ The brief left these open, and this is what was decided.
 - **Whatever is too thin to see in the chart** is drawn two pixels wide: an overrun inside its bar, and a bar inside the next. An overrun's red and conceded parts get two each, and if the bar has no room for both, the conceded part has only what the red leaves. Only a worst case that's itself thinner than that is drawn beyond its ends, and if it passes it stays inside "Buyer allows", unless that is as thin.
 - **The sheet's diagram** has its labels as large as the example's, about 6 pt, however many points there are, so those are closed up to fit the width. If it's too tall for a page, its dimensions are shared among several diagrams, in order of their numbers. Each has the whole instrument and every point's name.
 - **A name that begins in Urdu** is read from its right, so a size that's typed after the words is on their left. A sign that touches only Urdu, or a bracket around some, goes with the Urdu. In the tables, whose columns are narrow, no line ends after a figure in such a run. A copied request keeps all this by Unicode's invisible marks of direction. A downloaded file's name has none.
-- **The notice that a concession needs an answer again** stays until it has one, or the page is reloaded, or another order opens or another tab saves. It isn't printed.
+- **The notice that a concession needs an answer again** shows while it has none, until the page is reloaded, or another order opens or another tab saves. It isn't printed.
 - **Changing a dimension** drops its move and its tightening, or its concession, and changing a concession's limits drops its answer. A Keep mark stays, and so does a mark that it's added.
 - **A tightening goes along with a move,** and has to lie within the drawn limits as they're moved. Those have to stay between 0 and 10 m, with a size above 0.
 - **A proposal** is never finer than the workshop can hold, counting what its other dimensions leave of the range. It's in hundredths of a millimeter, or in microns if only those fit. It always leaves a part that can be made with its points in order, and room on every dimension, so there's none while the figures can't be right.
@@ -68,6 +68,19 @@ The brief left these open, and this is what was decided.
 - **Damaged text.** If no saved order can be read, the page opens on the example, or on an earlier version's copy. Undo neither drops the kept text nor takes back a discard, and the warning isn't printed. An order with an unknown field opens, and its text is kept too. Orders that an earlier version hid come back, once, with a warning for any that's damaged.
 - **Precision.** Millimeters have up to three decimal places, and inches go by 0.000005, which takes in five places and sixty-fourths. A figure that can't be kept exactly is refused, and so is one over 10 m.
 - **"Agreed"** rests on what the inspector has recorded. The signatures go on the paper.
+
+## Limits
+
+The owner has accepted these, along with the aim's rounding, the chart's two pixels, and the red figures in a conceded dimension's sum, which go by the buyer's drawing.
+
+- **Undo goes back 200 steps.**
+- **All tabs show the same order.** Starting or opening another in one tab changes the rest too, with no notice.
+- **The page needs a static web host.** It doesn't open from a file.
+- **A file's unknown field is ignored,** with no warning, so a misspelled one is as good as missing.
+- **An order with a very long name may not download.** That was seen with 167 Urdu characters.
+- **The diagram shortens long names,** so two points can look the same there. The tables have them whole.
+- **The plan may move a size just for round figures.**
+- **"Needs an answer again" can return for a later request** on that dimension, though no name has changed since.
 
 ## What's proved
 
