@@ -114,6 +114,8 @@ view PointSelect(edit point: PointId?, ...select) {
 
   <select value={edit @point} ...>
     <option value="">"Choose…"</option>
-    for choice in desk.order.points { <option value={choice.id}>{set_apart(choice.name)}</option> }
+    for choice in desk.order.points {
+      <option value={choice.id}>{set_apart(choice.name)}</option>
+    }
   </select>
 }

@@ -113,7 +113,9 @@ view Description(order: Order, is_open: Bool) {
   <div class="description">
     <b>{set_apart(order.title())}</b>
     if is_open { " " <span class="badge primary">"Open now"</span> }
-    if not order.details.reference.is_empty() { <small>{set_apart(order.details.reference)}</small> }
+    if not order.details.reference.is_empty() {
+      <small>{set_apart(order.details.reference)}</small>
+    }
     <small>{@status}</small>
   </div>
 }

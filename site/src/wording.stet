@@ -139,8 +139,12 @@ pub fn buyer_tags(findings: [Finding]) -> Text {
 }
 
 pub fn explain_left_out(findings: [Finding]) -> Text {
-  (requests, are, them) =
-    if findings.size == 1 { ("request", "is", "it") } else { ("requests", "are", "them") }
+  (requests, are, them) = if findings.size == 1 {
+    ("request", "is", "it")
+  } else {
+    ("requests", "are", "them")
+  }
+
   "The {requests} for {buyer_tags(findings)} {are} left out, since a yes wouldn't settle {them}."
 }
 
@@ -152,7 +156,12 @@ pub fn explain_reopened(numbers: [Int]) -> Text {
 // A message to the buyer, with a paragraph for each of these that has a concession.
 pub fn request_letter(order: Order, findings: [Finding]) -> Text {
   requests = findings.filter_map(it => request(order, it, try it.dimension.concession))
-  reference = if order.details.reference.is_blank() { "" } else { " ({set_apart(order.details.reference)})" }
+  reference = if order.details.reference.is_blank() {
+    ""
+  } else {
+    " ({set_apart(order.details.reference)})"
+  }
+
   subject = "{set_apart(order.title())}{reference}"
   if requests is [only] { return "Concession request: {subject}\n{only}" }
   "Concession requests: {subject}\n\n{requests.join("\n\n")}"
