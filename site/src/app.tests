@@ -1,4 +1,5 @@
 import test_tabs { BrowserTab, css, open_tab, role, wait }
+import ./steps { request_concession }
 
 with test_tabs
 
@@ -32,8 +33,7 @@ test "every screen fits a phone, and picking a row there brings its chain into v
 test "every field that has no button of its own keeps what was typed when the page is closed" {
   set_time_limit(120s)
   var tab = open_tab("/"), tried = 0
-  tab.click("Request a concession")
-  tab.click("Save request")
+  request_concession(tab)
   for screen in ["Drawings", "Compare", "Sheet"] {
     tab.click(screen)
     var typed = List<Text>()

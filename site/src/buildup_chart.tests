@@ -1,6 +1,6 @@
 import test_tabs { BrowserTab, css, open_tab }
 import ./samples { crile, limits, mm, order_of }
-import ./steps { open_order, tighten, verdicts, worst_case }
+import ./steps { open_order, request_concession, tighten, verdicts, worst_case }
 
 with test_tabs
 
@@ -181,9 +181,7 @@ fn open_pair() -> BrowserTab {
 }
 
 fn ask(tab: BrowserTab, variation: Str, answer: Str) {
-  tab.click("Request a concession")
-  tab.type("Variation", variation)
-  tab.click("Save request")
+  request_concession(tab, variation: variation)
   tab.click(answer)
 }
 

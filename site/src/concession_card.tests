@@ -1,12 +1,11 @@
 import test_tabs { BrowserTab, css, open_tab }
-import ./steps { verdicts }
+import ./steps { request_concession, verdicts }
 
 with test_tabs
 
 fn request_least() -> BrowserTab {
   tab = open_tab("/")
-  tab.click("Request a concession")
-  tab.click("Save request")
+  request_concession(tab)
   tab
 }
 
@@ -85,7 +84,8 @@ test "the request is copied in the buyer's own unit" {
 
 fn request_b2_and_b4() -> BrowserTab {
   tab = request_least()
-  for step in ["Show B4", "Request a concession", "Save request"] { tab.click(step) }
+  tab.click("Show B4")
+  request_concession(tab)
   tab
 }
 

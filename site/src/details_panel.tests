@@ -1,5 +1,5 @@
 import test_tabs { BrowserTab, css, open_tab }
-import ./steps { verdicts }
+import ./steps { open_drawings, request_concession, verdicts }
 
 with test_tabs
 
@@ -7,17 +7,8 @@ const b4_notice = "B4 needs an answer again, since a concession belongs to one b
 
 // Settles the example, with a concession for B4, and ends on the Drawings screen.
 fn settle(tab: BrowserTab) {
-  for step in [
-    "Tighten",
-    "Show B5",
-    "Add to the workshop",
-    "Show B4",
-    "Request a concession",
-    "Save request",
-  ] {
-    tab.click(step)
-  }
-
+  for step in ["Tighten", "Show B5", "Add to the workshop", "Show B4"] { tab.click(step) }
+  request_concession(tab)
   tab.type("Who answered, and when", "Email of 3 January")
   tab.click("Granted")
   tab.click("Drawings")
@@ -74,18 +65,10 @@ test "so does another order number, even if the page is closed straight after it
 
 test "a corrected typo costs one click for each answer, and the notice counts them down" {
   tab = open_tab("/")
-  for step in [
-    "Request a concession",
-    "Save request",
-    "Refused",
-    "Show B4",
-    "Request a concession",
-    "Save request",
-    "Granted",
-    "Drawings",
-  ] {
-    tab.click(step)
-  }
+  request_concession(tab)
+  for step in ["Refused", "Show B4"] { tab.click(step) }
+  request_concession(tab)
+  for step in ["Granted", "Drawings"] { tab.click(step) }
 
   fill(tab, "Buyer", "Lakeshore Surgicals, Chicago")
   expect tab.is_visible(
@@ -107,10 +90,8 @@ test "the notice isn't printed, and doesn't follow the inspector to another orde
   tab.set_printing(true)
   expect tab.texts(css(".reopened")).is_empty()
   tab.set_printing(false)
-  for step in ["Orders", "Add the example", "Show B4", "Request a concession", "Save request"] {
-    tab.click(step)
-  }
-
+  for step in ["Orders", "Add the example", "Show B4"] { tab.click(step) }
+  request_concession(tab)
   expect tab.count(css(".reopened")) == 0
 }
 
@@ -125,8 +106,7 @@ test "capitals, spacing and the other names leave the sheet agreed" {
 }
 
 test "so does a number for an order that had none" {
-  tab = open_tab("/")
-  tab.click("Drawings")
+  tab = open_drawings()
   fill(tab, "Order number", "")
   tab.click("Compare")
   settle(tab)

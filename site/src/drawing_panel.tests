@@ -1,14 +1,10 @@
 import test_tabs { BrowserTab, css, open_tab }
 import ./samples { limits, mm, order_of }
-import ./steps { enter, open_order, verdicts, worst_case }
+import ./steps {
+  choose_file, enter, open_drawings, open_order, request_concession, verdicts, worst_case,
+}
 
 with test_tabs
-
-fn open_drawings() -> BrowserTab {
-  tab = open_tab("/")
-  tab.click("Drawings")
-  tab
-}
 
 fn sizes(tab: BrowserTab, side: Str) -> List<Text> {
   tab.texts(css(".drawing[data-side={side}] .figures > *"))
@@ -122,7 +118,9 @@ test "a dimension that's entered by hand is among the changes while it's marked 
   advice = tab.texts(css(".finding .note")).join(" ")
   tab.click("Drawings")
   enter(tab, "workshop", "A", "B", "12.7", "0.02")
-  for step in ["Compare", "Request a concession", "Save request", "Granted"] { tab.click(step) }
+  tab.click("Compare")
+  request_concession(tab)
+  tab.click("Granted")
   conceded = "B1 is accepted by concession at 0.500 ±0.001 in."
   added = "W1 is added to the workshop's drawing, as 12.70 ±0.02 mm."
   expect changes(tab) == [conceded] and tab.texts(css(".stamp")) == ["Agreed"]
@@ -135,8 +133,7 @@ test "a dimension that's entered by hand is among the changes while it's marked 
   expect changes(tab) == [added, conceded]
 
   for step in ["Orders", "Download"] { tab.click(step) }
-  tab.add_file("again.json", "application/json", tab.downloads()[0].body)
-  tab.type(css("input[type=file]"), "again.json")
+  choose_file(tab, tab.downloads()[0].body)
   expect changes(tab) == [added, conceded]
 
   toggle_mark(tab, "W1")

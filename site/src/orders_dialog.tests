@@ -2,7 +2,7 @@ import json
 import test_tabs { BrowserTab, TabStorageArea, css, open_tab }
 import ./samples { order_of, order_sized }
 import ./shelf { Shelf }
-import ./steps { enter, verdicts, worst_case }
+import ./steps { choose_file, enter, open_file, open_order, verdicts, worst_case }
 
 with test_tabs
 
@@ -99,12 +99,9 @@ test "a downloaded order opens in another browser, and a damaged one doesn't" {
   saved = tab.downloads()[0].body
 
   other = open_tab("/", browser: "the buyer's")
-  other.add_file("whole.json", "application/json", saved)
-  other.add_file("cut.json", "application/json", saved[..200])
-  other.click("Orders")
-  other.type(css("input[type=file]"), "cut.json")
+  open_file(other, saved[..200])
   expect other.is_visible("That file isn't an order from this page, or it has been damaged.")
-  other.type(css("input[type=file]"), "whole.json")
+  choose_file(other, saved)
   expect verdicts(other) == ["Passes", "Passes", "Passes", "Fails", "Uncontrolled"]
 }
 
@@ -115,22 +112,13 @@ test "a file isn't opened if two points share a name, or no point could be added
   order.rename_point(2, "Pivot")
 
   tab = open_tab("/")
-  tab.add_file("edited.json", "application/json", json.encode(order).replace(was, now).bytes)
-  tab.click("Orders")
-  tab.type(css("input[type=file]"), "edited.json")
+  open_file(tab, json.encode(order).replace(was, now))
   expect tab.is_visible("That file isn't an order from this page, or it has been damaged.")
-}
-
-fn open_as_file(tab: BrowserTab, text: Str) {
-  tab.add_file("order.json", "application/json", text.bytes)
-  tab.click("Orders")
-  tab.type(css("input[type=file]"), "order.json")
 }
 
 test "the largest order opens, and whatever is added to it is refused with the limit" {
   set_time_limit(120s)
-  tab = open_tab("/")
-  open_as_file(tab, json.encode(order_sized(50, 100, 100)))
+  tab = open_order(order_sized(50, 100, 100))
   expect tab.texts(css(".tally li")) == ["Passes: 97", "Uncontrolled: 3"]
   expect tab.has_text(css(".finding"), "A drawing can't have more than 100 dimensions.")
   expect not tab.is_visible("Add to the workshop")
@@ -151,7 +139,7 @@ test "the largest order opens, and whatever is added to it is refused with the l
 
 test "a larger file is refused with the limit, however large it is" {
   tab = open_tab("/")
-  open_as_file(tab, each(json.encode(order_sized(51, 1, 1)), " ".repeat(1_000_001)))
+  open_file(tab, each(json.encode(order_sized(51, 1, 1)), " ".repeat(1_000_001)))
   expect tab.is_visible(
     "That file is too large. An order can have 50 points, and 100 dimensions on each drawing."
   )

@@ -1,13 +1,7 @@
-import test_tabs { BrowserTab, css, open_tab }
-import ./steps { verdicts }
+import test_tabs { BrowserTab, css }
+import ./steps { open_drawings, verdicts }
 
 with test_tabs
-
-fn open_drawings() -> BrowserTab {
-  tab = open_tab("/")
-  tab.click("Drawings")
-  tab
-}
 
 fn names(tab: BrowserTab) -> List<Text> { tab.texts(css(".diagram .name")) }
 

@@ -1,7 +1,7 @@
 // Looks at the sheet with its print styles, in a window that's the size of the paper.
 import test_tabs { BrowserTab, css, open_tab }
 import ./samples { crile, mm, order_of }
-import ./steps { open_order, tighten }
+import ./steps { open_order, settle_example, tighten }
 
 with test_tabs
 
@@ -34,17 +34,6 @@ fn expect_room_to_write(tab: BrowserTab, rows: Int) {
   boxes = tab.bounding_boxes(css(".checks td.reading"))
   expect boxes.size == 5 * rows
   for box in boxes { expect box.width >= 57.0 and box.height >= 25.0 }
-}
-
-fn settle_example(tab: BrowserTab, reference: Str) {
-  for step in ["Show B4", "Tighten", "Show B5", "Add to the workshop", "Show B2"] {
-    tab.click(step)
-  }
-
-  tab.click("Request a concession")
-  tab.click("Save request")
-  tab.type("Who answered, and when", reference)
-  tab.click("Granted")
 }
 
 test "a draft prints with its stamp, its open items and every limit, and nowhere to sign" {

@@ -1,5 +1,5 @@
 import test_tabs { css, open_tab }
-import ./steps { enter, verdicts, worst_case }
+import ./steps { enter, open_drawings, open_file, verdicts, worst_case }
 
 with test_tabs
 
@@ -39,8 +39,7 @@ test "a direct dimension settles a failing one without touching its chain" {
 }
 
 test "while the points are out of order, nothing is proposed, and the page says why" {
-  tab = open_tab("/")
-  tab.click("Drawings")
+  tab = open_drawings()
   enter(tab, "workshop", "Ratchet", "Ring center", "40", "0.1")
   tab.click("Compare")
   expect tab.texts(css(".remedy h3")) == ["Ask the buyer"]
@@ -69,9 +68,7 @@ test "a kept dimension is left alone, and the mark outlasts a reload and a trip 
   tab.click("Download")
 
   other = open_tab("/", browser: "the buyer's")
-  other.add_file("kept.json", "application/json", tab.downloads()[0].body)
-  other.click("Orders")
-  other.type(css("input[type=file]"), "kept.json")
+  open_file(other, tab.downloads()[0].body)
   other.click("Drawings")
   expect other.attribute("Keep W4", "aria-pressed") == "true"
   other.click("Keep W4")

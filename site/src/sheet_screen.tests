@@ -1,13 +1,12 @@
 import test_tabs { BrowserTab, css, open_tab }
 import ./samples { crile, order_of }
-import ./steps { open_order, set_furthest, tighten }
+import ./steps { open_order, request_concession, set_furthest, settle_example, tighten }
 
 with test_tabs
 
 test "the sheet is a draft, with nowhere to sign, while anything is open" {
   tab = open_tab("/")
-  tab.click("Request a concession")
-  tab.click("Save request")
+  request_concession(tab)
   tab.click("Sheet")
   expect tab.texts(css(".stamp")) == ["Draft, not agreed"] and tab.is_visible("Print draft")
   expect tab.texts(css(".open-items li")).map(item => "{item[..2]}") == ["B2", "B4", "B5"]
@@ -17,16 +16,7 @@ test "the sheet is a draft, with nowhere to sign, while anything is open" {
 
 test "an order that's settled in all three ways makes an agreed sheet" {
   tab = open_tab("/")
-  tab.click("Show B4")
-  tab.click("Tighten")
-  tab.click("Show B5")
-  tab.click("Add to the workshop")
-  tab.click("Show B2")
-  tab.click("Request a concession")
-  tab.click("Save request")
-  tab.type("Who answered, and when", "M. Ortiz, 8 Jan")
-  expect not tab.is_visible("Go to the sheet")
-  tab.click("Granted")
+  settle_example(tab, "M. Ortiz, 8 Jan")
   tab.click("Go to the sheet")
 
   expect tab.texts(css(".stamp")) == ["Agreed"] and tab.count(css(".signatures > div")) == 3

@@ -1,5 +1,5 @@
 import test_tabs { BrowserTab, css, open_tab, role }
-import ./steps { enter, set_furthest, verdicts, worst_case }
+import ./steps { enter, open_drawings, set_furthest, verdicts, worst_case }
 
 with test_tabs
 
@@ -38,8 +38,7 @@ test "a looser or unreadable variation can't be saved, and Escape leaves things 
 }
 
 test "a tightening that no part could meet says so before it's saved" {
-  tab = open_tab("/")
-  tab.click("Drawings")
+  tab = open_drawings()
   enter(tab, "workshop", "Ratchet", "Ring center", "32.15", "0.05")
   tab.click("Compare")
   tab.click("Show B4")
