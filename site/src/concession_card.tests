@@ -1,5 +1,5 @@
 import test_tabs { BrowserTab, css, open_tab }
-import ./steps { request_concession, verdicts }
+import ./steps { request_concession, sizes, tighten, verdicts, worst_case }
 
 with test_tabs
 
@@ -68,6 +68,48 @@ test "a concession that's too small says so, and settles nothing" {
   tab.click("Granted")
   expect verdicts(tab)[1] == "Fails"
   expect tab.is_visible("These limits don't cover the worst case, so they can't settle it.")
+}
+
+test "a granted concession that doesn't settle its dimension is shown beside it everywhere" {
+  tab = open_tab("/")
+  request_concession(tab, variation: ".030")
+  tab.click("Granted")
+  expect verdicts(tab)[1] == "Fails" and tab.texts(css(".result small")) == ["Concession granted"]
+  tab.click("Plan the whole order")
+  expect tab.texts(css(".plan-effects td:nth-child(2) :is(.verdict, small)"))
+    == ["Passes", "Fails", "Concession granted", "Passes", "Fails", "Uncontrolled"]
+
+  for step in ["Cancel", "Drawings"] { tab.click(step) }
+  expect sizes(tab, "buyer")[1..3] == ["4.565 ±0.020", "Concession granted"]
+  tab.click("Edit B2")
+  expect tab.is_visible("If you change this dimension, its concession is dropped.")
+}
+
+test "a concession that's no longer needed says so, and is shown only on its card and its drawing" {
+  tab = request_least()
+  tab.click("Granted")
+  tighten(tab, "W4", "0.02")
+  tighten(tab, "W3", "0.05")
+  expect verdicts(tab)[1] == "Passes" and worst_case(tab) == ["115.580", "116.420"]
+  expect tab.is_visible("This is no longer needed, since the dimension passes as it was drawn.")
+  expect tab.count(css(".result small")) == 0
+  tab.click("Drawings")
+  expect sizes(tab, "buyer")[1..3] == ["4.565 ±0.020", "Concession granted"]
+}
+
+test "a request has to be wider than the buyer's limits, and to include them" {
+  refusal = "A concession has to be wider than the buyer's limits, and to include them."
+  tab = open_tab("/")
+  tab.click("Request a concession")
+  for variation in [".020", "+.05/-.01"] {
+    tab.type("Variation", variation)
+    expect tab.is_visible(refusal) and tab.is_disabled("Save request")
+  }
+
+  tab.type("Variation", "+.021/-.020")
+  expect not tab.is_visible(refusal)
+  tab.click("Save request")
+  expect tab.is_visible("Concession for 4.565 +0.021/−0.020 in")
 }
 
 test "the request is copied in the buyer's own unit" {

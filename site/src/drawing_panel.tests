@@ -1,14 +1,11 @@
 import test_tabs { BrowserTab, css, open_tab }
 import ./samples { limits, mm, order_of }
 import ./steps {
-  choose_file, enter, open_drawings, open_order, request_concession, verdicts, worst_case,
+  choose_file, enter, open_drawings, open_order, request_concession, sizes, tighten, verdicts,
+  worst_case,
 }
 
 with test_tabs
-
-fn sizes(tab: BrowserTab, side: Str) -> List<Text> {
-  tab.texts(css(".drawing[data-side={side}] .figures > *"))
-}
 
 test "a dimension on each drawing is entered in its own unit, and compared" {
   tab = open_drawings()
@@ -171,4 +168,17 @@ test "any workshop dimension takes the mark and loses it, and only its own line 
     toggle_mark(tab, tag)
     expect changes(tab) == before
   }
+}
+
+test "a tightening hides the remark that a dimension is added, until a correction drops it" {
+  tab = open_drawings()
+  tab.click("Mark W4 as added")
+  tighten(tab, "W4", "0.1")
+  expect sizes(tab, "workshop")[3..] == ["32.00 ±0.20", "Tightened to ±0.10"]
+
+  tab.click("Edit W4")
+  tab.type(css("#edited-distance"), "31.75")
+  tab.click("Save")
+  expect sizes(tab, "workshop")[3..] == ["31.75 ±0.20", "Added for this order"]
+  expect changes(tab) == ["W4 is added to the workshop's drawing, as 31.75 ±0.20 mm."]
 }

@@ -1,4 +1,6 @@
 import test_tabs { css, open_tab }
+import ./samples { order_of }
+import ./steps { open_order, verdicts, worst_case }
 
 with test_tabs
 
@@ -47,4 +49,13 @@ test "an uncontrolled dimension has no sum and no chart" {
   tab.click("Show B5")
   expect tab.count(css(".sum, .buildup")) == 0
   expect tab.has_text(css(".explanation"), "No chain of workshop dimensions joins these two points")
+}
+
+test "with two chains, the chart has one bar, and each limit is summed from its own chain" {
+  tab = open_order(order_of(["AB 10 .1", "BC 15.2 .1", "AC 25.6 .3"], ["CA 1 .005"], points: 3))
+  expect verdicts(tab) == ["Passes"] and worst_case(tab) == ["25.300", "25.400"]
+  expect tab.texts(css(".bar text")) == ["Range"]
+  expect tab.texts(css(".sum tbody td")) == ["·", "+10.100", "·", "+15.300", "+25.300", "·"]
+  expect tab.texts(css(".finding > .note"))[0]
+    .starts_with("The workshop's dimensions join these points in more than one way.")
 }

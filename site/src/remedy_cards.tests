@@ -1,4 +1,4 @@
-import test_tabs { css, open_tab }
+import test_tabs { css, open_tab, role }
 import ./steps { enter, open_drawings, open_file, verdicts, worst_case }
 
 with test_tabs
@@ -74,4 +74,12 @@ test "a kept dimension is left alone, and the mark outlasts a reload and a trip 
   other.click("Keep W4")
   other.click("Compare")
   expect other.texts(css(".proposal .tag")) == ["W1", "W2", "W3", "W4"]
+}
+
+test "no tightening is proposed for a chain that's all kept, and the note says why" {
+  tab = open_drawings()
+  for step in ["Keep W4", "Compare", "Show B4"] { tab.click(step) }
+  expect tab.count(css(".proposal")) == 0 and tab.count(role(:button, "Tighten")) == 0
+  expect tab.texts(css(".remedy .note"))[0]
+    == "No tightening was found that fits, if the workshop can't hold finer than ±0.02 mm. Check both drawings, and the order of the points. Kept dimensions were left alone."
 }

@@ -7,6 +7,11 @@ pub fn verdicts(tab: BrowserTab) -> List<Text> { tab.texts(css(".findings .verdi
 
 pub fn worst_case(tab: BrowserTab) -> List<Text> { tab.texts(css(".sum .total td")) }
 
+// Each size in a drawing's table, followed by its remark if it has one.
+pub fn sizes(tab: BrowserTab, side: Str) -> List<Text> {
+  tab.texts(css(".drawing[data-side={side}] .figures > *"))
+}
+
 pub fn enter(tab: BrowserTab, side: Str, from: Str, to: Str, distance: Str, variation: Str) {
   for (field, text) in [
     ("from", from),

@@ -1,5 +1,8 @@
 import test_tabs { BrowserTab, css, open_tab, role }
-import ./steps { enter, open_drawings, set_furthest, verdicts, worst_case }
+import ./samples { mm, order_of }
+import ./steps {
+  enter, open_drawings, open_order, set_furthest, sizes, tighten, verdicts, worst_case,
+}
 
 with test_tabs
 
@@ -122,8 +125,7 @@ test "a moved size is marked on every screen, and the sheet gives both figures" 
   expect tab.texts(css(".changes li")) == ["W4 is moved from 32.00 ±0.20 to 31.75 ±0.20 mm."]
 
   tab.click("Drawings")
-  expect tab.texts(css(".drawing[data-side=workshop] .figures > *"))[3..]
-    == ["32.00 ±0.20", "Moved to 31.75 ±0.20"]
+  expect sizes(tab, "workshop")[3..] == ["32.00 ±0.20", "Moved to 31.75 ±0.20"]
   tab.click("Edit W4")
   expect tab.is_visible("If you change this dimension, its move is dropped.")
 }
@@ -155,4 +157,34 @@ test "the marks on a moved, tightened and kept size stay clear of the figures be
   (marks, figure) =
     (tab.bounding_box(css(".term button")), tab.bounding_boxes(css(".sum tbody td"))[0])
   expect marks.x + marks.width <= figure.x + 1.0
+}
+
+test "a size that's moved and tightened has both at stake, and every move holds up the furthest" {
+  tab = open_tab("/")
+  set_furthest(tab, "0.5")
+  tighten(tab, "W3", "0.25", size: "70.3")
+  tighten(tab, "W4", "0.1", size: "31.7")
+  tab.click("Drawings")
+  expect sizes(tab, "workshop")[4..] == ["32.00 ±0.20", "Moved to 31.70 ±0.10"]
+  tab.click("Edit W4")
+  expect tab.is_visible("If you change this dimension, its move and its tightening are dropped.")
+  tab.click("Cancel")
+
+  tab.type("Furthest it can move a size", "0.2")
+  tab.press("enter")
+  expect tab.is_visible("W3 and W4 are already moved further than that.")
+  expect tab.value("Furthest it can move a size") == "0.50"
+}
+
+test "a size can be moved until its lower limit is zero, and no further" {
+  var order = order_of(["AB 1 .1"], ["BA .04 .01"], points: 2)
+  order.set_furthest(mm("2"))
+  tab = open_order(order)
+  tab.click("Tighten W1")
+  tab.type("Size", "0.099")
+  expect tab.is_visible("That would move the limits below zero, or past 10 meters.")
+  expect tab.is_disabled("Save")
+  tab.type("Size", "0.1")
+  tab.click("Save")
+  expect worst_case(tab) == ["0.000", "0.200"]
 }
