@@ -1,7 +1,7 @@
 // Compares the plan with a slow model, which tries every way to set a small drawing's limits.
 import ./dimensions { Answer, Span }
 import ./length { Callout }
-import ./plan
+import ./planning { planned }
 import ./samples { order_of }
 
 // Every figure is a whole number of steps, so that both drawings can have it.
@@ -150,8 +150,7 @@ fn longest_move(order: Order, choice: [Limits]) -> Int {
 
 fn check(sample: Sample) {
   order = order_for(sample)
-  after = plan.plan_for(order) else panic("the figures can be right")
-  expect plan.plan_for(after) == after
+  after = planned(order)
 
   // Rules 1 and 2.
   var choices = every_choice(order)
@@ -165,12 +164,12 @@ fn check(sample: Sample) {
     if is_possible { choices.retain(it => aim.is_met(it)) }
   }
 
-  planned = tightened_widths(order, limits_of(after))
+  widths = tightened_widths(order, limits_of(after))
   for choice in choices {
     // Rule 3. Where the two first really differ, the plan's range is the wider.
     other = tightened_widths(order, choice)
-    if [0, 1, 2].first_where(at => (planned[at] - other[at]).abs() > 2 * hundredth_mm) is some(at) {
-      expect planned[at] > other[at]
+    if [0, 1, 2].first_where(at => (widths[at] - other[at]).abs() > 2 * hundredth_mm) is some(at) {
+      expect widths[at] > other[at]
     }
 
     // Rule 4.

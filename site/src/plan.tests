@@ -1,19 +1,8 @@
 import ./dimensions { Answer, Concession }
 import ./example
-import ./notation
+import ./planning { figures, planned }
 import ./samples { crile, limits, mm, order_of, order_sized }
 import ./wording
-
-// Planning again never finds anything to change.
-fn planned(order: Order) -> Order {
-  after = plan_for(order) else panic("the figures can be right")
-  expect plan_for(after) == after
-  after
-}
-
-fn figures(order: Order) -> List<Text> {
-  order.workshop.map(it => notation.written(it.callout(), :mm))
-}
 
 fn with_furthest(take order: Order, furthest: Str) -> Order {
   order.set_furthest(mm(furthest))

@@ -1,19 +1,14 @@
-// Tries the plan on tangled drawings, where only some of its rules are promised.
+// Tries the whole plan on tangled drawings, where only some of its rules are promised.
 import random
 import ./comparison
 import ./dimensions { Answer, Concession, Span }
 import ./example
-import ./length { Callout, micron }
-import ./notation
+import ./length { Callout, Limits, hundredth_mm, micron }
+import ./order { Order }
 import ./plan
+import ./planning { figures, planned }
 import ./remedies
 import ./samples { limits, mm, order_of }
-
-fn planned(order: Order) -> Order { plan.plan_for(order) else panic("the figures can be right") }
-
-fn figures(order: Order) -> List<Text> {
-  order.workshop.map(it => notation.written(it.callout(), :mm))
-}
 
 // Both drawings describe one instrument, each with its own small errors. Some points may be close.
 fn tangle(seed: u64, points: Size, extra_links: Int, buyers: Int) -> Order {
@@ -85,7 +80,7 @@ fn is_within_targets(order: Order, findings: [comparison.Finding]) -> Bool {
 
 fn check(order: Order) {
   after = planned(order)
-  expect plan.plan_for(after) == after and comparison.find_flaw(after) is none
+  expect comparison.find_flaw(after) is none
   for at, was in order.workshop { expect not was.is_kept or after.workshop[at] == was }
 
   before = comparison.compare(order).findings
