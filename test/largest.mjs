@@ -2,18 +2,14 @@
 // Takes the largest order through each screen and a proposal, and tries a far larger file.
 import assert from "node:assert/strict"
 import { withSite } from "./support/browser.mjs"
-import { chooseFile, evenOrder, openOrder } from "./support/orders.mjs"
-
-const names = count => Array.from({ length: count }, (_, at) => `P${at + 1}`)
+import { callout, chooseFile, evenOrder, halfInch, openOrder, orderOf, pointNames } from "./support/orders.mjs"
 
 // Looser dimensions cross the workshop's chain, which is still the tightest. The buyer repeats its own.
 function largest() {
-  const order = evenOrder(names(50), 200)
+  const order = evenOrder(pointNames(50), 200)
   for (let number = 50; number <= 100; number++) {
     const [from, to] = [number % 25 + 1, number * 7 % 24 + 27]
-    const nominal = (to - from) * 12_700_000
-    const limits = { low: nominal - 10_000_000, high: nominal + 10_000_000 }
-    order.workshop.push({ number, span: { from, to }, drawn: { nominal, limits } })
+    order.workshop.push({ number, span: { from, to }, drawn: callout((to - from) * halfInch, 10_000_000) })
     order.buyer.push({ ...order.buyer[number % 49], number })
   }
 
@@ -23,8 +19,7 @@ function largest() {
 
 await withSite(async start => {
   const browser = await start()
-  const texts = selector =>
-    browser.inPage(wanted => [...document.querySelectorAll(wanted)].map(it => it.textContent), selector)
+  const { texts } = browser
 
   // Only the buyer's dimensions that span one or two links pass, until all 49 are held to ±0.01.
   await openOrder(browser, largest())
@@ -42,8 +37,7 @@ await withSite(async start => {
   assert.deepEqual(last, ["12.70 ±0.01", "12.690", "12.720"])
 
   // This is about as many points as fit in a file that's small enough to be read.
-  const points = names(35_000).map((name, at) => ({ id: at + 1, name }))
-  await chooseFile(browser, { points, workshop: [], buyer: [] })
+  await chooseFile(browser, orderOf(pointNames(35_000), [], []))
   while ((await texts("dialog .alert")).length === 0);
   assert.match((await texts("dialog .alert"))[0], /50 points, and 100 dimensions/)
 })

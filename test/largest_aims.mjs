@@ -2,11 +2,8 @@
 // Adds up the aims on the sheets of tangled orders of the largest size, and times them.
 import assert from "node:assert/strict"
 import { withSite } from "./support/browser.mjs"
-import { openOrder } from "./support/orders.mjs"
-
-// The same orders are drawn each time.
-let seed = 1
-const below = limit => (seed = seed * 48_271 % 2_147_483_647) % limit
+import { below } from "./support/lists.mjs"
+import { openOrder, orderOf, pointNames } from "./support/orders.mjs"
 
 // The first 49 dimensions run from each point to the next, and the rest cross them. Each has limits
 // so many microns below and above what one piece measures, so they're off their middles but all met.
@@ -17,10 +14,10 @@ function tangle(place, spare, longest) {
     const to = at < 49 ? at + 1 : Math.min(from + 1 + below(longest), 49)
     const size = places[to] - places[from]
     const limits = { low: (size - spare(at)) * 1000, high: (size + spare(at)) * 1000 }
-    return { number: at + 1, span: { from: from + 1, to: to + 1 }, drawn: { nominal: size * 1000, limits } }
+    return [from + 1, to + 1, { nominal: size * 1000, limits }]
   })
 
-  return { points: places.map((_, at) => ({ id: at + 1, name: `P${at + 1}` })), workshop, buyer: [] }
+  return orderOf(pointNames(50), workshop, [])
 }
 
 const orders = {
@@ -35,7 +32,7 @@ await withSite(async start => {
     await openOrder(browser, order)
     const began = performance.now()
     await browser.click("Sheet")
-    const texts = await browser.inPage(() => [...document.querySelectorAll(".aim")].map(it => it.textContent))
+    const texts = await browser.texts(".aim")
     const seconds = (performance.now() - began) / 1000
     console.log(`${name}: ${seconds.toFixed(1)} s`)
     assert.ok(seconds < 5, name)

@@ -2,34 +2,19 @@
 // Times the plan on orders of the largest size, which have to show it within five seconds.
 import assert from "node:assert/strict"
 import { withSite } from "./support/browser.mjs"
-import { openOrder } from "./support/orders.mjs"
-
-const halfInch = 12_700_000, micron = 1000, thousandth = 25_400
-
-const callout = (nominal, variation) =>
-  ({ nominal, limits: { low: nominal - variation, high: nominal + variation } })
+import { between, count } from "./support/lists.mjs"
+import { callout, halfInch, micron, openOrder, orderOf, pointNames, thousandth } from "./support/orders.mjs"
 
 // There are 50 points, half an inch apart. `workshop` and `buyer` give each dimension's two points,
 // how far its size is off, and its variation: in microns, and in thousandths of an inch.
-function orderOf(furthest, workshop, buyer) {
-  const dimensions = (lines, unit) => lines.map(([from, to, off, variation], at) => (
-    { number: at + 1, span: { from, to }, drawn: callout((to - from) * halfInch + off * unit, variation * unit) }
-  ))
-
+function fiftyPoints(furthest, workshop, buyer) {
+  const drawn = (lines, unit) => lines.map(([from, to, off, variation]) =>
+    [from, to, callout((to - from) * halfInch + off * unit, variation * unit)])
   return {
     furthest: furthest * micron,
-    points: count(50, id => ({ id, name: `P${id}` })),
-    workshop: dimensions(workshop, micron),
-    buyer: dimensions(buyer, thousandth),
+    ...orderOf(pointNames(50), drawn(workshop, micron), drawn(buyer, thousandth)),
   }
 }
-
-const count = (size, make) => Array.from({ length: size }, (_, at) => make(at + 1))
-
-// The same orders are drawn each time.
-let seed = 1
-const below = limit => (seed = seed * 48_271 % 2_147_483_647) % limit
-const between = (low, high) => low + below(high - low + 1)
 
 function anySpan(longest = 49) {
   const from = between(1, 49)
@@ -42,29 +27,28 @@ const anyBuyer = (size, longest) => count(size, () => [...anySpan(longest), betw
 
 const orders = {
   "loose dimensions across a chain":
-    orderOf(500, [...chain(200), ...count(51, () => [...anySpan(), 0, 5000])], anyBuyer(100)),
+    fiftyPoints(500, [...chain(200), ...count(51, () => [...anySpan(), 0, 5000])], anyBuyer(100)),
   "a tangle of close dimensions":
-    orderOf(300, [...chain(200), ...count(51, () => [...anySpan(6), between(-9, 9) * 10, between(15, 40) * 10])], anyBuyer(100, 12)),
-  "long chains, and a different range for each link": orderOf(10_000, [...chain(3000), ...repeated(3500)], [
+    fiftyPoints(300, [...chain(200), ...count(51, () => [...anySpan(6), between(-9, 9) * 10, between(15, 40) * 10])], anyBuyer(100, 12)),
+  "long chains, and a different range for each link": fiftyPoints(10_000, [...chain(3000), ...repeated(3500)], [
     ...count(49, from => [from, from + 1, 100 + from, 5 + 2 * from]),
     ...count(51, at => [at % 5 + 1, 50 - at % 7, 5400, 5000]),
   ]),
-  "one chain": orderOf(1000, chain(400), count(100, () => {
+  "one chain": fiftyPoints(1000, chain(400), count(100, () => {
     const [from, to] = anySpan()
     return [from, to, between(-20, 20), (to - from) * between(2, 9)]
   })),
   "half of the points uncontrolled":
-    orderOf(200, count(75, at => [at % 24 + 1, at % 24 + 2, 0, 200 + at]), anyBuyer(100)),
-  "limits that nothing can hold": orderOf(0, count(99, at => [at % 40 + 1, at % 40 + 2, 0, 200 + at]),
+    fiftyPoints(200, count(75, at => [at % 24 + 1, at % 24 + 2, 0, 200 + at]), anyBuyer(100)),
+  "limits that nothing can hold": fiftyPoints(0, count(99, at => [at % 40 + 1, at % 40 + 2, 0, 200 + at]),
     count(100, at => at === 1 ? [1, 2, 0, 5] : [at % 40 + 1, 42 + at % 9, 0, 0])),
-  "direct dimensions that don't fit": orderOf(0, count(99, at => [2 * (at % 24) + 1, 2 * (at % 24) + 3, 0, 200 + at]),
+  "direct dimensions that don't fit": fiftyPoints(0, count(99, at => [2 * (at % 24) + 1, 2 * (at % 24) + 3, 0, 200 + at]),
     count(100, at => at === 1 ? [1, 3, 0, 5] : [1, 2 * (at % 23) + 4, 900, 5])),
 }
 
 await withSite(async start => {
   const browser = await start()
-  const texts = selector =>
-    browser.inPage(wanted => [...document.querySelectorAll(wanted)].map(it => it.textContent), selector)
+  const { texts } = browser
 
   for (const [name, order] of Object.entries(orders)) {
     await openOrder(browser, order)

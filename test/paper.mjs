@@ -3,6 +3,7 @@
 // results leave ink on the paper, even from a dark screen, and that the example's PDF has one page.
 import assert from "node:assert/strict"
 import { withSite } from "./support/browser.mjs"
+import { a4, print, usLetter } from "./support/pdf.mjs"
 
 // Returns the text of each match whose letters are dark on a light ground in this picture.
 async function legible(selector, png) {
@@ -23,7 +24,8 @@ async function legible(selector, png) {
   }).map(element => element.textContent)
 }
 
-async function checkPrintout({ send, inPage }, stamp, aims, limits) {
+async function checkPrintout(browser, stamp, aims, limits) {
+  const { send, inPage } = browser
   const features = [{ name: "prefers-color-scheme", value: "dark" }]
   await send("Emulation.setEmulatedMedia", { media: "print", features })
   await inPage(() => Promise.allSettled(document.getAnimations().map(it => it.finished)))
@@ -33,9 +35,8 @@ async function checkPrintout({ send, inPage }, stamp, aims, limits) {
   assert.equal((await inPage(legible, ".sheet .limit", data)).length, limits)
   assert.equal((await inPage(legible, ".sheet .result", data)).length, 5)
 
-  for (const [paperWidth, paperHeight] of [[8.27, 11.69], [8.5, 11]]) {
-    const pdf = await send("Page.printToPDF", { paperWidth, paperHeight })
-    assert.equal(atob(pdf.data).match(/\/Type \/Page\b/g).length, 1)
+  for (const paper of [a4, usLetter]) {
+    assert.equal(atob(await print(browser, paper)).match(/\/Type \/Page\b/g).length, 1)
   }
 
   await send("Emulation.setEmulatedMedia", { media: "screen", features })

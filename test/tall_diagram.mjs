@@ -2,51 +2,46 @@
 // Prints sheets whose diagrams are taller or wider than the paper, and measures the PDF's letters.
 import assert from "node:assert/strict"
 import { withSite } from "./support/browser.mjs"
-import { callout, openOrder } from "./support/orders.mjs"
-import { lettersOf, textOf } from "./support/pdf.mjs"
+import { count } from "./support/lists.mjs"
+import { callout, openOrder, orderOf, pointNames } from "./support/orders.mjs"
+import { a4, lettersOf, print, textOf, usLetter } from "./support/pdf.mjs"
 
 const papers = {
-  "A4": { paperWidth: 8.27, paperHeight: 11.69 },
-  "Letter": { paperWidth: 8.5, paperHeight: 11 },
-  "Letter, on its side": { paperWidth: 11, paperHeight: 8.5 },
+  "A4": a4,
+  "Letter": usLetter,
+  "Letter, on its side": { paperWidth: usLetter.paperHeight, paperHeight: usLetter.paperWidth },
 }
 
 // These are in points. The example's labels are a little over the least size.
 const margin = 34, leastSize = 6
 
-const count = (size, make) => Array.from({ length: size }, (_, at) => make(at + 1))
 const squeezed = text => text.replace(/\s/g, "")
 
 // `workshop` and `buyer` give each dimension's two points, and `place` says where a point lies.
-function orderOf(names, workshop, buyer, place = id => id * 6_350_000) {
-  const dimensions = (spans, variation) => spans.map(([from, to], at) => (
-    { number: at + 1, span: { from, to }, drawn: callout(Math.abs(place(to) - place(from)), variation) }
-  ))
-
+function spanning(names, workshop, buyer, place = id => id * 6_350_000) {
+  const drawn = (spans, variation) => spans.map(([from, to]) =>
+    [from, to, callout(Math.abs(place(to) - place(from)), variation)])
   return {
     details: { instrument: "Test", reference: "PO 1" },
-    points: names.map((name, at) => ({ id: at + 1, name })),
-    workshop: dimensions(workshop, 50_000),
-    buyer: dimensions(buyer, 508_000),
+    ...orderOf(names, drawn(workshop, 50_000), drawn(buyer, 508_000)),
   }
 }
 
 // The workshop measures from the first points to each later one, and the buyer from the last.
 function fanned(points, dimensions) {
   const spans = count(points, from => count(points - from, step => [from, from + step])).flat().slice(0, dimensions)
-  return orderOf(count(points, id => `P${id}`), spans, spans.map(span => span.map(id => points + 1 - id)))
+  return spanning(pointNames(points), spans, spans.map(span => span.map(id => points + 1 - id)))
 }
 
 async function checkPrintout(browser, name, order) {
   await openOrder(browser, order)
   await browser.click("Sheet")
-  const texts = async selector => (await browser.inPage(
-    wanted => [...document.querySelectorAll(wanted)].map(it => it.textContent), selector)).map(squeezed)
-  const [[foot], [stamp], labels] = await Promise.all([".running-foot", ".stamp", ".sheet .label"].map(texts))
+  const shown = await Promise.all([".running-foot", ".stamp", ".sheet .label"].map(browser.texts))
+  const [[foot], [stamp], labels] = shown.map(texts => texts.map(squeezed))
   assert.equal(labels.length, order.workshop.length + order.buyer.length, name)
 
   for (const [paperName, paper] of Object.entries(papers)) {
-    const pages = lettersOf((await browser.send("Page.printToPDF", paper)).data)
+    const pages = lettersOf(await print(browser, paper))
     const where = `${name}, on ${paperName}`
     for (const [at, page] of pages.entries()) {
       const first = page[textOf(page).lastIndexOf(`${stamp}·`)]
@@ -71,11 +66,11 @@ const longNames = count(50, id => `Station ${id} on the shank`)
 
 const orders = {
   "16 points": fanned(16, 29),
-  "wide, but not tall": orderOf(count(50, id => `P${id}`), chain, [[50, 1]]),
-  "one long gap": orderOf(longNames, chain, overall, id => id * 127_000 + (id > 25) * 254_000_000),
+  "wide, but not tall": spanning(pointNames(50), chain, [[50, 1]]),
+  "one long gap": spanning(longNames, chain, overall, id => id * 127_000 + (id > 25) * 254_000_000),
   "the largest": fanned(50, 100),
   "the largest, with long names and a line for each dimension": {
-    ...orderOf(longNames, overall, overall),
+    ...spanning(longNames, overall, overall),
     details: { instrument: "Forceps with a very long name, ".repeat(12), reference: "PO 1" },
   },
 }

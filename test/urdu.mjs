@@ -19,18 +19,11 @@ function scrambled() {
   }).map(element => element.textContent)
 }
 
-// Whatever is copied then shows as plain text, as it would in a message.
-function showCopies() {
-  navigator.clipboard.writeText = async text => {
-    document.body.append(Object.assign(document.createElement("pre"), { textContent: text }))
-  }
-}
-
 await withSite(async start => {
   const browser = await start()
   const details = { instrument: "چمٹی", reference: "1042-7", buyer: "خریدار", workshop: "کارخانہ" }
   await openOrder(browser, { ...evenOrder(["نوک", "جوڑ", "حلقہ"], 400), details })
-  await browser.inPage(showCopies)
+  await browser.showCopies()
 
   const found = new Set()
   for (const step of [
@@ -44,6 +37,6 @@ await withSite(async start => {
     }
   }
 
-  assert.match(await browser.inPage(() => document.querySelector("pre").textContent), /1042-7/)
+  assert.match((await browser.texts("#copy"))[0], /1042-7/)
   assert.deepEqual([...found], [])
 })

@@ -28,14 +28,6 @@ function sightings(selector, run) {
   })
 }
 
-// Whatever is copied then shows as plain text, as it would in a message.
-function showCopies() {
-  navigator.clipboard.writeText = async text => {
-    document.querySelector("#copy")?.remove()
-    document.body.append(Object.assign(document.createElement("pre"), { id: "copy", textContent: text }))
-  }
-}
-
 // A list's choices have no boxes to measure, so their text is shown again.
 function showChoices() {
   const text = [...document.querySelectorAll("option")].map(it => it.textContent).join("\n")
@@ -111,7 +103,7 @@ async function checkEveryName(browser, nameWith, runs) {
   order.workshop[1].drawn = { nominal: 5_000_000, limits: { low: 4_900_000, high: 5_100_000 } }
   await openOrder(browser, order)
   await look("Sheet")
-  assert.match(await browser.inPage(() => document.querySelector(".open-items").textContent), /is listed before/)
+  assert.match((await browser.texts(".open-items"))[0], /is listed before/)
 
   assert.deepEqual([...torn], [])
   assert.equal(seen.size, runs.length)
@@ -121,7 +113,7 @@ await withSite(async start => {
   const browser = await start()
   await browser.send("Emulation.setDeviceMetricsOverride", { width: 1400, height: 900, deviceScaleFactor: 1, mobile: false })
   await browser.click("Compare")
-  await browser.inPage(showCopies)
+  await browser.showCopies()
   await checkExample(browser)
 
   // These are short enough for the diagram to have them whole. Two have Urdu and Arabic figures.

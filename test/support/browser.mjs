@@ -81,7 +81,12 @@ function start(profile) {
     await closed
   }
 
-  return { send, open, inPage, kill, click: (...labels) => inPage(click, labels) }
+  return {
+    send, open, inPage, kill,
+    click: (...labels) => inPage(click, labels),
+    texts: selector => inPage(texts, selector),
+    showCopies: () => inPage(showCopies),
+  }
 }
 
 // Clicks each control as soon as it's there.
@@ -93,5 +98,17 @@ async function click(labels) {
     while (!find()) await drawn()
     find().click()
     await drawn()
+  }
+}
+
+function texts(selector) {
+  return [...document.querySelectorAll(selector)].map(it => it.textContent)
+}
+
+// Whatever was copied last then shows in #copy as plain text, as it would in a message.
+function showCopies() {
+  navigator.clipboard.writeText = async text => {
+    document.querySelector("#copy")?.remove()
+    document.body.append(Object.assign(document.createElement("pre"), { id: "copy", textContent: text }))
   }
 }

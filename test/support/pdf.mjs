@@ -1,5 +1,12 @@
-// Reads the text of a PDF that Chromium printed. It knows no more of the format than that takes.
+// Has Chromium print a PDF, and reads its text. It knows no more of the format than that takes.
 import { inflateSync } from "node:zlib"
+
+// These are in inches.
+export const a4 = { paperWidth: 8.27, paperHeight: 11.69 }
+export const usLetter = { paperWidth: 8.5, paperHeight: 11 }
+
+// Returns the PDF in base 64.
+export const print = async (browser, paper) => (await browser.send("Page.printToPDF", paper)).data
 
 // Returns each page's text in the order that it was drawn, with no spaces.
 export const pagesOf = base64 => lettersOf(base64).map(textOf)
