@@ -7,7 +7,6 @@ import ./dimensions { WorkshopDimension }
 import ./length { Grain, Limits, hundredth_mm, micron }
 import ./notation
 import ./order { Order }
-import ./slots
 
 pub data Aim { size: Int, either_way: Int }
 
@@ -34,7 +33,7 @@ pub fn aims_for(order: Order) -> List<Aim> {
   for group in balancing.groups_of(links) catch _ { panic("a part can be made") } {
     if do_add_up(group.map(at => middles[at]), group.map(at => links[at])) { continue }
     limits = group.map(at => {
-      (left, right) = slots.places_of(order, order.workshop[at].span)
+      (left, right) = order.places_of(order.workshop[at].span)
       Bound.of(left, right, links[at].limits)
     })
 

@@ -9,14 +9,16 @@ import ./leveling { raise_evenly }
 import ./order { Order }
 import ./slots { Frame, Slot, is_refitted }
 
-// The limits that a buyer dimension should lie within, and whether it does now.
-pub data Goal { target: Bound, is_met: Bool }
+// The limits that a buyer dimension should lie within, as a bound between its two points, and
+// whether it does now.
+pub data Target { bound: Bound, is_met: Bool }
 
-// A goal, with the chains that are to meet it. Their links are numbered by their slots.
-data Demand { target: Bound, stack: Stack }
+// A target that has been taken on, with the chains that are to meet it. Their links are numbered by
+// their slots.
+data TakenTarget { bound: Bound, stack: Stack }
 
 // `grains` has the scale that each bound is rounded inward to, if they've been chosen.
-data Problem { frame: Frame, demands: List<Demand> = [], grains: List<Grain> = [] }
+data Problem { frame: Frame, taken: List<TakenTarget> = [], grains: List<Grain> = [] }
 
 // A range may end up this much narrower than it could be, for the sake of round figures.
 const allowance = 2 * hundredth_mm
@@ -24,15 +26,15 @@ const allowance = 2 * hundredth_mm
 // `best` has the ranges that microns would have allowed, in the form that `ranges` gives.
 pub data Fit { after: Order, best: List<Int> }
 
-// Returns the order with the workshop's limits fitted to as many of the goals as it can, or none if
-// it found no way to hold those that are met.
-pub fn fitted(order: Order, frame: Frame, goals: [Goal]) -> Fit? {
+// Returns the order with the workshop's limits fitted to as many of the targets as it can, or none
+// if it found no way to hold those that are met.
+pub fn fitted(order: Order, frame: Frame, targets: [Target]) -> Fit? {
   claim if result is some(fit) {
     is_refitted(fit.after, order) and fit.after.buyer == order.buyer
   }
 
   var problem = Problem { frame }
-  if not problem.take_on(order, goals) { return none }
+  if not problem.take_on(order, targets) { return none }
 
   // The exact widths set the standard. Some are then given up, to get figures in hundredths.
   anywhere = List.filled(frame.slots.size, Int(order.furthest))
@@ -50,7 +52,7 @@ pub fn fitted(order: Order, frame: Frame, goals: [Goal]) -> Fit? {
     }
   })
 
-  Fit { after: easing.eased(after, problem.demands.map(it => it.target)), best: best.sorted() }
+  Fit { after: easing.eased(after, problem.taken.map(it => it.bound)), best: best.sorted() }
 }
 
 // The tightened ranges, from the narrowest up. Any other dimension counts as very wide.
@@ -80,9 +82,9 @@ pub fn Fit.improves_on(self, before: Order) -> Bool {
   false
 }
 
-// Holds the goals that are met, and then takes each of the rest if it can. The narrowest windows
+// Holds the targets that are met, and then takes each of the rest if it can. The narrowest windows
 // give each its best chance. Returns false if one that's met can't be held.
-fn Problem.take_on(edit self, order: Order, goals: [Goal]) -> Bool {
+fn Problem.take_on(edit self, order: Order, targets: [Target]) -> Bool {
   cores = @frame.slots.map(it => it.core)
   links = List.filled_by(cores.size, at => {
     Link {
@@ -94,15 +96,15 @@ fn Problem.take_on(edit self, order: Order, goals: [Goal]) -> Bool {
   })
 
   var leeway = @leeway(@narrowest(), List.filled(cores.size, Int(order.furthest)))
-  for goal in goals.sorted_by(it => not it.is_met) {
-    found = comparison.worst_case(links, goal.target.left, goal.target.right) catch _ {
+  for target in targets.sorted_by(it => not it.is_met) {
+    found = comparison.worst_case(links, target.bound.left, target.bound.right) catch _ {
       panic("a part meets every core")
     }
 
-    demand = Demand { target: goal.target, stack: found else continue }
-    if leeway.add(demand.bound(cores).rounded_in(micron)) {
-      @demands.push(demand)
-    } else if goal.is_met {
+    tried = TakenTarget { bound: target.bound, stack: found else continue }
+    if leeway.add(tried.shifts(cores).rounded_in(micron)) {
+      @taken.push(tried)
+    } else if target.is_met {
       return false
     }
   }
@@ -112,8 +114,8 @@ fn Problem.take_on(edit self, order: Order, goals: [Goal]) -> Bool {
 
 fn Problem.narrowest(self) -> List<Int> { @frame.slots.map(it => it.core.width()) }
 
-// Shares the room evenly among the dimensions in the demands' chains. The rest stay at their cores,
-// where they're least in the way, until they're eased.
+// Shares the room evenly among the dimensions in the taken targets' chains. The rest stay at their
+// cores, where they're least in the way, until they're eased.
 fn Problem.widened(self, widths: [Int], furthest: [Int], grain: Grain) -> List<Int> {
   tops = List.filled_by(widths.size, at => {
     if @is_needed(at) { @frame.slots[at].home.width() } else { widths[at] }
@@ -123,7 +125,7 @@ fn Problem.widened(self, widths: [Int], furthest: [Int], grain: Grain) -> List<I
   raise_evenly(widths, tops, grain, tried => bounds.nudge(edit shifts, @bounds(tried, furthest)))
 }
 
-fn Problem.is_needed(self, at: Size) -> Bool { @demands.any(it => it.stack.uses(at)) }
+fn Problem.is_needed(self, at: Size) -> Bool { @taken.any(it => it.stack.uses(at)) }
 
 // A dimension that needn't be tightened isn't tightened for the sake of round figures.
 fn least_width(slot: Slot, exact: Int) -> Int {
@@ -152,7 +154,7 @@ fn Problem.least_moves(self, widths: [Int], furthest: [Int]) -> List<Int> {
 
 fn negated(amounts: [Int]) -> List<Int> { amounts.map(it => -it) }
 
-// Shifts each window as little as it can. Those that no demand needs take what's left, and are then
+// Shifts each window as little as it can. Those that no target needs take what's left, and are then
 // opened up.
 fn Problem.applied(self, before: Order, widths: [Int], least: [Int], furthest: [Int]) -> Order {
   claim is_refitted(result, before) and result.buyer == before.buyer
@@ -193,16 +195,16 @@ fn Problem.bounds(self, widths: [Int], furthest: [Int]) -> List<Bound> {
     all.push(Bound { left: slot.left, right: slot.right, least, most })
   }
 
-  for demand in @demands { all.push(demand.bound(windows)) }
+  for target in @taken { all.push(target.shifts(windows)) }
   List.filled_by(all.size, at => all[at].rounded_in(@grains.get(at) else micron))
 }
 
 // The shifts between its two points that keep the worst case within the target.
-fn Demand.bound(self, windows: [Limits]) -> Bound {
+fn TakenTarget.shifts(self, windows: [Limits]) -> Bound {
   Bound {
-    ..@target,
-    least: @target.least + reach(@stack.back, windows),
-    most: @target.most - reach(@stack.out, windows),
+    ..@bound,
+    least: @bound.least + reach(@stack.back, windows),
+    most: @bound.most - reach(@stack.out, windows),
   }
 }
 

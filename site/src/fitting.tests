@@ -78,9 +78,9 @@ fn signs(order: Order, span: Span) -> List<Int> {
   panic("one chain joins any two points")
 }
 
-data Aim { signs: List<Int>, limits: Limits }
+data ModelTarget { signs: List<Int>, limits: Limits }
 
-fn Aim.is_met(self, choice: [Limits]) -> Bool {
+fn ModelTarget.is_met(self, choice: [Limits]) -> Bool {
   var low = 0, high = 0
   for at, sign in @signs {
     low += min(sign * choice[at].low, sign * choice[at].high)
@@ -92,14 +92,15 @@ fn Aim.is_met(self, choice: [Limits]) -> Bool {
 
 fn limits_of(order: Order) -> List<Limits> { order.workshop.map(it => it.limits()) }
 
-fn aims(order: Order) -> List<Aim> {
+fn targets(order: Order) -> List<ModelTarget> {
   order.buyer.map(it => {
-    drawn = Aim { signs: signs(order, it.span), limits: it.drawn.limits }
+    drawn = ModelTarget { signs: signs(order, it.span), limits: it.drawn.limits }
     match it.concession {
-      some(asked) if asked.answer != :refused and not drawn.is_met(limits_of(order)) => Aim {
-        ..drawn,
-        limits: asked.limits,
-      }
+      some(asked)
+        if asked.answer != :refused and not drawn.is_met(limits_of(order)) => ModelTarget {
+          ..drawn,
+          limits: asked.limits,
+        }
       else => drawn
     }
   })
@@ -154,14 +155,14 @@ fn check(sample: Sample) {
 
   // Rules 1 and 2.
   var choices = every_choice(order)
-  for aim in aims(order) {
-    if aim.is_met(limits_of(order)) { choices.retain(it => aim.is_met(it)) }
+  for target in targets(order) {
+    if target.is_met(limits_of(order)) { choices.retain(it => target.is_met(it)) }
   }
 
-  for aim in aims(order) {
-    is_possible = choices.any(it => aim.is_met(it))
-    expect aim.is_met(limits_of(after)) == is_possible
-    if is_possible { choices.retain(it => aim.is_met(it)) }
+  for target in targets(order) {
+    is_possible = choices.any(it => target.is_met(it))
+    expect target.is_met(limits_of(after)) == is_possible
+    if is_possible { choices.retain(it => target.is_met(it)) }
   }
 
   widths = tightened_widths(order, limits_of(after))

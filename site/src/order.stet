@@ -229,6 +229,15 @@ pub fn Order.ends(self, span: Span) -> (PointId, PointId) {
   }
 }
 
+// Returns the places of a span's points in the list, with the earlier one first.
+pub fn Order.places_of(self, span: Span) -> (Size, Size) {
+  (left, right) = @ends(span)
+  (
+    @place_of(left) else panic("a dimension begins at a point"),
+    @place_of(right) else panic("a dimension ends at a point"),
+  )
+}
+
 // What the workshop has to work to, with any move and any tightening.
 pub fn Order.links(self) -> List<Link> {
   claim result.size == @workshop.size

@@ -5,7 +5,7 @@ import ./chains
 import ./comparison { Finding, judge }
 import ./dimensions { BuyerDimension }
 import ./easing
-import ./fitting { Goal }
+import ./fitting { Target }
 import ./length { Limits }
 import ./order { Order }
 import ./remedies
@@ -26,8 +26,10 @@ pub fn plan_for(order: Order) -> Order? {
   // Whatever is within its target stays so.
   claim if result is some(after) {
     every at, was in order.buyer {
-      aim = target(judge(order, was))
-      if lies_within(judge(order, was), aim) { lies_within(judge(after, after.buyer[at]), aim) }
+      limits = target(judge(order, was))
+      if lies_within(judge(order, was), limits) {
+        lies_within(judge(after, after.buyer[at]), limits)
+      }
     }
   }
 
@@ -90,16 +92,16 @@ spec fn only_requests(after: [BuyerDimension], before: [BuyerDimension]) -> Bool
 // The workshop has room, and whatever was within its target still is.
 fn is_sound(after: Order, before: Order, targets: [Limits]) -> Bool {
   claim if result {
-    is_workable(after) and every at, aim in targets {
-      if lies_within(judge(before, before.buyer[at]), aim) {
-        lies_within(judge(after, after.buyer[at]), aim)
+    is_workable(after) and every at, limits in targets {
+      if lies_within(judge(before, before.buyer[at]), limits) {
+        lies_within(judge(after, after.buyer[at]), limits)
       }
     }
   }
 
-  for at, aim in targets {
-    if lies_within(judge(before, before.buyer[at]), aim)
-        and not lies_within(judge(after, after.buyer[at]), aim) {
+  for at, limits in targets {
+    if lies_within(judge(before, before.buyer[at]), limits)
+        and not lies_within(judge(after, after.buyer[at]), limits) {
       return false
     }
   }
@@ -116,14 +118,14 @@ fn refitted(order: Order) -> Order {
   targets = targets_of(order)
   controlled = with_controls(order)
   was_met = met(controlled, targets)
-  goals = List.filled_by(targets.size, at => {
-    (left, right) = slots.places_of(order, order.buyer[at].span)
-    Goal { target: Bound.of(left, right, targets[at]), is_met: was_met[at] }
+  placed = List.filled_by(targets.size, at => {
+    (left, right) = order.places_of(order.buyer[at].span)
+    Target { bound: Bound.of(left, right, targets[at]), is_met: was_met[at] }
   })
 
   // Limits aren't shuffled for nothing, so a fit has to be better than what's there. With lone
   // chains, one from the drawing is the best that there is. Any other could differ in each round,
-  // so it has to meet another goal, or widen the narrowest range.
+  // so it has to meet another target, or widen the narrowest range.
   for is_from_drawing in [true, false] {
     frame = if is_from_drawing {
       Frame.as_drawn(controlled) else continue
@@ -131,7 +133,7 @@ fn refitted(order: Order) -> Order {
       Frame.as_it_stands(controlled)
     }
 
-    fit = fitting.fitted(controlled, frame, goals) else continue
+    fit = fitting.fitted(controlled, frame, placed) else continue
     if fit.after == controlled { return controlled }
     if not is_sound(fit.after, controlled, targets) { continue }
     if met(fit.after, targets) != was_met
@@ -143,7 +145,7 @@ fn refitted(order: Order) -> Order {
     break
   }
 
-  easing.eased(controlled, goals.filter(it => it.is_met).map(it => it.target))
+  easing.eased(controlled, placed.filter(it => it.is_met).map(it => it.bound))
 }
 
 // Says whether each buyer dimension is within its target.
@@ -163,7 +165,7 @@ fn has_lone_chains(order: Order) -> Bool {
   true
 }
 
-// The limits that the plan aims to bring a buyer dimension within.
+// The limits that the plan tries to bring a buyer dimension within.
 pub fn target(finding: Finding) -> Limits {
   dimension = finding.dimension
   if finding.verdict != :passes

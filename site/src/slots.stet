@@ -5,7 +5,7 @@
 // chosen, every rule is a bound on the shift between two points. And since the part stays well
 // inside each window, with its points in order, the workshop keeps its room.
 import ./bounds { Bound, Leeway }
-import ./dimensions { Span, WorkshopDimension }
+import ./dimensions { WorkshopDimension }
 import ./length { Limits, hundredth_mm, micron }
 import ./order { Order }
 
@@ -83,7 +83,7 @@ pub fn gaps_in(order: Order) -> List<Bound> {
 }
 
 pub fn slot_for(order: Order, dimension: WorkshopDimension) -> Slot {
-  (left, right) = places_of(order, dimension.span)
+  (left, right) = order.places_of(dimension.span)
   home = dimension.drawn.limits
   var slot = Slot { left, right, home, moves: moves_for(order, dimension), core: home }
   if dimension.is_kept { slot.fix(dimension.limits()) }
@@ -101,14 +101,6 @@ fn moves_for(order: Order, dimension: WorkshopDimension) -> Limits {
     low: -min(order.furthest, min(drawn.nominal - micron, drawn.limits.low)),
     high: min(order.furthest, length.longest - max(drawn.nominal, drawn.limits.high)),
   }
-}
-
-pub fn places_of(order: Order, span: Span) -> (Size, Size) {
-  ends = order.ends(span)
-  (
-    order.place_of(ends.0) else panic("a dimension begins at a point"),
-    order.place_of(ends.1) else panic("a dimension ends at a point"),
-  )
 }
 
 // Fixes the distance between two points as near as it can be to the one that's wanted. It's this

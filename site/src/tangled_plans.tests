@@ -111,14 +111,14 @@ test "with lone chains, no range could be 0.02 mm wider, and no move that much s
   order = tangle(seed, 7, 0, 7)
   after = planned(order)
   met = comparison.compare(order).findings.filter(it => is_within_targets(after, [it]))
-  aims = comparison.compare(after).findings.filter(it => is_within_targets(after, [it]))
+  met_after = comparison.compare(after).findings.filter(it => is_within_targets(after, [it]))
   for dimension in after.workshop {
     if dimension.is_kept { continue }
     (now, step) = (dimension.limits(), mm("0.02"))
     for wider in [Limits { ..now, low: now.low - step }, Limits { ..now, high: now.high + step }] {
       var tried = copy after
       tried.tighten(dimension.number, wider) catch _ { continue }
-      expect not is_within_targets(tried, met + aims)
+      expect not is_within_targets(tried, met + met_after)
     }
 
     if dimension.moved.abs() < step { continue }
@@ -127,7 +127,7 @@ test "with lone chains, no range could be 0.02 mm wider, and no move that much s
       dimension.number,
       dimension.moved - if dimension.moved > 0 { step } else { -step },
     )
-    expect not is_within_targets(tried, met + aims) or comparison.find_flaw(tried) is not none
+    expect not is_within_targets(tried, met + met_after) or comparison.find_flaw(tried) is not none
   }
 }
 
