@@ -5,6 +5,7 @@ import ./bounds { Bound }
 import ./chains { Link, Part, distance, meets }
 import ./dimensions { WorkshopDimension }
 import ./length { Grain, Limits, hundredth_mm, micron }
+import ./loops
 import ./notation
 import ./order { Order }
 
@@ -30,7 +31,7 @@ pub fn aims_for(order: Order) -> List<Aim> {
   if chains.find_part(links) is none or do_add_up(middles, links) { return middles }
 
   var aims = middles
-  for group in balancing.groups_of(links) catch _ { panic("a part can be made") } {
+  for group in loops.groups_of(links) catch _ { panic("a part can be made") } {
     if do_add_up(group.map(at => middles[at]), group.map(at => links[at])) { continue }
     limits = group.map(at => {
       (left, right) = order.places_of(order.workshop[at].span)

@@ -1,29 +1,8 @@
 // Finds sizes that add up where several chains join two points, each as far inside its own limits
 // as the others let it be. aim.stet checks what's found here before it goes on the sheet.
 import ./bounds { Bound, Leeway }
-import ./chains { Contradiction, Link }
+import ./chains { Link }
 import ./length { Grain, Limits, hundredth_mm, micron, round_down }
-
-// Groups the links, by their places in the list, so that two are together just when some loop runs
-// through both. No group's sizes bear on another's. A link that's in no loop is by itself.
-pub fn groups_of(links: [Link]) -> List<List<Size>> fails Contradiction {
-  var groups = List<List<Size>>()
-  for at, link in links {
-    rest_of_loop = chains.tightest(links[..at], link.left, link.right) else []
-    var joined = List<Size>(), apart = List<List<Size>>()
-    for group in groups {
-      if group.any(other => rest_of_loop.any(step => step.link.number == links[other].number)) {
-        joined.extend(group)
-      } else {
-        apart.push(group)
-      }
-    }
-
-    groups = apart + [(joined + [at]).sorted()]
-  }
-
-  groups
-}
 
 // Returns a size for each of these bounds, which are in microns and don't contradict each other.
 pub fn sizes_for(points: Size, limits: [Bound]) -> List<Int> {

@@ -1,12 +1,12 @@
 // Plans the whole order at once: direct dimensions first, then moves and tightenings, and then a
 // request for whatever is left out.
 import ./bounds { Bound }
-import ./chains
 import ./comparison { Finding, judge }
 import ./dimensions { BuyerDimension }
 import ./easing
 import ./fitting { Target }
 import ./length { Limits }
+import ./loops { has_lone_chains }
 import ./order { Order }
 import ./remedies
 import ./sequence { is_workable }
@@ -138,7 +138,9 @@ fn refitted(order: Order) -> Order {
     if not is_sound(fit.after, controlled, targets) { continue }
     if met(fit.after, targets) != was_met
         or fit.widens_narrowest(controlled)
-        or (is_from_drawing and has_lone_chains(controlled) and fit.improves_on(controlled)) {
+        or (is_from_drawing
+          and has_lone_chains(controlled.links())
+          and fit.improves_on(controlled)) {
       return fit.after
     }
 
@@ -151,18 +153,6 @@ fn refitted(order: Order) -> Order {
 // Says whether each buyer dimension is within its target.
 fn met(order: Order, targets: [Limits]) -> List<Bool> {
   List.filled_by(targets.size, at => lies_within(judge(order, order.buyer[at]), targets[at]))
-}
-
-// No two points are joined by more than one chain.
-fn has_lone_chains(order: Order) -> Bool {
-  links = order.links()
-  for at, link in links {
-    if (chains.tightest(links[..at], link.left, link.right) catch _ { return false }) is not none {
-      return false
-    }
-  }
-
-  true
 }
 
 // The limits that the plan tries to bring a buyer dimension within.
