@@ -1,8 +1,8 @@
 // Finds sizes that add up where several chains join two points, each as far inside its own limits
 // as the others let it be. aim.stet checks what's found here before it goes on the sheet.
 import ./bounds { Bound, Leeway }
-import ./chains { Link }
-import ./length { Grain, Limits, hundredth_mm, micron, round_down }
+import ./legs { Drawing }
+import ./length { Grain, hundredth_mm, micron, round_down }
 
 // Returns a size for each of these bounds, which are in microns and don't contradict each other.
 pub fn sizes_for(points: Size, limits: [Bound]) -> List<Int> {
@@ -52,14 +52,9 @@ fn share_shortfall(held: [Bound], closer: [Bound]) -> List<Bound> {
   var pulls = List.filled(held.size, 0)
   loop {
     shared = List.filled_by(held.size, at => pulled(held[at], closer[at], pulls[at]))
-    links = List.filled_by(held.size, at => {
-      Bound { left, right, least, most } = shared[at]
-      Link { number: at, left, right, limits: Limits { low: least, high: most } }
-    })
-
-    found = chains.find_contradiction(links) else return shared
-    for step in found.steps {
-      pulls[step.link.number] += if step.is_forward { 1 } else { -1 }
+    found = Drawing.of(shared).impossible_loop() else return shared
+    for leg in found {
+      pulls[leg.at] += if leg.is_forward { 1 } else { -1 }
     }
   }
 }

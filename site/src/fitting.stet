@@ -1,9 +1,8 @@
 // Chooses the plan's moves and tightenings, by one rule at a time. slots.stet explains the method.
 // It's exact where just one chain joins any two points, and their order leaves them room.
 import ./bounds { Bound, Leeway }
-import ./chains { Link, Step }
-import ./comparison { Stack }
 import ./easing
+import ./legs { Drawing, Leg }
 import ./length { Grain, Limits, hundredth_mm, micron }
 import ./leveling { raise_evenly }
 import ./order { Order }
@@ -13,9 +12,9 @@ import ./slots { Frame, Slot, is_refitted }
 // whether it does now.
 pub data Target { bound: Bound, is_met: Bool }
 
-// A target that has been taken on, with the chains that are to meet it. Their links are numbered by
-// their slots.
-data TakenTarget { bound: Bound, stack: Stack }
+// A target that has been taken on, with the chains of slots that are to meet it. `out` gives the
+// longest that its distance can be, and `back` gives the shortest.
+data TakenTarget { bound: Bound, out: List<Leg>, back: List<Leg> }
 
 // `grains` has the scale that each bound is rounded inward to, if they've been chosen.
 data Problem { frame: Frame, taken: List<TakenTarget> = [], grains: List<Grain> = [] }
@@ -86,22 +85,10 @@ pub fn Fit.improves_on(self, before: Order) -> Bool {
 // give each its best chance. Returns false if one that's met can't be held.
 fn Problem.take_on(edit self, order: Order, targets: [Target]) -> Bool {
   cores = @frame.slots.map(it => it.core)
-  links = List.filled_by(cores.size, at => {
-    Link {
-      number: at,
-      left: @frame.slots[at].left,
-      right: @frame.slots[at].right,
-      limits: cores[at],
-    }
-  })
-
+  drawing = Drawing.of(@frame.slots.map(it => it.bound(it.core)))
   var leeway = @leeway(@narrowest(), List.filled(cores.size, Int(order.furthest)))
   for target in targets.sorted_by(it => not it.is_met) {
-    found = comparison.worst_case(links, target.bound.left, target.bound.right) catch _ {
-      panic("a part meets every core")
-    }
-
-    tried = TakenTarget { bound: target.bound, stack: found else continue }
+    tried = with_chains(target.bound, drawing) else continue
     if leeway.add(tried.shifts(cores).rounded_in(micron)) {
       @taken.push(tried)
     } else if target.is_met {
@@ -110,6 +97,17 @@ fn Problem.take_on(edit self, order: Order, targets: [Target]) -> Bool {
   }
 
   true
+}
+
+// Returns none if no chain joins the target's points.
+fn with_chains(bound: Bound, cores: Drawing) -> TakenTarget? {
+  TakenTarget {
+    bound,
+    out: try cores.tightest(bound.left, bound.right),
+    back: try cores.tightest(bound.right, bound.left),
+  } catch _ {
+    panic("a part meets every core")
+  }
 }
 
 fn Problem.narrowest(self) -> List<Int> { @frame.slots.map(it => it.core.width()) }
@@ -125,7 +123,9 @@ fn Problem.widened(self, widths: [Int], furthest: [Int], grain: Grain) -> List<I
   raise_evenly(widths, tops, grain, tried => bounds.nudge(edit shifts, @bounds(tried, furthest)))
 }
 
-fn Problem.is_needed(self, at: Size) -> Bool { @taken.any(it => it.stack.uses(at)) }
+fn Problem.is_needed(self, at: Size) -> Bool {
+  @taken.any(it => it.out.any(leg => leg.at == at) or it.back.any(leg => leg.at == at))
+}
 
 // A dimension that needn't be tightened isn't tightened for the sake of round figures.
 fn least_width(slot: Slot, exact: Int) -> Int {
@@ -203,15 +203,11 @@ fn Problem.bounds(self, widths: [Int], furthest: [Int]) -> List<Bound> {
 fn TakenTarget.shifts(self, windows: [Limits]) -> Bound {
   Bound {
     ..@bound,
-    least: @bound.least + reach(@stack.back, windows),
-    most: @bound.most - reach(@stack.out, windows),
+    least: @bound.least + reach(@back, windows),
+    most: @bound.most - reach(@out, windows),
   }
 }
 
-fn reach(steps: [Step], windows: [Limits]) -> Int {
-  steps.sum(it => if it.is_forward {
-    windows[it.link.number].high
-  } else {
-    -windows[it.link.number].low
-  })
+fn reach(chain: [Leg], windows: [Limits]) -> Int {
+  chain.sum(it => if it.is_forward { windows[it.at].high } else { -windows[it.at].low })
 }
