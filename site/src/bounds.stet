@@ -10,6 +10,8 @@ pub fn Bound.of(left: Size, right: Size, limits: Limits) -> Bound {
   Bound { left, right, least: limits.low, most: limits.high }
 }
 
+pub fn Bound.limits(self) -> Limits { Limits { low: @least, high: @most } }
+
 pub fn Bound.rounded_in(self, grain: Grain) -> Bound {
   Bound { ..self, least: length.round_up(@least, grain), most: length.round_down(@most, grain) }
 }

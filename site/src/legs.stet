@@ -2,7 +2,6 @@
 // bounds are searched as a drawing of their own, and each step comes back as a place.
 import ./bounds { Bound }
 import ./chains { Contradiction, Link, Step }
-import ./length { Limits }
 
 // The bound at this place in the list, crossed in one direction or the other.
 pub data Leg { at: Size, is_forward: Bool }
@@ -12,8 +11,8 @@ pub type Drawing { links: List<Link> }
 
 pub fn Drawing.of(bounds: [Bound]) -> Drawing {
   links = List.filled_by(bounds.size, at => {
-    Bound { left, right, least, most } = bounds[at]
-    Link { number: at + 1, left, right, limits: Limits { low: least, high: most } }
+    bound = bounds[at]
+    Link { number: at + 1, left: bound.left, right: bound.right, limits: bound.limits() }
   })
 
   Drawing { links }

@@ -4,7 +4,7 @@ import ./bounds { Bound }
 import ./comparison { Finding, judge }
 import ./dimensions { BuyerDimension }
 import ./easing
-import ./fitting { Target }
+import ./fitting { Fit, Target }
 import ./length { Limits }
 import ./loops { has_lone_chains }
 import ./order { Order }
@@ -115,44 +115,60 @@ fn targets_of(order: Order) -> List<Limits> { order.buyer.map(it => target(judge
 fn refitted(order: Order) -> Order {
   claim is_refitted(result, order) and result.buyer == order.buyer
 
-  targets = targets_of(order)
   controlled = with_controls(order)
-  was_met = met(controlled, targets)
-  placed = List.filled_by(targets.size, at => {
-    (left, right) = order.places_of(order.buyer[at].span)
-    Target { bound: Bound.of(left, right, targets[at]), is_met: was_met[at] }
-  })
+  targets = placed(targets_of(order), controlled)
 
-  // Limits aren't shuffled for nothing, so a fit has to be better than what's there. With lone
-  // chains, one from the drawing is the best that there is. Any other could differ in each round,
-  // so it has to meet another target, or widen the narrowest range.
-  for is_from_drawing in [true, false] {
-    frame = if is_from_drawing {
-      Frame.as_drawn(controlled) else continue
-    } else {
-      Frame.as_it_stands(controlled)
-    }
-
-    fit = fitting.fitted(controlled, frame, placed) else continue
-    if fit.after == controlled { return controlled }
-    if not is_sound(fit.after, controlled, targets) { continue }
-    if met(fit.after, targets) != was_met
-        or fit.widens_narrowest(controlled)
-        or (is_from_drawing
-          and has_lone_chains(controlled.links())
-          and fit.improves_on(controlled)) {
+  // The limits in force are only tried if the drawing gives no sound fit.
+  if Frame.as_drawn(controlled) is some(frame)
+      and sound_fit(controlled, frame, targets) is some(fit) {
+    // With lone chains this fit is the best that there is, so any improvement is worth taking.
+    if is_worth_taking(fit, controlled, targets)
+        or (has_lone_chains(controlled.links()) and fit.improves_on(controlled)) {
       return fit.after
     }
-
-    break
+  } else if sound_fit(controlled, Frame.as_it_stands(controlled), targets) is some(fit) {
+    if is_worth_taking(fit, controlled, targets) { return fit.after }
   }
 
-  easing.eased(controlled, placed.filter(it => it.is_met).map(it => it.bound))
+  // There's no sound fit, or it isn't worth taking. So the limits are only eased where they are.
+  easing.eased(controlled, targets.filter(it => it.is_met).map(it => it.bound))
 }
 
-// Says whether each buyer dimension is within its target.
-fn met(order: Order, targets: [Limits]) -> List<Bool> {
-  List.filled_by(targets.size, at => lies_within(judge(order, order.buyer[at]), targets[at]))
+// Puts each buyer dimension's target between its points, and says whether the order meets it.
+fn placed(targets: [Limits], order: Order) -> List<Target> {
+  List.filled_by(targets.size, at => {
+    (left, right) = order.places_of(order.buyer[at].span)
+    Target { bound: Bound.of(left, right, targets[at]), is_met: is_met(order, at, targets[at]) }
+  })
+}
+
+// Returns none if this frame gives no fit, or one that would do harm.
+fn sound_fit(order: Order, frame: Frame, targets: [Target]) -> Fit? {
+  claim if result is some(fit) {
+    is_refitted(fit.after, order) and fit.after.buyer == order.buyer
+  }
+
+  fit = try fitting.fitted(order, frame, targets)
+  if fit.after == order or is_sound(fit.after, order, targets.map(it => it.bound.limits())) {
+    fit
+  } else {
+    none
+  }
+}
+
+// Limits aren't shuffled for nothing, and a fit could differ in each round. So one that changes
+// anything has to meet another target, or widen the narrowest range.
+fn is_worth_taking(fit: Fit, before: Order, targets: [Target]) -> Bool {
+  if fit.after == before { return true }
+  for at, it in targets {
+    if not it.is_met and is_met(fit.after, at, it.bound.limits()) { return true }
+  }
+
+  fit.widens_narrowest(before)
+}
+
+fn is_met(order: Order, at: Size, limits: Limits) -> Bool {
+  lies_within(judge(order, order.buyer[at]), limits)
 }
 
 // The limits that the plan tries to bring a buyer dimension within.
