@@ -7,7 +7,6 @@ import ./desk
 import ./dimensions { Answer, Concession, Side }
 import ./length { Callout, Limits }
 import ./notation
-import ./order { Refusal }
 import ./remedies
 import ./saved_field { SavedField }
 import ./variation_field { Reading, VariationField }
@@ -120,7 +119,7 @@ action copy_request(letter: Text) {
 fn read_request(drawn: Callout, text: Str) -> Reading<Limits> {
   read = variation_field.read_limits(drawn.nominal, text, :inches)
   if read is :valid(limits) and (limits == drawn.limits or not dimensions.is_wider(limits, drawn)) {
-    return :invalid(Refusal.not_wider.explain())
+    return :invalid(wording.explain_refusal(:not_wider))
   }
 
   read

@@ -96,7 +96,7 @@ fn set_finest(text: Str) {
 fn set_furthest(text: Str) {
   furthest = read_either_way(text) else return
   desk.change(order => order.set_furthest(furthest)) catch refusal {
-    toasts.show(refusal.explain(), kind: :warning)
+    toasts.show(wording.explain_refusal(refusal), kind: :warning)
   }
 }
 

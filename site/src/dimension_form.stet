@@ -6,7 +6,6 @@ import ./entry { Entry, Field }
 import ./length { Callout }
 import ./names { set_apart }
 import ./notation
-import ./order { Refusal }
 import ./wording
 
 // `name` tells this form's fields from the other forms' on the screen, and `children` are its
@@ -86,7 +85,7 @@ pub view DimensionForm(
     </div>
     <div class="ending">
       if @was_sent and @is_refused {
-        <p class="danger problem" role="alert">{Refusal.drawing_full.explain()}</p>
+        <p class="danger problem" role="alert">{wording.explain_refusal(:drawing_full)}</p>
       } else if @slip is some(found) {
         <p class="danger problem" role="alert">{found.message}</p>
       } else if @outcome is :ready(_, drawn) {

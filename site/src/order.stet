@@ -5,8 +5,7 @@ import ./chains { Link, PointId }
 import ./dimensions { Answer, BuyerDimension, Concession, Side, Span, WorkshopDimension }
 import ./length { Callout, Limits }
 import ./names { set_apart }
-import ./notation
-import ./wording
+import ./spelling { continues }
 
 pub data Point { key id: PointId, name: Text }
 pub Point is Json
@@ -20,29 +19,16 @@ pub data Details {
 
 pub Details is Json
 
-// An answer that was given under the earlier details holds under these.
-fn Details.keep_answers_of(self, earlier: Details) -> Bool {
+// These are for the same buyer and order, so an answer under the earlier details still holds.
+fn Details.is_continuation_of(self, earlier: Details) -> Bool {
   continues(@buyer, earlier.buyer) and continues(@reference, earlier.reference)
-}
-
-// A name goes on meaning the same if it fills in a blank, or only its capitals or spacing change.
-fn continues(name: Str, earlier: Str) -> Bool {
-  bare(earlier).is_empty() or bare(name) == bare(earlier)
-}
-
-fn bare(name: Str) -> Text {
-  var letters = ""
-  for letter in name.chars {
-    if not letter.is_space() { letters.push_char(letter) }
-  }
-
-  unicode.name_key(letters)
 }
 
 // An order that was saved before there were limits may be larger than this.
 pub const most_points = 50
 pub const most_dimensions = 100
 
+// Why an edit can't be made.
 pub type Refusal =
   | blank_name
   | name_taken
@@ -54,30 +40,6 @@ pub type Refusal =
   | moved_further(numbers: List<Int>)
   | points_full
   | drawing_full
-
-pub fn Refusal.explain(self) -> Text {
-  match self {
-    :blank_name => "Give the point a name."
-    :name_taken => "Another point already has that name."
-    :missing => "That's no longer in this order."
-    :not_tighter => "Tightened limits have to lie within the drawn ones."
-    :not_wider => "A concession has to be wider than the buyer's limits, and to include them."
-    :too_far(furthest) => "That's further from the drawn size than {notation.mm(furthest)}, which is the furthest that the workshop can move one. That's set under Drawings."
-    :cannot_be_drawn => "That would move the limits below zero, or past 10 meters."
-    :moved_further(numbers) => "{wording.workshop_tags(numbers)} {if numbers.size == 1 { "is" } else { "are" }} already moved further than that."
-    :points_full => "An order can't have more than {most_points} points."
-    :drawing_full => "A drawing can't have more than {most_dimensions} dimensions."
-  }
-}
-
-pub type BadFile = not_an_order | too_large
-
-pub fn BadFile.explain(self) -> Text {
-  match self {
-    :not_an_order => "That file isn't an order from this page, or it has been damaged."
-    :too_large => "That file is too large. An order can have {most_points} points, and {most_dimensions} dimensions on each drawing."
-  }
-}
 
 // The finest variation, either way, that the workshop can hold. No proposal goes below it.
 pub type Finest = Int where 0 <= it <= length.longest and it % length.micron == 0
@@ -139,33 +101,6 @@ fn has_ends(points: [Point], span: Span) -> Bool {
 
 pub fn Order.new() -> Order { Order { points: [], workshop: [], buyer: [] } }
 
-// Ids and numbers count up from 1, and nobody enters this many.
-const highest_number = 1_000_000_000
-
-// Fails if the text isn't an order that could have been entered here. These checks aren't
-// claims on the type, since one saved order that broke them would make all the rest unreadable.
-pub fn Order.from_file(text: Str) -> Order fails BadFile {
-  claim if succeeds {
-    result.points.size <= 50 and result.workshop.size <= 100 and result.buyer.size <= 100
-  }
-
-  order = json.try_decode<Order>(text) else fail BadFile.not_an_order
-  if order.points.size > most_points
-      or max(order.workshop.size, order.buyer.size) > most_dimensions {
-    fail BadFile.too_large
-  }
-
-  for point in order.points {
-    _ = order.free_name(point.name, point.id) catch _ { fail BadFile.not_an_order }
-  }
-
-  numbers = order.points.map(it => it.id)
-    + order.workshop.map(it => it.number)
-    + order.buyer.map(it => it.number)
-  if not numbers.all(it => 1 <= it <= highest_number) { fail BadFile.not_an_order }
-  order
-}
-
 pub fn Order.title(self) -> Str {
   if @details.instrument.is_blank() { "Untitled order" } else { @details.instrument }
 }
@@ -189,7 +124,7 @@ pub fn Order.set_details(edit self, details: Details) -> ignorable List<Int> {
   }
 
   var reopened = List<Int>()
-  if not details.keep_answers_of(@details) {
+  if not details.is_continuation_of(@details) {
     reopened = @buyer.filter(it => it != it.unanswered()).map(it => it.number)
     @buyer = @buyer.map(it => it.unanswered())
   }
@@ -299,10 +234,11 @@ pub fn Order.rename_point(edit self, id: PointId, name: Str) {
   @points[at].name = @free_name(name, id)
 }
 
-fn Order.free_name(self, typed: Str, id: PointId) -> Text {
+// Returns what was typed as a name for this point, unless it's blank or another point has it.
+pub fn Order.free_name(self, typed: Str, id: PointId) -> Text {
   name = unicode.trim(typed)
   if name.is_empty() { fail Refusal.blank_name }
-  if @points.any(it => it.id != id and unicode.name_key(it.name) == unicode.name_key(name)) {
+  if @points.any(it => it.id != id and spelling.is_same_name(it.name, name)) {
     fail Refusal.name_taken
   }
 

@@ -1,6 +1,6 @@
 import ./notation
+import ./order_file { BadFile }
 import ./samples { limits, mm, order_of, order_sized }
-import ./sheet
 
 test "a point needs a name of its own" {
   var made = Order()
@@ -79,17 +79,10 @@ test "the furthest can't go below a move in force, in an edit or in a file" {
   made.set_furthest(mm("0.3"))
 
   text = json.encode(made)
-  expect Order.from_file(text) == made
-  expect Order.from_file(
+  expect order_file.read(text) == made
+  expect order_file.read(
     text.replace(`"furthest":300000`, `"furthest":299000`)
   ) fails BadFile.not_an_order
-}
-
-test "an older file has no move, and allows none" {
-  opened = Order.from_file(
-    `{"points": [{"id": 1, "name": "A"}, {"id": 2, "name": "B"}], "buyer": [], "workshop": [{"number": 1, "span": {"from": 1, "to": 2}, "drawn": {"nominal": 9000, "limits": {"low": 7000, "high": 9000}}, "tightened": {"low": 8000, "high": 9000}}]}`
-  )
-  expect opened.furthest == 0 and opened.links()[0].limits == limits("0.008", "0.009")
 }
 
 test "correcting or restoring a dimension drops its move, and saving it unchanged doesn't" {
@@ -179,44 +172,6 @@ test "a saved order reads back, unless it has been made to break a rule" {
   expect json.try_decode<Order>("\{}") is none
 }
 
-test "whichever value in a file is changed, what opens could have been typed, and can be worked on" {
-  var made = order_of(["AB 25.4 .5", "BC 10 .1"], ["BA 1 .01"])
-  made.tighten(1, limits("25", "25.8"))
-  made.set_furthest(mm("0.5"))
-  made.move_size(1, mm("0.1"))
-  made.request_concession(1, limits(".98", "1.02", :inches))
-  text = json.encode(made)
-  expect Order.from_file(text) == made
-
-  odd = each(
-    "0",
-    "-1",
-    "{Int.max_value()}",
-    "{Int.min_value()}",
-    `""`,
-    `" "`,
-    `"a"`,
-    `" B"`,
-    "null",
-  )
-  for at, byte in text.bytes {
-    if byte != ':' { continue }
-    end = text.bytes.skip(at, ascii_set_where(c => c != ',' and c != '}'))
-    var opened = Order.from_file("{text[..at]}:{odd}{text[end..]}") catch _ { continue }
-
-    var typed = Order()
-    for point in opened.points { typed.add_point(point.name) }
-    expect opened.workshop.all(it => it.number > 0) and opened.buyer.all(it => it.number > 0)
-
-    span = Span { from: opened.points[0].id, to: opened.add_point("F") }
-    for side in Side.all {
-      opened.add_dimension(side, span, notation.read_callout("99", "1", side.unit))
-    }
-
-    expect sheet.sheet_for(opened).requirements.size == 2
-  }
-}
-
 // B1 to B3 have concessions that are granted, refused and awaited, and B4 has none.
 fn answered_under(details: Details) -> Order {
   var made = order_of([], ["AB 1 .01", "AC 2 .01", "AD 2 .01", "AE 2 .01"])
@@ -286,12 +241,4 @@ test "an order grows to 50 points and 100 dimensions on each drawing, and no fur
   expect made.add_point("More") fails Refusal.points_full
   expect made.add_dimension(side, span, drawn) fails Refusal.drawing_full
   expect made == full and Side.all.filter(it => made.is_full(it)) == [side]
-}
-
-test "a file at the limits opens, and one that's over any of them doesn't" {
-  largest = order_sized(50, 100, 100)
-  expect Order.from_file(json.encode(largest)) == largest
-  for over in [order_sized(51, 1, 1), order_sized(3, 101, 1), order_sized(3, 1, 101)] {
-    expect Order.from_file(json.encode(over)) fails BadFile.too_large
-  }
 }

@@ -8,7 +8,8 @@ import ./comparison
 import ./desk
 import ./example
 import ./names { set_apart }
-import ./order { BadFile, Order }
+import ./order { Order }
+import ./order_file { BadFile }
 import ./screens
 import ./wording
 
@@ -123,7 +124,7 @@ view Description(order: Order, is_open: Bool) {
 fn read_order(file: File) -> Order fails BadFile {
   if Files.size(file) > largest_file { fail BadFile.too_large }
   text = await Files.read_text(file) else fail BadFile.not_an_order
-  Order.from_file(text)
+  order_file.read(text)
 }
 
 fn download(order: Order) {

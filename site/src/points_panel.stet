@@ -6,6 +6,7 @@ import ./names { set_apart }
 import ./order { Point }
 import ./remove_button { RemoveButton }
 import ./saved_field { SavedField }
+import ./wording
 
 pub view PointsPanel() {
   var name = ""
@@ -15,7 +16,7 @@ pub view PointsPanel() {
     typed = copy @name
     @problem = none
     desk.change(order => order.add_point(typed)) catch refusal {
-      @problem = refusal.explain()
+      @problem = wording.explain_refusal(refusal)
       return
     }
 
@@ -57,7 +58,7 @@ pub view PointsPanel() {
 view PointRow(point: Point) {
   fn rename(name: Str) {
     desk.change(order => order.rename_point(point.id, name)) catch refusal {
-      toasts.show(refusal.explain(), kind: :warning)
+      toasts.show(wording.explain_refusal(refusal), kind: :warning)
     }
   }
 

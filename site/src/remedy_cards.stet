@@ -5,8 +5,8 @@ import ./concession_card { ConcessionCard }
 import ./desk
 import ./dimensions { BuyerDimension }
 import ./notation
-import ./order { Refusal }
 import ./remedies
+import ./wording
 
 pub view Remedies(finding: Finding) {
   if finding.verdict is :outside | :uncontrolled { <Proposals finding={finding}/> }
@@ -67,7 +67,7 @@ view DirectControl(finding: Finding) {
     </div>
   } else if desk.order.is_full(:workshop) {
     <p class="note">
-      "The workshop's drawing has no place for a direct dimension. {Refusal.drawing_full.explain()}"
+      "The workshop's drawing has no place for a direct dimension. {wording.explain_refusal(:drawing_full)}"
     </p>
   } else if finding.verdict == :uncontrolled {
     <p class="note">

@@ -13,7 +13,7 @@ import ./wording
 fn try_move(take order: Order, dimension: WorkshopDimension, text: Str) -> Reading<Order> {
   size = notation.read_distance(text, :mm) catch mistake { return :invalid(mistake.explain(:mm)) }
   order.move_size(dimension.number, size - dimension.drawn.nominal) catch refusal {
-    return :invalid(refusal.explain())
+    return :invalid(wording.explain_refusal(refusal))
   }
 
   :valid(order)
@@ -25,7 +25,10 @@ fn try_tightening(take order: Order, dimension: WorkshopDimension, text: Str) ->
     :invalid(problem) => return :invalid(problem)
   }
 
-  order.tighten(dimension.number, limits) catch refusal { return :invalid(refusal.explain()) }
+  order.tighten(dimension.number, limits) catch refusal {
+    return :invalid(wording.explain_refusal(refusal))
+  }
+
   :valid(order)
 }
 

@@ -5,7 +5,7 @@ import ./dimensions { BuyerDimension, Concession, Side, WorkshopDimension }
 import ./length { Callout, Limits, micron }
 import ./names { set_apart }
 import ./notation { mm }
-import ./order { Order }
+import ./order { Order, Refusal, most_dimensions, most_points }
 
 // A buyer's limits as they're shown in millimeters. They're rounded inward, or left exact if
 // they're too close together for that.
@@ -127,6 +127,21 @@ pub fn explain_flaw(flaw: Flaw) -> Text {
     :misfits(numbers) => "No part can meet {workshop_tags(numbers)} with its points in the order that they're listed. Check their figures, and the order of the points."
     :cramped(links) => "The workshop has less room than it needs on {workshop_tags(links.map(link => link.number))}. Check the figures, or lower “Finest it can hold” if the workshop really can work so finely."
     :out_of_order(first, second) => "“{set_apart(first.name)}” is listed before “{set_apart(second.name)}”, but the workshop's dimensions put it after. Check their figures, and the order of the points."
+  }
+}
+
+pub fn explain_refusal(refusal: Refusal) -> Text {
+  match refusal {
+    :blank_name => "Give the point a name."
+    :name_taken => "Another point already has that name."
+    :missing => "That's no longer in this order."
+    :not_tighter => "Tightened limits have to lie within the drawn ones."
+    :not_wider => "A concession has to be wider than the buyer's limits, and to include them."
+    :too_far(furthest) => "That's further from the drawn size than {mm(furthest)}, which is the furthest that the workshop can move one. That's set under Drawings."
+    :cannot_be_drawn => "That would move the limits below zero, or past 10 meters."
+    :moved_further(numbers) => "{workshop_tags(numbers)} {if numbers.size == 1 { "is" } else { "are" }} already moved further than that."
+    :points_full => "An order can't have more than {most_points} points."
+    :drawing_full => "A drawing can't have more than {most_dimensions} dimensions."
   }
 }
 
