@@ -80,7 +80,7 @@ view BarRow(row: Row, scale: Limits, y: Int, is_last: Bool) {
 
 // The two figures go under the band's edges, or side by side if it's too narrow for that.
 view LimitLabels(allowed: Limits, scale: Limits, y: Int) {
-  shown = wording.shown_limits(allowed)
+  shown = length.shown_limits(allowed)
   (left, right) = (x_of(allowed.low, scale), x_of(allowed.high, scale))
 
   if right - left > 64.0 {

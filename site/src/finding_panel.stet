@@ -10,6 +10,7 @@ import ./notation
 import ./remedy_cards { Remedies }
 import ./tighten_dialog { TightenDialog }
 import ./wording
+import ./length
 
 pub view FindingPanel(finding: Finding) {
   var tightening: Int? = none
@@ -40,7 +41,7 @@ pub view FindingPanel(finding: Finding) {
 }
 
 view Sum(finding: Finding, stack: Stack, on.tighten: Int) {
-  allowed = wording.shown_limits(finding.dimension.drawn.limits)
+  allowed = length.shown_limits(finding.dimension.drawn.limits)
 
   <table class="sum">
     <thead>

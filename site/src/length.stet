@@ -104,6 +104,25 @@ pub fn Limits.rounded_out(self, grain: Grain) -> Limits {
   Limits { low: round_down(@low, grain), high: round_up(@high, grain) }
 }
 
+// A buyer's limits as they're shown in millimeters. They're rounded inward, or left exact if
+// they're too close together for that.
+pub fn shown_limits(limits: Limits) -> Limits {
+  claim limits.low <= result.low and result.high <= limits.high
+  claim result.low - limits.low < micron and limits.high - result.high < micron
+  claim if limits.high - limits.low >= micron { result.is_on(micron) }
+
+  limits.rounded_in(micron) else limits
+}
+
+// The workshop's figures are whole microns, so a reader who compares the printed range with the
+// printed limits always comes to the page's own verdict.
+pub proof fn shown_limits_agree(range: Limits, limits: Limits) {
+  require range.is_on(micron)
+  claim if shown_limits(limits) returns shown {
+    range.lies_within(shown) == range.lies_within(limits)
+  }
+}
+
 pub fn round_down(length: Int, grain: Grain) -> Int { length.floor_div(grain) * grain }
 
 pub fn round_up(length: Int, grain: Grain) -> Int { round_down(length + grain - 1, grain) }

@@ -1,10 +1,8 @@
 // What goes on the inspection sheet.
 import ./chains { Part, meets }
 import ./comparison { Finding, lies_in }
-import ./dimensions { Answer, Side, WorkshopDimension }
+import ./dimensions { Answer, WorkshopDimension }
 import ./length { Limits, micron }
-import ./names { set_apart }
-import ./notation
 import ./order { Order }
 import ./sequence { is_workable }
 import ./wording
@@ -100,7 +98,8 @@ pub fn sheet_for(order: Order) -> Sheet {
     is_agreed: compared.is_agreed(),
     checks: order.workshop,
     requirements: compared.findings.map(requirement_of),
-    changes: order.workshop.filter_map(workshop_change) + compared.findings.filter_map(concession),
+    changes: order.workshop.filter_map(wording.workshop_change)
+      + compared.findings.filter_map(wording.buyer_change),
     open_items: open_items(compared),
   }
 }
@@ -114,46 +113,14 @@ fn requirement_of(finding: Finding) -> Requirement {
     dimension.agreed_limits()
   }
 
-  Requirement { finding, limits: wording.shown_limits(limits) }
-}
-
-fn workshop_change(dimension: WorkshopDimension) -> Text? {
-  claim (result is not none)
-    == (dimension.is_added or dimension.moved != 0 or dimension.tightened is not none)
-
-  (tag, now) = (Side.workshop.tag(dimension.number), notation.written(dimension.callout(), :mm))
-  drawn = notation.written(dimension.drawn, :mm)
-  if dimension.is_added and dimension.moved == 0 {
-    return "{tag} is added to the workshop's drawing, as {now} mm."
-  }
-
-  how = try wording.adjustment(dimension)
-  added = if dimension.is_added { "added to the workshop's drawing, and " } else { "" }
-  "{tag} is {added}{how} from {drawn} to {now} mm."
-}
-
-fn concession(finding: Finding) -> Text? {
-  claim (result is not none)
-    == (finding.verdict != :passes and finding.dimension.concession?.answer == Answer.granted)
-
-  dimension = finding.dimension
-  asked = try dimension.concession
-  if finding.verdict == :passes or asked.answer != :granted { return none }
-  reference = if asked.reference.is_empty() { "" } else { " ({set_apart(asked.reference)})" }
-  tag = Side.buyer.tag(dimension.number)
-  terms = "{wording.in_inches(dimension, asked.limits)}{reference}"
-  if finding.verdict == :conceded { return "{tag} is accepted by concession at {terms}." }
-  "{tag} has a concession for {terms}, which doesn't settle it."
+  Requirement { finding, limits: length.shown_limits(limits) }
 }
 
 fn open_items(compared: comparison.Comparison) -> List<Text> {
   claim result.is_empty() == compared.is_agreed()
 
   var items = List<Text>()
-  if compared.findings.is_empty() {
-    items.push("None of the buyer's dimensions has been entered.")
-  }
-
+  if compared.findings.is_empty() { items.push(wording.no_buyer_dimensions) }
   if compared.flaw is some(flaw) { items.push(wording.explain_flaw(flaw)) }
   for finding in compared.unsettled() { items.push(wording.open_item(finding)) }
   items

@@ -1,3 +1,4 @@
+import ./notation
 import ./samples { limits, mm, order_of }
 
 test "a concession that's no longer needed doesn't widen the sheet" {

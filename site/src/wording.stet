@@ -1,32 +1,14 @@
-// Puts the comparison into words. The screen and the printed sheet both take theirs from here.
+// Puts an order's state into words: its verdicts, changes and refusals, and the message to the
+// buyer. The screens and the printed sheet take those from here, and keep only their own labels.
 import ./chains { Step }
 import ./comparison { Comparison, Finding, Flaw, Stack }
-import ./dimensions { BuyerDimension, Concession, Side, WorkshopDimension }
+import ./dimensions { Answer, BuyerDimension, Concession, Side, WorkshopDimension }
 import ./length { Callout, Limits, micron }
 import ./names { set_apart }
 import ./notation { mm }
 import ./order { Order, Refusal, most_dimensions, most_points }
 
-// A buyer's limits as they're shown in millimeters. They're rounded inward, or left exact if
-// they're too close together for that.
-pub fn shown_limits(limits: Limits) -> Limits {
-  claim limits.low <= result.low and result.high <= limits.high
-  claim result.low - limits.low < micron and limits.high - result.high < micron
-  claim if limits.high - limits.low >= micron { result.is_on(micron) }
-
-  limits.rounded_in(micron) else limits
-}
-
-// The workshop's figures are whole microns, so a reader who compares the printed range with the
-// printed limits always comes to the page's own verdict.
-pub proof fn shown_limits_agree(range: Limits, limits: Limits) {
-  require range.is_on(micron)
-  claim if shown_limits(limits) returns shown {
-    range.lies_within(shown) == range.lies_within(limits)
-  }
-}
-
-pub fn in_mm(limits: Limits) -> Text { notation.range(shown_limits(limits), :mm, places: 3) }
+pub fn in_mm(limits: Limits) -> Text { notation.range(length.shown_limits(limits), :mm, places: 3) }
 
 // A buyer's dimension as it would be drawn with other limits.
 pub fn in_inches(dimension: BuyerDimension, limits: Limits) -> Text {
@@ -34,13 +16,44 @@ pub fn in_inches(dimension: BuyerDimension, limits: Limits) -> Text {
 }
 
 // What has been done to a workshop dimension since it was drawn.
-pub fn adjustment(dimension: WorkshopDimension) -> Str? {
+fn adjustment(dimension: WorkshopDimension) -> Str? {
   match (dimension.moved != 0, dimension.tightened is not none) {
     (true, true) => "moved and tightened"
     (true, false) => "moved"
     (false, true) => "tightened"
     (false, false) => none
   }
+}
+
+// A workshop dimension's line under the sheet's changes, if it has one.
+pub fn workshop_change(dimension: WorkshopDimension) -> Text? {
+  claim (result is not none)
+    == (dimension.is_added or dimension.moved != 0 or dimension.tightened is not none)
+
+  (tag, now) = (Side.workshop.tag(dimension.number), notation.written(dimension.callout(), :mm))
+  drawn = notation.written(dimension.drawn, :mm)
+  if dimension.is_added and dimension.moved == 0 {
+    return "{tag} is added to the workshop's drawing, as {now} mm."
+  }
+
+  how = try adjustment(dimension)
+  added = if dimension.is_added { "added to the workshop's drawing, and " } else { "" }
+  "{tag} is {added}{how} from {drawn} to {now} mm."
+}
+
+// A buyer dimension's line there. Only a concession that's granted and needed is a change.
+pub fn buyer_change(finding: Finding) -> Text? {
+  claim (result is not none)
+    == (finding.verdict != :passes and finding.dimension.concession?.answer == Answer.granted)
+
+  dimension = finding.dimension
+  asked = try dimension.concession
+  if finding.verdict == :passes or asked.answer != :granted { return none }
+  reference = if asked.reference.is_empty() { "" } else { " ({set_apart(asked.reference)})" }
+  tag = Side.buyer.tag(dimension.number)
+  terms = "{in_inches(dimension, asked.limits)}{reference}"
+  if finding.verdict == :conceded { return "{tag} is accepted by concession at {terms}." }
+  "{tag} has a concession for {terms}, which doesn't settle it."
 }
 
 // Writes a chain as a sum, such as "W2 + W3 − W1".
@@ -90,6 +103,8 @@ pub fn explain(finding: Finding) -> Text {
       "The workshop's dimensions contradict each other, so there's no range to compare."
   }
 }
+
+pub const no_buyer_dimensions = "None of the buyer's dimensions has been entered."
 
 // Says why a dimension isn't settled, and where its concession stands.
 pub fn open_item(finding: Finding) -> Text {
