@@ -45,8 +45,8 @@ pub view BuildupChart(order: Order, stack: Stack, dimension: BuyerDimension) {
     role="img"
     aria-label="The worst case, growing with each link of the chain, against the buyer's limits"
   >
-    if dimension.concession is some(asked) and asked.answer != :refused {
-      <Span class="asked" range={asked.limits} scale={scale} y={top - 6} height={bottom - top + 6}/>
+    if dimension.unrefused_limits() is some(asked) {
+      <Span class="asked" range={asked} scale={scale} y={top - 6} height={bottom - top + 6}/>
     }
     <Span class="allowed" range={allowed} scale={scale} y={top - 6} height={bottom - top + 6}/>
     <text class="legend" x={middle.clamp(plot_left + 40.0, plot_right - 40.0)} y={top - 12}>

@@ -213,6 +213,15 @@ test "a concession that's awaited or refused covers nothing" {
   ]
 }
 
+test "the limits that were asked for are outlined, unless they've been refused" {
+  tab = open_pair()
+  ask(tab, ".010", each("Awaited", "Granted"))
+  expect measure(tab, ".buildup .asked", limits("1.995", "2.005", :inches))
+    == limits("50.546", "51.054")
+  tab.click("Refused")
+  expect tab.count(css(".buildup .asked")) == 0
+}
+
 test "a concession for one side leaves the other red" {
   tab = open_pair()
   ask(tab, "+.016/-.005", "Granted")

@@ -169,6 +169,11 @@ pub fn Finding.is_covered_by(self, limits: Limits) -> Bool {
   @stack is some(stack) and stack.range.lies_within(limits)
 }
 
+// The dimension's concession, for as long as the dimension is unsettled.
+pub fn Finding.unsettled_concession(self) -> Concession? {
+  if @verdict.is_settled { none } else { @dimension.concession }
+}
+
 // Something in the workshop's figures that has to be put right before any verdict can be trusted.
 // `misfits` numbers the dimensions that disagree with the order of the points, when no two
 // neighbors are to blame. `cramped` has those that leave the workshop too little room.
@@ -254,9 +259,7 @@ pub fn Comparison.left_out(self) -> List<Finding> {
   @findings.filter(it => it.is_waiting() and not it.is_worth_asking())
 }
 
-fn Finding.is_waiting(self) -> Bool {
-  not @verdict.is_settled and @dimension.concession?.answer == Answer.awaited
-}
+fn Finding.is_waiting(self) -> Bool { @unsettled_concession()?.answer == Answer.awaited }
 
 fn Finding.is_worth_asking(self) -> Bool {
   @is_waiting() and @dimension.concession is some(asked) and @is_covered_by(asked.limits)

@@ -4,7 +4,7 @@ import widgets/dialog
 import widgets/toasts
 import ./comparison { Finding }
 import ./desk
-import ./dimensions { Answer, Concession, Side }
+import ./dimensions { Answer, BuyerDimension, Concession, Side }
 import ./length { Callout, Limits }
 import ./notation
 import ./remedies
@@ -116,9 +116,9 @@ action copy_request(letter: Text) {
   }
 }
 
-fn read_request(drawn: Callout, text: Str) -> Reading<Limits> {
-  read = variation_field.read_limits(drawn.nominal, text, :inches)
-  if read is :valid(limits) and (limits == drawn.limits or not dimensions.is_wider(limits, drawn)) {
+fn read_request(dimension: BuyerDimension, text: Str) -> Reading<Limits> {
+  read = variation_field.read_limits(dimension.drawn.nominal, text, :inches)
+  if read is :valid(limits) and not dimension.can_request(limits) {
     return :invalid(wording.explain_refusal(:not_wider))
   }
 
@@ -127,7 +127,7 @@ fn read_request(drawn: Callout, text: Str) -> Reading<Limits> {
 
 view RequestDialog(finding: Finding, first: Limits, on.close) {
   var text = notation.variation(Callout { ..finding.dimension.drawn, limits: first }, :inches)
-  live read = read_request(finding.dimension.drawn, @text)
+  live read = read_request(finding.dimension, @text)
   live title = "Concession for {Side.buyer.tag(finding.dimension.number)}"
 
   // Saving the same limits again is no new request, so it keeps the buyer's answer.

@@ -66,7 +66,19 @@ pub fn WorkshopDimension.limits(self) -> Limits {
 // The size as it's drawn and moved, which may lie outside the limits.
 pub fn WorkshopDimension.nominal(self) -> Int { @drawn.nominal + @moved }
 
-pub fn WorkshopDimension.is_as_drawn(self) -> Bool { @moved == 0 and @tightened is none }
+// What has been done to a workshop dimension since it was drawn.
+pub type Adjustment = as_drawn | tightened | moved | moved_and_tightened
+
+pub fn WorkshopDimension.adjustment(self) -> Adjustment {
+  match (@moved != 0, @tightened is not none) {
+    (false, false) => :as_drawn
+    (false, true) => :tightened
+    (true, false) => :moved
+    (true, true) => :moved_and_tightened
+  }
+}
+
+pub fn WorkshopDimension.is_as_drawn(self) -> Bool { @adjustment() == :as_drawn }
 
 pub fn WorkshopDimension.callout(self) -> Callout {
   Callout { nominal: @nominal(), limits: @limits() }
@@ -99,6 +111,16 @@ pub fn is_wider(limits: Limits, drawn: Callout) -> Bool {
   0 <= limits.low <= drawn.limits.low
     and drawn.limits.high <= limits.high <= length.longest
     and limits.is_on(Unit.inches.grain)
+}
+
+// A request has to include the drawn limits, and to go beyond them.
+pub fn BuyerDimension.can_request(self, limits: Limits) -> Bool {
+  limits != @drawn.limits and is_wider(limits, @drawn)
+}
+
+// The limits of a concession that has been granted, or still may be.
+pub fn BuyerDimension.unrefused_limits(self) -> Limits? {
+  if @concession is some(asked) and asked.answer != :refused { asked.limits } else { none }
 }
 
 // The limits that the buyer has agreed to. A concession counts only once it has been granted.

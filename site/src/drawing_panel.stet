@@ -13,6 +13,7 @@ import ./notation
 import ./order { Order }
 import ./remove_button { RemoveButton }
 import ./tighten_dialog { TightenDialog }
+import ./wording
 
 // `remark` says what has been done about the dimension since it was drawn.
 data Line { number: Int, between: Text, size: Text, remark: Text }
@@ -24,21 +25,13 @@ fn lines_of(order: Order, side: Side) -> List<Line> {
       number: it.number,
       between: order.describe(it.span),
       size: notation.written(it.drawn, :mm),
-      remark: if it.moved != 0 {
-        "Moved to {notation.written(it.callout(), :mm)}"
-      } else if it.tightened is not none {
-        "Tightened to {notation.variation(it.callout(), :mm)}"
-      } else if it.is_added {
-        "Added for this order"
-      } else {
-        ""
-      },
+      remark: wording.workshop_remark(it) else "",
     })
     :buyer => order.buyer.map(it => Line {
       number: it.number,
       between: order.describe(it.span),
       size: notation.written(it.drawn, :inches),
-      remark: if it.concession is some(asked) { "Concession {asked.answer.name}" } else { "" },
+      remark: it.concession.map(wording.concession_remark) else "",
     })
   }
 }
@@ -160,22 +153,15 @@ view WorkshopButtons(dimension: WorkshopDimension, on.tighten) {
   </button>
 }
 
-// Returns a dimension as it was entered, and words for anything that a change to it would drop.
-fn as_entered(order: Order, side: Side, number: Int) -> (Entry, Str?)? {
+// Returns a dimension as it was entered, and a warning of anything that a change to it would drop.
+fn as_entered(order: Order, side: Side, number: Int) -> (Entry, Text?)? {
   if side == :workshop {
     found = try order.workshop_dimension(number)
-    at_stake: Str? = match (found.moved != 0, found.tightened is not none) {
-      (true, true) => "move and its tightening are"
-      (true, false) => "move is"
-      (false, true) => "tightening is"
-      (false, false) => none
-    }
-
-    return (Entry.of(found.span, found.drawn, :mm), at_stake)
+    return (Entry.of(found.span, found.drawn, :mm), wording.workshop_at_stake(found))
   }
 
   found = try order.buyer_dimension(number)
-  (Entry.of(found.span, found.drawn, :inches), found.concession.map(_ => "concession is"))
+  (Entry.of(found.span, found.drawn, :inches), wording.buyer_at_stake(found))
 }
 
 view CorrectionDialog(side: Side, number: Int, on.close) {
@@ -189,9 +175,7 @@ view CorrectionDialog(side: Side, number: Int, on.close) {
   <dialog.Dialog aria-label="Edit {side.tag(number)}" on.close={on.close()}>
     <div class="stack">
       <h2>"Edit {side.tag(number)}"</h2>
-      if at_stake is some(what) {
-        <p class="alert warning">"If you change this dimension, its {what} dropped."</p>
-      }
+      if at_stake is some(warning) { <p class="alert warning">{warning}</p> }
       <DimensionForm
         key={number}
         name="edited"

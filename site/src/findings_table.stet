@@ -58,8 +58,8 @@ pub view FindingsTable(selected: Int?, on.select: Int) {
         </div>
         else => <div class="figures result">
           <VerdictBadge verdict={finding.verdict}/>
-          if not finding.verdict.is_settled and finding.dimension.concession is some(asked) {
-            <small>"Concession {asked.answer.name}"</small>
+          if finding.unsettled_concession() is some(asked) {
+            <small>{wording.concession_remark(asked)}</small>
           }
         </div>
       }

@@ -525,8 +525,7 @@ pub fn Order.request_concession(edit self, number: Int, limits: Limits) {
   }
 
   at = @find_buyer(number)
-  drawn = @buyer[at].drawn
-  if limits == drawn.limits or not dimensions.is_wider(limits, drawn) { fail Refusal.not_wider }
+  if not @buyer[at].can_request(limits) { fail Refusal.not_wider }
   @buyer[at].concession = Concession { limits }
 }
 

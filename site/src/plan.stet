@@ -173,14 +173,8 @@ fn is_met(order: Order, at: Size, limits: Limits) -> Bool {
 
 // The limits that the plan tries to bring a buyer dimension within.
 pub fn target(finding: Finding) -> Limits {
-  dimension = finding.dimension
-  if finding.verdict != :passes
-      and dimension.concession is some(asked)
-      and asked.answer != :refused {
-    return asked.limits
-  }
-
-  dimension.drawn.limits
+  drawn = finding.dimension.drawn.limits
+  if finding.verdict == :passes { drawn } else { finding.dimension.unrefused_limits() else drawn }
 }
 
 fn lies_within(finding: Finding, limits: Limits) -> Bool {

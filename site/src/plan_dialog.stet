@@ -148,13 +148,13 @@ view Standing(finding: Finding, is_new_request: Bool) {
       if finding.stack is some(stack) { {wording.in_mm(stack.range)} } else { "Unknown" }
     </span>
     <VerdictBadge verdict={finding.verdict}/>
-    if not finding.verdict.is_settled and finding.dimension.concession is some(asked) {
+    if finding.unsettled_concession() is some(asked) {
       if is_new_request {
         <small class="request">
           "Request {wording.in_inches(finding.dimension, asked.limits)}"
         </small>
       } else {
-        <small>"Concession {asked.answer.name}"</small>
+        <small>{wording.concession_remark(asked)}</small>
       }
     }
   </div>

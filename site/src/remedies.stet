@@ -209,5 +209,5 @@ pub fn least_concession(finding: Finding) -> Limits? {
     high: if range.high > drawn.limits.high { covering.high } else { drawn.limits.high },
   }
 
-  if asked != drawn.limits and dimensions.is_wider(asked, drawn) { asked } else { none }
+  if finding.dimension.can_request(asked) { asked } else { none }
 }

@@ -15,15 +15,32 @@ pub fn in_inches(dimension: BuyerDimension, limits: Limits) -> Text {
   "{notation.written(Callout { ..dimension.drawn, limits }, :inches)} in"
 }
 
-// What has been done to a workshop dimension since it was drawn.
-fn adjustment(dimension: WorkshopDimension) -> Str? {
-  match (dimension.moved != 0, dimension.tightened is not none) {
-    (true, true) => "moved and tightened"
-    (true, false) => "moved"
-    (false, true) => "tightened"
-    (false, false) => none
+// What's noted under a workshop dimension's drawn figures, if anything is.
+pub fn workshop_remark(dimension: WorkshopDimension) -> Text? {
+  match dimension.adjustment() {
+    :as_drawn => if dimension.is_added { "Added for this order" } else { none }
+    :tightened => "Tightened to {notation.variation(dimension.callout(), :mm)}"
+    :moved | :moved_and_tightened => "Moved to {notation.written(dimension.callout(), :mm)}"
   }
 }
+
+pub fn concession_remark(asked: Concession) -> Text { "Concession {asked.answer.name}" }
+
+// Warns of what correcting a dimension would drop, if there's anything.
+pub fn workshop_at_stake(dimension: WorkshopDimension) -> Text? {
+  match dimension.adjustment() {
+    :as_drawn => none
+    :tightened => if_changed("tightening is")
+    :moved => if_changed("move is")
+    :moved_and_tightened => if_changed("move and its tightening are")
+  }
+}
+
+pub fn buyer_at_stake(dimension: BuyerDimension) -> Text? {
+  dimension.concession.map(_ => if_changed("concession is"))
+}
+
+fn if_changed(what: Str) -> Text { "If you change this dimension, its {what} dropped." }
 
 // A workshop dimension's line under the sheet's changes, if it has one.
 pub fn workshop_change(dimension: WorkshopDimension) -> Text? {
@@ -32,11 +49,15 @@ pub fn workshop_change(dimension: WorkshopDimension) -> Text? {
 
   (tag, now) = (Side.workshop.tag(dimension.number), notation.written(dimension.callout(), :mm))
   drawn = notation.written(dimension.drawn, :mm)
-  if dimension.is_added and dimension.moved == 0 {
-    return "{tag} is added to the workshop's drawing, as {now} mm."
+  how = match dimension.adjustment() {
+    :as_drawn | :tightened if dimension.is_added =>
+      return "{tag} is added to the workshop's drawing, as {now} mm."
+    :as_drawn => return none
+    :tightened => "tightened"
+    :moved => "moved"
+    :moved_and_tightened => "moved and tightened"
   }
 
-  how = try adjustment(dimension)
   added = if dimension.is_added { "added to the workshop's drawing, and " } else { "" }
   "{tag} is {added}{how} from {drawn} to {now} mm."
 }
@@ -108,10 +129,10 @@ pub const no_buyer_dimensions = "None of the buyer's dimensions has been entered
 
 // Says why a dimension isn't settled, and where its concession stands.
 pub fn open_item(finding: Finding) -> Text {
-  "{Side.buyer.tag(finding.dimension.number)}: {explain(finding)}{unanswered(finding)}"
+  "{Side.buyer.tag(finding.dimension.number)}: {explain(finding)}{concession_sentence(finding)}"
 }
 
-fn unanswered(finding: Finding) -> Str {
+fn concession_sentence(finding: Finding) -> Str {
   match finding.dimension.concession?.answer else return "" {
     :awaited => " A concession has been requested."
     :refused => " A concession was refused."
