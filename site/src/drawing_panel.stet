@@ -3,6 +3,7 @@ import fields
 import icons { Icon }
 import extra/data_table
 import widgets/dialog
+import ./adjust_dialog { AdjustDialog }
 import ./badges { Tag }
 import ./desk
 import ./dimension_form { DimensionForm }
@@ -12,7 +13,6 @@ import ./length { Callout }
 import ./notation
 import ./order { Order }
 import ./remove_button { RemoveButton }
-import ./tighten_dialog { TightenDialog }
 import ./wording
 
 // `remark` says what has been done about the dimension since it was drawn.
@@ -38,7 +38,7 @@ fn lines_of(order: Order, side: Side) -> List<Line> {
 
 pub view DrawingPanel(side: Side, title: Str) {
   var correcting: Int? = none
-  var tightening: Int? = none
+  var adjusting: Int? = none
   live lines = lines_of(desk.order, side)
 
   <section class="panel stack drawing" data-side={side} aria-label={title} tabindex="-1">
@@ -51,7 +51,7 @@ pub view DrawingPanel(side: Side, title: Str) {
         lines={@lines}
         label={title}
         on.correct={@correcting = value}
-        on.tighten={@tightening = value}
+        on.adjust={@adjusting = value}
       />
     }
     <DimensionForm
@@ -63,8 +63,8 @@ pub view DrawingPanel(side: Side, title: Str) {
     >
       <button aria-label="Add {side.owner} dimension"><Icon name={icons.plus}/>"Add"</button>
     </DimensionForm>
-    if @tightening is some(number) and desk.order.workshop_dimension(number) is some(found) {
-      <TightenDialog key={number} dimension={found} on.close={@tightening = none}/>
+    if @adjusting is some(number) and desk.order.workshop_dimension(number) is some(found) {
+      <AdjustDialog key={number} dimension={found} on.close={@adjusting = none}/>
     }
     if @correcting is some(number) {
       <CorrectionDialog side={side} number={number} on.close={@correcting = none}/>
@@ -72,7 +72,7 @@ pub view DrawingPanel(side: Side, title: Str) {
   </section>
 }
 
-view DimensionTable(side: Side, lines: List<Line>, label: Str, on.correct: Int, on.tighten: Int) {
+view DimensionTable(side: Side, lines: List<Line>, label: Str, on.correct: Int, on.adjust: Int) {
   live columns = [
     data_table.column("between", "Dimension", sortable: false, cell_class: "wrap"),
     data_table.column("size", "Size, {side.unit.symbol}", sortable: false, cell_class: "wrap"),
@@ -94,17 +94,17 @@ view DimensionTable(side: Side, lines: List<Line>, label: Str, on.correct: Int, 
           side={side}
           number={line.number}
           on.correct={on.correct(line.number)}
-          on.tighten={on.tighten(line.number)}
+          on.adjust={on.adjust(line.number)}
         />
       }
     }
   </data_table.Table>
 }
 
-view RowButtons(side: Side, number: Int, on.correct, on.tighten) {
+view RowButtons(side: Side, number: Int, on.correct, on.adjust) {
   <div class="row-buttons">
     if side == :workshop and desk.order.workshop_dimension(number) is some(dimension) {
-      <WorkshopButtons dimension={dimension} on.tighten={on.tighten()}/>
+      <WorkshopButtons dimension={dimension} on.adjust={on.adjust()}/>
     }
     <button
       class="ghost icon small"
@@ -122,7 +122,7 @@ view RowButtons(side: Side, number: Int, on.correct, on.tighten) {
 }
 
 // These reach every workshop dimension, even one that's in no buyer dimension's chain.
-view WorkshopButtons(dimension: WorkshopDimension, on.tighten) {
+view WorkshopButtons(dimension: WorkshopDimension, on.adjust) {
   tag = Side.workshop.tag(dimension.number)
 
   <button
@@ -147,7 +147,7 @@ view WorkshopButtons(dimension: WorkshopDimension, on.tighten) {
     class="ghost icon small"
     aria-label="Tighten {tag}"
     data-tip="Move or tighten by hand"
-    on.click={on.tighten()}
+    on.click={on.adjust()}
   >
     <Icon name={icons.move_horizontal}/>
   </button>

@@ -1,5 +1,6 @@
 // Shows why one buyer dimension has its verdict.
 import icons { Icon }
+import ./adjust_dialog { AdjustDialog }
 import ./badges { MovedMark, Tag, VerdictBadge }
 import ./buildup { Term }
 import ./buildup_chart { BuildupChart }
@@ -8,12 +9,11 @@ import ./desk
 import ./dimensions { Side }
 import ./notation
 import ./remedy_cards { Remedies }
-import ./tighten_dialog { TightenDialog }
 import ./wording
 import ./length
 
 pub view FindingPanel(finding: Finding) {
-  var tightening: Int? = none
+  var adjusting: Int? = none
 
   dimension = finding.dimension
 
@@ -26,7 +26,7 @@ pub view FindingPanel(finding: Finding) {
     <p class="explanation">{wording.explain(finding)}</p>
     if finding.stack is some(stack) {
       <BuildupChart order={desk.order} stack={stack} dimension={dimension}/>
-      <Sum finding={finding} stack={stack} on.tighten={@tightening = value}/>
+      <Sum finding={finding} stack={stack} on.adjust={@adjusting = value}/>
       if not stack.is_one_chain() {
         <p class="note">
           "The workshop's dimensions join these points in more than one way. A part has to meet them all, so each limit comes from the chain that's tightest for it."
@@ -34,13 +34,13 @@ pub view FindingPanel(finding: Finding) {
       }
     }
     <Remedies finding={finding}/>
-    if @tightening is some(number) and desk.order.workshop_dimension(number) is some(link) {
-      <TightenDialog key={number} dimension={link} on.close={@tightening = none}/>
+    if @adjusting is some(number) and desk.order.workshop_dimension(number) is some(link) {
+      <AdjustDialog key={number} dimension={link} on.close={@adjusting = none}/>
     }
   </section>
 }
 
-view Sum(finding: Finding, stack: Stack, on.tighten: Int) {
+view Sum(finding: Finding, stack: Stack, on.adjust: Int) {
   allowed = length.shown_limits(finding.dimension.drawn.limits)
 
   <table class="sum">
@@ -49,7 +49,7 @@ view Sum(finding: Finding, stack: Stack, on.tighten: Int) {
     </thead>
     <tbody>
       for term in buildup.terms(desk.order, stack) key term.dimension.number {
-        <TermRow term={term} on.tighten={on.tighten(term.dimension.number)}/>
+        <TermRow term={term} on.adjust={on.adjust(term.dimension.number)}/>
       }
     </tbody>
     <tfoot>
@@ -67,7 +67,7 @@ view Sum(finding: Finding, stack: Stack, on.tighten: Int) {
   </table>
 }
 
-view TermRow(term: Term, on.tighten) {
+view TermRow(term: Term, on.adjust) {
   dimension = term.dimension
 
   <tr>
@@ -78,7 +78,7 @@ view TermRow(term: Term, on.tighten) {
           class="plain"
           aria-label="Tighten {Side.workshop.tag(dimension.number)}"
           data-tip="Move or tighten by hand"
-          on.click={on.tighten()}
+          on.click={on.adjust()}
         >
           <span>{notation.written(dimension.callout(), :mm)}</span>
           if dimension.tightened is not none {
