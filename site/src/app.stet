@@ -8,11 +8,11 @@ import widgets/tooltips
 import ./compare_screen { CompareScreen }
 import ./damage_alert { DamageAlert }
 import ./desk
-import ./details_panel { ReopenedAlert }
 import ./drawings_screen { DrawingsScreen }
 import ./history_buttons { HistoryButtons }
 import ./names { set_apart }
 import ./orders_dialog { OrdersDialog }
+import ./reopened_alert { ReopenedAlert }
 import ./screens { Screen }
 import ./sheet_screen { SheetScreen }
 

@@ -1,8 +1,8 @@
 // The screen where the two drawings meet.
 import extra/zoomable { Zoomable }
+import ./awaited_requests { AwaitedRequests }
 import ./badges { FlawAlert }
 import ./comparison { Verdict }
-import ./concession_card { AwaitedRequests }
 import ./desk
 import ./diagram { Diagram }
 import ./example

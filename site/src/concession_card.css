@@ -2,5 +2,3 @@
 .answer, .links { display: flex; flex-wrap: wrap; align-items: center; gap: 0.5rem }
 .answer :global(input) { flex: 1 1 11rem; min-width: 0; font-size: 0.9rem }
 .links { gap: 0; margin-inline: -0.5rem }
-.awaited { display: flex; flex-wrap: wrap; align-items: center; justify-content: space-between; gap: 0.25rem 1rem }
-.left-out { margin: 0 }

@@ -1,8 +1,8 @@
 // Asks the buyer for wider limits, and records the answer.
 import icons { Icon }
 import widgets/dialog
-import widgets/toasts
 import ./comparison { Finding }
+import ./copying
 import ./desk
 import ./dimensions { Answer, BuyerDimension, Concession, Side }
 import ./length { Callout, Limits }
@@ -74,7 +74,7 @@ view Request(finding: Finding, asked: Concession, on.change) {
     <div class="links">
       <button
         class="ghost small"
-        on.click={copy_request(wording.request_letter(desk.order, [finding]))}
+        on.click={copying.copy_request(wording.request_letter(desk.order, [finding]))}
       >
         <Icon name={icons.clipboard_copy}/>"Copy the request"
       </button>
@@ -87,33 +87,6 @@ view Request(finding: Finding, asked: Concession, on.change) {
       </button>
     </div>
   </div>
-}
-
-// Offers one message that has all of the awaited requests that a yes would settle.
-pub view AwaitedRequests() {
-  (awaited, left_out) = (desk.compared.to_ask(), desk.compared.left_out())
-
-  if not awaited.is_empty() {
-    <div class="awaited">
-      <span>"Awaiting the buyer's answer: {wording.buyer_tags(awaited)}."</span>
-      <button class="small" on.click={copy_request(wording.request_letter(desk.order, awaited))}>
-        <Icon name={icons.clipboard_copy}/>"Copy all requests"
-      </button>
-    </div>
-  }
-  if not left_out.is_empty() {
-    <p class="alert warning left-out" role="alert">{wording.explain_left_out(left_out)}</p>
-  }
-}
-
-action copy_request(letter: Text) {
-  skip if running
-
-  if await Clipboard.write(letter) {
-    toasts.show("Copied. Paste it into a message to the buyer.", kind: :success)
-  } else {
-    toasts.show("This browser wouldn't copy it.", kind: :error)
-  }
 }
 
 fn read_request(dimension: BuyerDimension, text: Str) -> Reading<Limits> {

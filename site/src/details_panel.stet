@@ -1,9 +1,9 @@
 // What the order is and who it's between, which head the inspection sheet.
 import widgets/toasts
 import ./desk
-import ./dimensions { Answer }
 import ./notation
 import ./order { Details }
+import ./reopened_alert { ReopenedAlert }
 import ./saved_field { SavedField }
 import ./wording
 
@@ -66,26 +66,7 @@ fn change_details(make_change: fn(edit Details)) {
   make_change(edit details)
   numbers = changed.set_details(details)
   desk.adopt(changed)
-  if not numbers.is_empty() {
-    @reopened = Reopened { session: desk.session, numbers: @unanswered + numbers }
-  }
-}
-
-// The buyer's dimensions whose answers a new name has taken back, and the order that they're in.
-data Reopened { session: Text = "", numbers: List<Int> = [] }
-
-var reopened = Reopened {}
-
-live unanswered = desk.order.buyer
-  .filter(it => @reopened.session == desk.session and @reopened.numbers.has(it.number))
-  .filter(it => it.concession?.answer == Answer.awaited)
-  .map(it => it.number)
-
-// This stays until they're answered. A toast that stayed would cover the buttons that answer them.
-pub view ReopenedAlert() {
-  if not @unanswered.is_empty() {
-    <p class="alert warning reopened" role="alert">{wording.explain_reopened(@unanswered)}</p>
-  }
+  reopened_alert.note(numbers)
 }
 
 fn set_finest(text: Str) {
