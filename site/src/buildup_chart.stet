@@ -46,9 +46,9 @@ pub view BuildupChart(order: Order, stack: Stack, dimension: BuyerDimension) {
     aria-label="The worst case, growing with each link of the chain, against the buyer's limits"
   >
     if dimension.unrefused_limits() is some(asked) {
-      <Span class="asked" range={asked} scale={scale} y={top - 6} height={bottom - top + 6}/>
+      <Strip class="asked" range={asked} scale={scale} y={top - 6} height={bottom - top + 6}/>
     }
-    <Span class="allowed" range={allowed} scale={scale} y={top - 6} height={bottom - top + 6}/>
+    <Strip class="allowed" range={allowed} scale={scale} y={top - 6} height={bottom - top + 6}/>
     <text class="legend" x={middle.clamp(plot_left + 40.0, plot_right - 40.0)} y={top - 12}>
       "Buyer allows"
     </text>
@@ -62,18 +62,18 @@ pub view BuildupChart(order: Order, stack: Stack, dimension: BuyerDimension) {
 view BarRow(row: Row, scale: Limits, y: Int, is_last: Bool) {
   <g class="bar" class.last={is_last}>
     <text x="0" y={y + 12}>{row.label}</text>
-    <Span class="whole" range={row.whole} scale={scale} y={y} height={14}/>
+    <Strip class="whole" range={row.whole} scale={scale} y={y} height={14}/>
     if row.too_short is some(red) {
-      <Span class="beyond" range={red} scale={scale} y={y} height={14}/>
+      <Strip class="beyond" range={red} scale={scale} y={y} height={14}/>
     }
     if row.too_long is some(red) {
-      <Span class="beyond" range={red} scale={scale} y={y} height={14}/>
+      <Strip class="beyond" range={red} scale={scale} y={y} height={14}/>
     }
     if row.conceded_short is some(piece) {
-      <Span class="conceded" range={piece} scale={scale} y={y} height={14} least={0.0}/>
+      <Strip class="conceded" range={piece} scale={scale} y={y} height={14} least={0.0}/>
     }
     if row.conceded_long is some(piece) {
-      <Span class="conceded" range={piece} scale={scale} y={y} height={14} least={0.0}/>
+      <Strip class="conceded" range={piece} scale={scale} y={y} height={14} least={0.0}/>
     }
   </g>
 }
@@ -93,8 +93,9 @@ view LimitLabels(allowed: Limits, scale: Limits, y: Int) {
   }
 }
 
-// A conceded piece has no `least`, since stretching it could hide some red or pass its bar's end.
-view Span(range: Limits, scale: Limits, y: Int, height: Int, least: F64 = least_width, ...rect) {
+// Draws a range of lengths as a rectangle. A conceded piece has no `least`, since stretching it
+// could hide some red or pass its bar's end.
+view Strip(range: Limits, scale: Limits, y: Int, height: Int, least: F64 = least_width, ...rect) {
   x = x_of(range.low, scale)
   <rect x={x} y={y} width={max(x_of(range.high, scale) - x, least)} height={height} .../>
 }

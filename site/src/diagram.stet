@@ -20,9 +20,9 @@ fn role_of(number: Int, selected: Finding?) -> Role {
 }
 
 pub view Diagram(selected: Finding? = none, on.select: Int) {
-  live plan = layout.lay_out(desk.order)
+  live laid_out = layout.lay_out(desk.order)
 
-  <Figure plan={@plan} selected={selected} on.select={on.select(value)}/>
+  <Figure laid_out={@laid_out} selected={selected} on.select={on.select(value)}/>
 }
 
 // Each part has the whole instrument and its points, since it may be on a page of its own.
@@ -31,17 +31,17 @@ pub view PaperDiagram() {
 
   for at, part in @parts key at {
     <Figure
-      plan={part}
+      laid_out={part}
       title={if @parts.size > 1 { "Diagram {at + 1} of {@parts.size}" } else { "" }}
     />
   }
 }
 
-view Figure(plan: Layout, title: Str = "", selected: Finding? = none, on.select: Int) {
+view Figure(laid_out: Layout, title: Str = "", selected: Finding? = none, on.select: Int) {
   <svg
     class="diagram"
     class.has-selection={selected is not none}
-    viewBox="0 0 {plan.width} {plan.height}"
+    viewBox="0 0 {laid_out.width} {laid_out.height}"
     role="img"
     aria-label="The instrument, with the buyer's dimensions above it and the workshop's below"
   >
@@ -56,18 +56,20 @@ view Figure(plan: Layout, title: Str = "", selected: Finding? = none, on.select:
     <text
       class="caption"
       data-side="workshop"
-      transform="translate(16 {plan.height - 10}) rotate(-90)"
+      transform="translate(16 {laid_out.height - 10}) rotate(-90)"
     >
       "WORKSHOP · mm"
     </text>
-    if not title.is_empty() { <text class="part" x={plan.width} y="12">{title}</text> }
-    <Sketch stations={plan.stations} axis_y={plan.axis_y}/>
-    for station in plan.stations { <Extension station={station} plan={plan}/> }
-    for station in plan.stations {
+    if not title.is_empty() {
+      <text class="part" x={laid_out.width} y="12">{title}</text>
+    }
+    <Sketch stations={laid_out.stations} axis_y={laid_out.axis_y}/>
+    for station in laid_out.stations { <Extension station={station} laid_out={laid_out}/> }
+    for station in laid_out.stations {
       <text class="name" x={station.x} y={station.name_y}>{set_apart(station.name)}</text>
     }
     // A click here is a shortcut. The table beside the diagram makes the same choice by keyboard.
-    for arrow in plan.buyer {
+    for arrow in laid_out.buyer {
       <g
         role="presentation"
         class="buyer-line"
@@ -75,10 +77,10 @@ view Figure(plan: Layout, title: Str = "", selected: Finding? = none, on.select:
         data-verdict={desk.compared.finding(arrow.number)?.verdict}
         on.click={on.select(arrow.number)}
       >
-        <DimensionLine arrow={arrow} width={plan.width}/>
+        <DimensionLine arrow={arrow} width={laid_out.width}/>
       </g>
     }
-    for arrow in plan.workshop {
+    for arrow in laid_out.workshop {
       role = role_of(arrow.number, selected)
       <g
         class="workshop-line"
@@ -86,22 +88,22 @@ view Figure(plan: Layout, title: Str = "", selected: Finding? = none, on.select:
         data-side="workshop"
         data-role={role}
       >
-        <DimensionLine arrow={arrow} width={plan.width} sign={role.sign}/>
+        <DimensionLine arrow={arrow} width={laid_out.width} sign={role.sign}/>
       </g>
     }
   </svg>
 }
 
 // A thin line that carries a point out to the furthest dimension that uses it.
-view Extension(station: Station, plan: Layout) {
-  ys = (plan.buyer + plan.workshop)
+view Extension(station: Station, laid_out: Layout) {
+  ys = (laid_out.buyer + laid_out.workshop)
     .filter(it => station.x == it.from_x or station.x == it.to_x)
     .map(it => it.y)
-  top = min(ys.min() else plan.axis_y, plan.axis_y) - 6
+  top = min(ys.min() else laid_out.axis_y, laid_out.axis_y) - 6
   bottom = max(ys.max() else 0, station.name_y - 18) + 6
 
   <line class="extension" x1={station.x} x2={station.x} y1={top} y2={bottom}/>
-  <circle class="point" cx={station.x} cy={plan.axis_y} r="2.5"/>
+  <circle class="point" cx={station.x} cy={laid_out.axis_y} r="2.5"/>
 }
 
 // The ring marks the point that the dimension is measured from.

@@ -88,6 +88,11 @@ fn trim_chain(order: Order, stack: Stack, wanted: Limits, scale: Scale) -> Order
   after
 }
 
+// A cut takes an eighth of one link's share of the excess. That's small enough for the links to
+// take turns and end up about even, and large enough that a huge excess takes few rounds. Any
+// number near 8 would do as well, though it could change the figures that are proposed.
+const cuts_per_share = 8
+
 // Shortens a chain's reach at the link that strays furthest from its nominal size, and returns by
 // how much. It goes by one mark of the scale, or faster when there's a long way to go.
 fn trim_loosest(edit order: Order, steps: [Step], excess: Int, scale: Scale) -> Int? {
@@ -102,7 +107,7 @@ fn trim_loosest(edit order: Order, steps: [Step], excess: Int, scale: Scale) -> 
   (loosest, is_forward) = try roomy.max_by(((dimension, is_upper)) => stray(dimension, is_upper))
 
   limits = loosest.limits()
-  stride = length.round_up(excess / (8 * steps.size) + 1, scale)
+  stride = length.round_up(excess / (cuts_per_share * steps.size) + 1, scale)
   cut = min(stride, limits.width() - least_width)
   trimmed = if is_forward {
     Limits { low: limits.low, high: limits.high - cut }
