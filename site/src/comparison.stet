@@ -12,6 +12,7 @@ pub type Stack {
   pub readonly back: List<Step>,
   pub readonly range: Limits,
 }
+  // Each end of the range is the sum of its chain.
   claim @range.high == travel(@out) and @range.low == -travel(@back)
 
 // The chain that gives the shortest distance, turned to run the same way as `out`.
@@ -23,10 +24,7 @@ pub fn Stack.uses(self, number: Int) -> Bool { (@out + @back).any(it => it.link.
 
 pub fn worst_case(links: [Link], left: PointId, right: PointId) -> Stack? fails Contradiction {
   claim if succeeds and result is some(stack) {
-    is_chain(stack.out, links, left, right)
-      and stack.range.high == travel(stack.out)
-      and is_chain(stack.back, links, right, left)
-      and stack.range.low == -travel(stack.back)
+    is_chain(stack.out, links, left, right) and is_chain(stack.back, links, right, left)
   }
 
   claim if succeeds and result is some(stack) {
@@ -95,12 +93,10 @@ pub fn judge(order: Order, dimension: BuyerDimension) -> Finding {
         and stack.range.high <= asked.limits.high)
   }
 
-  // Each end of the range is the sum of a real chain, and every part lies between them.
+  // The chains that the range is summed from are real ones, and every part lies within it.
   claim if result.stack is some(stack) {
     is_chain(stack.out, links, left, right)
-      and stack.range.high == travel(stack.out)
       and is_chain(stack.back, links, right, left)
-      and stack.range.low == -travel(stack.back)
       and every part: Part {
         if meets(part, links) { lies_in(part, left, right, stack.range) }
       }

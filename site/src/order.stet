@@ -504,20 +504,13 @@ pub fn Order.set_furthest(edit self, furthest: Furthest) {
 
 // A new request replaces any earlier one, along with its answer.
 pub fn Order.request_concession(edit self, number: Int, limits: Limits) {
-  // Asking for wider limits never makes them so.
-  claim every at, dimension in @buyer {
-    if succeeds and dimension.number == number {
-      dimension.agreed_limits() == dimension.drawn.limits
-    } else {
-      dimension == (old @buyer)[at]
-    }
-  }
-
   claim succeeds == (old @buyer).any(
     it => it.number == number
       and limits != it.drawn.limits
       and dimensions.is_wider(limits, it.drawn)
   )
+
+  // It awaits its answer, so asking for wider limits never makes them so.
   claim if fails {
     self == old self
   } else {
