@@ -1,5 +1,5 @@
 // Puts an order's state into words: its verdicts, changes and refusals, and the message to the
-// buyer. The screens and the printed sheet take those from here, and keep only their own labels.
+// buyer. The screens and the printed sheet both take those from here.
 import ./chains { Step }
 import ./comparison { Comparison, Finding, Flaw, Stack }
 import ./dimensions { Answer, BuyerDimension, Concession, Side, WorkshopDimension }
