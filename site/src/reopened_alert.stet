@@ -14,7 +14,7 @@ live unanswered = desk.order.buyer
   .map(it => it.number)
 
 // Adds these buyer dimensions of the open order to any that the alert already names.
-pub fn note(numbers: List<Int>) {
+pub fn note(take numbers: List<Int>) {
   if numbers.is_empty() { return }
   @reopened = Reopened { session: desk.session, numbers: @unanswered + numbers }
 }
